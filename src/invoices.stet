@@ -1,0 +1,38 @@
+// Invoices as the invoice service keeps them.
+import json { Json }
+import ./contracts { ContractId }
+import ./entries { EntryId, Work }
+import ./money { HourlyCents }
+
+pub type MinutesChange = Int where -100_000 <= it <= 100_000
+pub type Cents = Int where -1_000_000_000_000_000 <= it <= 1_000_000_000_000_000
+
+// What one invoice adds to an entry's account. A credit has negative minutes and cents.
+pub data Line {
+  entry: EntryId,
+  work: Work,
+  hourly_cents: HourlyCents,
+  prepaid_minutes: MinutesChange = 0,
+  billed_minutes: MinutesChange = 0,
+  written_off_minutes: MinutesChange = 0,
+  cents: Cents = 0,
+}
+
+pub fn Line.minutes(self) -> Int { @prepaid_minutes + @billed_minutes + @written_off_minutes }
+
+pub type Status = draft | issued | void
+
+// `total_cents` also covers anything that a person added, so an invoice may have no lines.
+pub data Invoice {
+  reference: Text,
+  version: Int,
+  status: Status,
+  number: Text? = none,
+  contract: ContractId,
+  client: Text,
+  lines: List<Line> = [],
+  total_cents: Cents,
+}
+
+pub Invoice is Json
+pub Line is Json
