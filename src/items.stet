@@ -1,0 +1,145 @@
+// One entry set beside what has been invoiced for it, and the lines that close the gap.
+import time
+import ./contracts { Contract, ContractId }
+import ./entries { Entry, EntryId, Work }
+import ./invoices { Line }
+import ./ledger { Ledger, Position }
+import ./money { HourlyCents, price }
+import ./splits { Allowance, Split }
+
+pub data Item { entry: Entry, position: Position? }
+
+// Oldest work first, which is the order in which prepaid hours and the cap are used up.
+pub fn items_of(entries: [Entry], ledger: Ledger) -> List<Item> {
+  var items = entries.map(entry => Item { entry, position: ledger.position(entry.id) })
+  items.sort_by(item => (item.entry.work.date, item.entry.id[..]))
+  items
+}
+
+// The only contract whose invoice may have a line for this entry. An entry that was moved stays
+// with its old contract until that has credited it, so no minute is ever charged to two clients.
+pub fn Item.home(self) -> ContractId? {
+  if @position is some(position) { position.contract } else { @entry.contract }
+}
+
+pub fn Item.invoiced(self) -> Split { @position?.split else Split {} }
+
+// The part of what was invoiced that the entry still supports.
+pub fn Item.kept(self) -> Split {
+  position = @position else return Split {}
+  match @entry.status {
+    :submitted => position.split  // An edit doesn't count until it's approved.
+    :approved if @entry.contract == position.contract and @entry.work == position.work =>
+      position.split.trimmed_to(@entry.minutes)
+    :approved | :rejected | :deleted => Split {}
+  }
+}
+
+// The approved minutes that no invoice covers yet.
+pub fn Item.waiting(self) -> Int {
+  claim result >= 0
+  claim if @entry.status is :approved {
+    @kept().billed + @kept().prepaid + @kept().written_off + result == @entry.minutes
+  } else {
+    result == 0
+  }
+
+  if @entry.status is :approved { @entry.minutes - @kept().minutes() } else { 0 }
+}
+
+// Takes back the invoiced minutes that the entry no longer supports, at the price they had.
+pub fn Item.credit(self) -> Line? {
+  claim (result is none) == (@kept() == @invoiced())
+  claim if result is some(line) {
+    line.entry == @entry.id and leads(line, @invoiced(), @kept())
+  }
+
+  claim if result is some(line) {
+    @position is some(position)
+      and line.work == position.work
+      and line.hourly_cents == position.rate
+      and -price(position.split.billed, position.rate) <= line.cents <= 0
+      and line.prepaid_minutes <= 0
+      and line.billed_minutes <= 0
+      and line.written_off_minutes <= 0
+  }
+
+  position = try @position
+  kept = @kept()
+  if kept == position.split { return none }
+  line_between(@entry.id, position.work, position.rate, position.split, kept)
+}
+
+// Why waiting minutes can't go on their contract's next invoice.
+pub type Obstacle = on_other_contract | after_period | no_rate
+
+pub type Outlook = due(HourlyCents) | blocked(Obstacle)
+
+// `contract` is the one that the entry names, and `through` is the last day that's being billed.
+pub fn Item.outlook(self, contract: Contract, through: time.Date) -> Outlook {
+  if @home() != contract.id { return :blocked(:on_other_contract) }
+  if @entry.work.date > through { return :blocked(:after_period) }
+
+  // More of the same work has the price that the client has already seen.
+  if @position is some(position) and @kept().minutes() > 0 { return :due(position.rate) }
+  if not @entry.work.billable { return :due(0) }
+  rate = contract.rate_for(@entry.work.role, @entry.work.date) else return :blocked(:no_rate)
+  :due(rate)
+}
+
+// Whether this contract's next invoice has to cover all of the entry's waiting minutes.
+pub spec fn is_due(item: Item, contract: Contract, through: time.Date) -> Bool {
+  item.waiting() > 0
+    and item.entry.contract == contract.id
+    and item.outlook(contract, through) is :due(_)
+}
+
+// Covers all of the entry's waiting minutes, or none of them.
+pub fn Item.charge(self, contract: Contract, through: time.Date, left: Allowance) -> Line? {
+  claim (result is not none) == is_due(self, contract, through)
+  claim if result is some(line) {
+    line.entry == @entry.id
+      and line.work == @entry.work
+      and line.minutes() == @waiting()
+      and line.prepaid_minutes >= 0
+      and line.billed_minutes >= 0
+      and line.written_off_minutes >= 0
+      and line.prepaid_minutes <= left.prepaid_minutes
+      and line.cents >= 0
+      and (left.cents is none or left.cents is some(cents) and line.cents <= cents)
+  }
+
+  claim if result is some(line) and line.cents > 0 { line.prepaid_minutes == left.prepaid_minutes }
+
+  if @waiting() == 0 or @entry.contract != contract.id { return none }
+  :due(rate) = @outlook(contract, through) else return none
+  kept = @kept()
+  grown = if @entry.work.billable {
+    kept.grown_to(@entry.minutes, rate, left)
+  } else {
+    Split { ..kept, written_off: kept.written_off + @waiting() }
+  }
+
+  line_between(@entry.id, @entry.work, rate, kept, grown)
+}
+
+// The price is rounded for the entry as a whole, so any number of corrections add up to what one
+// line for the same minutes would have cost.
+fn line_between(entry: EntryId, work: Work, rate: HourlyCents, from: Split, to: Split) -> Line {
+  Line {
+    entry,
+    work,
+    hourly_cents: rate,
+    prepaid_minutes: to.prepaid - from.prepaid,
+    billed_minutes: to.billed - from.billed,
+    written_off_minutes: to.written_off - from.written_off,
+    cents: price(to.billed, rate) - price(from.billed, rate),
+  }
+}
+
+spec fn leads(line: Line, from: Split, to: Split) -> Bool {
+  from.prepaid + line.prepaid_minutes == to.prepaid
+    and from.billed + line.billed_minutes == to.billed
+    and from.written_off + line.written_off_minutes == to.written_off
+    and price(from.billed, line.hourly_cents) + line.cents == price(to.billed, line.hourly_cents)
+}
