@@ -1,0 +1,135 @@
+// What one contract's next invoice has to say.
+import time
+import ./contracts { Contract }
+import ./invoices { Line }
+import ./items { Item, is_due }
+import ./ledger { Usage }
+import ./splits { Allowance }
+
+// `used` is what the contract had used before this bill.
+pub type Bill {
+  pub readonly contract: Contract,
+  pub readonly used: Usage,
+  pub readonly lines: List<Line>,
+}
+  claim respects_limits(@contract, @used, @lines)
+
+// Credits come first, so that the prepaid hours and the room under the cap that they free can be
+// used by the charges. Those are made in the order of `items`.
+pub fn Bill.plan(contract: Contract, used: Usage, items: [Item], through: time.Date) -> Bill {
+  claim result.contract == contract and result.used == used
+
+  // No minute is lost or counted twice.
+  claim every id: Text {
+    minutes_for(result.lines, id)
+      == due_for(items, id, contract, through) - withdrawn_from(items, id, contract)
+  }
+
+  claim uses_prepaid_first(contract, used, result.lines)
+
+  credits = credits_for(items, contract)
+  charges = charges_for(items, contract, through, used_after(used, credits))
+  Bill { contract, used, lines: credits + charges }
+}
+
+pub fn Bill.total_cents(self) -> Int { @lines.sum(line => line.cents) }
+
+fn credits_for(items: [Item], contract: Contract) -> List<Line> {
+  claim every line in result { line.cents <= 0 and line.prepaid_minutes <= 0 }
+  claim every id: Text {
+    minutes_for(result, id) == -withdrawn_from(items, id, contract)
+  }
+
+  var lines = List<Line>()
+  for at, item in items {
+    invariant every id: Text {
+      minutes_for(lines, id) == -withdrawn_from(items[..at], id, contract)
+    }
+
+    if item.home() == contract.id and item.credit() is some(line) { lines.push(line) }
+  }
+
+  lines
+}
+
+fn charges_for(items: [Item], contract: Contract, through: time.Date, used: Usage) -> List<Line> {
+  claim every id: Text {
+    minutes_for(result, id) == due_for(items, id, contract, through)
+  }
+
+  claim respects_limits(contract, used, result) and uses_prepaid_first(contract, used, result)
+
+  var lines = List<Line>(), usage = used
+  for at, item in items {
+    invariant every id: Text {
+      minutes_for(lines, id) == due_for(items[..at], id, contract, through)
+    }
+
+    invariant respects_limits(contract, used, lines) and uses_prepaid_first(contract, used, lines)
+
+    if item.charge(contract, through, allowance(contract, usage)) is some(line) {
+      usage.net_cents += line.cents
+      usage.prepaid_minutes += line.prepaid_minutes
+      lines.push(line)
+    }
+  }
+
+  lines
+}
+
+fn used_after(used: Usage, lines: [Line]) -> Usage {
+  Usage {
+    net_cents: used.net_cents + lines.sum(line => line.cents),
+    prepaid_minutes: used.prepaid_minutes + lines.sum(line => line.prepaid_minutes),
+  }
+}
+
+// A limit may have been lowered below what was already used. That leaves nothing.
+fn allowance(contract: Contract, usage: Usage) -> Allowance {
+  Allowance {
+    prepaid_minutes: max(contract.prepaid_minutes - usage.prepaid_minutes, 0),
+    cents: contract.cap_cents.map(cap => max(cap - usage.net_cents, 0)),
+  }
+}
+
+spec fn minutes_for(lines: [Line], id: Str) -> Int {
+  lines.sum(line => if line.entry == id {
+    line.prepaid_minutes + line.billed_minutes + line.written_off_minutes
+  } else {
+    0
+  })
+}
+
+spec fn due_for(items: [Item], id: Str, contract: Contract, through: time.Date) -> Int {
+  items.sum(item => if item.entry.id == id and is_due(item, contract, through) {
+    item.waiting()
+  } else {
+    0
+  })
+}
+
+spec fn withdrawn_from(items: [Item], id: Str, contract: Contract) -> Int {
+  items.sum(item => if item.entry.id == id and item.home() == contract.id {
+    item.invoiced().minutes() - item.kept().minutes()
+  } else {
+    0
+  })
+}
+
+// Lines that charge for anything leave the net charges within the cap, and likewise for prepaid
+// hours.
+pub spec fn respects_limits(contract: Contract, used: Usage, lines: [Line]) -> Bool {
+  net = used.net_cents + lines.sum(line => line.cents)
+  prepaid = used.prepaid_minutes + lines.sum(line => line.prepaid_minutes)
+  (if contract.cap_cents is some(cap) and lines.any(line => line.cents > 0) {
+    net <= cap
+  } else {
+    true
+  }) and (prepaid <= contract.prepaid_minutes or lines.all(line => line.prepaid_minutes <= 0))
+}
+
+// The client pays for nothing while prepaid hours are left.
+spec fn uses_prepaid_first(contract: Contract, used: Usage, lines: [Line]) -> Bool {
+  lines.all(line => line.cents <= 0)
+    or used.prepaid_minutes + lines.sum(line => line.prepaid_minutes) >= contract.prepaid_minutes
+}

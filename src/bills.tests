@@ -1,0 +1,49 @@
+import ./entries { Entry }
+import ./invoices { Invoice }
+import ./items { items_of }
+import ./ledger { Ledger }
+import ./samples { acme, day, entry, issued, line }
+
+fn next_lines(contract: Contract, entries: [Entry], history: [Invoice] = []) -> List<Line> {
+  books = Ledger.of(history)
+  Bill.plan(contract, books.usage("acme"), items_of(entries, books), day("2027-02-28")).lines
+}
+
+test "the oldest work gets the prepaid hours, and the newest is written off" {
+  contract = Contract { ..acme(), prepaid_minutes: 90, cap_cents: 50_00 }
+  lines = next_lines(contract, [entry("a", 60, "2027-01-11"), entry("c", 60), entry("b", 60)])
+  expect lines[..2] == [line("b", prepaid: 60), line("c", prepaid: 30, billed: 30)]
+  expect lines[2..].map(last => (last.billed_minutes, last.written_off_minutes)) == [(20, 40)]
+}
+
+test "earlier invoices count toward the prepaid hours and the cap" {
+  contract = Contract { ..acme(), prepaid_minutes: 40, cap_cents: 50_00 }
+  history = issued([line("a", prepaid: 30, billed: 30)])
+  expect next_lines(contract, [entry("a", 60), entry("b", 60)], [history])
+    == [line("b", prepaid: 10, billed: 20, written_off: 30)]
+}
+
+test "what a credit frees is used on the same invoice" {
+  contract = Contract { ..acme(), prepaid_minutes: 30, cap_cents: 30_00 }
+  history = issued([line("b", prepaid: 30, billed: 30)])
+  expect next_lines(contract, [entry("a", 60), entry("b", 20)], [history])
+    == [line("b", prepaid: -10, billed: -30), line("a", prepaid: 10, billed: 30, written_off: 20)]
+}
+
+test "limits that were lowered below what was used allow nothing more, and refund nothing" {
+  contract = Contract { ..acme(), prepaid_minutes: 10, cap_cents: 10_00 }
+  history = issued([line("a", prepaid: 30, billed: 30)])
+  expect next_lines(contract, [entry("a", 60), entry("b", 5)], [history])
+    == [line("b", written_off: 5)]
+}
+
+test "a higher cap doesn't bring back what was written off" {
+  history = issued([line("a", billed: 30, written_off: 30)])
+  expect next_lines(acme(), [entry("a", 60)], [history]).is_empty()
+}
+
+test "another contract's entries are left alone" {
+  other = Entry { ..entry("a", 10), contract: "bolt" }
+  expect next_lines(acme(), [other], [issued([line("a", billed: 30)], "bolt")]).is_empty()
+  expect next_lines(acme(), [other]).is_empty()
+}
