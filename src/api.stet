@@ -1,0 +1,34 @@
+// What calls to the two services have in common.
+import error
+import json { Json }
+import system
+import web
+
+// A call that isn't safe to repeat is only sent again if it's known not to have been carried out.
+pub fn patient(client: web.Client) -> web.Client {
+  web.Client { ..client, timeout: 1m, retry: web.Retry { max_attempts: 3, first_delay: 1s } }
+}
+
+// An invoice may have any number of lines, so a response has no size limit.
+pub fn get<T: Json + Owned>(client: web.Client, path: Url) -> T {
+  client.request(path, web.Request { max_body: system.no_limit }).parse_json<T>()
+}
+
+pub data Page<T> { items: List<T>, next: Text? = none }
+pub Page<T: Json> is Json
+
+// Reads every page of a list. It fails if an item comes twice, which would be counted twice.
+pub fn list<T: Json + Owned>(client: web.Client, name: Str, id_of: fn(T) -> Text) -> List<T> {
+  var items = List<T>(), ids = Set<Text>(), cursors = Set<Text>()
+  var page = get<Page<T>>(client, "/{name}")
+  loop {
+    for item in take page.items {
+      if not ids.add(id_of(item)) { fail error.other("the list has {id_of(item)} twice") }
+      items.push(item)
+    }
+
+    cursor = page.next else return items
+    if not cursors.add(cursor) { fail error.other("the list's pages go round in a circle") }
+    page = get<Page<T>>(client, "/{name}?after={cursor}")
+  }
+}

@@ -1,0 +1,48 @@
+// All that a run has read from the two services.
+import time
+import ./bills { Bill }
+import ./contracts { Contract }
+import ./entries { Entry }
+import ./invoice_service { InvoiceService }
+import ./invoices { Invoice }
+import ./items { items_of }
+import ./ledger { Ledger }
+import ./time_service { TimeService }
+
+pub data Services { timesheets: TimeService, invoicing: InvoiceService }
+pub data Books { contracts: List<Contract>, entries: List<Entry>, invoices: List<Invoice> }
+pub data Unreadable { reason: LogLine }
+
+// The invoices have to be read last. Then any that's missing from them was issued after the
+// contracts and entries were read, and shows as a change to their revisions.
+pub fn Books.read(services: Services) -> Books {
+  contracts = services.timesheets.contracts() catch e {
+    fail Unreadable { reason: "can't read the contracts: {e}" }
+  }
+
+  entries = services.timesheets.entries() catch e {
+    fail Unreadable { reason: "can't read the entries: {e}" }
+  }
+
+  invoices = services.invoicing.invoices() catch e {
+    fail Unreadable { reason: "can't read the invoices: {e}" }
+  }
+
+  ledger.check_marks(entries, invoices)
+  Books { contracts, entries, invoices }
+}
+
+// A bill for each contract that has something to charge, credit or write off.
+pub fn Books.bills(self, through: time.Date) -> List<Bill> {
+  invoiced = Ledger.of(@invoices)
+  by_home = items_of(@entries, invoiced).group_by(item => item.home())
+
+  var planned = List<Bill>()
+  for contract in @contracts {
+    own_items = by_home.get(contract.id) else continue
+    bill = Bill.plan(contract, invoiced.usage(contract.id), own_items, through)
+    if not bill.lines.is_empty() { planned.push(bill) }
+  }
+
+  planned
+}
