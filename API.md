@@ -20,6 +20,16 @@ A list comes in pages, as `{"items": [...], "next": "CURSOR"}`. The next page is
  "work": {"date": "2027-01-04", "person": "Ann", "role": "developer", "billable": true}}
 ```
 
+A *claim* reserves a contract and some entries for one invoice, and has that invoice's reference. It doesn't stop anyone from editing them.
+
+| Call | What it does |
+|-|-|
+| `PUT /claims/REFERENCE` | Opens a claim, given `{"contract": "acme", "contract_revision": 4, "entries": [{"id": "e1", "revision": 2}]}`. It's 409 if a revision isn't the current one, or another open claim has the contract or one of the entries. If the reference was used before, it succeeds and does nothing. |
+| `POST /claims/REFERENCE/billed` | Closes the claim, sets each entry's `invoice` to the reference, and raises the revisions of the contract and the entries. If it's closed already, it succeeds and does nothing. |
+| `POST /claims/REFERENCE/release` | Closes the claim, and changes nothing else. If it's closed already, it succeeds and does nothing. It's 404 if there never was one. |
+
+Any edit to a contract or an entry raises its revision too.
+
 ## The invoice service
 
 `GET /invoices` lists the invoices that belong to a contract, including any that people made by hand. `status` is `draft`, `issued` or `void`, and an issued one has a `number`. `lines` are kept as they were sent, and `total_cents` is their sum plus anything else on the invoice. A credit has negative minutes and cents, and a total can be zero or negative.
@@ -31,3 +41,12 @@ A list comes in pages, as `{"items": [...], "next": "CURSOR"}`. The next page is
             "prepaid_minutes": 60, "billed_minutes": 30, "written_off_minutes": 0,
             "work": {"date": "2027-01-04", "person": "Ann", "role": "developer", "billable": true}}]}
 ```
+
+Any change to an invoice raises its version.
+
+| Call | What it does |
+|-|-|
+| `POST /invoices` | Creates a draft, given its `reference`, `contract`, `client` and `lines`. It's 409 if the reference was ever used or discarded. |
+| `GET /invoices/REFERENCE` | Returns the invoice, or 404. |
+| `POST /invoices/REFERENCE/issue` | Issues the draft and returns it, given `{"version": 1}`. It's 409 unless it's a draft, at that version. |
+| `POST /invoices/REFERENCE/discard` | Sees to it that nothing is ever issued with this reference. A draft becomes void, and one that hasn't arrived yet will be refused. It's 409, and changes nothing, if the invoice was issued. |

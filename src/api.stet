@@ -14,6 +14,22 @@ pub fn get<T: Json + Owned>(client: web.Client, path: Url) -> T {
   client.request(path, web.Request { max_body: system.no_limit }).parse_json<T>()
 }
 
+// Every call that changes anything goes through here.
+pub fn write(
+  client: web.Client,
+  method: Str,
+  path: Url,
+  body: Str,
+  effect: web.Effect,
+) -> web.Response {
+  client.request(path, web.Request { method, body: :json(body), effect, max_body: system.no_limit })
+}
+
+// Whether the service refused the call's last attempt with 409.
+pub fn is_conflict(failure: error.Error) -> Bool {
+  failure.source is :peer and failure.code == "409"
+}
+
 pub data Page<T> { items: List<T>, next: Text? = none }
 pub Page<T: Json> is Json
 

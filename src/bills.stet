@@ -1,16 +1,19 @@
 // What one contract's next invoice has to say.
 import time
 import ./contracts { Contract }
-import ./invoices { Line }
+import ./entries { EntryId }
+import ./invoices { Invoice, Line }
 import ./items { Item, is_due }
 import ./ledger { Usage }
 import ./splits { Allowance }
 
-// `used` is what the contract had used before this bill.
+// `used` is what the contract had used before this bill, and `revisions` has the revision of each
+// entry that has a line.
 pub type Bill {
   pub readonly contract: Contract,
   pub readonly used: Usage,
   pub readonly lines: List<Line>,
+  pub readonly revisions: Map<EntryId, Int>,
 }
   claim respects_limits(@contract, @used, @lines)
 
@@ -29,10 +32,34 @@ pub fn Bill.plan(contract: Contract, used: Usage, items: [Item], through: time.D
 
   credits = credits_for(items, contract)
   charges = charges_for(items, contract, through, used_after(used, credits))
-  Bill { contract, used, lines: credits + charges }
+  lines = credits + charges
+  Bill { contract, used, revisions: revisions_for(lines, items), lines }
+}
+
+fn revisions_for(lines: [Line], items: [Item]) -> Map<EntryId, Int> {
+  ids = Set.of(lines.map(line => line.entry))
+  var revisions = Map<EntryId, Int>()
+  for item in items {
+    if ids.has(item.entry.id) { revisions[item.entry.id] = item.entry.revision }
+  }
+
+  revisions
 }
 
 pub fn Bill.total_cents(self) -> Int { @lines.sum(line => line.cents) }
+
+// A draft that was read back from the invoice service, and says just what its bill does.
+pub check Verified { pub draft: read Invoice }
+
+pub fn Bill.verify(self, reference: Str, draft: Invoice) -> Verified? {
+  is_faithful = draft.status is :draft
+    and draft.reference == reference
+    and draft.contract == @contract.id
+    and draft.client == @contract.client
+    and draft.lines == @lines
+    and draft.total_cents == @total_cents()
+  if is_faithful { Verified { draft } } else { none }
+}
 
 fn credits_for(items: [Item], contract: Contract) -> List<Line> {
   claim every line in result { line.cents <= 0 and line.prepaid_minutes <= 0 }

@@ -1,16 +1,28 @@
-// The two services as API.md describes them, for tests that run the real main.
+// The two services as API.md describes them, for tests that run the real main. Each `expect` is a
+// rule that the program has to keep at every call.
 import json { Json }
 import server/scenarios { FakeResponse, PeerRequest, Peers, peer_address }
 import ./api { Page }
 import ./contracts { Contract }
 import ./entries { Entry }
-import ./invoices { Invoice }
+import ./invoices { Invoice, Line }
+import ./time_service { NewClaim }
+
+// Something that goes wrong with each of a contract's drafts.
+pub type Mishap = refused | line_dropped | total_changed | client_changed | edited_after_reading
 
 pub shared type FakeServices {
   pub contracts: Map<Text, Contract> = Map(),
   pub entries: Map<Text, Entry> = Map(),
   pub invoices: Map<Text, Invoice> = Map(),
+  pub open_claims: Map<Text, NewClaim> = Map(),
+  claimed: Set<Text> = Set(),
+  discarded: Set<Text> = Set(),
+  asked_to_issue: Set<Text> = Set(),
+  mishaps: Map<Text, Mishap> = Map(),  // by contract
 }
+
+pub fn FakeServices.new() -> FakeServices { FakeServices {} }
 
 pub fn addresses() -> List<Text> {
   [
@@ -40,19 +52,159 @@ pub fn FakeServices.put_entry(edit self, entry: Entry) {
   @entries[entry.id] = Entry { ..entry, revision, invoice: @entries.get(entry.id)?.invoice }
 }
 
+pub fn FakeServices.set_mishap(edit self, contract: Str, mishap: Mishap?) {
+  if mishap is some(chosen) {
+    @mishaps[contract] = chosen
+  } else {
+    _ = @mishaps.swap_remove(contract)
+  }
+}
+
+pub fn FakeServices.issued(self) -> List<Invoice> {
+  @invoices.values().filter(invoice => invoice.status is :issued)
+}
+
+pub fn FakeServices.net_cents(self, contract: Str) -> Int {
+  @issued().filter(invoice => invoice.contract == contract).sum(invoice => invoice.total_cents)
+}
+
+// ## The time service
+
 fn FakeServices.time_service(edit self, request: PeerRequest) -> FakeResponse {
   match request.route {
     ["GET", "contracts"] => page(@contracts.values(), request)
     ["GET", "entries"] => page(@entries.values(), request)
+    ["PUT", "claims", reference] => @open_claim(reference, body_of<NewClaim>(request))
+    ["POST", "claims", reference, "billed"] => @mark_billed(reference)
+    ["POST", "claims", reference, "release"] => {
+      expect @discarded.has(reference)
+      _ = @open_claims.swap_remove(reference)
+      FakeResponse { status: if @claimed.has(reference) { 200 } else { 404 } }
+    }
     else => panic("API.md has no such route")
   }
 }
 
+fn FakeServices.open_claim(edit self, reference: Str, wanted: NewClaim) -> FakeResponse {
+  if @claimed.has(reference) { return FakeResponse {} }
+
+  is_current = @contracts.get(wanted.contract)?.revision == wanted.contract_revision
+    and wanted.entries.all(entry => @entries.get(entry.id)?.revision == entry.revision)
+  is_taken = @open_claims.any(
+    (_, other) => other.contract == wanted.contract
+      or other.entries.any(held => wanted.entries.any(entry => entry.id == held.id))
+  )
+  if is_taken or not is_current { return FakeResponse { status: 409 } }
+
+  @claimed.add(reference)
+  @open_claims[reference] = wanted
+  FakeResponse { status: 201 }
+}
+
+fn FakeServices.mark_billed(edit self, reference: Str) -> FakeResponse {
+  expect @invoices.get(reference)?.status == :issued
+  closed = @open_claims.swap_remove(reference) else return FakeResponse {}
+  edit contract = @contracts.get(closed.contract) else panic("contracts aren't removed")
+  contract.revision += 1
+  for held in closed.entries {
+    edit entry = @entries.get(held.id) else panic("entries aren't removed")
+    entry.revision += 1
+    entry.invoice = reference
+  }
+
+  FakeResponse {}
+}
+
+// ## The invoice service
+
 fn FakeServices.invoice_service(edit self, request: PeerRequest) -> FakeResponse {
   match request.route {
     ["GET", "invoices"] => page(@invoices.values(), request)
+    ["POST", "invoices"] => @create_draft(body_of<Draft>(request))
+    ["GET", "invoices", reference] => {
+      edit invoice = @invoices.get(reference) else return FakeResponse { status: 404 }
+      body = json.encode(invoice)
+      if @mishaps.get(invoice.contract) == :edited_after_reading and invoice.status is :draft {
+        invoice.total_cents += 1
+        invoice.version += 1
+      }
+
+      FakeResponse { body }
+    }
+    ["POST", "invoices", reference, "issue"] => @issue(reference, request.int_at("version"))
+    ["POST", "invoices", reference, "discard"] => {
+      if edit @invoices.get(reference) is some(invoice) {
+        if invoice.status is :issued { return FakeResponse { status: 409 } }
+        invoice.status = :void
+        invoice.version += 1
+      }
+
+      @discarded.add(reference)
+      FakeResponse {}
+    }
     else => panic("API.md has no such route")
   }
+}
+
+data Draft is Json { reference: Text, contract: Text, client: Text, lines: List<Line> }
+
+fn FakeServices.create_draft(edit self, draft: Draft) -> FakeResponse {
+  Draft { reference, contract, client, lines } = draft
+  if @invoices.has(reference) or @discarded.has(reference) { return FakeResponse { status: 409 } }
+
+  total_cents = lines.sum(line => line.cents)
+  var invoice = Invoice {
+    reference,
+    version: 1,
+    status: :draft,
+    contract,
+    client,
+    lines,
+    total_cents,
+  }
+
+  match @mishaps.get(contract) {
+    some(:refused) => return FakeResponse { status: 422 }
+    some(:line_dropped) => _ = invoice.lines.pop()
+    some(:total_changed) => invoice.total_cents += 1
+    some(:client_changed) => invoice.client = "Someone else"
+    some(:edited_after_reading) | none => {}
+  }
+
+  @invoices[reference] = invoice
+  FakeResponse { status: 201 }
+}
+
+fn FakeServices.issue(edit self, reference: Str, version: Int) -> FakeResponse {
+  is_first_request = @asked_to_issue.add(reference)
+  expect is_first_request  // An invoice is never issued again.
+
+  number = "INV-{@issued().size + 1}"
+  edit invoice = @invoices.get(reference) else return FakeResponse { status: 404 }
+  if invoice.status is not :draft or invoice.version != version {
+    return FakeResponse { status: 409 }
+  }
+
+  invoice = Invoice { ..invoice, status: :issued, version: version + 1, number }
+  issued = copy invoice
+  @check_issued(issued)
+  FakeResponse { body: json.encode(issued) }
+}
+
+fn FakeServices.check_issued(self, invoice: Invoice) {
+  expect @open_claims.get(invoice.reference) is some(held)
+    and Set.of(held.entries.map(entry => entry.id))
+      == Set.of(invoice.lines.map(line => Text(line.entry)))
+  expect invoice.total_cents == invoice.lines.sum(line => line.cents)
+  if @contracts.get(invoice.contract)?.cap_cents is some(cap) and invoice.total_cents > 0 {
+    expect @net_cents(invoice.contract) <= cap
+  }
+}
+
+// ## JSON
+
+fn body_of<T: Json + Owned>(request: PeerRequest) -> T {
+  json.try_decode<T>(request.body) else panic("the body isn't what API.md says")
 }
 
 const page_size = 3

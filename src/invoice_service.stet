@@ -1,7 +1,10 @@
 // The service that holds the invoices, and sends them to clients. API.md describes it.
+import error
+import json { Json }
 import web
 import ./api
-import ./invoices { Invoice }
+import ./bills { Bill, Verified }
+import ./invoices { Invoice, Line }
 
 pub type InvoiceService { client: web.Client }
 
@@ -11,4 +14,74 @@ pub fn InvoiceService.from_env() -> InvoiceService {
 
 pub fn InvoiceService.invoices(self) -> List<Invoice> {
   api.list<Invoice>(@client, "invoices", invoice => invoice.reference)
+}
+
+pub fn InvoiceService.find(self, reference: Str) -> Invoice? {
+  api.get<Invoice>(@client, "/invoices/{reference}") catch error.Error { cause: :missing, .. } {
+    none
+  }
+}
+
+data NewDraft is Json { reference: Text, contract: Text, client: Text, lines: List<Line> }
+
+pub fn InvoiceService.create_draft(self, reference: Str, bill: Bill) {
+  draft = NewDraft {
+    reference,
+    contract: bill.contract.id,
+    client: bill.contract.client,
+    lines: bill.lines,
+  }
+
+  _ = api.write(@client, "POST", "/invoices", json.encode(draft), :repeatable) catch e {
+    // An attempt whose reply was lost may have created it. Reading it back will show.
+    if api.is_conflict(e) { return }
+    fail e
+  }
+}
+
+// The two ways that a reference ends. Both are final, and only the service's word gives one.
+pub check Issued { pub invoice: Invoice }
+pub check Discarded { pub reference: Text }
+pub type Fate = issued(Issued) | discarded(Discarded)
+
+data Condition is Json { version: Int }
+
+// The version keeps a draft from being issued if someone has changed it since it was verified. The
+// call isn't repeated if its reply is lost, so ask `fate` after a failure.
+pub fn InvoiceService.issue(self, verified: Verified) -> Issued {
+  reference = verified.draft.reference
+  body = json.encode(Condition { version: verified.draft.version })
+  invoice = api.write(
+    @client,
+    "POST",
+    "/invoices/{reference}/issue",
+    body,
+    :by_method,
+  ).parse_json<Invoice>()
+  as_issued(reference, invoice) else fail error.other("the reply isn't the issued invoice")
+}
+
+// Finds the issued invoice with this reference, or else sees to it that there never will be one.
+pub fn InvoiceService.fate(self, reference: Str) -> Fate {
+  if @find_issued(reference) is some(issued) { return :issued(issued) }
+
+  _ = api.write(@client, "POST", "/invoices/{reference}/discard", `{}`, :repeatable) catch e {
+    // A late call, or another run, may have issued it just now.
+    if api.is_conflict(e) and @find_issued(reference) is some(issued) { return :issued(issued) }
+    fail e
+  }
+
+  :discarded(Discarded { reference })
+}
+
+fn InvoiceService.find_issued(self, reference: Str) -> Issued? {
+  as_issued(reference, try @find(reference))
+}
+
+fn as_issued(reference: Str, take invoice: Invoice) -> Issued? {
+  if invoice.status is :issued and invoice.reference == reference {
+    Issued { invoice }
+  } else {
+    none
+  }
 }

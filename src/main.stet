@@ -5,6 +5,8 @@
 import cli
 import io
 import time
+import uuid
+import ./billing
 import ./books { Books, Services, Unreadable }
 import ./invoice_service { InvoiceService }
 import ./ledger { Discrepancy }
@@ -17,6 +19,7 @@ data Options {
 
 Options is cli.Cli { through as "--through DATE" }
 
+const unfinished: u8 = 1
 const bad_setting: u8 = 2
 const nothing_billed: u8 = 3
 
@@ -36,9 +39,15 @@ fn main() -> u8 {
     }
   }
 
+  var exit_code: u8 = 0
   for bill in planned {
-    Console.print("{bill.contract.id} is due {bill.total_cents()} cents")
+    match billing.send(services, bill, "{uuid.v4(Random.bytes(16))}") {
+      :billed(invoice) =>
+        Console.print("{invoice.contract} was invoiced {invoice.total_cents} cents")
+      :not_billed(why) | :unmarked(_, why) | :unsettled(why) =>
+        exit_code = io.report(unfinished, "timebill: contract {bill.contract.id}: {why}")
+    }
   }
 
-  0
+  exit_code
 }

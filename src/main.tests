@@ -1,11 +1,12 @@
 // These tests run the real main against the fake services. Each begins on 2027-03-01.
 import json
 import server/scenarios { Behavior, CommandResult, Peers, run_command, set_peer, set_peer_behavior }
+import ./contracts { Contract }
 import ./entries { Entry }
-import ./fake_services { FakeServices, addresses }
+import ./fake_services { FakeServices, Mishap, addresses }
 import ./samples { acme, entry }
 
-with scenarios, Peers = FakeServices {}
+with scenarios, Peers = FakeServices.new()
 
 fn with_services(story: fn()) {
   Peers.put_contract(acme())
@@ -17,8 +18,38 @@ test "every page of entries is read, and work after the period is left" {
   with_services(() => {
     for n in 1..=7 { Peers.put_entry(entry("e{n}", 10, "2027-01-0{n}")) }
     Peers.put_entry(entry("tomorrow", 10, "2027-03-02"))
-    expect run_command("") == CommandResult { stdout: "acme is due 7000 cents\n" }
-    expect run_command("--through 2027-01-02").stdout == "acme is due 2000 cents\n"
+    expect run_command("--through 2027-01-02").exit_code == 0 and Peers.net_cents("acme") == 20_00
+    expect run_command("").exit_code == 0 and Peers.net_cents("acme") == 70_00
+    expect Peers.entries.all((id, marked) => (marked.invoice is none) == (id == "tomorrow"))
+  })
+}
+
+test "an entry is invoiced once, and again only for an edit" {
+  with_services(() => {
+    for minutes in [60, 60, 90, 20, 20] {
+      Peers.put_entry(entry("e1", minutes))
+      expect run_command("").exit_code == 0
+    }
+
+    expect Peers.issued().map(invoice => invoice.total_cents) == [60_00, 30_00, -70_00]
+    expect Peers.open_claims.is_empty()
+  })
+}
+
+test "a draft that fails is discarded and its entries are released, and other contracts go on" {
+  with_services(() => {
+    Peers.put_contract(Contract { ..acme(), id: "bolt" })
+    Peers.put_entry(entry("e1", 60))
+    Peers.put_entry(Entry { ..entry("e2", 30), contract: "bolt" })
+    Peers.set_mishap("acme", each(Mishap.all))
+    run = run_command("")
+    expect run.exit_code == 1 and run.stderr.contains("contract acme: ")
+    expect Peers.issued().map(invoice => invoice.contract) == ["bolt"]
+    expect Peers.open_claims.is_empty()
+      and Peers.invoices.all((_, invoice) => invoice.status is not :draft)
+
+    Peers.set_mishap("acme", none)
+    expect run_command("").exit_code == 0 and Peers.net_cents("acme") == 60_00
   })
 }
 

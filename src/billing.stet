@@ -1,0 +1,94 @@
+// Takes one bill across the two services: claim, draft, verify, issue, and mark as billed.
+//
+// The claim and the invoice share a reference. The invoice service decides whether that ends as
+// issued or discarded, and the claim is only ever closed to match.
+import ./api
+import ./bills { Bill, respects_limits }
+import ./books { Services }
+import ./invoice_service { InvoiceService, Issued }
+import ./invoices { Invoice }
+import ./time_service { TimeService }
+
+// The last two may leave a claim open.
+pub type Outcome =
+  | billed(Invoice)
+  | not_billed(why: LogLine)
+  | unmarked(Invoice, why: LogLine)
+  | unsettled(why: LogLine)
+
+// `reference` has to be one that was never used before.
+pub fn send(services: Services, bill: Bill, reference: Str) -> Outcome {
+  claim InvoiceService.issue.calls.size <= 1
+  claim before InvoiceService.issue(_, verified) {
+    verified.draft.contract == bill.contract.id
+      and verified.draft.lines == bill.lines
+      and verified.draft.total_cents == bill.lines.sum(line => line.cents)
+      and respects_limits(bill.contract, bill.used, verified.draft.lines)
+  }
+
+  claim before InvoiceService.create_draft(_, drafted, _) {
+    TimeService.open_claim(reference: drafted) returned _ and InvoiceService.issue never called
+  }
+
+  services.timesheets.open_claim(reference, bill) catch e {
+    why: LogLine = if api.is_conflict(e) {
+      "it was edited just now, or another run is billing it"
+    } else {
+      "can't claim its entries: {e}"
+    }
+
+    return if e.had_no_effect() { :not_billed(why) } else { settle(services, reference, why) }
+  }
+
+  issued = draft_and_issue(services.invoicing, bill, reference) catch e {
+    return settle(services, reference, e.reason)
+  }
+
+  mark(services, issued)
+}
+
+data Setback { reason: LogLine }
+
+fn draft_and_issue(invoicing: InvoiceService, bill: Bill, reference: Str) -> Issued {
+  invoicing.create_draft(reference, bill) catch e {
+    fail Setback { reason: "can't create the draft: {e}" }
+  }
+
+  found = invoicing.find(reference) catch e {
+    fail Setback { reason: "can't read the draft back: {e}" }
+  }
+
+  draft = found else fail Setback { reason: "the draft is missing" }
+  verified = bill.verify(reference, draft)
+    else fail Setback { reason: "the draft isn't what was sent" }
+  invoicing.issue(verified) catch e { fail Setback { reason: "can't issue the draft: {e}" } }
+}
+
+// Closes a claim whose work was cut short for this reason. Any run may do so, at any time.
+fn settle(services: Services, reference: Str, why: LogLine) -> Outcome {
+  fate = services.invoicing.fate(reference) catch e {
+    return :unsettled("{why}; can't tell whether invoice {reference} was issued: {e}")
+  }
+
+  match fate {
+    :issued(issued) => mark(services, issued)
+    :discarded(discarded) => {
+      services.timesheets.release(discarded) catch e {
+        return :unsettled("{why}; nothing was issued, but can't release the entries: {e}")
+      }
+
+      :not_billed(why)
+    }
+  }
+}
+
+fn mark(services: Services, issued: Issued) -> Outcome {
+  services.timesheets.mark_billed(issued) catch e {
+    return :unmarked(
+      issued.invoice,
+      "the invoice was issued, but can't mark its entries billed: {e}",
+    )
+  }
+
+  :billed(issued.invoice)
+}
