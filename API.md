@@ -24,6 +24,7 @@ A *claim* reserves a contract and some entries for one invoice, and has that inv
 
 | Call | What it does |
 |-|-|
+| `GET /claims` | Lists the open claims, as `{"reference": "REFERENCE", "contract": "acme"}`. |
 | `PUT /claims/REFERENCE` | Opens a claim, given `{"contract": "acme", "contract_revision": 4, "entries": [{"id": "e1", "revision": 2}]}`. It's 409 if a revision isn't the current one, or another open claim has the contract or one of the entries. If the reference was used before, it succeeds and does nothing. |
 | `POST /claims/REFERENCE/billed` | Closes the claim, sets each entry's `invoice` to the reference, and raises the revisions of the contract and the entries. If it's closed already, it succeeds and does nothing. |
 | `POST /claims/REFERENCE/release` | Closes the claim, and changes nothing else. If it's closed already, it succeeds and does nothing. It's 404 if there never was one. |

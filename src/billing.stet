@@ -19,8 +19,11 @@ pub type Outcome =
 // `reference` has to be one that was never used before.
 pub fn send(services: Services, bill: Bill, reference: Str) -> Outcome {
   claim InvoiceService.issue.calls.size <= 1
+  claim before TimeService.mark_billed(_, issued) { is_issued_as(issued.invoice, reference) }
   claim before InvoiceService.issue(_, verified) {
-    verified.draft.contract == bill.contract.id
+    verified.draft.reference == reference
+      and verified.draft.status is :draft
+      and verified.draft.contract == bill.contract.id
       and verified.draft.lines == bill.lines
       and verified.draft.total_cents == bill.lines.sum(line => line.cents)
       and respects_limits(bill.contract, bill.used, verified.draft.lines)
@@ -65,7 +68,15 @@ fn draft_and_issue(invoicing: InvoiceService, bill: Bill, reference: Str) -> Iss
 }
 
 // Closes a claim whose work was cut short for this reason. Any run may do so, at any time.
-fn settle(services: Services, reference: Str, why: LogLine) -> Outcome {
+pub fn settle(services: Services, reference: Str, why: LogLine) -> Outcome {
+  claim before TimeService.mark_billed(_, issued) { is_issued_as(issued.invoice, reference) }
+  claim before TimeService.release(_, discarded) {
+    discarded.reference == reference
+      and last InvoiceService.fate(reference: reference) returned :discarded(_)
+  }
+
+  claim InvoiceService.issue never called and InvoiceService.create_draft never called
+
   fate = services.invoicing.fate(reference) catch e {
     return :unsettled("{why}; can't tell whether invoice {reference} was issued: {e}")
   }
@@ -91,4 +102,8 @@ fn mark(services: Services, issued: Issued) -> Outcome {
   }
 
   :billed(issued.invoice)
+}
+
+spec fn is_issued_as(invoice: Invoice, reference: Str) -> Bool {
+  invoice.status is :issued and invoice.reference == reference
 }

@@ -6,7 +6,7 @@ import ./api { Page }
 import ./contracts { Contract }
 import ./entries { Entry }
 import ./invoices { Invoice, Line }
-import ./time_service { NewClaim }
+import ./time_service { NewClaim, OpenClaim }
 
 // Something that goes wrong with each of a contract's drafts.
 pub type Mishap = refused | line_dropped | total_changed | client_changed | edited_after_reading
@@ -74,6 +74,10 @@ fn FakeServices.time_service(edit self, request: PeerRequest) -> FakeResponse {
   match request.route {
     ["GET", "contracts"] => page(@contracts.values(), request)
     ["GET", "entries"] => page(@entries.values(), request)
+    ["GET", "claims"] => page(
+      @open_claims.map((reference, held) => OpenClaim { reference, contract: held.contract }),
+      request,
+    )
     ["PUT", "claims", reference] => @open_claim(reference, body_of<NewClaim>(request))
     ["POST", "claims", reference, "billed"] => @mark_billed(reference)
     ["POST", "claims", reference, "release"] => {

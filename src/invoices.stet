@@ -34,5 +34,8 @@ pub data Invoice {
   total_cents: Cents,
 }
 
+// What the desk knows it by.
+pub fn Invoice.name(self) -> Text { @number else @reference }
+
 pub Invoice is Json
 pub Line is Json

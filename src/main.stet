@@ -5,11 +5,10 @@
 import cli
 import io
 import time
-import uuid
-import ./billing
-import ./books { Books, Services, Unreadable }
+import ./books { Services, Unreadable }
 import ./invoice_service { InvoiceService }
 import ./ledger { Discrepancy }
+import ./runs
 import ./time_service { TimeService }
 
 // Turns approved hours into invoices.
@@ -32,22 +31,16 @@ fn main() -> u8 {
   services = connect() catch e { return io.report(bad_setting, "timebill: {e}") }
   through = options.through else time.date(Clock.now())
 
-  planned = Books.read(services).bills(through) catch failure {
+  report = runs.bill_all(services, through) catch failure {
     return match failure {
       Unreadable(e) => io.report(nothing_billed, "timebill: {e.reason}")
       Discrepancy(e) => io.report(nothing_billed, "timebill: {e}")
     }
   }
 
-  var exit_code: u8 = 0
-  for bill in planned {
-    match billing.send(services, bill, "{uuid.v4(Random.bytes(16))}") {
-      :billed(invoice) =>
-        Console.print("{invoice.contract} was invoiced {invoice.total_cents} cents")
-      :not_billed(why) | :unmarked(_, why) | :unsettled(why) =>
-        exit_code = io.report(unfinished, "timebill: contract {bill.contract.id}: {why}")
-    }
+  for invoice in report.issued {
+    Console.print("{invoice.contract} was invoiced {invoice.total_cents} cents")
   }
 
-  exit_code
+  if report.is_finished { 0 } else { unfinished }
 }

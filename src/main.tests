@@ -1,10 +1,14 @@
 // These tests run the real main against the fake services. Each begins on 2027-03-01.
 import json
-import server/scenarios { Behavior, CommandResult, Peers, run_command, set_peer, set_peer_behavior }
+import sim
+import tasks
+import server/scenarios {
+  Behavior, CommandResult, PeerResponse, Peers, run_command, set_peer, set_peer_behavior, wait,
+}
 import ./contracts { Contract }
 import ./entries { Entry }
 import ./fake_services { FakeServices, Mishap, addresses }
-import ./samples { acme, entry }
+import ./samples { acme, entry, line }
 
 with scenarios, Peers = FakeServices.new()
 
@@ -94,5 +98,99 @@ test "nothing is billed if the invoice service has forgotten an invoice" {
       exit_code: 3,
       stderr: "timebill: entry e1 is marked billed on lost, but no such issued invoice has a line for it\n",
     }
+  })
+}
+
+// ## Failures and races
+
+// Acme has been invoiced for 60 minutes, which have since been cut to 40, and has 100 new ones.
+fn with_work_to_correct(story: fn()) {
+  with_services(() => {
+    Peers.put_contract(Contract { ..acme(), prepaid_minutes: 30, cap_cents: 90_00 })
+    Peers.put_entry(entry("e1", 60))
+    expect run_command("").exit_code == 0
+    Peers.put_entry(entry("e1", 40))
+    Peers.put_entry(entry("e2", 100))
+    story()
+  })
+}
+
+fn expect_next_run_to_finish() {
+  expect run_command("").exit_code == 0
+  expect Peers.issued().map(invoice => invoice.lines) == [
+    [line("e1", prepaid: 30, billed: 30)],
+    [line("e1", billed: -20), line("e2", billed: 80, written_off: 20)],
+  ]
+  expect Peers.entries.all((_, marked) => marked.invoice == Peers.issued()[1].reference)
+  expect Peers.open_claims.is_empty()
+    and Peers.invoices.all((_, invoice) => invoice.status is not :draft)
+}
+
+test "whatever fails, the next run leaves each minute invoiced once" {
+  with_work_to_correct(() => {
+    run = simulate(() => run_command(""))
+    if run.exit_code == 0 { expect Peers.issued().size == 2 }
+    if run.exit_code == 3 { expect Peers.issued().size == 1 }
+    expect_next_run_to_finish()
+  })
+}
+
+test "the same goes for a run that's clearing up after another" {
+  with_work_to_correct(() => {
+    set_peer_behavior("invoice", Behavior { path: "/invoices/", response: :status(500) })
+    expect run_command("").exit_code == 1 and Peers.open_claims.size == 1
+    set_peer("invoice", :ok)
+
+    _ = simulate(() => run_command(""))
+    expect_next_run_to_finish()
+  })
+}
+
+test "three runs at once invoice each minute once" {
+  with_work_to_correct(() => {
+    response: PeerResponse = each(:slow(10ms), :flaky(20))
+    for service in ["time", "invoice"] { set_peer(service, response) }
+    _ = simulate(only: [], () => tasks.map_index(3, _ => {
+      wait(5ms * Sim.below(20))
+      run_command("")
+    }))
+
+    for service in ["time", "invoice"] { set_peer(service, :ok) }
+    expect_next_run_to_finish()
+  })
+}
+
+test "an invoice whose entries couldn't be marked is marked by the next run, and not issued again" {
+  with_work_to_correct(() => {
+    set_peer_behavior("time", Behavior { path: "/claims/", delay: 1s })
+    (run, _) = tasks.all(
+      () => run_command(""),
+      () => {
+        wait(500ms)
+        set_peer("time", :status(500))
+      },
+    )
+    expect run.exit_code == 1 and run.stderr.contains("was issued, but can't mark")
+
+    set_peer("time", :ok)
+    expect run_command("").stderr
+      == "timebill: contract acme: an earlier run issued INV-2, and its entries are now marked billed\n"
+    expect_next_run_to_finish()
+  })
+}
+
+test "an edit made during a run is billed by that run or the next" {
+  with_work_to_correct(() => {
+    for service in ["time", "invoice"] { set_peer(service, :slow(1s)) }
+    delay = 500ms + 1s * each(0..9)
+    _ = tasks.all(
+      () => run_command(""),
+      () => {
+        wait(delay)
+        Peers.put_entry(entry("e2", 50))
+      },
+    )
+
+    expect run_command("").exit_code == 0 and Peers.net_cents("acme") == 60_00
   })
 }

@@ -22,6 +22,12 @@ pub fn TimeService.entries(self) -> List<Entry> {
   api.list<Entry>(@client, "entries", entry => entry.id)
 }
 
+pub data OpenClaim is Json { reference: Text, contract: Text }
+
+pub fn TimeService.open_claims(self) -> List<OpenClaim> {
+  api.list<OpenClaim>(@client, "claims", open => open.reference)
+}
+
 pub data ClaimedEntry { id: Text, revision: Int }
 pub data NewClaim { contract: Text, contract_revision: Int, entries: List<ClaimedEntry> }
 pub NewClaim is Json
