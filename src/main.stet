@@ -9,6 +9,7 @@ import ./books { Services, Unreadable }
 import ./invoice_service { InvoiceService }
 import ./ledger { Discrepancy }
 import ./runs
+import ./summary { summary }
 import ./time_service { TimeService }
 
 // Turns approved hours into invoices.
@@ -38,8 +39,12 @@ fn main() -> u8 {
     }
   }
 
-  for invoice in report.issued {
-    Console.print("{invoice.contract} was invoiced {invoice.total_cents} cents")
+  text = summary(report.books, report.issued, through) catch e {
+    return io.report(unfinished, "timebill: {e}")
+  }
+
+  io.write_stdout(text) catch e {
+    return io.report(unfinished, "timebill: the summary was lost: {e}")
   }
 
   if report.is_finished { 0 } else { unfinished }

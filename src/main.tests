@@ -6,9 +6,9 @@ import server/scenarios {
   Behavior, CommandResult, PeerResponse, Peers, run_command, set_peer, set_peer_behavior, wait,
 }
 import ./contracts { Contract }
-import ./entries { Entry }
+import ./entries { Entry, Work }
 import ./fake_services { FakeServices, Mishap, addresses }
-import ./samples { acme, entry, line }
+import ./samples { acme, entry, line, work }
 
 with scenarios, Peers = FakeServices.new()
 
@@ -25,6 +25,29 @@ test "every page of entries is read, and work after the period is left" {
     expect run_command("--through 2027-01-02").exit_code == 0 and Peers.net_cents("acme") == 20_00
     expect run_command("").exit_code == 0 and Peers.net_cents("acme") == 70_00
     expect Peers.entries.all((id, marked) => (marked.invoice is none) == (id == "tomorrow"))
+  })
+}
+
+test "the summary shows the books as the run left them" {
+  with_services(() => {
+    Peers.put_entry(entry("e1", 90))
+    Peers.put_entry(Entry { ..entry("e2", 15), work: Work { ..work(), billable: false } })
+    expect run_command("") == CommandResult {
+      stdout: """
+        Invoices
+        Invoice  Contract  Client    Billed  Prepaid  Written off  Total
+        INV-1    acme      Acme Ltd    1:30     0:00         0:15  90.00
+
+        Approved time to date
+        Contract  Billed  Prepaid  Written off  Waiting  Net charges  Cap
+        acme        1:30     0:00         0:15     0:00        90.00
+
+        Unbillable work
+        Contract  Date        Entry  Person  Role       Time  Reason
+        acme      2027-01-10  e2     Ann     developer  0:15  written off: not billable
+
+        """,
+    }
   })
 }
 

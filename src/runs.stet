@@ -5,14 +5,20 @@ import ./billing { Outcome }
 import ./books { Books, Services, Unreadable }
 import ./invoices { Invoice }
 
-// `is_finished` is false if something was logged that needs another run.
-pub data Report { issued: List<Invoice> = [], is_finished: Bool = true }
+// `books` includes the invoices in `issued`. `is_finished` is false if something was logged that
+// needs another run.
+pub data Report {
+  books: Books = Books { contracts: [], entries: [], invoices: [] },
+  issued: List<Invoice> = [],
+  is_finished: Bool = true,
+}
 
 // Fails only before it has issued anything.
 pub fn bill_all(services: Services, through: time.Date) -> Report {
   var report = Report {}
   report.settle_leftovers(services)
-  for bill in Books.read(services).bills(through) {
+  report.books = Books.read(services)
+  for bill in report.books.bills(through) {
     report.record(bill.contract.id, billing.send(services, bill, "{uuid.v4(Random.bytes(16))}"))
   }
 
@@ -29,10 +35,13 @@ fn Report.settle_leftovers(edit self, services: Services) {
   for leftover in leftovers {
     contract = leftover.contract
     match billing.settle(services, leftover.reference, "an earlier run left a claim open") {
-      :billed(invoice) => log(
-        contract,
-        "an earlier run issued {invoice.name()}, and its entries are now marked billed",
-      )
+      :billed(invoice) => {
+        log(
+          contract,
+          "an earlier run issued {invoice.name()}, and its entries are now marked billed",
+        )
+        @issued.push(invoice)  // The desk may never have been told of it.
+      }
       :not_billed(why) => log(contract, "{why}, and its entries are now released")
       :unmarked(_, why) | :unsettled(why) => @give_up(contract, why)
     }
@@ -40,7 +49,11 @@ fn Report.settle_leftovers(edit self, services: Services) {
 }
 
 fn Report.record(edit self, contract: Str, outcome: Outcome) {
-  if outcome is :billed(invoice) | :unmarked(invoice, _) { @issued.push(invoice) }
+  if outcome is :billed(invoice) | :unmarked(invoice, _) {
+    @issued.push(invoice)
+    @books.invoices.push(invoice)
+  }
+
   if outcome is :not_billed(why) | :unmarked(_, why) | :unsettled(why) { @give_up(contract, why) }
 }
 

@@ -1,0 +1,166 @@
+// What the billing desk is told after a run.
+import time
+import unicode { Align }
+import ./books { Books }
+import ./contracts { Contract }
+import ./entries { Work }
+import ./invoices { Invoice }
+import ./items { Item, items_of }
+import ./ledger { Ledger }
+
+// `books` has to include the invoices in `issued`.
+pub fn summary(books: Books, issued: [Invoice], through: time.Date) -> Text {
+  invoiced = Ledger.of(books.invoices)
+  items = items_of(books.entries, invoiced)
+  contracts = Map.of(books.contracts, contract => (Text(contract.id), contract))
+  [
+    invoices_section(issued),
+    time_section(items, contracts, invoiced),
+    unbillable_section(issued, items, contracts, through),
+  ].join("\n")
+}
+
+fn invoices_section(issued: [Invoice]) -> Text {
+  section(
+    "Invoices",
+    ["Invoice", "Contract", "Client", ">Billed", ">Prepaid", ">Written off", ">Total"],
+    issued.map(invoice_row),
+  )
+}
+
+fn invoice_row(invoice: Invoice) -> List<Text> {
+  [
+    invoice.name(),
+    invoice.contract,
+    invoice.client,
+    hours(invoice.lines.sum(line => line.billed_minutes)),
+    hours(invoice.lines.sum(line => line.prepaid_minutes)),
+    hours(invoice.lines.sum(line => line.written_off_minutes)),
+    amount(invoice.total_cents),
+  ]
+}
+
+// ## Where the approved minutes are
+
+data Tally { billed: Int = 0, prepaid: Int = 0, written_off: Int = 0, waiting: Int = 0 }
+
+fn Tally.of(items: [Item]) -> Tally {
+  claim result.billed + result.prepaid + result.written_off + result.waiting
+    == items.sum(item => if item.entry.status is :approved { item.entry.minutes } else { 0 })
+
+  var tally = Tally {}
+  for item in items {
+    if item.entry.status is not :approved { continue }
+    kept = item.kept()
+    tally.billed += kept.billed
+    tally.prepaid += kept.prepaid
+    tally.written_off += kept.written_off
+    tally.waiting += item.waiting()
+  }
+
+  tally
+}
+
+fn time_section(items: [Item], contracts: Map<Text, Contract>, invoiced: Ledger) -> Text {
+  var rows = List<List<Text>>()
+  for id, own_items in items.group_by(item => item.entry.contract) {
+    tally = Tally.of(own_items)
+    if tally == Tally {} { continue }
+    var row: List<Text> = [id else "(none)"]
+    row += [tally.billed, tally.prepaid, tally.written_off, tally.waiting].map(hours)
+    if id is some(named) and contracts.get(named) is some(contract) {
+      row.push(amount(invoiced.usage(named).net_cents))
+      if contract.cap_cents is some(cap) { row.push(amount(cap)) }
+    }
+
+    rows.push(row)
+  }
+
+  rows.sort()
+  section(
+    "Approved time to date",
+    ["Contract", ">Billed", ">Prepaid", ">Written off", ">Waiting", ">Net charges", ">Cap"],
+    rows,
+  )
+}
+
+// ## Unbillable work
+
+// What these invoices wrote off, and what will go on waiting until someone does something.
+fn unbillable_section(
+  issued: [Invoice],
+  items: [Item],
+  contracts: Map<Text, Contract>,
+  through: time.Date,
+) -> Text {
+  var rows = List<List<Text>>()
+  for invoice in issued {
+    for line in invoice.lines {
+      if line.written_off_minutes <= 0 { continue }
+      reason = if line.work.billable {
+        "written off: over the cap"
+      } else {
+        "written off: not billable"
+      }
+
+      rows.push(work_row(invoice.contract, line.entry, line.work, line.written_off_minutes, reason))
+    }
+  }
+
+  for item in items {
+    entry = item.entry
+    if item.waiting() > 0 and why_stuck(item, contracts, through) is some(reason) {
+      rows.push(
+        work_row(
+          entry.contract else "(none)",
+          entry.id,
+          entry.work,
+          item.waiting(),
+          "waiting: {reason}",
+        )
+      )
+    }
+  }
+
+  rows.sort()
+  section(
+    "Unbillable work",
+    ["Contract", "Date", "Entry", "Person", "Role", ">Time", "Reason"],
+    rows,
+  )
+}
+
+// Returns none for work that a later run will bill as things stand.
+fn why_stuck(item: Item, contracts: Map<Text, Contract>, through: time.Date) -> Text? {
+  id = item.entry.contract else return "it has no contract"
+  contract = contracts.get(id) else return "there's no such contract"
+  match item.outlook(contract, through) {
+    :blocked(:no_rate) => "no clear rate for this role and date"
+    :blocked(:on_other_contract) => "its old contract hasn't credited it yet"
+    :blocked(:after_period) | :due(_) => none
+  }
+}
+
+fn work_row(contract: Str, entry: Str, work: Work, minutes: Int, reason: Str) -> List<Text> {
+  [contract, "{work.date}", entry, work.person, work.role, hours(minutes), reason]
+}
+
+// ## Layout
+
+// A heading that begins with > is for a column that's aligned to the right.
+fn section(title: Str, headings: [Str], rows: [List<Text>]) -> Text {
+  if rows.is_empty() { return "{title}: none\n" }
+  alignments =
+    headings.map(heading => if heading.starts_with(">") { Align.right } else { Align.left })
+  top: List<Text> = headings.map(heading => Text(heading.trim_prefix(">")))
+  "{title}\n{unicode.format_table([top] + rows, alignments)}"
+}
+
+fn hours(minutes: Int) -> Text {
+  sign = if minutes < 0 { "-" } else { "" }
+  "{sign}{minutes.abs() / 60}:{(minutes.abs() % 60).zero_pad(2)}"
+}
+
+type Amount = Decimal(2)
+
+fn amount(cents: Int) -> Text { Amount.units(cents).text().with_commas() }

@@ -1,0 +1,67 @@
+import ./entries { Entry }
+import ./samples { acme, day, entry, issued, line }
+
+fn summary_of(entries: [Entry], invoices: [Invoice], contract: Contract = acme()) -> Text {
+  summary(Books { contracts: [contract], entries, invoices }, invoices, day("2027-02-28"))
+}
+
+test hours {
+  0    => "0:00"
+  605  => "10:05"
+  -20  => "-0:20"
+  -125 => "-2:05"
+}
+
+test amount {
+  -5        => "-0.05"
+  12_345_60 => "12,345.60"
+}
+
+test "with no work, there's nothing to report" {
+  expect summary_of([], [])
+    == "Invoices: none\n\nApproved time to date: none\n\nUnbillable work: none\n"
+}
+
+test "the desk sees each invoice, where all approved time is, and what can't be billed" {
+  entries = [
+    entry("e1", 120),
+    entry("e2", 45, role: "designer"),
+    entry("e3", 30, "2027-03-05"),
+    Entry { ..entry("e4", 10), contract: none },
+    Entry { ..entry("e5", 20), contract: "typo" },
+    Entry { ..entry("e6", 500), status: :submitted },
+  ]
+  invoice = Invoice {
+    ..issued([line("e1", prepaid: 30, billed: 70, written_off: 20)]),
+    number: "INV-1",
+  }
+
+  expect summary_of(entries, [invoice], Contract {
+    ..acme(),
+    prepaid_minutes: 30,
+    cap_cents: 70_00,
+  }) == """
+    Invoices
+    Invoice  Contract  Client    Billed  Prepaid  Written off  Total
+    INV-1    acme      Acme Ltd    1:10     0:30         0:20  70.00
+
+    Approved time to date
+    Contract  Billed  Prepaid  Written off  Waiting  Net charges    Cap
+    (none)      0:00     0:00         0:00     0:10
+    acme        1:10     0:30         0:20     1:15        70.00  70.00
+    typo        0:00     0:00         0:00     0:20
+
+    Unbillable work
+    Contract  Date        Entry  Person  Role       Time  Reason
+    (none)    2027-01-10  e4     Ann     developer  0:10  waiting: it has no contract
+    acme      2027-01-10  e1     Ann     developer  0:20  written off: over the cap
+    acme      2027-01-10  e2     Ann     designer   0:45  waiting: no clear rate for this role and date
+    typo      2027-01-10  e5     Ann     developer  0:20  waiting: there's no such contract
+
+    """
+}
+
+test "a name can't send commands to the desk's terminal" {
+  text = summary_of([entry("e1", 5, role: "\u{1b}[2J")], [])
+  expect text.contains("[2J") and not text.contains("\u{1b}")
+}
