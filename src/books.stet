@@ -46,3 +46,18 @@ pub fn Books.bills(self, through: time.Date) -> List<Bill> {
 
   planned
 }
+
+// The contracts that entries on these invoices have moved to.
+pub fn Books.contracts_receiving(self, issued: [Invoice]) -> Set<Text> {
+  current = Map.of(@entries, entry => (entry.id, entry.contract))
+  var receivers = Set<Text>()
+  for invoice in issued {
+    for line in invoice.lines {
+      if current.get(line.entry) is some(some(contract)) and contract != invoice.contract {
+        receivers.add(contract)
+      }
+    }
+  }
+
+  receivers
+}

@@ -200,6 +200,14 @@ fn FakeServices.check_issued(self, invoice: Invoice) {
     and Set.of(held.entries.map(entry => entry.id))
       == Set.of(invoice.lines.map(line => Text(line.entry)))
   expect invoice.total_cents == invoice.lines.sum(line => line.cents)
+
+  // No minute is charged to two contracts at once.
+  elsewhere =
+    @issued().filter(other => other.contract != invoice.contract).flat_map(other => other.lines)
+  for line in invoice.lines {
+    expect elsewhere.filter(other => other.entry == line.entry).sum(other => other.minutes()) == 0
+  }
+
   if @contracts.get(invoice.contract)?.cap_cents is some(cap) and invoice.total_cents > 0 {
     expect @net_cents(invoice.contract) <= cap
   }

@@ -124,6 +124,47 @@ test "nothing is billed if the invoice service has forgotten an invoice" {
   })
 }
 
+// ## Entries that move
+
+// Acme was invoiced for e1 and Bolt for e2, and each turns out to be the other's.
+fn with_swapped_entries(story: fn()) {
+  with_services(() => {
+    Peers.put_contract(Contract { ..acme(), id: "bolt" })
+    Peers.put_entry(entry("e1", 60))
+    Peers.put_entry(Entry { ..entry("e2", 25), contract: "bolt" })
+    expect run_command("").exit_code == 0
+    Peers.put_entry(Entry { ..entry("e1", 60), contract: "bolt" })
+    Peers.put_entry(entry("e2", 25))
+    story()
+  })
+}
+
+test "one run credits a moved entry's old contract, and then charges its new one" {
+  with_swapped_entries(() => {
+    expect run_command("").exit_code == 0
+    expect Peers.issued()[2..].map(invoice => "{invoice.contract} {invoice.total_cents}")
+      == ["acme -6000", "bolt -2500", "acme 2500", "bolt 6000"]
+  })
+}
+
+test "a moved entry waits for as long as its credit fails" {
+  with_swapped_entries(() => {
+    Peers.set_mishap("acme", :refused)
+    run = run_command("")
+    expect run.exit_code == 1 and run.stdout.contains("its old contract hasn't credited it yet")
+    expect Peers.net_cents("acme") == 60_00 and Peers.net_cents("bolt") == 0
+  })
+}
+
+test "whatever fails, a moved entry ends up charged to its new contract alone" {
+  with_swapped_entries(() => {
+    run = simulate(() => run_command(""))
+    if run.exit_code == 0 { expect Peers.issued().size == 6 }
+    expect run_command("").exit_code == 0
+    expect Peers.net_cents("acme") == 25_00 and Peers.net_cents("bolt") == 60_00
+  })
+}
+
 // ## Failures and races
 
 // Acme has been invoiced for 60 minutes, which have since been cut to 40, and has 100 new ones.

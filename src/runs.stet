@@ -2,8 +2,10 @@
 import time
 import uuid
 import ./billing { Outcome }
+import ./bills { Bill }
 import ./books { Books, Services, Unreadable }
 import ./invoices { Invoice }
+import ./ledger { Discrepancy }
 
 // `books` includes the invoices in `issued`. `is_finished` is false if something was logged that
 // needs another run.
@@ -18,11 +20,37 @@ pub fn bill_all(services: Services, through: time.Date) -> Report {
   var report = Report {}
   report.settle_leftovers(services)
   report.books = Books.read(services)
-  for bill in report.books.bills(through) {
-    report.record(bill.contract.id, billing.send(services, bill, "{uuid.v4(Random.bytes(16))}"))
+  planned = report.books.bills(through)
+  report.send_all(services, planned)
+
+  // An entry that moved can be charged to its new contract now that the old one has credited it.
+  // Marking it changed its revision, so everything has to be read again.
+  receivers = report.books.contracts_receiving(report.issued)
+  if not receivers.is_empty() {
+    report.bill_again(services, receivers, through) catch failure {
+      why: LogLine = match failure {
+        Unreadable(e) => e.reason
+        Discrepancy(e) => "{e}"
+      }
+
+      for contract in receivers { report.give_up(contract, why) }
+    }
   }
 
   report
+}
+
+fn Report.bill_again(edit self, services: Services, contracts: Set<Text>, through: time.Date) {
+  books = Books.read(services)
+  planned = books.bills(through).filter(bill => contracts.has(bill.contract.id))
+  @books = books
+  @send_all(services, planned)
+}
+
+fn Report.send_all(edit self, services: Services, planned: [Bill]) {
+  for bill in planned {
+    @record(bill.contract.id, billing.send(services, bill, "{uuid.v4(Random.bytes(16))}"))
+  }
 }
 
 // An open claim is from a run that was cut short, or one that's still at work. There's no need to
