@@ -1,10 +1,12 @@
-// timebill [--through DATE]
+// timebill [--through DATE] [--dry-run]
 //
 // Turns the approved hours on the time service into invoices on the invoice service. TIME_URL and
 // INVOICE_URL say where they are, and TIME_TOKEN and INVOICE_TOKEN are their tokens.
 import cli
 import io
 import time
+import ./api
+import ./billing
 import ./books { Services, Unreadable }
 import ./invoice_service { InvoiceService }
 import ./ledger { Discrepancy }
@@ -15,9 +17,14 @@ import ./time_service { TimeService }
 // Turns approved hours into invoices.
 data Options {
   through: time.Date?,  // bill work up to this day, and not up to today in UTC
+  dry_run: Bool,        // print the summary, but change nothing
 }
 
 Options is cli.Cli { through as "--through DATE" }
+
+// The claims on `api.write` and `billing.send` would mean little if there were other ways out.
+claim never uses network except [api.get, api.write]
+claim never uses InvoiceService.issue except [billing.send]
 
 const unfinished: u8 = 1
 const bad_setting: u8 = 2
@@ -27,12 +34,18 @@ fn connect() -> Services {
   Services { timesheets: TimeService.from_env(), invoicing: InvoiceService.from_env() }
 }
 
+fn run(services: Services, through: time.Date, is_dry_run: Bool) -> runs.Report {
+  claim if is_dry_run { api.write never called }
+
+  if is_dry_run { runs.preview(services, through) } else { runs.bill_all(services, through) }
+}
+
 fn main() -> u8 {
   options = cli.read<Options>("timebill") catch e { return cli.report(e) }
   services = connect() catch e { return io.report(bad_setting, "timebill: {e}") }
   through = options.through else time.date(Clock.now())
 
-  report = runs.bill_all(services, through) catch failure {
+  report = run(services, through, options.dry_run) catch failure {
     return match failure {
       Unreadable(e) => io.report(nothing_billed, "timebill: {e.reason}")
       Discrepancy(e) => io.report(nothing_billed, "timebill: {e}")
@@ -43,7 +56,8 @@ fn main() -> u8 {
     return io.report(unfinished, "timebill: {e}")
   }
 
-  io.write_stdout(text) catch e {
+  notice = if options.dry_run { "This is a dry run, so nothing was changed.\n\n" } else { "" }
+  io.write_stdout(notice + text) catch e {
     return io.report(unfinished, "timebill: the summary was lost: {e}")
   }
 

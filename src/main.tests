@@ -3,7 +3,8 @@ import json
 import sim
 import tasks
 import server/scenarios {
-  Behavior, CommandResult, PeerResponse, Peers, run_command, set_peer, set_peer_behavior, wait,
+  Behavior, CommandResult, PeerResponse, Peers, checkpoint, run_command, set_peer,
+  set_peer_behavior, wait,
 }
 import ./contracts { Contract }
 import ./entries { Entry, Work }
@@ -144,6 +145,19 @@ test "one run credits a moved entry's old contract, and then charges its new one
     expect run_command("").exit_code == 0
     expect Peers.issued()[2..].map(invoice => "{invoice.contract} {invoice.total_cents}")
       == ["acme -6000", "bolt -2500", "acme 2500", "bolt 6000"]
+  })
+}
+
+test "a dry run changes nothing, and prints what the real run goes on to do" {
+  with_swapped_entries(() => {
+    since = checkpoint()
+    dry = run_command("--dry-run")
+    expect dry.exit_code == 0 and dry.stdout.starts_with("This is a dry run")
+    expect since.outgoing_calls("POST").is_empty() and since.outgoing_calls("PUT").is_empty()
+
+    real = run_command("")
+    expect dry.stdout.count("(planned)") == 4
+    expect dry.stdout.cut_text("Approved").1 == real.stdout.cut_text("Approved").1
   })
 }
 

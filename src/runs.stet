@@ -1,6 +1,7 @@
 // One run of the command, over all of the contracts.
 import time
 import uuid
+import ./api
 import ./billing { Outcome }
 import ./bills { Bill }
 import ./books { Books, Services, Unreadable }
@@ -13,6 +14,31 @@ pub data Report {
   books: Books = Books { contracts: [], entries: [], invoices: [] },
   issued: List<Invoice> = [],
   is_finished: Bool = true,
+}
+
+// What `bill_all` would do if nothing failed.
+pub fn preview(services: Services, through: time.Date) -> Report {
+  claim api.write never called
+
+  var report = Report { books: Books.read(services) }
+  for _ in 0..2 {  // The second round is for entries that moved.
+    planned = report.books.bills(through)
+    for bill in planned { report.record(bill.contract.id, :billed(as_if_issued(bill))) }
+  }
+
+  report
+}
+
+fn as_if_issued(bill: Bill) -> Invoice {
+  Invoice {
+    reference: "(planned)",
+    version: 0,
+    status: :issued,
+    contract: bill.contract.id,
+    client: bill.contract.client,
+    lines: bill.lines,
+    total_cents: bill.total_cents(),
+  }
 }
 
 // Fails only before it has issued anything.
