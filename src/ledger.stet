@@ -12,7 +12,7 @@ pub data Position { contract: ContractId, work: Work, rate: HourlyCents, split: 
 // How much of its cap and its prepaid hours a contract has used.
 pub data Usage { net_cents: Int = 0, prepaid_minutes: Int = 0 }
 
-pub type Ledger { positions: Map<EntryId, Position>, usages: Map<ContractId, Usage> }
+pub type Ledger { pub readonly positions: Map<EntryId, Position>, usages: Map<ContractId, Usage> }
 
 // Records that this program can't have made. Billing on top of them could charge a client twice.
 pub type Discrepancy = unbalanced(entry: Text) | not_invoiced(entry: Text, invoice: Text)

@@ -47,6 +47,8 @@ test "the summary shows the books as the run left them" {
         Contract  Date        Entry  Person  Role       Time  Reason
         acme      2027-01-10  e2     Ann     developer  0:15  written off: not billable
 
+        Needs attention: none
+
         """,
     }
   })

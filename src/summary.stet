@@ -17,6 +17,7 @@ pub fn summary(books: Books, issued: [Invoice], through: time.Date) -> Text {
     invoices_section(issued),
     time_section(items, contracts, invoiced),
     unbillable_section(issued, items, contracts, through),
+    attention_section(items, books.contracts, invoiced),
   ].join("\n")
 }
 
@@ -143,6 +144,42 @@ fn why_stuck(item: Item, contracts: Map<Text, Contract>, through: time.Date) -> 
 
 fn work_row(contract: Str, entry: Str, work: Work, minutes: Int, reason: Str) -> List<Text> {
   [contract, "{work.date}", entry, work.person, work.role, hours(minutes), reason]
+}
+
+// ## What a person should look into
+
+fn attention_section(items: [Item], contracts: [Contract], invoiced: Ledger) -> Text {
+  var rows = List<List<Text>>()
+  for contract in contracts {
+    used = invoiced.usage(contract.id)
+    if contract.cap_cents is some(cap) and used.net_cents > cap {
+      rows.push([contract.id, "net charges are {amount(used.net_cents - cap)} above the cap"])
+    }
+
+    if used.prepaid_minutes > contract.prepaid_minutes {
+      excess = used.prepaid_minutes - contract.prepaid_minutes
+      rows.push([contract.id, "{hours(excess)} more prepaid time was used than the contract has"])
+    }
+  }
+
+  for item in items {
+    if item.position is some(position) and item.credit() is not none {
+      rows.push([position.contract, "entry {item.entry.id} is still owed a credit"])
+    }
+  }
+
+  listed = Set.of(items.map(item => item.entry.id))
+  for id, position in invoiced.positions {
+    if not listed.has(id) {
+      rows.push([
+        position.contract,
+        "entry {id} was invoiced, but the time service doesn't list it",
+      ])
+    }
+  }
+
+  rows.sort()
+  section("Needs attention", ["Contract", "Problem"], rows)
 }
 
 // ## Layout

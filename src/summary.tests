@@ -19,7 +19,7 @@ test amount {
 
 test "with no work, there's nothing to report" {
   expect summary_of([], [])
-    == "Invoices: none\n\nApproved time to date: none\n\nUnbillable work: none\n"
+    == "Invoices: none\n\nApproved time to date: none\n\nUnbillable work: none\n\nNeeds attention: none\n"
 }
 
 test "the desk sees each invoice, where all approved time is, and what can't be billed" {
@@ -58,7 +58,23 @@ test "the desk sees each invoice, where all approved time is, and what can't be 
     acme      2027-01-10  e2     Ann     designer   0:45  waiting: no clear rate for this role and date
     typo      2027-01-10  e5     Ann     developer  0:20  waiting: there's no such contract
 
+    Needs attention: none
+
     """
+}
+
+test "the desk is told of lowered limits, credits that are owed and entries that vanished" {
+  invoice = issued([line("e1", prepaid: 30, billed: 70), line("e2", billed: 5)])
+  lowered = Contract { ..acme(), prepaid_minutes: 20, cap_cents: 50_00 }
+  expect summary_of([entry("e1", 90)], [invoice], lowered).ends_with("""
+    Needs attention
+    Contract  Problem
+    acme      0:10 more prepaid time was used than the contract has
+    acme      entry e1 is still owed a credit
+    acme      entry e2 was invoiced, but the time service doesn't list it
+    acme      net charges are 25.00 above the cap
+
+    """)
 }
 
 test "a name can't send commands to the desk's terminal" {
