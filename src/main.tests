@@ -274,3 +274,21 @@ test "an edit made during a run is billed by that run or the next" {
     expect run_command("").exit_code == 0 and Peers.net_cents("acme") == 60_00
   })
 }
+
+test "a run gives up on a service that stops answering, and the next one catches up" {
+  with_services(() => {
+    for n in 1..=5 {
+      Peers.put_contract(Contract { ..acme(), id: "c{n}" })
+      Peers.put_entry(Entry { ..entry("e{n}", 10), contract: "c{n}" })
+    }
+
+    set_peer_behavior("invoice", Behavior { path: "/invoices/", response: :stall })
+    run = run_command("")
+    expect run.exit_code == 1 and run.stderr.count("not tried") == 2
+    expect Peers.open_claims.size == 3
+
+    set_peer("invoice", :ok)
+    expect run_command("").exit_code == 0
+    expect Peers.issued().size == 5 and Peers.open_claims.is_empty()
+  })
+}

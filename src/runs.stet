@@ -8,6 +8,10 @@ import ./books { Books, Services, Unreadable }
 import ./invoices { Invoice }
 import ./ledger { Discrepancy }
 
+// One contract's trouble doesn't hold up the others. But after this many in a row are left with
+// open claims, going on would only wait out the same timeouts for each of the rest.
+const outage_after = 3
+
 // `books` includes the invoices in `issued`. `is_finished` is false if something was logged that
 // needs another run.
 pub data Report {
@@ -74,8 +78,21 @@ fn Report.bill_again(edit self, services: Services, contracts: Set<Text>, throug
 }
 
 fn Report.send_all(edit self, services: Services, planned: [Bill]) {
+  var unsettled_in_a_row = 0
   for bill in planned {
-    @record(bill.contract.id, billing.send(services, bill, "{uuid.v4(Random.bytes(16))}"))
+    if unsettled_in_a_row == outage_after {
+      @give_up(bill.contract.id, "not tried, since a service seems to be down")
+      continue
+    }
+
+    outcome = billing.send(services, bill, "{uuid.v4(Random.bytes(16))}")
+    unsettled_in_a_row = if outcome is :unmarked(_, _) | :unsettled(_) {
+      unsettled_in_a_row + 1
+    } else {
+      0
+    }
+
+    @record(bill.contract.id, outcome)
   }
 }
 
