@@ -6,10 +6,11 @@ import server/scenarios {
   Behavior, CommandResult, PeerResponse, Peers, checkpoint, run_command, set_peer,
   set_peer_behavior, wait,
 }
-import ./contracts { Contract }
-import ./entries { Entry, Work }
+import ./contracts { Contract, Rate }
+import ./entries { Entry, Status, Work }
 import ./fake_services { FakeServices, Mishap, addresses }
-import ./samples { acme, entry, line, work }
+import ./model { Minute, Model }
+import ./samples { acme, day, entry, line, work }
 
 with scenarios, Peers = FakeServices.new()
 
@@ -290,5 +291,103 @@ test "a run gives up on a service that stops answering, and the next one catches
     set_peer("invoice", :ok)
     expect run_command("").exit_code == 0
     expect Peers.issued().size == 5 and Peers.open_claims.is_empty()
+  })
+}
+
+// ## Against a model
+
+type Id = e1 | e2 | e3
+type Client = acme | bolt
+type Role = developer | lead | trainee | designer  // A trainee is free, and a designer has no rate.
+type Few = Int where 0 <= it <= 20
+
+table Day  | text: Str {
+  january  | "2027-01-10"
+  february | "2027-02-10"
+  march    | "2027-03-10"
+}
+
+type Step =
+  | record(Id, Client, Day, Role, minutes: Few)
+  | resize(Id, minutes: Few)
+  | review(Id, Status)
+  | mark_billable(Id, Bool)
+  | set_terms(Client, prepaid: Few, cap: Few?, lead_rate: Few)
+
+// Each month is some edits, and then a run through one of the days.
+type Month { steps: List<Step>, through: Day } where steps.size <= 6
+type Months = List<Month> where it.size <= 6
+
+fn apply(step: Step) {
+  match step {
+    :record(id, client, date, role, minutes) => Peers.put_entry(Entry {
+      ..entry(id.name, minutes, date.text, role.name),
+      contract: client.name,
+    })
+    :resize(id, minutes) => Peers.put_entry(Entry { ..recorded(id), minutes })
+    :review(id, status) => Peers.put_entry(Entry { ..recorded(id), status })
+    :mark_billable(id, billable) =>
+      Peers.put_entry(Entry { ..recorded(id), work: Work { ..recorded(id).work, billable } })
+    :set_terms(client, prepaid_minutes, cap, lead_rate) => {
+      var contract = Contract {
+        ..acme(),
+        id: client.name,
+        prepaid_minutes,
+        cap_cents: cap.map(n => n * 1_11),
+      }
+
+      contract.rates.push(Rate { role: "trainee", from: day("2027-01-01"), hourly_cents: 0 })
+      contract.rates.push(Rate {
+        role: "lead",
+        from: day("2027-02-01"),
+        hourly_cents: lead_rate * 7_01,
+      })
+
+      Peers.put_contract(contract)
+    }
+  }
+}
+
+fn recorded(id: Id) -> Entry {
+  Peers.entries.get(id.name) else panic("every story begins with all three")
+}
+
+fn expect_invoices_to_match(expected: Model) {
+  for client in Client.all {
+    expect Peers.net_cents(client.name) == expected.net_cents(client.name)
+    all_lines = Peers.issued()
+      .filter(invoice => invoice.contract == client.name)
+      .flat_map(invoice => invoice.lines)
+    for id in Id.all {
+      lines = all_lines.filter(one => one.entry == id.name)
+      counts = [Minute.prepaid, :billed, :written_off].map(
+        kind => if expected.invoiced.get(id.name) is some(held) and held.contract == client.name {
+          held.count(kind)
+        } else {
+          0
+        }
+      )
+      expect lines.sum(one => one.prepaid_minutes) == counts[0]
+      expect lines.sum(one => one.billed_minutes) == counts[1]
+      expect lines.sum(one => one.written_off_minutes) == counts[2]
+    }
+  }
+}
+
+test "the invoices agree with a model that goes a minute at a time" (months: Months) {
+  with_services(() => {
+    apply(:set_terms(:acme, 5, 18, 9))
+    apply(:set_terms(:bolt, 0, none, 9))
+    apply(:record(:e1, :acme, :january, :lead, 10))
+    apply(:record(:e2, :acme, :february, :developer, 10))
+    apply(:record(:e3, :bolt, :february, :lead, 10))
+
+    var expected = Model {}
+    for month in months {
+      for step in month.steps { apply(step) }
+      expected.run(Peers.contracts, Peers.entries.values(), month.through.text)
+      expect run_command("--through {month.through.text}").exit_code == 0
+      expect_invoices_to_match(expected)
+    }
   })
 }

@@ -1,0 +1,87 @@
+// A slow model of the billing rules, which goes a minute at a time. It calls none of the program's
+// code, and has to stay that way.
+import ./contracts { Contract }
+import ./entries { Entry, Work }
+
+pub type Minute = written_off | billed | prepaid  // in the order that they're taken back
+
+pub data Invoiced { contract: Text, work: Work, hourly_cents: Int, minutes: List<Minute> }
+pub data Model { invoiced: Map<Text, Invoiced> = Map() }
+
+pub fn Invoiced.count(self, kind: Minute) -> Int { @minutes.count(minute => minute == kind) }
+
+pub fn Invoiced.cents(self) -> Int {
+  @hourly_cents.mul_div(@count(:billed), 60, :half_up) else panic("the tests' amounts are small")
+}
+
+pub fn Model.net_cents(self, contract: Str) -> Int {
+  @invoiced.values().sum(held => if held.contract == contract { held.cents() } else { 0 })
+}
+
+fn Model.prepaid_minutes(self, contract: Str) -> Int {
+  @invoiced.values().sum(held => if held.contract == contract { held.count(:prepaid) } else { 0 })
+}
+
+// Credits come first. Then work is charged from the oldest, and work that moved is charged last.
+pub fn Model.run(edit self, contracts: Map<Text, Contract>, entries: [Entry], through: Str) {
+  in_order = entries.sorted_by(
+    entry => (
+      @invoiced.get(entry.id) is some(held) and entry.contract != held.contract,
+      "{entry.work.date}",
+      Text(entry.id),
+    )
+  )
+  for entry in in_order { @credit(entry) }
+  for entry in in_order {
+    contract = contracts.get(entry.contract else continue) else continue
+    if entry.status is :approved and "{entry.work.date}" <= through { @charge(entry, contract) }
+  }
+}
+
+fn Model.credit(edit self, entry: Entry) {
+  if entry.status is :submitted { return }
+  edit held = @invoiced.get(entry.id) else return
+  is_same =
+    entry.status is :approved and entry.contract == held.contract and entry.work == held.work
+  held.minutes.sort_by(minute => -Int(minute))
+  held.minutes.truncate(if is_same { entry.minutes } else { 0 })
+  if held.minutes.is_empty() { _ = @invoiced.swap_remove(entry.id) }
+}
+
+fn Model.charge(edit self, entry: Entry, contract: Contract) {
+  if entry.minutes == 0 { return }
+  if not @invoiced.has(entry.id) {
+    rates = contract.rates
+      .filter(rate => rate.role == entry.work.role and rate.from <= entry.work.date)
+      .sorted_by(rate => rate.from)
+    hourly_cents = if entry.work.billable { rates.last()?.hourly_cents else return } else { 0 }
+    @invoiced[entry.id] = Invoiced {
+      contract: contract.id,
+      work: entry.work,
+      hourly_cents,
+      minutes: [],
+    }
+  }
+
+  loop {
+    var held = copy @invoiced.get(entry.id) else panic("it was just added")
+    if held.minutes.size == entry.minutes { return }
+
+    cost = Invoiced { ..held, minutes: held.minutes + [Minute.billed] }.cents() - held.cents()
+    passes_cap =
+      contract.cap_cents is some(cap) and cost > 0 and @net_cents(contract.id) + cost > cap
+    has_prepaid = held.hourly_cents > 0 and @prepaid_minutes(contract.id) < contract.prepaid_minutes
+    held.minutes.push(
+      if not entry.work.billable {
+        :written_off
+      } else if has_prepaid {
+        :prepaid
+      } else if passes_cap {
+        :written_off
+      } else {
+        :billed
+      }
+    )
+    @invoiced[entry.id] = held
+  }
+}
