@@ -19,6 +19,7 @@ pub type Outcome =
 // `reference` has to be one that was never used before.
 pub fn send(services: Services, bill: Bill, reference: Str) -> Outcome {
   claim InvoiceService.issue.calls.size <= 1
+  claim before TimeService.release(_, discarded) { discarded.reference == reference }
   claim before TimeService.mark_billed(_, issued) { is_issued_as(issued.invoice, reference) }
   claim before InvoiceService.issue(_, verified) {
     verified.draft.reference == reference

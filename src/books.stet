@@ -34,6 +34,15 @@ pub fn Books.read(services: Services) -> Books {
 
 // A bill for each contract that has something to charge, credit or write off.
 pub fn Books.bills(self, through: time.Date) -> List<Bill> {
+  // Each bill's limits are measured from all that has been issued for its contract.
+  claim if succeeds {
+    every bill in result {
+      @contracts.has(bill.contract)
+        and bill.used.net_cents == ledger.net_charges(@invoices, bill.contract.id)
+        and bill.used.prepaid_minutes == ledger.prepaid_used(@invoices, bill.contract.id)
+    }
+  }
+
   invoiced = Ledger.of(@invoices)
   by_home = items_of(@entries, invoiced).group_by(item => item.home())
 

@@ -63,6 +63,8 @@ pub fn InvoiceService.issue(self, verified: Verified) -> Issued {
 
 // Finds the issued invoice with this reference, or else sees to it that there never will be one.
 pub fn InvoiceService.fate(self, reference: Str) -> Fate {
+  claim if succeeds and result is :discarded(_) { api.write returned _ }
+
   if @find_issued(reference) is some(issued) { return :issued(issued) }
 
   _ = api.write(@client, "POST", "/invoices/{reference}/discard", `{}`, :repeatable) catch e {

@@ -26,6 +26,17 @@ pub fn Item.invoiced(self) -> Split { @position?.split else Split {} }
 
 // The part of what was invoiced that the entry still supports.
 pub fn Item.kept(self) -> Split {
+  // An entry that hasn't changed keeps it all, so none of it is invoiced again.
+  claim if @position is some(position)
+      and @entry.status is :approved
+      and @entry.contract == position.contract
+      and @entry.work == position.work
+      and @entry.minutes == position.split.minutes() {
+    result == position.split
+  }
+
+  claim if @entry.status is :rejected | :deleted { result.minutes() == 0 }
+
   position = @position else return Split {}
   match @entry.status {
     :submitted => position.split  // An edit doesn't count until it's approved.
@@ -107,6 +118,23 @@ pub fn Item.charge(self, contract: Contract, through: time.Date, left: Allowance
       and line.prepaid_minutes <= left.prepaid_minutes
       and line.cents >= 0
       and (left.cents is none or left.cents is some(cents) and line.cents <= cents)
+  }
+
+  claim if result is some(line) {
+    line.cents
+      == price(@kept().billed + line.billed_minutes, line.hourly_cents)
+        - price(@kept().billed, line.hourly_cents)
+  }
+
+  // New work that's approved, in the period and has a rate is charged at that rate.
+  claim if @position is none
+      and @entry.status is :approved
+      and @entry.minutes > 0
+      and @entry.contract == contract.id
+      and @entry.work.billable
+      and @entry.work.date <= through
+      and contract.rate_for(@entry.work.role, @entry.work.date) is some(rate) {
+    result is some(line) and line.hourly_cents == rate and line.minutes() == @entry.minutes
   }
 
   claim if result is some(line) and line.cents > 0 { line.prepaid_minutes == left.prepaid_minutes }

@@ -32,6 +32,7 @@ pub fn Ledger.of(invoices: [Invoice]) -> Ledger {
   claim if succeeds {
     every contract: ContractId {
       result.usage(contract).net_cents == net_charges(invoices, contract)
+        and result.usage(contract).prepaid_minutes == prepaid_used(invoices, contract)
     }
   }
 
@@ -41,6 +42,14 @@ pub fn Ledger.of(invoices: [Invoice]) -> Ledger {
 pub spec fn net_charges(invoices: [Invoice], contract: Str) -> Int {
   invoices.sum(invoice => if invoice.status is :issued and invoice.contract == contract {
     invoice.total_cents
+  } else {
+    0
+  })
+}
+
+pub spec fn prepaid_used(invoices: [Invoice], contract: Str) -> Int {
+  invoices.sum(invoice => if invoice.status is :issued and invoice.contract == contract {
+    invoice.lines.sum(line => line.prepaid_minutes)
   } else {
     0
   })
