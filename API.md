@@ -2,7 +2,7 @@
 
 Both speak JSON, and take `Authorization: Bearer TOKEN`. Money is in cents, of one currency and before tax. Unknown fields are ignored. A read has to show every write that was acknowledged before it.
 
-A list comes in pages, as `{"items": [...], "next": "CURSOR"}`. The next page is at `?after=CURSOR`, and the last has no `next`.
+A list comes in pages, as `{"items": [...], "next": "CURSOR"}`. The next page is at `?after=CURSOR`, and the last has no `next`. A response may be up to 512 MiB.
 
 ## The time service
 

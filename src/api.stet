@@ -1,17 +1,19 @@
 // What calls to the two services have in common.
 import error
 import json { Json }
-import system
 import web
+
+// This has room for an invoice of two million lines. With no limit, a damaged length header could
+// take all of the memory.
+const max_body = 512 << 20
 
 // A call that isn't safe to repeat is only sent again if it's known not to have been carried out.
 pub fn patient(client: web.Client) -> web.Client {
   web.Client { ..client, timeout: 1m, retry: web.Retry { max_attempts: 3, first_delay: 1s } }
 }
 
-// An invoice may have any number of lines, so a response has no size limit.
 pub fn get<T: Json + Owned>(client: web.Client, path: Url) -> T {
-  client.request(path, web.Request { max_body: system.no_limit }).parse_json<T>()
+  client.request(path, web.Request { max_body }).parse_json<T>()
 }
 
 // Every call that changes anything goes through here.
@@ -22,7 +24,7 @@ pub fn write(
   body: Str,
   effect: web.Effect,
 ) -> web.Response {
-  client.request(path, web.Request { method, body: :json(body), effect, max_body: system.no_limit })
+  client.request(path, web.Request { method, body: :json(body), effect, max_body })
 }
 
 // Whether the service refused the call's last attempt with 409.
