@@ -16,6 +16,7 @@ pub shared type FakeServices {
   pub entries: Map<Text, Entry> = Map(),
   pub invoices: Map<Text, Invoice> = Map(),
   pub open_claims: Map<Text, NewClaim> = Map(),
+  garbled_reply: Text? = none,  // sent in place of an invoice that has just been issued
   claimed: Set<Text> = Set(),
   discarded: Set<Text> = Set(),
   asked_to_issue: Set<Text> = Set(),
@@ -59,6 +60,8 @@ pub fn FakeServices.set_mishap(edit self, contract: Str, mishap: Mishap?) {
     _ = @mishaps.swap_remove(contract)
   }
 }
+
+pub fn FakeServices.garble_issue_reply(edit self, body: Str) { @garbled_reply = body }
 
 pub fn FakeServices.issued(self) -> List<Invoice> {
   @invoices.values().filter(invoice => invoice.status is :issued)
@@ -192,7 +195,7 @@ fn FakeServices.issue(edit self, reference: Str, version: Int) -> FakeResponse {
   invoice = Invoice { ..invoice, status: :issued, version: version + 1, number }
   issued = copy invoice
   @check_issued(issued)
-  FakeResponse { body: json.encode(issued) }
+  FakeResponse { body: @garbled_reply else json.encode(issued) }
 }
 
 fn FakeServices.check_issued(self, invoice: Invoice) {

@@ -128,6 +128,18 @@ test "nothing is billed if the invoice service has forgotten an invoice" {
   })
 }
 
+test "nothing is billed on top of invoices that don't add up" {
+  with_services(() => {
+    Peers.put_entry(entry("e1", 10))
+    body = `{"items":[` + json.encode(samples.issued([line("e1", billed: -10)])) + "]}"
+    set_peer_behavior("invoice", Behavior { body })
+    expect run_command("") == CommandResult {
+      exit_code: 3,
+      stderr: "timebill: the invoices' lines for entry e1 don't add up\n",
+    }
+  })
+}
+
 // ## Entries that move
 
 // Acme was invoiced for e1 and Bolt for e2, and each turns out to be the other's.
@@ -256,6 +268,17 @@ test "an invoice whose entries couldn't be marked is marked by the next run, and
     set_peer("time", :ok)
     expect run_command("").stderr
       == "timebill: contract acme: an earlier run issued INV-2, and its entries are now marked billed\n"
+    expect_next_run_to_finish()
+  })
+}
+
+test "if the reply to issuing makes no sense, the invoice is looked up and not issued again" {
+  with_work_to_correct(() => {
+    Peers.garble_issue_reply(
+      if each(true, false) { "<html>" } else { json.encode(Peers.issued()[0]) }
+    )
+    run = run_command("")
+    expect run.exit_code == 0 and run.stdout.contains("INV-2")
     expect_next_run_to_finish()
   })
 }
