@@ -43,7 +43,7 @@ Any edit to a contract or an entry raises its revision too.
             "work": {"date": "2027-01-04", "person": "Ann", "role": "developer", "billable": true}}]}
 ```
 
-Any change to an invoice raises its version.
+Any change to an invoice raises its version. An issued invoice stays in the list, and stays issued.
 
 | Call | What it does |
 |-|-|

@@ -4,9 +4,10 @@
 SPEC.md is a brief, so each of these is a decision that the owner may want to change.
 
 - **What are the two services' APIs?** None is given, so API.md defines them. Real services need an adapter that keeps the promises listed there.
-- **Is work over the cap written off, or does it wait for a higher cap?** It's written off, and stays so if the cap is raised or a later credit makes room. Only an edit to the entry has it looked at again.
+- **Is work over the cap written off, or does it wait for a higher cap?** It's written off, and stays so if the cap is raised or a later credit makes room. It's only priced again if the entry's date, person, role or contract is changed.
 - **What if a cap is lowered below what has been charged?** Nothing more is charged and the desk is told, but nothing is refunded, since a mistyped cap would then give money away for good. The same goes for prepaid hours that are lowered below what has been used.
 - **Is the cap for a client or for a contract?** For a contract, over its whole life, before tax. A client with two contracts has two caps, and gets two invoices. Prepaid hours were paid for elsewhere, so they don't count toward it.
+- **What about invoices that people make by hand?** Their totals count toward the cap, if they were issued before the run read the invoices. One that's issued during a run can't be allowed for, and nor can a cap that's lowered after the claim. Entries that are marked billed from before this program was in use need their lines on the invoice service, or it bills nothing.
 - **Does an edit count before it's approved?** No. What was invoiced stands until the edit is approved, or the entry is rejected or deleted.
 
 ## Rules that must always hold
@@ -17,3 +18,18 @@ SPEC.md is a brief, so each of these is a decision that the owner may want to ch
 5. A credit gives back just what was charged for those minutes, and never more.
 6. Only a draft that says what we worked out is issued.
 7. An entry is marked billed only if its invoice was issued, and released only if that invoice never can be, whatever crashes or runs at the same time.
+
+## Other rules
+- A contract gets one invoice in a run, and a second if an entry moved to it from another contract. It's issued even if its total is zero or negative, since it's the record of prepaid time, write-offs and credits.
+- Credits come first, and the prepaid hours and room that they free are used on the same invoice. Entries from the same day go in the order of their ids, as text.
+- An entry's price is rounded once, half a cent up. Only whole minutes are billed, so charges may stop just short of the cap.
+- An entry that gets longer has an extra line, at the rate that it was first billed at. One that gets shorter loses written-off minutes first, then billed ones, then prepaid ones.
+- An entry whose date, person, role, contract or `billable` changes is credited in full, and then billed as new work. If it moved, the new contract is charged only after the old one's credit has been issued.
+- A change to a contract's rates or prepaid hours doesn't alter what has been invoiced.
+- `--through` holds back charges, but not credits.
+- Work that isn't billable is written off, and shows on the invoice at no charge. Work at a rate of zero is billed at zero. Neither uses prepaid hours.
+- Work waits if it has no contract, no rate, or two different rates that begin on the same day. The summary lists it in every run, and lists a write-off when its invoice is issued. Neither changes the exit code.
+- An invoiced entry that the time service stops listing isn't credited, since it may only have been archived. The desk is told.
+- A record that's malformed or out of range, or that the other service contradicts, stops the whole run before it bills anything.
+- One contract's failure doesn't stop the others, but once three in a row have ended with a claim that couldn't be closed, the rest are left for the next run.
+- A call may take a minute, and is tried up to three times. A request to issue isn't repeated if it may have arrived.
