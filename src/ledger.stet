@@ -59,8 +59,12 @@ pub fn Ledger.position(self, entry: Str) -> read Position? { @positions.get(entr
 pub fn Ledger.usage(self, contract: Str) -> Usage { @usages.get(contract) else Usage {} }
 
 fn usages_of(invoices: [Invoice]) -> Map<ContractId, Usage> {
+  claim every contract: ContractId { adds_up(result, invoices, contract) }
+
   var usages = Map<ContractId, Usage>()
-  for invoice in invoices {
+  for at, invoice in invoices {
+    invariant every contract: ContractId { adds_up(usages, invoices[..at], contract) }
+
     if invoice.status is not :issued { continue }
     edit usage = usages.get_or_insert(invoice.contract, Usage {})
     usage.net_cents += invoice.total_cents
@@ -68,6 +72,12 @@ fn usages_of(invoices: [Invoice]) -> Map<ContractId, Usage> {
   }
 
   usages
+}
+
+spec fn adds_up(usages: Map<ContractId, Usage>, invoices: [Invoice], contract: Str) -> Bool {
+  usage = usages.get(contract) else Usage {}
+  usage.net_cents == net_charges(invoices, contract)
+    and usage.prepaid_minutes == prepaid_used(invoices, contract)
 }
 
 // A credit repeats these from the line that it takes back, so the two cancel out.
