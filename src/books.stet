@@ -16,6 +16,16 @@ pub data Unreadable { reason: LogLine }
 // The invoices have to be read last. Then any that's missing from them was issued after the
 // contracts and entries were read, and shows as a change to their revisions.
 pub fn Books.read(services: Services) -> Books {
+  claim before TimeService.contracts(_) { InvoiceService.invoices never called }
+  claim before TimeService.entries(_) { InvoiceService.invoices never called }
+
+  // Nothing that the services listed is left out.
+  claim if succeeds {
+    any TimeService.contracts(_) returned listed { result.contracts == listed }
+      and any TimeService.entries(_) returned listed { result.entries == listed }
+      and any InvoiceService.invoices(_) returned listed { result.invoices == listed }
+  }
+
   contracts = services.timesheets.contracts() catch e {
     fail Unreadable { reason: "can't read the contracts: {e}" }
   }

@@ -11,12 +11,25 @@ import ./time_service { NewClaim, OpenClaim }
 // Something that goes wrong with each of a contract's drafts.
 pub type Mishap = refused | line_dropped | total_changed | client_changed | edited_after_reading
 
+// The calls of a run that sends one bill.
+pub type ApiCall =
+  | list_claims
+  | list_contracts
+  | list_entries
+  | list_invoices
+  | open_claim
+  | create_draft
+  | read_draft
+  | issue
+  | mark_billed
+
 pub shared type FakeServices {
   pub contracts: Map<Text, Contract> = Map(),
   pub entries: Map<Text, Entry> = Map(),
   pub invoices: Map<Text, Invoice> = Map(),
   pub open_claims: Map<Text, NewClaim> = Map(),
   garbled_reply: Text? = none,  // sent in place of an invoice that has just been issued
+  slow_call: ApiCall? = none,
   claimed: Set<Text> = Set(),
   discarded: Set<Text> = Set(),
   asked_to_issue: Set<Text> = Set(),
@@ -37,9 +50,38 @@ pub fn addresses() -> List<Text> {
 pub FakeServices is Peers {
   fn respond(edit self, request: PeerRequest) -> FakeResponse {
     expect request.header("authorization") == "Bearer {request.peer}-token"
-    if request.peer == "time" { @time_service(request) } else { @invoice_service(request) }
+    var response = if request.peer == "time" {
+      @time_service(request)
+    } else {
+      @invoice_service(request)
+    }
+
+    if @slow_call is some(call) and is_call(request, call) {
+      @slow_call = none
+      response.delay_ms = 30_000
+    }
+
+    response
   }
 }
+
+fn is_call(request: PeerRequest, call: ApiCall) -> Bool {
+  match call {
+    :list_claims => request.route is ["GET", "claims"]
+    :list_contracts => request.route is ["GET", "contracts"]
+    :list_entries => request.route is ["GET", "entries"]
+    :list_invoices => request.route is ["GET", "invoices"]
+    :open_claim => request.route is ["PUT", "claims", _]
+    :create_draft => request.route is ["POST", "invoices"]
+    :read_draft => request.route is ["GET", "invoices", _]
+    :issue => request.route is ["POST", "invoices", _, "issue"]
+    :mark_billed => request.route is ["POST", "claims", _, "billed"]
+  }
+}
+
+// The next such call is carried out at once, but its reply takes half a minute.
+pub fn FakeServices.hold_reply(edit self, call: ApiCall) { @slow_call = call }
+pub fn FakeServices.has_held_reply(self) -> Bool { @slow_call is none }
 
 // Adds or edits a contract, as a person would.
 pub fn FakeServices.put_contract(edit self, contract: Contract) {

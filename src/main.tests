@@ -8,7 +8,7 @@ import server/scenarios {
 }
 import ./contracts { Contract, Rate }
 import ./entries { Entry, Status, Work }
-import ./fake_services { FakeServices, Mishap, addresses }
+import ./fake_services { ApiCall, FakeServices, Mishap, addresses }
 import ./model { Minute, Model }
 import ./samples { acme, day, entry, line, work }
 
@@ -314,6 +314,32 @@ test "a run gives up on a service that stops answering, and the next one catches
     set_peer("invoice", :ok)
     expect run_command("").exit_code == 0
     expect Peers.issued().size == 5 and Peers.open_claims.is_empty()
+  })
+}
+
+// ## Between two of a run's calls
+
+// Does something else while a run is waiting for the reply to this call.
+fn run_paused(call: ApiCall, arguments: Str, meanwhile: fn()) -> CommandResult {
+  Peers.hold_reply(call)
+  (run, _) = tasks.all(
+    () => run_command(arguments),
+    () => {
+      wait(5s)
+      expect Peers.has_held_reply()
+      meanwhile()
+    },
+  )
+  run
+}
+
+test "a run that's overtaken by another bills nothing twice, and finds no fault in the records" {
+  with_work_to_correct(() => {
+    call = each(ApiCall.all)
+    run = run_paused(call, "", () => { expect run_command("").exit_code == 0 })
+    has_lost_its_bill = call is :list_invoices | :open_claim | :create_draft | :read_draft
+    expect run.exit_code == if has_lost_its_bill { 1 } else { 0 }
+    expect_next_run_to_finish()
   })
 }
 
