@@ -137,10 +137,26 @@ fn positions_of(invoices: [Invoice]) -> Map<EntryId, Position> {
 // Fails if the time service remembers an invoice that the invoice service doesn't, as it would if
 // the address were wrong or an old backup had been restored.
 pub fn check_marks(entries: [Entry], invoices: [Invoice]) {
+  claim succeeds == every entry in entries {
+    if entry.invoice is some(reference) { is_on_invoice(invoices, entry.id, reference) }
+  }
+
   var invoiced = Set<(Text, Text)>()
-  for invoice in invoices {
+  for at, invoice in invoices {
+    invariant every id: Text, reference: Text {
+      invoiced.has((id, reference)) == is_on_invoice(invoices[..at], id, reference)
+    }
+
     if invoice.status is not :issued { continue }
-    for line in invoice.lines { invoiced.add((line.entry, invoice.reference)) }
+    for done, line in invoice.lines {
+      invariant every id: Text, reference: Text {
+        invoiced.has((id, reference))
+          == (is_on_invoice(invoices[..at], id, reference)
+            or reference == invoice.reference and has_line(invoice.lines[..done], id))
+      }
+
+      invoiced.add((line.entry, invoice.reference))
+    }
   }
 
   for entry in entries {
@@ -148,4 +164,14 @@ pub fn check_marks(entries: [Entry], invoices: [Invoice]) {
       fail Discrepancy.not_invoiced(entry.id, reference)
     }
   }
+}
+
+spec fn is_on_invoice(invoices: [Invoice], entry: Str, reference: Str) -> Bool {
+  any invoice in invoices {
+    invoice.status is :issued and invoice.reference == reference and has_line(invoice.lines, entry)
+  }
+}
+
+spec fn has_line(lines: [Line], entry: Str) -> Bool {
+  any line in lines { line.entry == entry }
 }

@@ -40,3 +40,11 @@ test "an entry that's marked billed has to be on that invoice" {
   expect check_marks([marked], []) fails :not_invoiced("e1", "ref")
   expect check_marks([marked], [issued([line("e2", billed: 5)])]) fails :not_invoiced("e1", "ref")
 }
+
+test "a line on a draft, a void invoice or another invoice doesn't bear out a mark" {
+  marked = Entry { ..entry("e1", 60), invoice: "ref" }
+  invoice = issued([line("e1", billed: 60)])
+  unissued = Invoice { ..invoice, status: each(:draft, :void) }
+  other = Invoice { ..invoice, reference: "other" }
+  expect check_marks([marked], [unissued, other]) fails :not_invoiced("e1", "ref")
+}
