@@ -343,6 +343,61 @@ test "a run that's overtaken by another bills nothing twice, and finds no fault 
   })
 }
 
+// INV-2 has been issued, by a run that never learned of it.
+fn with_unreported_invoice(story: fn()) {
+  with_work_to_correct(() => {
+    Peers.garble_issue_reply("<html>")
+    run = run_paused(:issue, "", () => set_peer("invoice", :status(500)))
+    expect run.exit_code == 1 and run.stdout.starts_with("Invoices: none")
+    expect Peers.issued().size == 2
+    set_peer("invoice", :ok)
+    story()
+  })
+}
+
+const summary_of_correction = """
+  Invoices
+  Invoice  Contract  Client    Billed  Prepaid  Written off  Total
+  INV-2    acme      Acme Ltd    1:00     0:00         0:20  60.00
+
+  Approved time to date
+  Contract  Billed  Prepaid  Written off  Waiting  Net charges    Cap
+  acme        1:30     0:30         0:20     0:00        90.00  90.00
+
+  Unbillable work
+  Contract  Date        Entry  Person  Role       Time  Reason
+  acme      2027-01-10  e2     Ann     developer  0:20  written off: over the cap
+
+  Needs attention: none
+
+  """
+
+test "the next summary has an invoice that was never reported, and what it wrote off" {
+  with_unreported_invoice(() => {
+    run = run_command("")
+    expect run.exit_code == 0 and run.stdout == summary_of_correction
+    expect run_command("").stdout.starts_with("Invoices: none")
+  })
+}
+
+test "that summary has it even if marking seems to fail, since no later run may find its claim" {
+  with_unreported_invoice(() => {
+    set_peer_behavior("time", Behavior { path: "/claims/", response: :late(1s) })
+    run = run_command("")
+    expect run.exit_code == 1 and run.stdout == summary_of_correction
+    wait(2s)
+    expect Peers.open_claims.is_empty()
+  })
+}
+
+test "a run that marks such an invoice and then can't read the books still names it" {
+  with_unreported_invoice(() => {
+    set_peer_behavior("time", Behavior { path: "/entries", response: :status(500) })
+    run = run_command("")
+    expect run.exit_code == 3 and run.stderr.contains("an earlier run issued INV-2")
+  })
+}
+
 // ## Against a model
 
 type Id = e1 | e2 | e3

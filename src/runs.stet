@@ -105,14 +105,17 @@ fn Report.settle_leftovers(edit self, services: Services) {
 
   for leftover in leftovers {
     contract = leftover.contract
-    match billing.settle(services, leftover.reference, "an earlier run left a claim open") {
-      :billed(invoice) => {
-        log(
-          contract,
-          "an earlier run issued {invoice.name()}, and its entries are now marked billed",
-        )
-        @issued.push(invoice)  // The desk may never have been told of it.
-      }
+    outcome = billing.settle(services, leftover.reference, "an earlier run left a claim open")
+
+    // The desk may never have been told of it. If marking only seemed to fail, the claim is closed,
+    // and no later run will come across it.
+    if outcome is :billed(invoice) | :unmarked(invoice, _) { @issued.push(invoice) }
+
+    match outcome {
+      :billed(invoice) => log(
+        contract,
+        "an earlier run issued {invoice.name()}, and its entries are now marked billed",
+      )
       :not_billed(why) => log(contract, "{why}, and its entries are now released")
       :unmarked(_, why) | :unsettled(why) => @give_up(contract, why)
     }
