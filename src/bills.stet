@@ -2,7 +2,7 @@
 import time
 import ./contracts { Contract }
 import ./entries { EntryId }
-import ./invoices { Invoice, Line }
+import ./invoices { Invoice, Line, minutes_for }
 import ./items { Item, is_due }
 import ./ledger { Usage }
 import ./splits { Allowance }
@@ -117,14 +117,6 @@ fn allowance(contract: Contract, usage: Usage) -> Allowance {
     prepaid_minutes: max(contract.prepaid_minutes - usage.prepaid_minutes, 0),
     cents: contract.cap_cents.map(cap => max(cap - usage.net_cents, 0)),
   }
-}
-
-spec fn minutes_for(lines: [Line], id: Str) -> Int {
-  lines.sum(line => if line.entry == id {
-    line.prepaid_minutes + line.billed_minutes + line.written_off_minutes
-  } else {
-    0
-  })
 }
 
 spec fn due_for(items: [Item], id: Str, contract: Contract, through: time.Date) -> Int {

@@ -20,6 +20,14 @@ pub data Line {
 
 pub fn Line.minutes(self) -> Int { @prepaid_minutes + @billed_minutes + @written_off_minutes }
 
+pub spec fn minutes_for(lines: [Line], id: Str) -> Int {
+  lines.sum(line => if line.entry == id {
+    line.prepaid_minutes + line.billed_minutes + line.written_off_minutes
+  } else {
+    0
+  })
+}
+
 pub type Status = draft | issued | void
 
 // `total_cents` also covers anything that a person added, so an invoice may have no lines.

@@ -1,8 +1,10 @@
 // What has been billed so far. The issued invoices are the only record of that, so every run adds
 // them up afresh, and there's no second copy for a crash to leave behind.
+part ledger_sums
+
 import ./contracts { ContractId }
 import ./entries { Entry, EntryId, Work }
-import ./invoices { Invoice, Line }
+import ./invoices { Invoice, Line, minutes_for }
 import ./money { HourlyCents, Minutes, price }
 import ./splits { Split }
 
@@ -35,6 +37,12 @@ pub fn Ledger.of(invoices: [Invoice]) -> Ledger {
         and result.usage(contract).prepaid_minutes == prepaid_used(invoices, contract)
     }
   }
+
+  // No entry's lines are forgotten or counted twice.
+  claim if succeeds { are_sums_of(result.positions, invoices) }
+
+  // Invoices that add up are never refused.
+  claim if is_balanced(invoices) { succeeds }
 
   Ledger { positions: positions_of(invoices), usages: usages_of(invoices) }
 }
@@ -102,25 +110,76 @@ fn Balance.split(self, rate: HourlyCents) -> Split? {
   if @cents == price(split.billed, rate) { split } else { none }
 }
 
-fn positions_of(invoices: [Invoice]) -> Map<EntryId, Position> {
-  var balances = Map<Account, Balance>()
-  for invoice in invoices {
-    if invoice.status is not :issued { continue }
-    for line in invoice.lines {
-      account = Account {
-        entry: line.entry,
-        contract: invoice.contract,
-        work: line.work,
-        rate: line.hourly_cents,
-      }
+fn balances_of(invoices: [Invoice]) -> Map<Account, Balance> {
+  claim are_balances_of(result, invoices)
 
-      balances.get_or_insert(account, Balance {}).add(line)
-    }
+  var balances = Map<Account, Balance>()
+  for at, invoice in invoices {
+    invariant are_balances_of(balances, invoices[..at])
+
+    if invoice.status is :issued { post(edit balances, invoice) }
   }
 
+  balances
+}
+
+fn post(edit balances: Map<Account, Balance>, invoice: Invoice) {
+  claim has_posted(old balances, balances, invoice.contract, invoice.lines)
+
+  for at, line in invoice.lines {
+    invariant has_posted(old balances, balances, invoice.contract, invoice.lines[..at])
+
+    account = Account {
+      entry: line.entry,
+      contract: invoice.contract,
+      work: line.work,
+      rate: line.hourly_cents,
+    }
+
+    balances.get_or_insert(account, Balance {}).add(line)
+  }
+}
+
+fn positions_of(invoices: [Invoice]) -> Map<EntryId, Position> {
+  claim if succeeds { are_sums_of(result, invoices) }
+  claim if is_balanced(invoices) { succeeds }
+
+  balances = balances_of(invoices)
   var positions = Map<EntryId, Position>()
   for account, balance in balances {
+    invariant every other: Account, column: Column {
+      standing(positions.get(other.entry), other, column)
+        == if _rest.has(other) { 0 } else { balance_in(balances, other, column) }
+    }
+
+    invariant every _, position in positions { position.split.minutes() > 0 }
+    invariant every id: Text {
+      held_minutes(positions.get(id)) + minutes_in(_rest.entry_list(), id)
+        == invoiced_minutes(invoices, id)
+    }
+
     if balance == Balance {} { continue }
+    prove balance.prepaid == issued_sum(invoices, account, :prepaid)
+      and balance.billed == issued_sum(invoices, account, :billed)
+      and balance.written_off == issued_sum(invoices, account, :written_off)
+      and balance.cents == issued_sum(invoices, account, :cents)
+    prove is_open(invoices, account)
+    prove if positions.get(account.entry) is some(held) {
+      first = Account {
+        entry: account.entry,
+        contract: held.contract,
+        work: held.work,
+        rate: held.rate,
+      }
+
+      standing(held, first, :prepaid)
+            + standing(held, first, :billed)
+            + standing(held, first, :written_off)
+          > 0
+        and first != account
+        and is_open(invoices, first)
+    }
+
     split = balance.split(account.rate) else fail Discrepancy.unbalanced(account.entry)
     if positions.has(account.entry) { fail Discrepancy.unbalanced(account.entry) }
     positions[account.entry] = Position {

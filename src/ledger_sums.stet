@@ -1,0 +1,133 @@
+// What the ledger's claims about positions mean. None of this runs, and it has to stay apart from
+// the code that it checks.
+part of ledger
+
+type Column = prepaid | billed | written_off | cents
+
+// An entry's position is the sum of its issued lines on one account, and its lines on every other
+// account cancel out. It has no position if they all do.
+spec fn are_sums_of(positions: Map<EntryId, Position>, invoices: [Invoice]) -> Bool {
+  every account: Account, column: Column {
+    standing(positions.get(account.entry), account, column) == issued_sum(invoices, account, column)
+  }
+    and every _, position in positions { position.split.minutes() > 0 }
+    and every id: Text {
+      held_minutes(positions.get(id)) == invoiced_minutes(invoices, id)
+    }
+}
+
+pub spec fn held_minutes(position: Position?) -> Int {
+  if position is some(held) { held.split.minutes() } else { 0 }
+}
+
+// An entry's minutes on all of the issued invoices, of every contract, less those credited.
+pub spec fn invoiced_minutes(invoices: [Invoice], id: Str) -> Int {
+  invoices.sum(invoice => if invoice.status is :issued {
+    minutes_for(invoice.lines, id)
+  } else {
+    0
+  })
+}
+
+// Each account holds some minutes and their price, and no entry has two that are open.
+spec fn is_balanced(invoices: [Invoice]) -> Bool {
+  every account: Account { is_sound(invoices, account) } and every a: Account, b: Account {
+    if a.entry == b.entry and is_open(invoices, a) and is_open(invoices, b) { a == b }
+  }
+}
+
+spec fn is_sound(invoices: [Invoice], account: Account) -> Bool {
+  billed = issued_sum(invoices, account, :billed)
+  0 <= issued_sum(invoices, account, :prepaid) <= 100_000
+    and 0 <= issued_sum(invoices, account, :written_off) <= 100_000
+    and 0 <= billed <= 100_000
+    and issued_sum(invoices, account, :cents) == price(billed, account.rate)
+}
+
+spec fn is_open(invoices: [Invoice], account: Account) -> Bool {
+  any column: Column { issued_sum(invoices, account, column) != 0 }
+}
+
+spec fn issued_sum(invoices: [Invoice], account: Account, column: Column) -> Int {
+  invoices.sum(invoice => if invoice.status is :issued {
+    line_sum(invoice.lines, invoice.contract, account, column)
+  } else {
+    0
+  })
+}
+
+spec fn line_sum(lines: [Line], contract: Str, account: Account, column: Column) -> Int {
+  lines.sum(
+    line => if line.entry == account.entry
+        and contract == account.contract
+        and line.work == account.work
+        and line.hourly_cents == account.rate {
+      match column {
+        :prepaid => line.prepaid_minutes
+        :billed => line.billed_minutes
+        :written_off => line.written_off_minutes
+        :cents => line.cents
+      }
+    } else {
+      0
+    }
+  )
+}
+
+spec fn standing(position: Position?, account: Account, column: Column) -> Int {
+  held = position else return 0
+  if held.contract != account.contract or held.work != account.work or held.rate != account.rate {
+    return 0
+  }
+
+  match column {
+    :prepaid => held.split.prepaid
+    :billed => held.split.billed
+    :written_off => held.split.written_off
+    :cents => price(held.split.billed, held.rate)
+  }
+}
+
+// ## The balances on the way there
+
+spec fn are_balances_of(balances: Map<Account, Balance>, invoices: [Invoice]) -> Bool {
+  every account: Account, column: Column {
+    balance_in(balances, account, column) == issued_sum(invoices, account, column)
+  }
+    and every id: Text {
+      minutes_in(balances.entry_list(), id) == invoiced_minutes(invoices, id)
+    }
+}
+
+spec fn has_posted(
+  from: Map<Account, Balance>,
+  to: Map<Account, Balance>,
+  contract: Str,
+  lines: [Line],
+) -> Bool {
+  every account: Account, column: Column {
+    balance_in(to, account, column)
+      == balance_in(from, account, column) + line_sum(lines, contract, account, column)
+  }
+    and every id: Text {
+      minutes_in(to.entry_list(), id) == minutes_in(from.entry_list(), id) + minutes_for(lines, id)
+    }
+}
+
+spec fn balance_in(balances: Map<Account, Balance>, account: Account, column: Column) -> Int {
+  balance = balances.get(account) else return 0
+  match column {
+    :prepaid => balance.prepaid
+    :billed => balance.billed
+    :written_off => balance.written_off
+    :cents => balance.cents
+  }
+}
+
+spec fn minutes_in(balances: [MapEntry<Account, Balance>], id: Str) -> Int {
+  balances.sum(pair => if pair.key.entry == id {
+    pair.value.prepaid + pair.value.billed + pair.value.written_off
+  } else {
+    0
+  })
+}
