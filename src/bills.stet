@@ -3,7 +3,7 @@ import time
 import ./contracts { Contract }
 import ./entries { EntryId }
 import ./invoices { Invoice, Line, minutes_for }
-import ./items { Item, is_due }
+import ./items { Item, is_due, is_line_for }
 import ./ledger { Usage }
 import ./splits { Allowance }
 
@@ -28,6 +28,7 @@ pub fn Bill.plan(contract: Contract, used: Usage, items: [Item], through: time.D
       == due_for(items, id, contract, through) - withdrawn_from(items, id, contract)
   }
 
+  claim are_lines_for(result.lines, items, contract, through)
   claim uses_prepaid_first(contract, used, result.lines)
 
   credits = credits_for(items, contract)
@@ -63,6 +64,12 @@ pub fn Bill.verify(self, reference: Str, draft: Invoice) -> Verified? {
 
 fn credits_for(items: [Item], contract: Contract) -> List<Line> {
   claim every line in result { line.cents <= 0 and line.prepaid_minutes <= 0 }
+  claim every line in result {
+    any item in items {
+      item.position?.contract == contract.id and item.credit() == line
+    }
+  }
+
   claim every id: Text {
     minutes_for(result, id) == -withdrawn_from(items, id, contract)
   }
@@ -84,6 +91,7 @@ fn charges_for(items: [Item], contract: Contract, through: time.Date, used: Usag
     minutes_for(result, id) == due_for(items, id, contract, through)
   }
 
+  claim are_lines_for(result, items, contract, through)
   claim respects_limits(contract, used, result) and uses_prepaid_first(contract, used, result)
 
   var lines = List<Line>(), usage = used
@@ -92,6 +100,7 @@ fn charges_for(items: [Item], contract: Contract, through: time.Date, used: Usag
       minutes_for(lines, id) == due_for(items[..at], id, contract, through)
     }
 
+    invariant are_lines_for(lines, items, contract, through)
     invariant respects_limits(contract, used, lines) and uses_prepaid_first(contract, used, lines)
 
     if item.charge(contract, through, allowance(contract, usage)) is some(line) {
@@ -116,6 +125,18 @@ fn allowance(contract: Contract, usage: Usage) -> Allowance {
   Allowance {
     prepaid_minutes: max(contract.prepaid_minutes - usage.prepaid_minutes, 0),
     cents: contract.cap_cents.map(cap => max(cap - usage.net_cents, 0)),
+  }
+}
+
+// Each line is an entry's credit or its charge, so it has that one's rate and price.
+spec fn are_lines_for(
+  lines: [Line],
+  items: [Item],
+  contract: Contract,
+  through: time.Date,
+) -> Bool {
+  every line in lines {
+    any item in items { is_line_for(line, item, contract, through) }
   }
 }
 

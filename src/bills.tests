@@ -47,3 +47,13 @@ test "another contract's entries are left alone" {
   expect next_lines(acme(), [other], [issued([line("a", billed: 30)], "bolt")]).is_empty()
   expect next_lines(acme(), [other]).is_empty()
 }
+
+test "a new length bills just the difference at the old rate, though the terms have changed" {
+  var contract = Contract { ..acme(), prepaid_minutes: 35, cap_cents: 900_00 }
+  for edit rate in contract.rates { rate.hourly_cents = 999_00 }
+  history = issued([line("a", prepaid: 30, billed: 45, written_off: 15)])
+  expect next_lines(contract, [entry("a", 100)], [history]) == [line("a", prepaid: 5, billed: 5)]
+  expect next_lines(contract, [entry("a", 90)], [history]).is_empty()
+  expect next_lines(contract, [entry("a", 70)], [history])
+    == [line("a", billed: -5, written_off: -15)]
+}

@@ -35,6 +35,17 @@ pub fn Item.kept(self) -> Split {
     result == position.split
   }
 
+  // If only its length has changed, it loses no more than it was cut by.
+  claim if is_same_work(self) {
+    if @entry.minutes >= @invoiced().minutes() {
+      result == @invoiced()
+    } else {
+      result.minutes() == @entry.minutes and is_trimmed_in_order(@invoiced(), result)
+    }
+  }
+
+  claim if @entry.status is :submitted { result == @invoiced() }
+  claim if @entry.status is :approved and not is_same_work(self) { result.minutes() == 0 }
   claim if @entry.status is :rejected | :deleted { result.minutes() == 0 }
 
   position = @position else return Split {}
@@ -44,6 +55,23 @@ pub fn Item.kept(self) -> Split {
       position.split.trimmed_to(@entry.minutes)
     :approved | :rejected | :deleted => Split {}
   }
+}
+
+// The entry is approved, and is as it was invoiced, apart perhaps from its length.
+pub spec fn is_same_work(item: Item) -> Bool {
+  item.position is some(position)
+    and item.entry.status is :approved
+    and item.entry.contract == position.contract
+    and item.entry.work == position.work
+}
+
+// Written-off minutes go first, then billed ones, then prepaid ones.
+spec fn is_trimmed_in_order(from: Split, to: Split) -> Bool {
+  to.prepaid <= from.prepaid
+    and to.billed <= from.billed
+    and to.written_off <= from.written_off
+    and (to.billed == from.billed or to.written_off == 0)
+    and (to.prepaid == from.prepaid or to.billed + to.written_off == 0)
 }
 
 // The approved minutes that no invoice covers yet.
@@ -102,28 +130,28 @@ pub fn Item.outlook(self, contract: Contract, through: time.Date) -> Outlook {
 pub spec fn is_due(item: Item, contract: Contract, through: time.Date) -> Bool {
   item.waiting() > 0
     and item.entry.contract == contract.id
-    and item.outlook(contract, through) is :due(_)
+    and (item.position is none or item.position?.contract == contract.id)
+    and item.entry.work.date <= through
+    and rate_due(item, contract) is not none
+}
+
+spec fn rate_due(item: Item, contract: Contract) -> HourlyCents? {
+  work = item.entry.work
+  if item.position is some(position) and is_same_work(item) and position.split.minutes() > 0 {
+    return position.rate
+  }
+
+  if work.billable { contract.rate_for(work.role, work.date) } else { 0 }
 }
 
 // Covers all of the entry's waiting minutes, or none of them.
 pub fn Item.charge(self, contract: Contract, through: time.Date, left: Allowance) -> Line? {
   claim (result is not none) == is_due(self, contract, through)
   claim if result is some(line) {
-    line.entry == @entry.id
-      and line.work == @entry.work
-      and line.minutes() == @waiting()
-      and line.prepaid_minutes >= 0
-      and line.billed_minutes >= 0
-      and line.written_off_minutes >= 0
+    is_charge_for(line, self, contract, through)
       and line.prepaid_minutes <= left.prepaid_minutes
       and line.cents >= 0
       and (left.cents is none or left.cents is some(cents) and line.cents <= cents)
-  }
-
-  claim if result is some(line) {
-    line.cents
-      == price(@kept().billed + line.billed_minutes, line.hourly_cents)
-        - price(@kept().billed, line.hourly_cents)
   }
 
   // New work that's approved, in the period and has a rate is charged at that rate.
@@ -149,6 +177,47 @@ pub fn Item.charge(self, contract: Contract, through: time.Date, left: Allowance
   }
 
   line_between(@entry.id, @entry.work, rate, kept, grown)
+}
+
+// What's true of an entry's charge, however much of its contract's limits is left.
+pub spec fn is_charge_for(line: Line, item: Item, contract: Contract, through: time.Date) -> Bool {
+  billed_before = item.kept().billed
+  is_due(item, contract, through)
+    and line.entry == item.entry.id
+    and line.work == item.entry.work
+    and line.hourly_cents == rate_due(item, contract)
+    and line.prepaid_minutes >= 0
+    and line.billed_minutes >= 0
+    and line.written_off_minutes >= 0
+    and line.minutes() == item.waiting()
+    and (line.work.billable or line.written_off_minutes == item.waiting())
+    and line.cents
+      == price(billed_before + line.billed_minutes, line.hourly_cents)
+        - price(billed_before, line.hourly_cents)
+}
+
+// The line is one that this contract's next invoice may have for the entry.
+pub spec fn is_line_for(line: Line, item: Item, contract: Contract, through: time.Date) -> Bool {
+  item.position?.contract == contract.id and item.credit() == line
+    or is_charge_for(line, item, contract, through)
+}
+
+// An approved edit of the length alone is invoiced as just the difference, at the rate that the
+// client has seen, whatever the contract's rates and limits have become. No minute that stands is
+// moved between prepaid, billed and written off.
+pub proof fn new_length_keeps_what_was_invoiced(
+  line: Line,
+  item: Item,
+  contract: Contract,
+  through: time.Date,
+) {
+  require is_line_for(line, item, contract, through)
+  require is_same_work(item) and item.invoiced().minutes() > 0
+  claim line.hourly_cents == item.position?.rate
+  claim line.minutes() == item.entry.minutes - item.invoiced().minutes() and line.minutes() != 0
+  claim every change in [line.prepaid_minutes, line.billed_minutes, line.written_off_minutes] {
+    if line.minutes() > 0 { change >= 0 } else { change <= 0 }
+  }
 }
 
 // The price is rounded for the entry as a whole, so any number of corrections add up to what one
