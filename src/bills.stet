@@ -30,6 +30,7 @@ pub fn Bill.plan(contract: Contract, used: Usage, items: [Item], through: time.D
 
   claim are_lines_for(result.lines, items, contract, through)
   claim uses_prepaid_first(contract, used, result.lines)
+  claim writes_off_last(contract, used, result.lines)
 
   credits = credits_for(items, contract)
   charges = charges_for(items, contract, through, used_after(used, credits))
@@ -63,7 +64,10 @@ pub fn Bill.verify(self, reference: Str, draft: Invoice) -> Verified? {
 }
 
 fn credits_for(items: [Item], contract: Contract) -> List<Line> {
-  claim every line in result { line.cents <= 0 and line.prepaid_minutes <= 0 }
+  claim every line in result {
+    line.cents <= 0 and line.prepaid_minutes <= 0 and line.written_off_minutes <= 0
+  }
+
   claim every line in result {
     any item in items {
       item.position?.contract == contract.id and item.credit() == line
@@ -93,6 +97,7 @@ fn charges_for(items: [Item], contract: Contract, through: time.Date, used: Usag
 
   claim are_lines_for(result, items, contract, through)
   claim respects_limits(contract, used, result) and uses_prepaid_first(contract, used, result)
+  claim writes_off_last(contract, used, result)
 
   var lines = List<Line>(), usage = used
   for at, item in items {
@@ -102,6 +107,7 @@ fn charges_for(items: [Item], contract: Contract, through: time.Date, used: Usag
 
     invariant are_lines_for(lines, items, contract, through)
     invariant respects_limits(contract, used, lines) and uses_prepaid_first(contract, used, lines)
+    invariant writes_off_last(contract, used, lines)
 
     if item.charge(contract, through, allowance(contract, usage)) is some(line) {
       usage.net_cents += line.cents
@@ -172,4 +178,18 @@ pub spec fn respects_limits(contract: Contract, used: Usage, lines: [Line]) -> B
 spec fn uses_prepaid_first(contract: Contract, used: Usage, lines: [Line]) -> Bool {
   lines.all(line => line.cents <= 0)
     or used.prepaid_minutes + lines.sum(line => line.prepaid_minutes) >= contract.prepaid_minutes
+}
+
+// Billable time is given away only if the lines leave no prepaid hours, and too little under the
+// cap for a minute of that time.
+spec fn writes_off_last(contract: Contract, used: Usage, lines: [Line]) -> Bool {
+  net = used.net_cents + lines.sum(line => line.cents)
+  prepaid = used.prepaid_minutes + lines.sum(line => line.prepaid_minutes)
+  every line in lines {
+    if line.work.billable and line.written_off_minutes > 0 {
+      prepaid >= contract.prepaid_minutes
+        and contract.cap_cents is some(cap)
+        and max(cap - net, 0) * 60 < line.hourly_cents
+    }
+  }
 }

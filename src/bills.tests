@@ -57,3 +57,9 @@ test "a new length bills just the difference at the old rate, though the terms h
   expect next_lines(contract, [entry("a", 70)], [history])
     == [line("a", billed: -5, written_off: -15)]
 }
+
+test "room that's too small for a dear minute is still used for a cheaper one" {
+  contract = Contract { ..acme(), cap_cents: 4_50 }
+  lines = next_lines(contract, [entry("a", 10, role: "lead"), entry("b", 10)])
+  expect lines.map(one => (one.cents, one.written_off_minutes)) == [(3_33, 8), (1_00, 9)]
+}

@@ -166,6 +166,11 @@ pub fn Item.charge(self, contract: Contract, through: time.Date, left: Allowance
   }
 
   claim if result is some(line) and line.cents > 0 { line.prepaid_minutes == left.prepaid_minutes }
+  claim if result is some(line) and line.work.billable and line.written_off_minutes > 0 {
+    line.prepaid_minutes == left.prepaid_minutes
+      and left.cents is some(cents)
+      and (cents - line.cents) * 60 < line.hourly_cents
+  }
 
   if @waiting() == 0 or @entry.contract != contract.id { return none }
   :due(rate) = @outlook(contract, through) else return none
