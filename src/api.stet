@@ -37,10 +37,16 @@ pub Page<T: Json> is Json
 
 // Reads every page of a list. It fails if an item comes twice, which would be counted twice.
 pub fn list<T: Json + Owned>(client: web.Client, name: Str, id_of: fn(T) -> Text) -> List<T> {
+  claim if succeeds { result.all_distinct(id_of) }
+
   var items = List<T>(), ids = Set<Text>(), cursors = Set<Text>()
   var page = get<Page<T>>(client, "/{name}")
   loop {
+    invariant items.all_distinct(id_of) and every seen in items { ids.has(id_of(seen)) }
+
     for item in take page.items {
+      invariant items.all_distinct(id_of) and every seen in items { ids.has(id_of(seen)) }
+
       if not ids.add(id_of(item)) { fail error.other("the list has {id_of(item)} twice") }
       items.push(item)
     }

@@ -10,8 +10,29 @@ import ./ledger { Ledger }
 import ./time_service { TimeService }
 
 pub data Services { timesheets: TimeService, invoicing: InvoiceService }
-pub data Books { contracts: List<Contract>, entries: List<Entry>, invoices: List<Invoice> }
 pub data Unreadable { reason: LogLine }
+
+pub type Books {
+  pub readonly contracts: List<Contract>,
+  pub readonly entries: List<Entry>,
+  pub invoices: List<Invoice>,
+}
+  claim are_listed_once(@contracts, @entries)
+
+// A contract that came twice would get two bills, each with all of the room under its cap.
+spec fn are_listed_once(contracts: [Contract], entries: [Entry]) -> Bool {
+  contracts.all_distinct(contract => contract.id) and entries.all_distinct(entry => entry.id)
+}
+
+pub fn Books.new(
+  take contracts: List<Contract>,
+  take entries: List<Entry>,
+  take invoices: List<Invoice>,
+) -> Books {
+  proved require are_listed_once(contracts, entries)
+
+  Books { contracts, entries, invoices }
+}
 
 // The invoices have to be read last. Then any that's missing from them was issued after the
 // contracts and entries were read, and shows as a change to their revisions.
@@ -25,6 +46,8 @@ pub fn Books.read(services: Services) -> Books {
       and any TimeService.entries(_) returned listed { result.entries == listed }
       and any InvoiceService.invoices(_) returned listed { result.invoices == listed }
   }
+
+  claim if succeeds { result.invoices.all_distinct(invoice => invoice.reference) }
 
   contracts = services.timesheets.contracts() catch e {
     fail Unreadable { reason: "can't read the contracts: {e}" }
@@ -53,11 +76,16 @@ pub fn Books.bills(self, through: time.Date) -> List<Bill> {
     }
   }
 
+  claim if succeeds { result.all_distinct(bill => bill.contract.id) }
+
   invoiced = Ledger.of(@invoices)
   by_home = items_of(@entries, invoiced).group_by(item => item.home())
 
   var planned = List<Bill>()
-  for contract in @contracts {
+  for at, contract in @contracts {
+    invariant planned.all_distinct(bill => bill.contract.id)
+    invariant every bill in planned { @contracts[..at].has(bill.contract) }
+
     own_items = by_home.get(contract.id) else continue
     bill = Bill.plan(contract, invoiced.usage(contract.id), own_items, through)
     if not bill.lines.is_empty() { planned.push(bill) }

@@ -114,6 +114,19 @@ test "nothing is billed from a list that's malformed, repeats an entry or never 
   })
 }
 
+test "nothing is billed if a contract or an invoice is listed twice" {
+  (service, path, one) = each(
+    ("time", "/contracts", json.encode(acme())),
+    ("invoice", "/invoices", json.encode(samples.issued([]))),
+  )
+  with_services(() => {
+    Peers.put_entry(entry("e1", 10))
+    set_peer_behavior(service, Behavior { path, body: `{"items":[` + one + "," + one + "]}" })
+    run = run_command("")
+    expect run.exit_code == 3 and run.stderr.contains("twice") and Peers.invoices.is_empty()
+  })
+}
+
 test "nothing is billed if the invoice service has forgotten an invoice" {
   with_services(() => {
     set_peer_behavior("time", Behavior {

@@ -15,7 +15,7 @@ const outage_after = 3
 // `books` includes the invoices in `issued`. `is_finished` is false if something was logged that
 // needs another run.
 pub data Report {
-  books: Books = Books { contracts: [], entries: [], invoices: [] },
+  books: Books = Books([], [], []),
   issued: List<Invoice> = [],
   is_finished: Bool = true,
 }

@@ -2,7 +2,7 @@ import ./entries { Entry }
 import ./samples { acme, day, entry, issued, line }
 
 fn summary_of(entries: [Entry], invoices: [Invoice], contract: Contract = acme()) -> Text {
-  summary(Books { contracts: [contract], entries, invoices }, invoices, day("2027-02-28"))
+  summary(Books([contract], entries, invoices), invoices, day("2027-02-28"))
 }
 
 test hours {
