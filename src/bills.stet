@@ -3,7 +3,7 @@ import time
 import ./contracts { Contract }
 import ./entries { EntryId }
 import ./invoices { Invoice, Line, minutes_for }
-import ./items { Item, is_due, is_line_for }
+import ./items { Item, is_due, is_line_for, is_owed_credit }
 import ./ledger { Usage }
 import ./splits { Allowance }
 
@@ -28,13 +28,28 @@ pub fn Bill.plan(contract: Contract, used: Usage, items: [Item], through: time.D
       == due_for(items, id, contract, through) - withdrawn_from(items, id, contract)
   }
 
+  claim every id: Text {
+    line_count(result.lines, id)
+      == credit_count(items, id, contract) + charge_count(items, id, contract, through)
+  }
+
   claim are_lines_for(result.lines, items, contract, through)
+  claim if items.all_distinct(item => item.entry.id) {
+    every item in items { settles(result.lines, item, contract, through) }
+  }
+
   claim uses_prepaid_first(contract, used, result.lines)
   claim writes_off_last(contract, used, result.lines)
 
   credits = credits_for(items, contract)
   charges = charges_for(items, contract, through, used_after(used, credits))
   lines = credits + charges
+  prove every at, item in items {
+    if items.all_distinct(one => one.entry.id) { settles(lines, item, contract, through) }
+  } by {
+    only_item(items, at, contract, through)
+  }
+
   Bill { contract, used, revisions: revisions_for(lines, items), lines }
 }
 
@@ -76,12 +91,14 @@ fn credits_for(items: [Item], contract: Contract) -> List<Line> {
 
   claim every id: Text {
     minutes_for(result, id) == -withdrawn_from(items, id, contract)
+      and line_count(result, id) == credit_count(items, id, contract)
   }
 
   var lines = List<Line>()
   for at, item in items {
     invariant every id: Text {
       minutes_for(lines, id) == -withdrawn_from(items[..at], id, contract)
+        and line_count(lines, id) == credit_count(items[..at], id, contract)
     }
 
     if item.home() == contract.id and item.credit() is some(line) { lines.push(line) }
@@ -93,6 +110,7 @@ fn credits_for(items: [Item], contract: Contract) -> List<Line> {
 fn charges_for(items: [Item], contract: Contract, through: time.Date, used: Usage) -> List<Line> {
   claim every id: Text {
     minutes_for(result, id) == due_for(items, id, contract, through)
+      and line_count(result, id) == charge_count(items, id, contract, through)
   }
 
   claim are_lines_for(result, items, contract, through)
@@ -103,6 +121,7 @@ fn charges_for(items: [Item], contract: Contract, through: time.Date, used: Usag
   for at, item in items {
     invariant every id: Text {
       minutes_for(lines, id) == due_for(items[..at], id, contract, through)
+        and line_count(lines, id) == charge_count(items[..at], id, contract, through)
     }
 
     invariant are_lines_for(lines, items, contract, through)
@@ -144,6 +163,30 @@ spec fn are_lines_for(
   every line in lines {
     any item in items { is_line_for(line, item, contract, through) }
   }
+}
+
+pub spec fn line_count(lines: [Line], id: Str) -> Int { lines.count(line => line.entry == id) }
+
+spec fn credit_count(items: [Item], id: Str, contract: Contract) -> Int {
+  items.count(item => item.entry.id == id and is_owed_credit(item, contract))
+}
+
+spec fn charge_count(items: [Item], id: Str, contract: Contract, through: time.Date) -> Int {
+  items.count(item => item.entry.id == id and is_due(item, contract, through))
+}
+
+// The lines have the credit that the entry is owed, the charge that's due, and nothing else for it.
+pub spec fn settles(lines: [Line], item: Item, contract: Contract, through: time.Date) -> Bool {
+  id = item.entry.id
+  is_charged = is_due(item, contract, through)
+  is_credited = is_owed_credit(item, contract)
+  added = if is_charged { item.waiting() } else { 0 }
+  removed = if is_credited { item.invoiced().minutes() - item.kept().minutes() } else { 0 }
+  minutes_for(lines, id) == added - removed
+    and line_count(lines, id) == Int(is_charged) + Int(is_credited)
+    and every line in lines {
+      if line.entry == id { is_line_for(line, item, contract, through) }
+    }
 }
 
 spec fn due_for(items: [Item], id: Str, contract: Contract, through: time.Date) -> Int {
@@ -192,4 +235,16 @@ spec fn writes_off_last(contract: Contract, used: Usage, lines: [Line]) -> Bool 
         and max(cap - net, 0) * 60 < line.hourly_cents
     }
   }
+}
+
+// If no entry comes twice, a total for one id has just one term.
+proof fn only_item(items: [Item], at: Int, contract: Contract, through: time.Date) {
+  require items.all_distinct(item => item.entry.id) and 0 <= at < items.size
+
+  spec item = items[at]
+  spec id = item.entry.id
+  claim due_for(items, id, contract, through) == due_for([item], id, contract, through)
+  claim withdrawn_from(items, id, contract) == withdrawn_from([item], id, contract)
+  claim charge_count(items, id, contract, through) == Int(is_due(item, contract, through))
+  claim credit_count(items, id, contract) == Int(is_owed_credit(item, contract))
 }

@@ -11,9 +11,15 @@ pub data Item { entry: Entry, position: Position? }
 
 // Oldest work first, which is the order in which prepaid hours and the cap are used up.
 pub fn items_of(entries: [Entry], ledger: Ledger) -> List<Item> {
+  claim is_permutation(result, entries.map(entry => item_for(entry, ledger)))
+
   var items = entries.map(entry => Item { entry, position: ledger.position(entry.id) })
   items.sort_by(item => (item.entry.work.date, item.entry.id[..]))
   items
+}
+
+pub spec fn item_for(entry: Entry, ledger: Ledger) -> Item {
+  Item { entry, position: ledger.positions.get(entry.id) }
 }
 
 // The only contract whose invoice may have a line for this entry. An entry that was moved stays
@@ -107,6 +113,11 @@ pub fn Item.credit(self) -> Line? {
   kept = @kept()
   if kept == position.split { return none }
   line_between(@entry.id, position.work, position.rate, position.split, kept)
+}
+
+// Whether this contract's next invoice has to credit the entry.
+pub spec fn is_owed_credit(item: Item, contract: Contract) -> Bool {
+  item.position?.contract == contract.id and item.kept() != item.invoiced()
 }
 
 // Why waiting minutes can't go on their contract's next invoice.
