@@ -165,7 +165,7 @@ spec fn are_lines_for(
   }
 }
 
-pub spec fn line_count(lines: [Line], id: Str) -> Int { lines.count(line => line.entry == id) }
+spec fn line_count(lines: [Line], id: Str) -> Int { lines.count(line => line.entry == id) }
 
 spec fn credit_count(items: [Item], id: Str, contract: Contract) -> Int {
   items.count(item => item.entry.id == id and is_owed_credit(item, contract))

@@ -1,12 +1,14 @@
 // All that a run has read from the two services.
+part books_lemmas
+
 import time
-import ./bills { Bill }
-import ./contracts { Contract }
+import ./bills { Bill, settles }
+import ./contracts { Contract, ContractId }
 import ./entries { Entry }
 import ./invoice_service { InvoiceService }
-import ./invoices { Invoice }
-import ./items { items_of }
-import ./ledger { Ledger }
+import ./invoices { Invoice, Line, minutes_for }
+import ./items { Item, item_for, items_of }
+import ./ledger { Ledger, invoiced_minutes }
 import ./time_service { TimeService }
 
 pub data Services { timesheets: TimeService, invoicing: InvoiceService }
@@ -78,20 +80,102 @@ pub fn Books.bills(self, through: time.Date) -> List<Bill> {
 
   claim if succeeds { result.all_distinct(bill => bill.contract.id) }
 
+  // Every credit that's owed and every charge that's due is on its contract's bill.
+  claim if Ledger.of(@invoices) returns past {
+    succeeds and are_bills_for(result, @contracts, @entries, past, through)
+  }
+
+  // No minute is invoiced twice, or credited twice, across all of the invoices and all of the
+  // bills.
+  claim if succeeds {
+    every entry in @entries {
+      is_fair_change(
+        entry,
+        invoiced_minutes(@invoices, entry.id),
+        planned_minutes(result, entry.id),
+      )
+    }
+  }
+
   invoiced = Ledger.of(@invoices)
-  by_home = items_of(@entries, invoiced).group_by(item => item.home())
+  by_home = items_by_home(@entries, invoiced)
 
   var planned = List<Bill>()
   for at, contract in @contracts {
     invariant planned.all_distinct(bill => bill.contract.id)
     invariant every bill in planned { @contracts[..at].has(bill.contract) }
+    invariant are_bills_for(planned, @contracts[..at], @entries, invoiced, through)
 
     own_items = by_home.get(contract.id) else continue
     bill = Bill.plan(contract, invoiced.usage(contract.id), own_items, through)
+    proof group_is_enough(bill.lines, contract, own_items, @entries, invoiced, through)
     if not bill.lines.is_empty() { planned.push(bill) }
   }
 
+  prove every entry in @entries {
+    is_fair_change(entry, invoiced_minutes(@invoices, entry.id), planned_minutes(planned, entry.id))
+  } by {
+    changes_fairly(planned, item_for(entry, invoiced), through)
+  }
+
   planned
+}
+
+fn items_by_home(entries: [Entry], invoiced: Ledger) -> Map<ContractId?, List<Item>> {
+  proved require entries.all_distinct(entry => entry.id)
+  claim every home: ContractId { is_group(result.get(home) else [], home, entries, invoiced) }
+
+  all = items_of(entries, invoiced)
+  proof permutation_distinct(
+    all,
+    entries.map(entry => item_for(entry, invoiced)),
+    item => item.entry.id,
+  )
+  prove all.all_distinct(item => item.entry.id)
+  all.group_by(item => item.home())
+}
+
+spec fn are_bills_for(
+  planned: [Bill],
+  contracts: [Contract],
+  entries: [Entry],
+  invoiced: Ledger,
+  through: time.Date,
+) -> Bool {
+  every bill in planned {
+    bill.lines.size > 0 and settles_all(bill.lines, bill.contract, entries, invoiced, through)
+  }
+    and every contract in contracts {
+      planned.any(bill => bill.contract == contract)
+        or settles_all([], contract, entries, invoiced, through)
+    }
+}
+
+spec fn settles_all(
+  lines: [Line],
+  contract: Contract,
+  entries: [Entry],
+  invoiced: Ledger,
+  through: time.Date,
+) -> Bool {
+  every entry in entries { settles(lines, item_for(entry, invoiced), contract, through) }
+    and every line in lines {
+      any entry in entries { entry.id == line.entry }
+    }
+}
+
+spec fn planned_minutes(planned: [Bill], id: Str) -> Int {
+  planned.sum(bill => minutes_for(bill.lines, id))
+}
+
+// Minutes are added only to make up an approved entry's length, and no more are taken back than
+// were invoiced.
+spec fn is_fair_change(entry: Entry, invoiced: Int, change: Int) -> Bool {
+  if change > 0 {
+    entry.status is :approved and invoiced + change == entry.minutes
+  } else {
+    invoiced + change >= 0
+  }
 }
 
 // The contracts that entries on these invoices have moved to.

@@ -64,7 +64,7 @@ pub fn Item.kept(self) -> Split {
 }
 
 // The entry is approved, and is as it was invoiced, apart perhaps from its length.
-pub spec fn is_same_work(item: Item) -> Bool {
+spec fn is_same_work(item: Item) -> Bool {
   item.position is some(position)
     and item.entry.status is :approved
     and item.entry.contract == position.contract

@@ -16,7 +16,7 @@ spec fn are_sums_of(positions: Map<EntryId, Position>, invoices: [Invoice]) -> B
     }
 }
 
-pub spec fn held_minutes(position: Position?) -> Int {
+spec fn held_minutes(position: Position?) -> Int {
   if position is some(held) { held.split.minutes() } else { 0 }
 }
 

@@ -7,7 +7,8 @@ import io
 import time
 import ./api
 import ./billing
-import ./books { Services, Unreadable }
+import ./bills { Bill }
+import ./books { Books, Services, Unreadable }
 import ./invoice_service { InvoiceService }
 import ./ledger { Discrepancy }
 import ./runs
@@ -22,9 +23,11 @@ data Options {
 
 Options is cli.Cli { through as "--through DATE" }
 
-// The claims on `api.write` and `billing.send` would mean little if there were other ways out.
+// The claims on `api.write`, `billing.send` and `Books.bills` would mean little if there were ways
+// around them.
 claim never uses network except [api.get, api.write]
 claim never uses InvoiceService.issue except [billing.send]
+claim never uses Bill.plan except [Books.bills]
 
 const unfinished: u8 = 1
 const bad_setting: u8 = 2
