@@ -23,6 +23,9 @@ pub type ApiCall =
   | issue
   | mark_billed
 
+// How things stood when a claim was opened. Its invoice can't be held to any later edit.
+data Claimed { contract: Contract, entries: Map<Text, Entry> }
+
 pub shared type FakeServices {
   pub contracts: Map<Text, Contract> = Map(),
   pub entries: Map<Text, Entry> = Map(),
@@ -30,7 +33,7 @@ pub shared type FakeServices {
   pub open_claims: Map<Text, NewClaim> = Map(),
   garbled_reply: Text? = none,  // sent in place of an invoice that has just been issued
   slow_call: ApiCall? = none,
-  claimed: Set<Text> = Set(),
+  claimed: Map<Text, Claimed> = Map(),
   discarded: Set<Text> = Set(),
   asked_to_issue: Set<Text> = Set(),
   mishaps: Map<Text, Mishap> = Map(),  // by contract
@@ -109,6 +112,10 @@ pub fn FakeServices.issued(self) -> List<Invoice> {
   @invoices.values().filter(invoice => invoice.status is :issued)
 }
 
+pub fn FakeServices.issued_lines(self, contract: Str) -> List<Line> {
+  @issued().filter(invoice => invoice.contract == contract).flat_map(invoice => invoice.lines)
+}
+
 pub fn FakeServices.net_cents(self, contract: Str) -> Int {
   @issued().filter(invoice => invoice.contract == contract).sum(invoice => invoice.total_cents)
 }
@@ -137,7 +144,8 @@ fn FakeServices.time_service(edit self, request: PeerRequest) -> FakeResponse {
 fn FakeServices.open_claim(edit self, reference: Str, wanted: NewClaim) -> FakeResponse {
   if @claimed.has(reference) { return FakeResponse {} }
 
-  is_current = @contracts.get(wanted.contract)?.revision == wanted.contract_revision
+  contract = @contracts.get(wanted.contract) else return FakeResponse { status: 409 }
+  is_current = contract.revision == wanted.contract_revision
     and wanted.entries.all(entry => @entries.get(entry.id)?.revision == entry.revision)
   is_taken = @open_claims.any(
     (_, other) => other.contract == wanted.contract
@@ -145,7 +153,7 @@ fn FakeServices.open_claim(edit self, reference: Str, wanted: NewClaim) -> FakeR
   )
   if is_taken or not is_current { return FakeResponse { status: 409 } }
 
-  @claimed.add(reference)
+  @claimed[reference] = Claimed { contract, entries: @entries }
   @open_claims[reference] = wanted
   FakeResponse { status: 201 }
 }
@@ -253,8 +261,26 @@ fn FakeServices.check_issued(self, invoice: Invoice) {
     expect elsewhere.filter(other => other.entry == line.entry).sum(other => other.minutes()) == 0
   }
 
-  if @contracts.get(invoice.contract)?.cap_cents is some(cap) and invoice.total_cents > 0 {
+  claimed = @claimed.get(invoice.reference) else panic("its claim is open")
+  @check_limits(invoice, claimed)
+}
+
+fn FakeServices.check_limits(self, invoice: Invoice, claimed: Claimed) {
+  has_charge = invoice.lines.any(line => line.cents > 0)
+  if claimed.contract.cap_cents is some(cap) and has_charge {
     expect @net_cents(invoice.contract) <= cap
+  }
+
+  history = @issued_lines(invoice.contract)
+  prepaid_left = claimed.contract.prepaid_minutes - history.sum(line => line.prepaid_minutes)
+  if has_charge { expect prepaid_left <= 0 }
+  if invoice.lines.any(line => line.prepaid_minutes > 0) { expect prepaid_left >= 0 }
+
+  // Each entry is left with all of its approved minutes, or none.
+  for line in invoice.lines {
+    entry = claimed.entries.get(line.entry) else panic("it was claimed")
+    minutes = history.filter(other => other.entry == entry.id).sum(other => other.minutes())
+    expect minutes == 0 or entry.status is :approved and minutes == entry.minutes
   }
 }
 

@@ -6,7 +6,7 @@ import server/scenarios {
   Behavior, CommandResult, PeerResponse, Peers, checkpoint, run_command, set_peer,
   set_peer_behavior, wait,
 }
-import ./contracts { Contract, Rate }
+import ./contracts { Contract, Limit, Rate }
 import ./entries { Entry, Status, Work }
 import ./fake_services { ApiCall, FakeServices, Mishap, addresses }
 import ./model { Minute, Model }
@@ -333,10 +333,10 @@ test "a run gives up on a service that stops answering, and the next one catches
 // ## Between two of a run's calls
 
 // Does something else while a run is waiting for the reply to this call.
-fn run_paused(call: ApiCall, arguments: Str, meanwhile: fn()) -> CommandResult {
+fn run_paused(call: ApiCall, meanwhile: fn()) -> CommandResult {
   Peers.hold_reply(call)
   (run, _) = tasks.all(
-    () => run_command(arguments),
+    () => run_command(""),
     () => {
       wait(5s)
       expect Peers.has_held_reply()
@@ -349,10 +349,52 @@ fn run_paused(call: ApiCall, arguments: Str, meanwhile: fn()) -> CommandResult {
 test "a run that's overtaken by another bills nothing twice, and finds no fault in the records" {
   with_work_to_correct(() => {
     call = each(ApiCall.all)
-    run = run_paused(call, "", () => { expect run_command("").exit_code == 0 })
+    run = run_paused(call, () => { expect run_command("").exit_code == 0 })
     has_lost_its_bill = call is :list_invoices | :open_claim | :create_draft | :read_draft
     expect run.exit_code == if has_lost_its_bill { 1 } else { 0 }
     expect_next_run_to_finish()
+  })
+}
+
+fn set_limits(prepaid_minutes: Limit, cap_cents: Limit?) {
+  Peers.put_contract(Contract { ..acme(), prepaid_minutes, cap_cents })
+}
+
+test "an invoice follows the cap and the prepaid hours as they were when its claim was opened" {
+  with_services(() => {
+    set_limits(30, 50_00)
+    Peers.put_entry(entry("e1", 100))
+    on_old_terms = line("e1", prepaid: 30, billed: 50, written_off: 20)
+    (prepaid, cap, on_new_terms) = each(
+      (30, 20_00, line("e1", prepaid: 30, billed: 20, written_off: 50)),
+      (30, 90_00, line("e1", prepaid: 30, billed: 70)),
+      (10, 50_00, line("e1", prepaid: 10, billed: 50, written_off: 40)),
+      (60, 50_00, line("e1", prepaid: 60, billed: 40)),
+    )
+
+    call = each(ApiCall.all)
+    run = run_paused(call, () => set_limits(prepaid, cap))
+    is_stale = call is :list_contracts | :list_entries | :list_invoices
+    if is_stale {
+      expect run.exit_code == 1 and run.stderr.contains("it was edited just now")
+      expect Peers.invoices.is_empty() and Peers.open_claims.is_empty()
+    } else {
+      expect run.exit_code == 0
+    }
+
+    expect run_command("").exit_code == 0
+    expect Peers.issued_lines("acme")
+      == [if is_stale or call is :list_claims { on_new_terms } else { on_old_terms }]
+  })
+}
+
+test "an entry that's rejected after it was read, and before its claim, is never invoiced" {
+  with_services(() => {
+    Peers.put_entry(entry("e1", 60))
+    rejected = Entry { ..entry("e1", 60), status: :rejected }
+    run = run_paused(each(:list_entries, :list_invoices), () => Peers.put_entry(rejected))
+    expect run.exit_code == 1
+    expect run_command("").exit_code == 0 and Peers.invoices.is_empty()
   })
 }
 
@@ -360,7 +402,7 @@ test "a run that's overtaken by another bills nothing twice, and finds no fault 
 fn with_unreported_invoice(story: fn()) {
   with_work_to_correct(() => {
     Peers.garble_issue_reply("<html>")
-    run = run_paused(:issue, "", () => set_peer("invoice", :status(500)))
+    run = run_paused(:issue, () => set_peer("invoice", :status(500)))
     expect run.exit_code == 1 and run.stdout.starts_with("Invoices: none")
     expect Peers.issued().size == 2
     set_peer("invoice", :ok)
