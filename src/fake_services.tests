@@ -33,6 +33,7 @@ pub shared type FakeServices {
   pub open_claims: Map<Text, NewClaim> = Map(),
   garbled_reply: Text? = none,  // sent in place of an invoice that has just been issued
   slow_call: ApiCall? = none,
+  refused_call: ApiCall? = none,
   claimed: Map<Text, Claimed> = Map(),
   discarded: Set<Text> = Set(),
   asked_to_issue: Set<Text> = Set(),
@@ -53,6 +54,11 @@ pub fn addresses() -> List<Text> {
 pub FakeServices is Peers {
   fn respond(edit self, request: PeerRequest) -> FakeResponse {
     expect request.header("authorization") == "Bearer {request.peer}-token"
+    if @refused_call is some(call) and is_call(request, call) {
+      @refused_call = none
+      return FakeResponse { status: 403 }
+    }
+
     var response = if request.peer == "time" {
       @time_service(request)
     } else {
@@ -85,6 +91,8 @@ fn is_call(request: PeerRequest, call: ApiCall) -> Bool {
 // The next such call is carried out at once, but its reply takes half a minute.
 pub fn FakeServices.hold_reply(edit self, call: ApiCall) { @slow_call = call }
 pub fn FakeServices.has_held_reply(self) -> Bool { @slow_call is none }
+
+pub fn FakeServices.refuse_next(edit self, call: ApiCall) { @refused_call = call }
 
 // Adds or edits a contract, as a person would.
 pub fn FakeServices.put_contract(edit self, contract: Contract) {

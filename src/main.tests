@@ -453,6 +453,65 @@ test "a run that marks such an invoice and then can't read the books still names
   })
 }
 
+// ## Different entries that compete for one contract's limits
+
+// Acme has room for one of these entries, but not for two. Each is dated before the last, so the
+// run for it leaves the others alone, and only the contract keeps their claims apart.
+fn record_and_bill() -> CommandResult {
+  n = Peers.entries.size + 1
+  date = "2027-01-{20 - n}"
+  Peers.put_entry(entry("e{n}", 60, date))
+  run_command("--through {date}")
+}
+
+fn expect_limits_to_be_used_once() {
+  expect run_command("").exit_code == 0
+  lines = Peers.issued_lines("acme")
+  expect lines.sum(one => one.prepaid_minutes) == 30 and Peers.net_cents("acme") == 50_00
+  expect lines.map(one => (Text(one.entry), one.minutes())).sorted()
+    == Peers.entries.map((id, _) => (id, 60))
+}
+
+test "a run doesn't use room that another has given to a different entry" {
+  with_services(() => {
+    set_limits(30, 50_00)
+    Peers.put_entry(entry("e1", 60, "2027-01-19"))
+    call = each(ApiCall.all)
+    run = run_paused(call, () => { expect record_and_bill().exit_code == 0 })
+    expect run.exit_code == if call is :list_claims | :issue | :mark_billed { 0 } else { 1 }
+    expect_limits_to_be_used_once()
+  })
+}
+
+test "nor does it if the other run issued its invoice, but couldn't mark it" {
+  with_services(() => {
+    set_limits(30, 50_00)
+    Peers.put_entry(entry("e1", 60, "2027-01-19"))
+    run = run_paused(:list_invoices, () => {
+      Peers.refuse_next(:mark_billed)
+      expect record_and_bill().stderr.contains("was issued, but can't mark")
+    })
+
+    expect run.exit_code == 1 and run.stderr.contains("another run is billing it")
+    expect_limits_to_be_used_once()
+  })
+}
+
+test "three runs at once, each for its own entry, share one cap and one set of prepaid hours" {
+  with_services(() => {
+    set_limits(30, 50_00)
+    response: PeerResponse = each(:slow(10ms), :flaky(20))
+    for service in ["time", "invoice"] { set_peer(service, response) }
+    _ = simulate(only: [], () => tasks.map_index(3, _ => {
+      wait(5ms * Sim.below(30))
+      record_and_bill()
+    }))
+
+    for service in ["time", "invoice"] { set_peer(service, :ok) }
+    expect_limits_to_be_used_once()
+  })
+}
+
 // ## Against a model
 
 type Id = e1 | e2 | e3
