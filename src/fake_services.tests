@@ -34,6 +34,7 @@ pub shared type FakeServices {
   garbled_reply: Text? = none,  // sent in place of an invoice that has just been issued
   slow_call: ApiCall? = none,
   refused_call: ApiCall? = none,
+  spoiled_reply: (ApiCall, Int)? = none,
   claimed: Map<Text, Claimed> = Map(),
   discarded: Set<Text> = Set(),
   asked_to_issue: Set<Text> = Set(),
@@ -56,7 +57,7 @@ pub FakeServices is Peers {
     expect request.header("authorization") == "Bearer {request.peer}-token"
     if @refused_call is some(call) and is_call(request, call) {
       @refused_call = none
-      return FakeResponse { status: 403 }
+      return FakeResponse { status: 500 }
     }
 
     var response = if request.peer == "time" {
@@ -68,6 +69,11 @@ pub FakeServices is Peers {
     if @slow_call is some(call) and is_call(request, call) {
       @slow_call = none
       response.delay_ms = 30_000
+    }
+
+    if @spoiled_reply is some((call, status)) and is_call(request, call) {
+      @spoiled_reply = none
+      return FakeResponse { status }
     }
 
     response
@@ -92,7 +98,13 @@ fn is_call(request: PeerRequest, call: ApiCall) -> Bool {
 pub fn FakeServices.hold_reply(edit self, call: ApiCall) { @slow_call = call }
 pub fn FakeServices.has_held_reply(self) -> Bool { @slow_call is none }
 
+// The next such call gets an error, and isn't carried out.
 pub fn FakeServices.refuse_next(edit self, call: ApiCall) { @refused_call = call }
+
+// The next such call is carried out, but gets this status. With 0, it gets no reply at all.
+pub fn FakeServices.spoil_reply(edit self, call: ApiCall, status: Int) {
+  @spoiled_reply = (call, status)
+}
 
 // Adds or edits a contract, as a person would.
 pub fn FakeServices.put_contract(edit self, contract: Contract) {

@@ -398,6 +398,8 @@ test "an entry that's rejected after it was read, and before its claim, is never
   })
 }
 
+// ## An invoice that its run didn't report
+
 // INV-2 has been issued, by a run that never learned of it.
 fn with_unreported_invoice(story: fn()) {
   with_work_to_correct(() => {
@@ -450,6 +452,65 @@ test "a run that marks such an invoice and then can't read the books still names
     set_peer_behavior("time", Behavior { path: "/entries", response: :status(500) })
     run = run_command("")
     expect run.exit_code == 3 and run.stderr.contains("an earlier run issued INV-2")
+  })
+}
+
+// ## One call that goes wrong
+
+test "a run gets past any one lost reply" {
+  with_work_to_correct(() => {
+    Peers.spoil_reply(each(ApiCall.all), 0)
+    run = run_command("")
+    expect run.exit_code == 0 and run.stdout == summary_of_correction
+    expect_next_run_to_finish()
+  })
+}
+
+test "a claim that gets an error is released by the same run, in case it was opened" {
+  with_work_to_correct(() => {
+    if each(true, false) {
+      Peers.spoil_reply(:open_claim, 500)
+    } else {
+      Peers.refuse_next(:open_claim)
+    }
+
+    run = run_command("")
+    expect run.exit_code == 1 and run.stderr.contains("can't claim its entries")
+    expect Peers.open_claims.is_empty() and not run.stderr.contains("can't release")
+    expect_next_run_to_finish()
+  })
+}
+
+test "an invoice is in its own run's summary even if its entries couldn't be marked" {
+  with_work_to_correct(() => {
+    Peers.refuse_next(:mark_billed)
+    run = run_command("")
+    expect run.exit_code == 1 and run.stdout == summary_of_correction
+  })
+}
+
+test "a claim that can't be released leaves a run unfinished, even with nothing to bill" {
+  with_services(() => {
+    Peers.put_entry(entry("e1", 10))
+    expect run_paused(:open_claim, () => set_peer("invoice", :down)).exit_code == 1
+    set_peer("invoice", :ok)
+    Peers.put_entry(Entry { ..entry("e1", 10), status: :deleted })
+
+    set_peer_behavior("time", Behavior { path: "/claims/", response: :status(500) })
+    run = run_command("")
+    expect run.exit_code == 1 and run.stderr.contains("can't release the entries")
+  })
+}
+
+test "a draft that's issued just before another run would discard it is marked billed" {
+  with_work_to_correct(() => {
+    first = run_paused(:read_draft, () => {
+      second = run_paused(:read_draft, () => {})
+      expect second.exit_code == 0 and second.stderr.contains("an earlier run issued INV-2")
+    })
+
+    expect first.exit_code == 0
+    expect_next_run_to_finish()
   })
 }
 
