@@ -37,6 +37,7 @@ pub shared type FakeServices {
   spoiled_reply: (ApiCall, Int)? = none,
   claimed: Map<Text, Claimed> = Map(),
   discarded: Set<Text> = Set(),
+  unmarkable: Set<Text> = Set(),  // contracts whose claims can't be marked billed
   asked_to_issue: Set<Text> = Set(),
   mishaps: Map<Text, Mishap> = Map(),  // by contract
 }
@@ -126,6 +127,7 @@ pub fn FakeServices.set_mishap(edit self, contract: Str, mishap: Mishap?) {
   }
 }
 
+pub fn FakeServices.refuse_marks(edit self, contract: Str) { @unmarkable.add(contract) }
 pub fn FakeServices.garble_issue_reply(edit self, body: Str) { @garbled_reply = body }
 
 pub fn FakeServices.issued(self) -> List<Invoice> {
@@ -180,6 +182,10 @@ fn FakeServices.open_claim(edit self, reference: Str, wanted: NewClaim) -> FakeR
 
 fn FakeServices.mark_billed(edit self, reference: Str) -> FakeResponse {
   expect @invoices.get(reference)?.status == :issued
+  if @open_claims.get(reference) is some(open) and @unmarkable.has(open.contract) {
+    return FakeResponse { status: 500 }
+  }
+
   closed = @open_claims.swap_remove(reference) else return FakeResponse {}
   edit contract = @contracts.get(closed.contract) else panic("contracts aren't removed")
   contract.revision += 1

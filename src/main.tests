@@ -573,6 +573,54 @@ test "three runs at once, each for its own entry, share one cap and one set of p
   })
 }
 
+// ## Which contracts a run tries
+
+// Adds a contract with work for each letter. Its draft is refused if that's `d`, and its entries
+// can't be marked if it's `m`.
+fn add_contracts(troubles: Str) {
+  for n, trouble in troubles.bytes {
+    Peers.put_contract(Contract { ..acme(), id: "c{n}" })
+    Peers.put_entry(Entry { ..entry("for-c{n}", 10), contract: "c{n}" })
+    if trouble == 'd' { Peers.set_mishap("c{n}", :refused) }
+    if trouble == 'm' { Peers.refuse_marks("c{n}") }
+  }
+}
+
+test "only three open claims in a row make a run give up" {
+  (troubles, not_tried) = each(("mmm..", 2), ("mm.mm.", 0), ("mmdm.", 0), ("dddd.", 0))
+  with_services(() => {
+    add_contracts(troubles)
+    run = run_command("")
+    expect run.exit_code == 1 and run.stderr.count("not tried") == not_tried
+    expect Peers.issued().size == troubles.size - troubles.count("d") - not_tried
+  })
+}
+
+test "a run that has given up doesn't start again for entries that moved" {
+  with_swapped_entries(() => {
+    add_contracts("mmm")
+    run = run_command("")
+    expect run.exit_code == 1 and run.stderr.count("not tried") == 2
+    expect Peers.net_cents("acme") == 0 and Peers.net_cents("bolt") == 0
+  })
+}
+
+test "the round for entries that moved doesn't try a failed contract again" {
+  with_swapped_entries(() => {
+    add_contracts("d")
+    expect run_command("").stderr.count("contract c0: ") == 1
+    expect Peers.net_cents("acme") == 25_00 and Peers.net_cents("bolt") == 60_00
+  })
+}
+
+test "the summary has any work that only that round read" {
+  with_swapped_entries(() => {
+    run = run_paused(:open_claim, () => Peers.put_entry(entry("e3", 5)))
+    expect run.exit_code == 0 and Peers.net_cents("acme") == 30_00
+    expect run.stdout.cut_text("Approved").1 == run_command("").stdout.cut_text("Approved").1
+  })
+}
+
 // ## Against a model
 
 type Id = e1 | e2 | e3

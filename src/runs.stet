@@ -14,10 +14,11 @@ const outage_after = 3
 
 // `books` includes the invoices in `issued`. `is_finished` is false if something was logged that
 // needs another run.
-pub data Report {
-  books: Books = Books([], [], []),
-  issued: List<Invoice> = [],
-  is_finished: Bool = true,
+pub type Report {
+  pub books: Books = Books([], [], []),
+  pub issued: List<Invoice> = [],
+  pub is_finished: Bool = true,
+  unsettled_in_a_row: Int = 0,
 }
 
 // What `bill_all` would do if nothing failed.
@@ -78,16 +79,15 @@ fn Report.bill_again(edit self, services: Services, contracts: Set<Text>, throug
 }
 
 fn Report.send_all(edit self, services: Services, planned: [Bill]) {
-  var unsettled_in_a_row = 0
   for bill in planned {
-    if unsettled_in_a_row == outage_after {
+    if @unsettled_in_a_row == outage_after {
       @give_up(bill.contract.id, "not tried, since a service seems to be down")
       continue
     }
 
     outcome = billing.send(services, bill, "{uuid.v4(Random.bytes(16))}")
-    unsettled_in_a_row = if outcome is :unmarked(_, _) | :unsettled(_) {
-      unsettled_in_a_row + 1
+    @unsettled_in_a_row = if outcome is :unmarked(_, _) | :unsettled(_) {
+      @unsettled_in_a_row + 1
     } else {
       0
     }
