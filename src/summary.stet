@@ -7,6 +7,7 @@ import ./entries { Work }
 import ./invoices { Invoice }
 import ./items { Item, items_of }
 import ./ledger { Ledger }
+import ./splits { Split }
 
 // `books` has to include the invoices in `issued`.
 pub fn summary(books: Books, issued: [Invoice], through: time.Date) -> Text {
@@ -48,6 +49,9 @@ data Tally { billed: Int = 0, prepaid: Int = 0, written_off: Int = 0, waiting: I
 fn Tally.of(items: [Item]) -> Tally {
   claim result.billed + result.prepaid + result.written_off + result.waiting
     == items.sum(item => if item.entry.status is :approved { item.entry.minutes } else { 0 })
+  claim result.billed == items.sum(item => approved_split(item).billed)
+    and result.prepaid == items.sum(item => approved_split(item).prepaid)
+    and result.written_off == items.sum(item => approved_split(item).written_off)
 
   var tally = Tally {}
   for item in items {
@@ -60,6 +64,10 @@ fn Tally.of(items: [Item]) -> Tally {
   }
 
   tally
+}
+
+spec fn approved_split(item: Item) -> Split {
+  if item.entry.status is :approved { item.kept() } else { Split {} }
 }
 
 fn time_section(items: [Item], contracts: Map<Text, Contract>, invoiced: Ledger) -> Text {

@@ -77,6 +77,22 @@ test "the desk is told of lowered limits, credits that are owed and entries that
     """)
 }
 
+test "a moved entry's minutes wait under its new contract, and not under its old one too" {
+  moved = Entry { ..entry("e1", 30), contract: "bolt" }
+  expect summary_of([moved], [issued([line("e1", billed: 30)])]).contains("""
+    Contract  Billed  Prepaid  Written off  Waiting  Net charges  Cap
+    bolt        0:00     0:00         0:00     0:30
+
+    Unbillable work
+    """)
+}
+
+test "taking back a write-off isn't listed as unbillable work" {
+  credit = issued([line("e1", written_off: -10)])
+  books = Books([acme()], [entry("e1", 20)], [issued([line("e1", written_off: 30)]), credit])
+  expect summary(books, [credit], day("2027-02-28")).contains("Unbillable work: none")
+}
+
 test "a name can't send commands to the desk's terminal" {
   text = summary_of([entry("e1", 5, role: "\u{1b}[2J")], [])
   expect text.contains("[2J") and not text.contains("\u{1b}")
