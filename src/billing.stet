@@ -25,6 +25,7 @@ pub fn send(services: Services, bill: Bill, reference: Str) -> Outcome {
     verified.draft.reference == reference
       and verified.draft.status is :draft
       and verified.draft.contract == bill.contract.id
+      and verified.draft.client == bill.contract.client
       and verified.draft.lines == bill.lines
       and verified.draft.total_cents == bill.lines.sum(line => line.cents)
       and respects_limits(bill.contract, bill.used, verified.draft.lines)
@@ -32,6 +33,12 @@ pub fn send(services: Services, bill: Bill, reference: Str) -> Outcome {
 
   claim before InvoiceService.create_draft(_, drafted, _) {
     TimeService.open_claim(reference: drafted) returned _ and InvoiceService.issue never called
+  }
+
+  claim before InvoiceService.issue(_, _) {
+    any TimeService.open_claim(_, opened, claimed) returned _ {
+      opened == reference and identical(claimed, bill)
+    }
   }
 
   services.timesheets.open_claim(reference, bill) catch e {
