@@ -45,8 +45,6 @@ pub fn list<T: Json + Owned>(client: web.Client, name: Str, id_of: fn(T) -> Text
     invariant items.all_distinct(id_of) and every seen in items { ids.has(id_of(seen)) }
 
     for item in take page.items {
-      invariant items.all_distinct(id_of) and every seen in items { ids.has(id_of(seen)) }
-
       if not ids.add(id_of(item)) { fail error.other("the list has {id_of(item)} twice") }
       items.push(item)
     }

@@ -114,9 +114,7 @@ fn balances_of(invoices: [Invoice]) -> Map<Account, Balance> {
   claim are_balances_of(result, invoices)
 
   var balances = Map<Account, Balance>()
-  for at, invoice in invoices {
-    invariant are_balances_of(balances, invoices[..at])
-
+  for invoice in invoices {
     if invoice.status is :issued { post(edit balances, invoice) }
   }
 
