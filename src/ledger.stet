@@ -157,27 +157,7 @@ fn positions_of(invoices: [Invoice]) -> Map<EntryId, Position> {
     }
 
     if balance == Balance {} { continue }
-    prove balance.prepaid == issued_sum(invoices, account, :prepaid)
-      and balance.billed == issued_sum(invoices, account, :billed)
-      and balance.written_off == issued_sum(invoices, account, :written_off)
-      and balance.cents == issued_sum(invoices, account, :cents)
-    prove is_open(invoices, account)
-    prove if positions.get(account.entry) is some(held) {
-      first = Account {
-        entry: account.entry,
-        contract: held.contract,
-        work: held.work,
-        rate: held.rate,
-      }
-
-      standing(held, first, :prepaid)
-            + standing(held, first, :billed)
-            + standing(held, first, :written_off)
-          > 0
-        and first != account
-        and is_open(invoices, first)
-    }
-
+    proof passes_if_balanced(invoices, balances, positions.get(account.entry), account)
     split = balance.split(account.rate) else fail Discrepancy.unbalanced(account.entry)
     if positions.has(account.entry) { fail Discrepancy.unbalanced(account.entry) }
     positions[account.entry] = Position {

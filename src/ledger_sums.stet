@@ -131,3 +131,37 @@ spec fn minutes_in(balances: [MapEntry<Account, Balance>], id: Str) -> Int {
     0
   })
 }
+
+// If the invoices add up, an open account is sound, and no other has given its entry a position.
+proof fn passes_if_balanced(
+  invoices: [Invoice],
+  balances: Map<Account, Balance>,
+  earlier: Position?,
+  account: Account,
+) {
+  require are_balances_of(balances, invoices)
+  require balances.has(account) and balances[account] != Balance {}
+  require if earlier is some(held) {
+    first = account_of(account.entry, held)
+    held.split.minutes() > 0
+      and first != account
+      and standing(held, first, :prepaid) == issued_sum(invoices, first, :prepaid)
+      and standing(held, first, :billed) == issued_sum(invoices, first, :billed)
+      and standing(held, first, :written_off) == issued_sum(invoices, first, :written_off)
+  }
+
+  claim if is_balanced(invoices) {
+    balances[account].split(account.rate) is not none and earlier is none
+  }
+
+  prove balances[account].prepaid == issued_sum(invoices, account, :prepaid)
+    and balances[account].billed == issued_sum(invoices, account, :billed)
+    and balances[account].written_off == issued_sum(invoices, account, :written_off)
+    and balances[account].cents == issued_sum(invoices, account, :cents)
+  prove is_open(invoices, account)
+  prove if earlier is some(held) { is_open(invoices, account_of(account.entry, held)) }
+}
+
+spec fn account_of(entry: EntryId, position: Position) -> Account {
+  Account { entry, contract: position.contract, work: position.work, rate: position.rate }
+}
