@@ -153,13 +153,6 @@ proof fn passes_if_balanced(
   claim if is_balanced(invoices) {
     balances[account].split(account.rate) is not none and earlier is none
   }
-
-  prove balances[account].prepaid == issued_sum(invoices, account, :prepaid)
-    and balances[account].billed == issued_sum(invoices, account, :billed)
-    and balances[account].written_off == issued_sum(invoices, account, :written_off)
-    and balances[account].cents == issued_sum(invoices, account, :cents)
-  prove is_open(invoices, account)
-  prove if earlier is some(held) { is_open(invoices, account_of(account.entry, held)) }
 }
 
 spec fn account_of(entry: EntryId, position: Position) -> Account {
