@@ -53,9 +53,15 @@ pub fn addresses() -> List<Text> {
   ]
 }
 
+// Settings that point a run at another invoice service, which has no invoices.
+pub fn wrong_address() -> Text {
+  "INVOICE_URL={peer_address("staging")} INVOICE_TOKEN=staging-token"
+}
+
 pub FakeServices is Peers {
   fn respond(edit self, request: PeerRequest) -> FakeResponse {
     expect request.header("authorization") == "Bearer {request.peer}-token"
+    if request.peer == "staging" { return empty_invoice_service(request) }
     if @refused_call is some(call) and is_call(request, call) {
       @refused_call = none
       return FakeResponse { status: 500 }
@@ -226,6 +232,14 @@ fn FakeServices.invoice_service(edit self, request: PeerRequest) -> FakeResponse
       FakeResponse {}
     }
     else => panic("API.md has no such route")
+  }
+}
+
+fn empty_invoice_service(request: PeerRequest) -> FakeResponse {
+  match request.route {
+    ["GET", "invoices"] => page(List<Invoice>(), request)
+    ["POST", "invoices", _, "discard"] => FakeResponse {}
+    else => FakeResponse { status: 404 }
   }
 }
 

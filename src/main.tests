@@ -8,7 +8,7 @@ import server/scenarios {
 }
 import ./contracts { Contract, Limit, Rate }
 import ./entries { Entry, Status, Work }
-import ./fake_services { ApiCall, FakeServices, Mishap, addresses }
+import ./fake_services { ApiCall, FakeServices, Mishap, addresses, wrong_address }
 import ./model { Minute, Model }
 import ./samples { acme, day, entry, line, work }
 
@@ -452,6 +452,23 @@ test "a run that marks such an invoice and then can't read the books still names
     set_peer_behavior("time", Behavior { path: "/entries", response: :status(500) })
     run = run_command("")
     expect run.exit_code == 3 and run.stderr.contains("an earlier run issued INV-2")
+  })
+}
+
+test "a run that's pointed at the wrong invoice service doesn't release that invoice's entries" {
+  with_unreported_invoice(() => {
+    run = run_command(wrong_address())
+    expect run.exit_code == 3 and run.stderr.contains("no such issued invoice")
+    expect run_command("").stdout == summary_of_correction
+    expect_next_run_to_finish()
+  })
+}
+
+test "a run that can't read the books leaves that invoice for the next summary" {
+  with_unreported_invoice(() => {
+    Peers.refuse_next(each(:list_contracts, :list_entries, :list_invoices))
+    expect run_command("").exit_code == 3
+    expect run_command("").stdout == summary_of_correction
   })
 }
 
