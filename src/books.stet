@@ -50,6 +50,9 @@ pub fn Books.read(services: Services) -> Books {
   }
 
   claim if succeeds { result.invoices.all_distinct(invoice => invoice.reference) }
+  claim if succeeds {
+    ledger.check_marks(entries: result.entries, invoices: result.invoices) returned _
+  }
 
   contracts = services.timesheets.contracts() catch e {
     fail Unreadable { reason: "can't read the contracts: {e}" }

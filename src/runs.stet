@@ -46,8 +46,13 @@ fn as_if_issued(bill: Bill) -> Invoice {
   }
 }
 
-// Fails only before it has issued anything.
 pub fn bill_all(services: Services, through: time.Date) -> Report {
+  // Nothing is changed on the word of services whose records haven't been checked.
+  claim before api.write(_, _, _, _, _) { Books.read returned _ and Books.bills returned _ }
+
+  // A run that changes anything has a report for the desk.
+  claim if fails { api.write never called }
+
   var report = Report {}
   report.settle_leftovers(services)
   report.books = Books.read(services)
