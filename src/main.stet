@@ -31,7 +31,7 @@ claim never uses Bill.plan except [Books.bills]
 
 const unfinished: u8 = 1
 const bad_setting: u8 = 2
-const nothing_billed: u8 = 3
+const nothing_changed: u8 = 3
 
 fn connect() -> Services {
   Services { timesheets: TimeService.from_env(), invoicing: InvoiceService.from_env() }
@@ -50,8 +50,8 @@ fn main() -> u8 {
 
   report = run(services, through, options.dry_run) catch failure {
     return match failure {
-      Unreadable(e) => io.report(nothing_billed, "timebill: {e.reason}")
-      Discrepancy(e) => io.report(nothing_billed, "timebill: {e}")
+      Unreadable(e) => io.report(nothing_changed, "timebill: {e.reason}")
+      Discrepancy(e) => io.report(nothing_changed, "timebill: {e}")
     }
   }
 

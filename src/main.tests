@@ -447,11 +447,23 @@ test "that summary has it even if marking seems to fail, since no later run may 
   })
 }
 
-test "a run that marks such an invoice and then can't read the books still names it" {
+test "a run that marks such an invoice and then can't read the books again still reports it" {
   with_unreported_invoice(() => {
-    set_peer_behavior("time", Behavior { path: "/entries", response: :status(500) })
-    run = run_command("")
-    expect run.exit_code == 3 and run.stderr.contains("an earlier run issued INV-2")
+    run = run_paused(:mark_billed, () => Peers.refuse_next(:list_entries))
+    expect run.exit_code == 1 and run.stdout == summary_of_correction
+    expect run.stderr.contains("an earlier run issued INV-2")
+      and run.stderr.contains("can't read the entries")
+  })
+}
+
+test "so it does if the invoice was still a draft when the books were first read" {
+  with_work_to_correct(() => {
+    _ = run_paused(:read_draft, () => {
+      run = run_paused(:list_invoices, () => Peers.refuse_next(:list_entries))
+      expect run.exit_code == 1 and run.stdout == summary_of_correction
+    })
+
+    expect_next_run_to_finish()
   })
 }
 
@@ -627,6 +639,14 @@ test "the round for entries that moved doesn't try a failed contract again" {
     add_contracts("d")
     expect run_command("").stderr.count("contract c0: ") == 1
     expect Peers.net_cents("acme") == 25_00 and Peers.net_cents("bolt") == 60_00
+  })
+}
+
+test "if the books can't be read for that round, the summary still has the first one's invoices" {
+  with_swapped_entries(() => {
+    run = run_paused(:open_claim, () => Peers.refuse_next(:list_entries))
+    expect run.exit_code == 1 and run.stderr.contains("can't read the entries")
+    expect Peers.issued().size == 4 and run.stdout.count("INV-") == 2
   })
 }
 

@@ -7,6 +7,7 @@ import ./bills { Bill }
 import ./books { Books, Services, Unreadable }
 import ./invoices { Invoice }
 import ./ledger { Discrepancy }
+import ./time_service { OpenClaim }
 
 // One contract's trouble doesn't hold up the others. But after this many in a row are left with
 // open claims, going on would only wait out the same timeouts for each of the rest.
@@ -15,7 +16,7 @@ const outage_after = 3
 // `books` includes the invoices in `issued`. `is_finished` is false if something was logged that
 // needs another run.
 pub type Report {
-  pub books: Books = Books([], [], []),
+  pub books: Books,
   pub issued: List<Invoice> = [],
   pub is_finished: Bool = true,
   unsettled_in_a_row: Int = 0,
@@ -53,34 +54,46 @@ pub fn bill_all(services: Services, through: time.Date) -> Report {
   // A run that changes anything has a report for the desk.
   claim if fails { api.write never called }
 
-  var report = Report {}
-  report.settle_leftovers(services)
-  report.books = Books.read(services)
-  planned = report.books.bills(through)
+  leftovers = services.timesheets.open_claims() catch e {
+    fail Unreadable { reason: "can't read the claims: {e}" }
+  }
+
+  var report = Report { books: Books.read(services) }
+  var planned = report.books.bills(through)
+  if not leftovers.is_empty() {
+    report.settle_leftovers(services, leftovers)
+    planned = report.plan_again(services, through)
+  }
+
   report.send_all(services, planned)
 
   // An entry that moved can be charged to its new contract now that the old one has credited it.
-  // Marking it changed its revision, so everything has to be read again.
   receivers = report.books.contracts_receiving(report.issued)
   if not receivers.is_empty() {
-    report.bill_again(services, receivers, through) catch failure {
-      why: LogLine = match failure {
-        Unreadable(e) => e.reason
-        Discrepancy(e) => "{e}"
-      }
-
-      for contract in receivers { report.give_up(contract, why) }
-    }
+    planned = report.plan_again(services, through)
+    report.send_all(services, planned.filter(bill => receivers.has(bill.contract.id)))
   }
 
   report
 }
 
-fn Report.bill_again(edit self, services: Services, contracts: Set<Text>, through: time.Date) {
-  books = Books.read(services)
-  planned = books.bills(through).filter(bill => contracts.has(bill.contract.id))
-  @books = books
-  @send_all(services, planned)
+// Marking entries changes their revisions, so everything has to be read again before they're next
+// claimed. If that fails, there are no bills, and the report keeps the books that it had.
+fn Report.plan_again(edit self, services: Services, through: time.Date) -> List<Bill> {
+  {
+    books = Books.read(services)
+    planned = books.bills(through)
+    @books = books
+    planned
+  } catch failure {
+    match failure {
+      Unreadable(e) => Log.line("timebill: {e.reason}")
+      Discrepancy(e) => Log.line("timebill: {e}")
+    }
+
+    @is_finished = false
+    []
+  }
 }
 
 fn Report.send_all(edit self, services: Services, planned: [Bill]) {
@@ -103,18 +116,18 @@ fn Report.send_all(edit self, services: Services, planned: [Bill]) {
 
 // An open claim is from a run that was cut short, or one that's still at work. There's no need to
 // tell which: the other run can't issue an invoice that this one has discarded.
-fn Report.settle_leftovers(edit self, services: Services) {
-  leftovers = services.timesheets.open_claims() catch e {
-    fail Unreadable { reason: "can't read the claims: {e}" }
-  }
-
+fn Report.settle_leftovers(edit self, services: Services, leftovers: [OpenClaim]) {
   for leftover in leftovers {
     contract = leftover.contract
     outcome = billing.settle(services, leftover.reference, "an earlier run left a claim open")
 
     // The desk may never have been told of it. If marking only seemed to fail, the claim is closed,
     // and no later run will come across it.
-    if outcome is :billed(invoice) | :unmarked(invoice, _) { @issued.push(invoice) }
+    if outcome is :billed(invoice) | :unmarked(invoice, _) {
+      // The books have it already, but perhaps only as a draft.
+      @books.invoices.retain(listed => listed.reference != invoice.reference)
+      @add_issued(invoice)
+    }
 
     match outcome {
       :billed(invoice) => log(
@@ -128,12 +141,13 @@ fn Report.settle_leftovers(edit self, services: Services) {
 }
 
 fn Report.record(edit self, contract: Str, outcome: Outcome) {
-  if outcome is :billed(invoice) | :unmarked(invoice, _) {
-    @issued.push(invoice)
-    @books.invoices.push(invoice)
-  }
-
+  if outcome is :billed(invoice) | :unmarked(invoice, _) { @add_issued(invoice) }
   if outcome is :not_billed(why) | :unmarked(_, why) | :unsettled(why) { @give_up(contract, why) }
+}
+
+fn Report.add_issued(edit self, invoice: Invoice) {
+  @issued.push(invoice)
+  @books.invoices.push(invoice)
 }
 
 fn Report.give_up(edit self, contract: Str, why: LogLine) {
