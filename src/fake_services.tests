@@ -9,7 +9,15 @@ import ./invoices { Invoice, Line }
 import ./time_service { NewClaim, OpenClaim }
 
 // Something that goes wrong with each of a contract's drafts.
-pub type Mishap = refused | line_dropped | total_changed | client_changed | edited_after_reading
+pub type Mishap =
+  | refused
+  | line_dropped
+  | total_changed
+  | client_changed
+  | edited_after_reading
+  | garbled  // It no longer reads as an invoice, either alone or in the list.
+
+const garbage = "a text that's served as null"
 
 // The calls of a run that sends one bill.
 pub type ApiCall =
@@ -72,6 +80,8 @@ pub FakeServices is Peers {
     } else {
       @invoice_service(request)
     }
+
+    response.body = response.body.replace(json.quote(garbage), "null")
 
     if @slow_call is some(call) and is_call(request, call) {
       @slow_call = none
@@ -265,6 +275,7 @@ fn FakeServices.create_draft(edit self, draft: Draft) -> FakeResponse {
     some(:line_dropped) => _ = invoice.lines.pop()
     some(:total_changed) => invoice.total_cents += 1
     some(:client_changed) => invoice.client = "Someone else"
+    some(:garbled) => invoice.client = garbage
     some(:edited_after_reading) | none => {}
   }
 
