@@ -65,6 +65,9 @@ pub fn InvoiceService.issue(self, verified: Verified) -> Issued {
 pub fn InvoiceService.fate(self, reference: Str) -> Fate {
   claim if succeeds and result is :discarded(_) { api.write returned _ }
 
+  // It never gives up without having asked for the draft to be discarded.
+  claim if fails { api.write called }
+
   if @find_issued(reference) is some(issued) { return :issued(issued) }
 
   _ = api.write(@client, "POST", "/invoices/{reference}/discard", `{}`, :repeatable) catch e {

@@ -127,6 +127,24 @@ test "nothing is billed if a contract or an invoice is listed twice" {
   })
 }
 
+test "an invoice that's malformed stops a run only if it was issued" {
+  status = each("draft", "void", "issued")
+  field = each("version", "number", "contract", "client", "lines", "total_cents")
+  value = each("true", "1e30", `[{"entry":""}]`)
+  sound = json.encode(samples.issued([])).replace("issued", status)
+  damaged = sound.replace("\"{field}\"", `"ignored"`).trim_suffix("}") + ",\"{field}\":{value}}"
+  with_services(() => {
+    Peers.put_entry(entry("e1", 10))
+    set_peer_behavior("invoice", Behavior { body: `{"items":[` + damaged + "]}" })
+    run = run_command("--dry-run")
+    if status == "issued" {
+      expect run.exit_code == 3 and run.stderr.contains(field)
+    } else {
+      expect run.exit_code == 0 and run.stdout.contains("(planned)")
+    }
+  })
+}
+
 test "nothing is billed if the invoice service has forgotten an invoice" {
   with_services(() => {
     set_peer_behavior("time", Behavior {
