@@ -37,20 +37,31 @@ pub Page<T: Json> is Json
 
 // Reads every page of a list. It fails if an item comes twice, which would be counted twice.
 pub fn list<T: Json + Owned>(client: web.Client, name: Str, id_of: fn(T) -> Text) -> List<T> {
+  list_some<T, T>(client, name, item => item, id_of)
+}
+
+// The same, for just the items that `pick` makes of what's listed.
+pub fn list_some<Listed: Json + Owned, T: Owned>(
+  client: web.Client,
+  name: Str,
+  pick: fn(take Listed) -> T? fails error.Error,
+  id_of: fn(T) -> Text,
+) -> List<T> {
   claim if succeeds { result.all_distinct(id_of) }
 
   var items = List<T>(), ids = Set<Text>(), cursors = Set<Text>()
-  var page = get<Page<T>>(client, "/{name}")
+  var page = get<Page<Listed>>(client, "/{name}")
   loop {
     invariant items.all_distinct(id_of) and every seen in items { ids.has(id_of(seen)) }
 
-    for item in take page.items {
+    for listed in take page.items {
+      item = pick(listed) else continue
       if not ids.add(id_of(item)) { fail error.other("the list has {id_of(item)} twice") }
       items.push(item)
     }
 
     cursor = page.next else return items
     if not cursors.add(cursor) { fail error.other("the list's pages go round in a circle") }
-    page = get<Page<T>>(client, "/{name}?after={cursor}")
+    page = get<Page<Listed>>(client, "/{name}?after={cursor}")
   }
 }

@@ -42,7 +42,7 @@ pub fn Books.read(services: Services) -> Books {
   claim before TimeService.contracts(_) { InvoiceService.invoices never called }
   claim before TimeService.entries(_) { InvoiceService.invoices never called }
 
-  // Nothing that the services listed is left out.
+  // Nothing that was read is left out.
   claim if succeeds {
     any TimeService.contracts(_) returned listed { result.contracts == listed }
       and any TimeService.entries(_) returned listed { result.entries == listed }

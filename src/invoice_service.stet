@@ -1,10 +1,10 @@
 // The service that holds the invoices, and sends them to clients. API.md describes it.
 import error
-import json { Json }
+import json { Json, RawJson }
 import web
 import ./api
 import ./bills { Bill, Verified }
-import ./invoices { Invoice, Line }
+import ./invoices { Invoice, Line, Status }
 
 pub type InvoiceService { client: web.Client }
 
@@ -12,8 +12,23 @@ pub fn InvoiceService.from_env() -> InvoiceService {
   InvoiceService { client: api.patient(web.from_env(url: "INVOICE_URL", bearer: "INVOICE_TOKEN")) }
 }
 
+// Drafts and void invoices count for nothing and can't be taken off the list, so one that's
+// malformed mustn't keep the issued ones from being read.
 pub fn InvoiceService.invoices(self) -> List<Invoice> {
-  api.list<Invoice>(@client, "invoices", invoice => invoice.reference)
+  api.list_some<RawJson, Invoice>(
+    @client,
+    "invoices",
+    decode_if_issued,
+    invoice => invoice.reference,
+  )
+}
+
+data Heading is Json { reference: Text, status: Status }
+
+fn decode_if_issued(listed: RawJson) -> Invoice? {
+  heading = listed.decode<Heading>() catch e { fail error.other("an invoice is malformed: {e}") }
+  if heading.status is not :issued { return none }
+  listed.decode<Invoice>() catch e { fail error.other("{heading.reference} is malformed: {e}") }
 }
 
 pub fn InvoiceService.find(self, reference: Str) -> Invoice? {
@@ -68,7 +83,9 @@ pub fn InvoiceService.fate(self, reference: Str) -> Fate {
   // It never gives up without having asked for the draft to be discarded.
   claim if fails { api.write called }
 
-  if @find_issued(reference) is some(issued) { return :issued(issued) }
+  // A draft that can't be read still has to be discarded, which is refused if it was issued.
+  found = @find_issued(reference) catch _ { none }
+  if found is some(issued) { return :issued(issued) }
 
   _ = api.write(@client, "POST", "/invoices/{reference}/discard", `{}`, :repeatable) catch e {
     // A late call, or another run, may have issued it just now.

@@ -124,7 +124,7 @@ fn Report.settle_leftovers(edit self, services: Services, leftovers: [OpenClaim]
     // The desk may never have been told of it. If marking only seemed to fail, the claim is closed,
     // and no later run will come across it.
     if outcome is :billed(invoice) | :unmarked(invoice, _) {
-      // The books have it already, but perhaps only as a draft.
+      // The books have it already, unless it was issued after they were read.
       @books.invoices.retain(listed => listed.reference != invoice.reference)
       @add_issued(invoice)
     }
