@@ -1,6 +1,6 @@
 #!/usr/bin/env python3
-# Runs the built program, $PROGRAM, over real sockets: on the README's sample, and then on 200,000
-# entries, half of them on one invoice.
+# Runs the built program, $PROGRAM, over real sockets: on the README's sample, on 200,000 entries
+# with half of them on one invoice, and on a bill that's too large for an invoice.
 import os
 import subprocess
 import sys
@@ -10,12 +10,13 @@ sys.dont_write_bytecode = True
 from services import Services, contract, entry, sample, serve
 
 
-def run(port):
+def run(port, *options, exit_code=0):
     url = f"http://127.0.0.1:{port}"
     settings = {"TIME_URL": url, "TIME_TOKEN": "demo", "INVOICE_URL": url, "INVOICE_TOKEN": "demo"}
-    command = [os.environ["PROGRAM"], "--through", "2026-12-31"]
+    command = [os.environ["PROGRAM"], "--through", "2026-12-31", *options]
     start = time.monotonic()
-    done = subprocess.run(command, env={**os.environ, **settings}, stdout=subprocess.PIPE, text=True, check=True)
+    done = subprocess.run(command, env={**os.environ, **settings}, stdout=subprocess.PIPE, text=True)
+    assert done.returncode == exit_code, done.returncode
     print(f"a run took {time.monotonic() - start:.1f} s")
     return done.stdout
 
@@ -58,5 +59,29 @@ def test_large(port):
     assert totals(services)[1001:] == [("large", -large)]
 
 
+def test_too_large(port):
+    # An invoice has room for 5,999 of these, but not for 6,000, whose price is rounded up.
+    contracts = [contract("large", "Large", 100_000_000), contract("small", "Small", 60_00)]
+    entries = [entry(f"l{n}", "large", "2026-06-01", "Ann", "developer", 100_000) for n in range(6000)]
+    services = Services(contracts, entries + [entry("s", "small", "2026-06-01", "Bo", "developer", 30)])
+    serve(services, port)
+
+    assert run(port, "--dry-run", exit_code=1).count("(planned)") == 1
+    run(port, exit_code=1)
+    assert totals(services) == [("small", 30_00)] and not services.open_claims
+
+    # Half of it is billed, and then the rest. Crediting it all at once is too much again.
+    for date in ["2027-06-01", "2026-06-01"]:
+        for n in range(3000):
+            services.edit_entry(f"l{n}", work={"date": date, "person": "Ann", "role": "developer"})
+        run(port)
+    for n in range(6000):
+        services.edit_entry(f"l{n}", status="deleted")
+    run(port, "--dry-run", exit_code=1)
+    run(port, exit_code=1)
+    assert totals(services)[1:] == [("large", 3000 * 166_666_666_667)] * 2
+
+
 test_sample(int(os.environ["PORT"]))
 test_large(int(os.environ["PORT"]) + 1)
+test_too_large(int(os.environ["PORT"]) + 2)
