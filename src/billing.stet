@@ -6,7 +6,7 @@ import ./api
 import ./bills { Bill, respects_limits }
 import ./books { Services }
 import ./invoice_service { InvoiceService, Issued }
-import ./invoices { Invoice }
+import ./invoices { Cents, Invoice }
 import ./time_service { TimeService }
 
 // The last two may leave a claim open.
@@ -33,6 +33,11 @@ pub fn send(services: Services, bill: Bill, reference: Str) -> Outcome {
 
   claim before InvoiceService.create_draft(_, drafted, _) {
     TimeService.open_claim(reference: drafted) returned _ and InvoiceService.issue never called
+  }
+
+  // No draft is sent whose total couldn't be read back.
+  claim before InvoiceService.create_draft(_, _, drafted) {
+    Cents.of(drafted.lines.sum(line => line.cents)) is not none
   }
 
   claim before InvoiceService.issue(_, _) {
