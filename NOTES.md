@@ -21,6 +21,7 @@ SPEC.md is a brief, so each of these is a decision that the owner may want to ch
 
 ## Other rules
 - A contract gets one invoice in a run, and a second if an entry moved to it from another contract. It's issued even if its total is zero or negative, since it's the record of prepaid time, write-offs and credits.
+- A bill whose total is beyond API.md's limit isn't sent, and the run exits with 1.
 - Credits come first, and the prepaid hours and room that they free are used on the same invoice. Entries from the same day go in the order of their ids, as text.
 - An entry's price is rounded once, half a cent up. Only whole minutes are billed, so charges may stop just short of the cap.
 - An entry that gets longer has an extra line, at the rate that it was first billed at. One that gets shorter loses written-off minutes first, then billed ones, then prepaid ones. If it's cut to nothing and credited, any minutes that it gets later are new work.

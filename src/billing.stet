@@ -46,6 +46,8 @@ pub fn send(services: Services, bill: Bill, reference: Str) -> Outcome {
     }
   }
 
+  if bill.total_cents() is none { return too_large() }
+
   services.timesheets.open_claim(reference, bill) catch e {
     why: LogLine = if api.is_conflict(e) {
       "it was edited just now, or another run is billing it"
@@ -62,6 +64,22 @@ pub fn send(services: Services, bill: Bill, reference: Str) -> Outcome {
 
   mark(services, issued)
 }
+
+// What `send` would come to if no call failed.
+pub fn rehearse(bill: Bill) -> Outcome {
+  total_cents = bill.total_cents() else return too_large()
+  :billed(Invoice {
+    reference: "(planned)",
+    version: 0,
+    status: :issued,
+    contract: bill.contract.id,
+    client: bill.contract.client,
+    lines: bill.lines,
+    total_cents,
+  })
+}
+
+fn too_large() -> Outcome { :not_billed("its total is more than an invoice can hold") }
 
 data Setback { reason: LogLine }
 

@@ -2,7 +2,7 @@
 import time
 import ./contracts { Contract }
 import ./entries { EntryId }
-import ./invoices { Invoice, Line, minutes_for }
+import ./invoices { Cents, Invoice, Line, minutes_for }
 import ./items { Item, is_due, is_line_for, is_owed_credit }
 import ./ledger { Usage }
 import ./splits { Allowance }
@@ -63,7 +63,8 @@ fn revisions_for(lines: [Line], items: [Item]) -> Map<EntryId, Int> {
   revisions
 }
 
-pub fn Bill.total_cents(self) -> Int { @lines.sum(line => line.cents) }
+// Returns none if it's more than an invoice can hold.
+pub fn Bill.total_cents(self) -> Cents? { Cents.of(@lines.sum(line => line.cents)) }
 
 // A draft that was read back from the invoice service, and says just what its bill does.
 pub check Verified { pub draft: read Invoice }

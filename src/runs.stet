@@ -27,24 +27,15 @@ pub fn preview(services: Services, through: time.Date) -> Report {
   claim api.write never called
 
   var report = Report { books: Books.read(services) }
-  for _ in 0..2 {  // The second round is for entries that moved.
-    planned = report.books.bills(through)
-    for bill in planned { report.record(bill.contract.id, :billed(as_if_issued(bill))) }
-  }
+  report.rehearse_all(report.books.bills(through))
 
+  receivers = report.books.contracts_receiving(report.issued)
+  report.rehearse_all(report.books.bills(through).filter(bill => receivers.has(bill.contract.id)))
   report
 }
 
-fn as_if_issued(bill: Bill) -> Invoice {
-  Invoice {
-    reference: "(planned)",
-    version: 0,
-    status: :issued,
-    contract: bill.contract.id,
-    client: bill.contract.client,
-    lines: bill.lines,
-    total_cents: bill.total_cents(),
-  }
+fn Report.rehearse_all(edit self, planned: [Bill]) {
+  for bill in planned { @record(bill.contract.id, billing.rehearse(bill)) }
 }
 
 pub fn bill_all(services: Services, through: time.Date) -> Report {
