@@ -643,6 +643,14 @@ test "only three open claims in a row make a run give up" {
   })
 }
 
+test "a run gives up on a time service that goes down once it has been read" {
+  with_services(() => {
+    add_contracts(".....")
+    run = run_paused(:list_invoices, () => set_peer("time", :down))
+    expect run.exit_code == 1 and run.stderr.count("not tried") == 2
+  })
+}
+
 test "a run that has given up doesn't start again for entries that moved" {
   with_swapped_entries(() => {
     add_contracts("mmm")
