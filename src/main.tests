@@ -651,6 +651,40 @@ test "a run gives up on a time service that goes down once it has been read" {
   })
 }
 
+test "however and whenever a service goes down, it holds up only three contracts" {
+  service = each("time", "invoice")
+  call = each(:list_invoices, :open_claim, :create_draft, :read_draft, :issue, ApiCall.mark_billed)
+  outage = each(
+    Behavior { response: :down },
+    Behavior { response: :stall },
+    Behavior { response: :drop },
+    Behavior { response: :status(429) },
+    Behavior { response: :status(500) },
+    Behavior { response: :status(503) },
+    Behavior { response: :status(503), headers: [("retry-after", "3600")] },
+  )
+  with_services(() => {
+    add_contracts(".....")
+    run = run_paused(call, () => set_peer_behavior(service, outage))
+    is_first_done = call is :mark_billed or call is :issue and service == "invoice"
+    expect run.exit_code == 1 and run.stderr.count("not tried") == if is_first_done { 1 } else { 2 }
+
+    set_peer(service, :ok)
+    expect run_command("").exit_code == 0 and Peers.issued().size == 5
+  })
+}
+
+test "claims that are refused don't make a run give up" {
+  with_services(() => {
+    add_contracts(".....")
+    refusal = Behavior { path: "/claims/", response: :status(each(403, 409, 413)) }
+    run = run_paused(:list_invoices, () => set_peer_behavior("time", refusal))
+    expect run.exit_code == 1
+      and run.stderr.lines().size == 5
+      and not run.stderr.contains("not tried")
+  })
+}
+
 test "a run that has given up doesn't start again for entries that moved" {
   with_swapped_entries(() => {
     add_contracts("mmm")
