@@ -33,5 +33,5 @@ SPEC.md is a brief, so each of these is a decision that the owner may want to ch
 - An invoice that an earlier run issued and left unmarked is in the summary of each run that finds its claim open, so the desk may see it twice.
 - An invoiced entry that the time service stops listing isn't credited, since it may only have been archived. The desk is told.
 - A record that's malformed or out of range, or that the other service contradicts, stops the whole run before it changes anything, even a claim that was left open. Of a draft or a void invoice in the list, only the reference and the status are read.
-- One contract's failure doesn't stop the others, but once three in a row have ended with a claim that couldn't be closed, the rest are left for the next run.
+- One contract's failure doesn't stop the others, but once three in a row have found the time service down or busy, or ended with a claim that couldn't be closed, the rest are left for the next run.
 - A call may take a minute, and is tried up to three times. A request to issue isn't repeated if it may have arrived.

@@ -32,6 +32,9 @@ pub fn is_conflict(failure: error.Error) -> Bool {
   failure.source is :peer and failure.code == "409"
 }
 
+// Whether the service couldn't be reached or was too busy, as it would have been for any call.
+pub fn is_unavailable(failure: error.Error) -> Bool { failure.cause is :down | :busy | :timed_out }
+
 pub data Page<T> { items: List<T>, next: Text? = none }
 pub Page<T: Json> is Json
 

@@ -9,10 +9,12 @@ import ./invoice_service { InvoiceService, Issued }
 import ./invoices { Cents, Invoice }
 import ./time_service { TimeService }
 
-// The last two may leave a claim open.
+// `unavailable` means that the time service wasn't taking calls, so nothing was begun. The last two
+// may leave a claim open.
 pub type Outcome =
   | billed(Invoice)
   | not_billed(why: LogLine)
+  | unavailable(why: LogLine)
   | unmarked(Invoice, why: LogLine)
   | unsettled(why: LogLine)
 
@@ -55,7 +57,8 @@ pub fn send(services: Services, bill: Bill, reference: Str) -> Outcome {
       "can't claim its entries: {e}"
     }
 
-    return if e.had_no_effect() { :not_billed(why) } else { settle(services, reference, why) }
+    if not e.had_no_effect() { return settle(services, reference, why) }
+    return if api.is_unavailable(e) { :unavailable(why) } else { :not_billed(why) }
   }
 
   issued = draft_and_issue(services.invoicing, bill, reference) catch e {

@@ -633,7 +633,7 @@ fn add_contracts(troubles: Str) {
   }
 }
 
-test "only three open claims in a row make a run give up" {
+test "open claims make a run give up only if there are three in a row" {
   (troubles, not_tried) = each(("mmm..", 2), ("mm.mm.", 0), ("mmdm.", 0), ("dddd.", 0))
   with_services(() => {
     add_contracts(troubles)
@@ -666,8 +666,17 @@ test "however and whenever a service goes down, it holds up only three contracts
   with_services(() => {
     add_contracts(".....")
     run = run_paused(call, () => set_peer_behavior(service, outage))
-    is_first_done = call is :mark_billed or call is :issue and service == "invoice"
-    expect run.exit_code == 1 and run.stderr.count("not tried") == if is_first_done { 1 } else { 2 }
+
+    // The first contract gets through if the run has had the last reply that it needs for that from
+    // this service. `:down` cuts off a reply that's on its way.
+    cuts_reply = outage.response is :down
+    last_call: ApiCall = if service == "time" { :mark_billed } else { :issue }
+    is_first_done = Int(call) > Int(last_call) or call == last_call and not cuts_reply
+    if service == "invoice" and call is :list_invoices and cuts_reply {
+      expect run.exit_code == 3
+    } else {
+      expect run.exit_code == 1 and run.stderr.count("not tried") == 2 - Int(is_first_done)
+    }
 
     set_peer(service, :ok)
     expect run_command("").exit_code == 0 and Peers.issued().size == 5

@@ -9,8 +9,9 @@ import ./invoices { Invoice }
 import ./ledger { Discrepancy }
 import ./time_service { OpenClaim }
 
-// One contract's trouble doesn't hold up the others. But after this many in a row are left with
-// open claims, going on would only wait out the same timeouts for each of the rest.
+// One contract's trouble doesn't hold up the others. But after this many in a row can't reach the
+// time service or are left with open claims, going on would only wait out the same timeouts for
+// each of the rest.
 const outage_after = 3
 
 // `books` includes the invoices in `issued`. `is_finished` is false if something was logged that
@@ -19,7 +20,7 @@ pub type Report {
   pub books: Books,
   pub issued: List<Invoice> = [],
   pub is_finished: Bool = true,
-  unsettled_in_a_row: Int = 0,
+  stuck_in_a_row: Int = 0,
 }
 
 // What `bill_all` would do if nothing failed.
@@ -89,14 +90,14 @@ fn Report.plan_again(edit self, services: Services, through: time.Date) -> List<
 
 fn Report.send_all(edit self, services: Services, planned: [Bill]) {
   for bill in planned {
-    if @unsettled_in_a_row == outage_after {
+    if @stuck_in_a_row == outage_after {
       @give_up(bill.contract.id, "not tried, since a service seems to be down")
       continue
     }
 
     outcome = billing.send(services, bill, "{uuid.v4(Random.bytes(16))}")
-    @unsettled_in_a_row = if outcome is :unmarked(_, _) | :unsettled(_) {
-      @unsettled_in_a_row + 1
+    @stuck_in_a_row = if outcome is :unavailable(_) | :unmarked(_, _) | :unsettled(_) {
+      @stuck_in_a_row + 1
     } else {
       0
     }
@@ -126,14 +127,16 @@ fn Report.settle_leftovers(edit self, services: Services, leftovers: [OpenClaim]
         "an earlier run issued {invoice.name()}, and its entries are now marked billed",
       )
       :not_billed(why) => log(contract, "{why}, and its entries are now released")
-      :unmarked(_, why) | :unsettled(why) => @give_up(contract, why)
+      :unavailable(why) | :unmarked(_, why) | :unsettled(why) => @give_up(contract, why)
     }
   }
 }
 
 fn Report.record(edit self, contract: Str, outcome: Outcome) {
   if outcome is :billed(invoice) | :unmarked(invoice, _) { @add_issued(invoice) }
-  if outcome is :not_billed(why) | :unmarked(_, why) | :unsettled(why) { @give_up(contract, why) }
+  if outcome is :not_billed(why) | :unavailable(why) | :unmarked(_, why) | :unsettled(why) {
+    @give_up(contract, why)
+  }
 }
 
 fn Report.add_issued(edit self, invoice: Invoice) {
