@@ -30,6 +30,14 @@ test "every page of entries is read, and work after the period is left" {
   })
 }
 
+test "work that has no rate is listed, even if it's after the period" {
+  with_services(() => {
+    Peers.put_entry(entry("e1", 10, "2027-02-10", "designer"))
+    run = run_command("--through 2027-01-31")
+    expect run.exit_code == 0 and run.stdout.contains("waiting: no clear rate")
+  })
+}
+
 test "the summary shows the books as the run left them" {
   with_services(() => {
     Peers.put_entry(entry("e1", 90))
