@@ -5,7 +5,7 @@ import ./books { Books }
 import ./contracts { Contract }
 import ./entries { Work }
 import ./invoices { Invoice }
-import ./items { Item, items_of }
+import ./items { Item, is_due, items_of }
 import ./ledger { Ledger }
 import ./splits { Split }
 
@@ -141,6 +141,16 @@ fn unbillable_section(
 
 // Returns none for work that a later run will bill as things stand.
 fn why_stuck(item: Item, contracts: Map<Text, Contract>, through: time.Date) -> Text? {
+  proved require every id, contract in contracts { contract.id == id }
+
+  // Waiting work is left off the list just if a run through its date would bill it.
+  claim if item.waiting() > 0 {
+    (result is none)
+      == (item.entry.contract is some(named)
+        and contracts.get(named) is some(own)
+        and is_due(item, own, item.entry.work.date))
+  }
+
   id = item.entry.contract else return "it has no contract"
   contract = contracts.get(id) else return "there's no such contract"
   match item.outlook(contract, through) {
