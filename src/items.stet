@@ -120,15 +120,14 @@ pub spec fn is_owed_credit(item: Item, contract: Contract) -> Bool {
   item.position?.contract == contract.id and item.kept() != item.invoiced()
 }
 
-// Why waiting minutes can't go on their contract's next invoice.
-pub type Obstacle = on_other_contract | after_period | no_rate
+// Why waiting minutes can't go on their contract's next invoice, whatever period that's for.
+pub type Obstacle = on_other_contract | no_rate
 
 pub type Outlook = due(HourlyCents) | blocked(Obstacle)
 
-// `contract` is the one that the entry names, and `through` is the last day that's being billed.
-pub fn Item.outlook(self, contract: Contract, through: time.Date) -> Outlook {
+// `contract` is the one that the entry names.
+pub fn Item.outlook(self, contract: Contract) -> Outlook {
   if @home() != contract.id { return :blocked(:on_other_contract) }
-  if @entry.work.date > through { return :blocked(:after_period) }
 
   // More of the same work has the price that the client has already seen.
   if @position is some(position) and @kept().minutes() > 0 { return :due(position.rate) }
@@ -183,8 +182,8 @@ pub fn Item.charge(self, contract: Contract, through: time.Date, left: Allowance
       and (cents - line.cents) * 60 < line.hourly_cents
   }
 
-  if @waiting() == 0 or @entry.contract != contract.id { return none }
-  :due(rate) = @outlook(contract, through) else return none
+  if @waiting() == 0 or @entry.contract != contract.id or @entry.work.date > through { return none }
+  :due(rate) = @outlook(contract) else return none
   kept = @kept()
   grown = if @entry.work.billable {
     kept.grown_to(@entry.minutes, rate, left)

@@ -25,10 +25,9 @@ test "a new entry is charged once it's approved" {
 }
 
 test "an entry waits if it has no rate, or is after the period" {
-  through = day("2027-02-28")
-  expect fresh(entry("e1", 5, role: "designer")).outlook(acme(), through) == :blocked(:no_rate)
-  expect fresh(entry("e1", 5, "2027-03-01")).outlook(acme(), through) == :blocked(:after_period)
-  expect fresh(entry("e1", 5, "2027-02-28")).outlook(acme(), through) == :due(120_00)
+  expect fresh(entry("e1", 5, role: "designer")).outlook(acme()) == :blocked(:no_rate)
+  expect fresh(entry("e1", 5, "2027-03-01")).next_charge() is none
+  expect fresh(entry("e1", 5, "2027-02-28")).next_charge()?.hourly_cents == 120_00
 }
 
 test "work that isn't billable is written off, and needs no rate" {

@@ -55,7 +55,7 @@ fn main() -> u8 {
     }
   }
 
-  text = summary(report.books, report.issued, through) catch e {
+  text = summary(report.books, report.issued) catch e {
     return io.report(unfinished, "timebill: {e}")
   }
 

@@ -1,5 +1,4 @@
 // What the billing desk is told after a run.
-import time
 import unicode { Align }
 import ./books { Books }
 import ./contracts { Contract }
@@ -10,14 +9,14 @@ import ./ledger { Ledger }
 import ./splits { Split }
 
 // `books` has to include the invoices in `issued`.
-pub fn summary(books: Books, issued: [Invoice], through: time.Date) -> Text {
+pub fn summary(books: Books, issued: [Invoice]) -> Text {
   invoiced = Ledger.of(books.invoices)
   items = items_of(books.entries, invoiced)
   contracts = Map.of(books.contracts, contract => (Text(contract.id), contract))
   [
     invoices_section(issued),
     time_section(items, contracts, invoiced),
-    unbillable_section(issued, items, contracts, through),
+    unbillable_section(issued, items, contracts),
     attention_section(items, books.contracts, invoiced),
   ].join("\n")
 }
@@ -96,12 +95,9 @@ fn time_section(items: [Item], contracts: Map<Text, Contract>, invoiced: Ledger)
 // ## Unbillable work
 
 // What these invoices wrote off, and what will go on waiting until someone does something.
-fn unbillable_section(
-  issued: [Invoice],
-  items: [Item],
-  contracts: Map<Text, Contract>,
-  through: time.Date,
-) -> Text {
+fn unbillable_section(issued: [Invoice], items: [Item], contracts: Map<Text, Contract>) -> Text {
+  proved require are_by_id(contracts)
+
   var rows = List<List<Text>>()
   for invoice in issued {
     for line in invoice.lines {
@@ -118,7 +114,7 @@ fn unbillable_section(
 
   for item in items {
     entry = item.entry
-    if item.waiting() > 0 and why_stuck(item, contracts, through) is some(reason) {
+    if item.waiting() > 0 and why_stuck(item, contracts) is some(reason) {
       rows.push(
         work_row(
           entry.contract else "(none)",
@@ -140,8 +136,8 @@ fn unbillable_section(
 }
 
 // Returns none for work that a later run will bill as things stand.
-fn why_stuck(item: Item, contracts: Map<Text, Contract>, through: time.Date) -> Text? {
-  proved require every id, contract in contracts { contract.id == id }
+fn why_stuck(item: Item, contracts: Map<Text, Contract>) -> Text? {
+  proved require are_by_id(contracts)
 
   // Waiting work is left off the list just if a run through its date would bill it.
   claim if item.waiting() > 0 {
@@ -153,11 +149,15 @@ fn why_stuck(item: Item, contracts: Map<Text, Contract>, through: time.Date) -> 
 
   id = item.entry.contract else return "it has no contract"
   contract = contracts.get(id) else return "there's no such contract"
-  match item.outlook(contract, through) {
+  match item.outlook(contract) {
     :blocked(:no_rate) => "no clear rate for this role and date"
     :blocked(:on_other_contract) => "its old contract hasn't credited it yet"
-    :blocked(:after_period) | :due(_) => none
+    :due(_) => none
   }
+}
+
+spec fn are_by_id(contracts: Map<Text, Contract>) -> Bool {
+  every id, contract in contracts { contract.id == id }
 }
 
 fn work_row(contract: Str, entry: Str, work: Work, minutes: Int, reason: Str) -> List<Text> {
