@@ -5,10 +5,16 @@ SPEC.md is a brief, so each of these is a decision that the owner may want to ch
 
 - **What are the two services' APIs?** None is given, so API.md defines them. Real services need an adapter that keeps the promises listed there.
 - **Is work over the cap written off, or does it wait for a higher cap?** It's written off, and stays so if the cap is raised or a later credit makes room. It's only priced again if the entry's date, person, role or contract is changed.
-- **What if a cap is lowered below what has been charged?** Nothing more is charged and the desk is told, but nothing is refunded, since a mistyped cap would then give money away for good. The same goes for prepaid hours that are lowered below what has been used.
+- **What if a cap is lowered below what has been charged?** Nothing more is charged and the desk is told, but nothing is refunded, since a mistyped cap would then give money away for good. The same goes for prepaid hours that are lowered below what has been used. A mistyped cap still does harm, since new work is written off, and so is an invoiced entry that's credited and billed again for an edit, even to a name. Work could wait while a contract is over its cap.
 - **Is the cap for a client or for a contract?** For a contract, over its whole life, before tax. A client with two contracts has two caps, and gets two invoices. Prepaid hours were paid for elsewhere, so they don't count toward it.
-- **What about invoices that people make by hand?** Their totals count toward the cap, if they were issued before the run read the invoices. One that's issued during a run can't be allowed for, and nor can a cap that's lowered after the claim. Entries that are marked billed from before this program was in use need their lines on the invoice service, or it bills nothing.
+- **What about invoices that people make by hand?** Their totals count toward the cap, if they were issued before the run read the invoices. **One that's issued during a run can take the contract past its cap,** and so can a cap that's lowered after the claim. The next summary says so. Only an invoice service that checks the cap as it issues could rule that out. Entries that are marked billed from before this program was in use need their lines on the invoice service, or it bills nothing.
 - **Does an edit count before it's approved?** No. What was invoiced stands until the edit is approved, or the entry is rejected or deleted.
+- **Should a summary that was lost be printed again?** It isn't. If a run is killed or can't write its output, no later summary itemizes the invoices that it marked, or their write-offs. They're still on the invoices, and in the totals to date. An option to report past invoices would mend that.
+- **Do prepaid hours that a credit frees go to time that was already charged for?** No, only to later work. So a contract can end with hours unused, though the client paid for other time.
+- **Who is credited if a contract's client changes?** The client that it has now, since the change is taken to be a new name. The credit could wait for the desk instead.
+- **What if a contract that owes a credit is no longer listed?** The credit isn't issued, and an entry that moved from it waits, until it's listed again. The desk is told, and the exit code is 0.
+- **Is an entry that moved billed in the order of its date?** No, after its new contract's other work in that run, which gets the prepaid hours and the room under the cap first.
+- **May the desk issue one of this program's drafts by hand?** Only with all of its lines. If one was removed, its entry is still marked billed, and every later run stops until that mark is cleared on the time service. The API would have to list a claim's entries to prevent that.
 
 ## Rules that must always hold
 1. Every approved minute is billed, prepaid, written off or waiting, and only one of these.
@@ -30,8 +36,9 @@ SPEC.md is a brief, so each of these is a decision that the owner may want to ch
 - `--through` holds back charges, but not credits.
 - Work that isn't billable is written off, and shows on the invoice at no charge. Work at a rate of zero is billed at zero. Neither uses prepaid hours.
 - Work waits if it has no contract, no rate, or two different rates that begin on the same day. The summary lists it in every run, and lists a write-off when its invoice is issued. Neither changes the exit code.
-- An invoice that an earlier run issued and left unmarked is in the summary of each run that finds its claim open, so the desk may see it twice.
+- An invoice that an earlier run issued and left unmarked is in the summary of each run that finds its claim open, so the desk may see it twice. A dry run counts it in the totals, but doesn't list it.
 - An invoiced entry that the time service stops listing isn't credited, since it may only have been archived. The desk is told.
+- A wrong invoice service is noticed only once some entry is marked billed.
 - A record that's malformed or out of range, or that the other service contradicts, stops the whole run before it changes anything, even a claim that was left open. Of a draft or a void invoice in the list, only the reference and the status are read.
 - One contract's failure doesn't stop the others, but once three in a row have found the time service down or busy, or ended with a claim that couldn't be closed, the rest are left for the next run.
-- A call may take a minute, and is tried up to three times. A request to issue isn't repeated if it may have arrived.
+- A call may take a minute, and is tried up to three times. A request to issue isn't repeated if it may have been carried out.
