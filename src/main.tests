@@ -6,8 +6,8 @@ import server/scenarios {
   Behavior, CommandResult, PeerResponse, Peers, checkpoint, run_command, set_peer,
   set_peer_behavior, wait,
 }
-import ./contracts { Contract, Limit, Rate }
-import ./entries { Entry, Status, Work }
+import ./contracts { Contract, ContractId, Limit, Rate }
+import ./entries { Entry, EntryId, Status, Work }
 import ./fake_services { ApiCall, FakeServices, Mishap, addresses, wrong_address }
 import ./model { Minute, Model }
 import ./samples { acme, day, entry, line, work }
@@ -732,6 +732,102 @@ test "the summary has any work that only that round read" {
     run = run_paused(:open_claim, () => Peers.put_entry(entry("e3", 5)))
     expect run.exit_code == 0 and Peers.net_cents("acme") == 30_00
     expect run.stdout.cut_text("Approved").1 == run_command("").stdout.cut_text("Approved").1
+  })
+}
+
+// ## A contract that's over its limits
+
+// A dev costs 100.00 an hour.
+fn put_terms(id: ContractId, cap_cents: Limit? = none, prepaid_minutes: Limit = 0) {
+  rate = Rate { role: "dev", from: day("2026-01-01"), hourly_cents: 100_00 }
+  Peers.put_contract(Contract { ..acme(), id, rates: [rate], prepaid_minutes, cap_cents })
+}
+
+fn dev_entry(id: EntryId, hours: Int, person: Str = "Ann") -> Entry {
+  Entry { ..entry(id, hours * 60), work: Work { ..work("2026-12-01", "dev"), person } }
+}
+
+fn issued_totals() -> List<Int> { Peers.issued().map(invoice => invoice.total_cents) }
+
+// Each line of the latest invoice, as its entry and its prepaid, billed and written-off minutes.
+fn last_lines() -> List<Text> {
+  invoice = Peers.issued().last() else panic("something was issued")
+  invoice.lines.map(
+    one => "{one.entry} {one.prepaid_minutes} {one.billed_minutes} {one.written_off_minutes}"
+  )
+}
+
+test "under a mistyped cap, a corrected name and new work wait until it's put back" {
+  with_services(() => {
+    put_terms("acme", 2000_00)
+    Peers.put_entry(dev_entry("e1", 10))
+    expect run_command("").exit_code == 0
+
+    put_terms("acme", 20_00)
+    Peers.put_entry(dev_entry("e1", 10, "Anne"))
+    Peers.put_entry(dev_entry("e2", 2))
+    run = run_command("")
+    expect issued_totals() == [1000_00]
+    expect run == CommandResult {
+      stdout: """
+        Invoices: none
+
+        Approved time to date
+        Contract  Billed  Prepaid  Written off  Waiting  Net charges    Cap
+        acme        0:00     0:00         0:00    12:00     1,000.00  20.00
+
+        Unbillable work
+        Contract  Date        Entry  Person  Role   Time  Reason
+        acme      2026-12-01  e1     Anne    dev   10:00  waiting: the contract is over its limits
+        acme      2026-12-01  e2     Ann     dev    2:00  waiting: the contract is over its limits
+
+        Needs attention
+        Contract  Problem
+        acme      net charges are 980.00 above the cap
+
+        """,
+    }
+
+    put_terms("acme", 2000_00)
+    expect run_command("").exit_code == 0 and issued_totals() == [1000_00, 200_00]
+    expect last_lines() == ["e1 0 -600 0", "e1 0 600 0", "e2 0 120 0"]
+  })
+}
+
+test "under mistyped prepaid hours, a corrected name isn't charged for" {
+  with_services(() => {
+    put_terms("acme", prepaid_minutes: 600)
+    Peers.put_entry(dev_entry("e1", 10))
+    expect run_command("").exit_code == 0
+
+    put_terms("acme", prepaid_minutes: 60)
+    Peers.put_entry(dev_entry("e1", 10, "Anne"))
+    expect run_command("").exit_code == 0 and issued_totals() == [0]
+
+    put_terms("acme", prepaid_minutes: 600)
+    expect run_command("").exit_code == 0 and issued_totals() == [0, 0]
+    expect last_lines() == ["e1 -600 0 0", "e1 600 0 0"]
+  })
+}
+
+test "a rejection is credited first, and new work waits only if the cap is still passed" {
+  (cap, total, lines) = each(
+    (400_00, -500_00, "e2 0 -300 0"),
+    (500_00, -500_00, "e2 0 -300 0, e3 0 0 120"),
+    (600_00, -400_00, "e2 0 -300 0, e3 0 60 60"),
+  )
+  with_services(() => {
+    put_terms("acme", 1000_00)
+    for id in ["e1", "e2"] { Peers.put_entry(dev_entry(id, 5)) }
+    expect run_command("").exit_code == 0
+
+    put_terms("acme", cap)
+    Peers.put_entry(Entry { ..dev_entry("e2", 5), status: :rejected })
+    Peers.put_entry(dev_entry("e3", 2))
+    run = run_command("")
+    expect run.exit_code == 0 and issued_totals() == [1000_00, total]
+    expect last_lines().join(", ") == lines
+    expect run.stdout.contains("2:00  waiting: the contract is over its limits") == (cap == 400_00)
   })
 }
 
