@@ -3,7 +3,7 @@ import time
 import ./contracts { Contract }
 import ./entries { EntryId }
 import ./invoices { Cents, Invoice, Line, minutes_for }
-import ./items { Item, is_due, is_line_for, is_owed_credit }
+import ./items { Item, is_due, is_line_for, is_owed_credit, is_withdrawn }
 import ./ledger { Usage }
 import ./splits { Allowance }
 
@@ -40,6 +40,9 @@ pub fn Bill.plan(contract: Contract, used: Usage, items: [Item], through: time.D
 
   claim uses_prepaid_first(contract, used, result.lines)
   claim writes_off_last(contract, used, result.lines)
+
+  // A limit that's too low costs neither side anything.
+  claim if is_over_limits(contract, used, items) { only_withdraws(result.lines, items) }
 
   credits = credits_for(items, contract)
   charges = charges_for(items, contract, through, used_after(used, credits))
@@ -235,6 +238,33 @@ spec fn writes_off_last(contract: Contract, used: Usage, lines: [Line]) -> Bool 
         and contract.cap_cents is some(cap)
         and max(cap - net, 0) * 60 < line.hourly_cents
     }
+  }
+}
+
+// The contract has used more than it has, even once its withdrawn work has been credited.
+pub spec fn is_over_limits(contract: Contract, used: Usage, items: [Item]) -> Bool {
+  net = used.net_cents + items.sum(item => withdrawal(item, contract).net_cents)
+  prepaid = used.prepaid_minutes + items.sum(item => withdrawal(item, contract).prepaid_minutes)
+  contract.cap_cents is some(cap) and net > cap or prepaid > contract.prepaid_minutes
+}
+
+spec fn withdrawal(item: Item, contract: Contract) -> Usage {
+  if item.home() == contract.id and is_withdrawn(item) and item.credit() is some(line) {
+    Usage { net_cents: line.cents, prepaid_minutes: line.prepaid_minutes }
+  } else {
+    Usage {}
+  }
+}
+
+// Nothing is charged, no billable time is given away, and only withdrawn work is refunded.
+spec fn only_withdraws(lines: [Line], items: [Item]) -> Bool {
+  every line in lines {
+    line.cents <= 0
+      and line.billed_minutes <= 0
+      and line.prepaid_minutes <= 0
+      and (line.written_off_minutes <= 0 or not line.work.billable)
+      and (line.cents == 0 and line.prepaid_minutes == 0
+        or any item in items { item.entry.id == line.entry and is_withdrawn(item) })
   }
 }
 

@@ -1,8 +1,8 @@
-import ./entries { Entry }
+import ./entries { Entry, Status, Work }
 import ./invoices { Invoice }
 import ./items { items_of }
 import ./ledger { Ledger }
-import ./samples { acme, day, entry, issued, line }
+import ./samples { acme, day, entry, issued, line, work }
 
 fn next_lines(contract: Contract, entries: [Entry], history: [Invoice] = []) -> List<Line> {
   books = Ledger.of(history)
@@ -62,4 +62,47 @@ test "room that's too small for a dear minute is still used for a cheaper one" {
   contract = Contract { ..acme(), cap_cents: 4_50 }
   lines = next_lines(contract, [entry("a", 10, role: "lead"), entry("b", 10)])
   expect lines.map(one => (one.cents, one.written_off_minutes)) == [(3_33, 8), (1_00, 9)]
+}
+
+// ## A limit that's too low
+
+type Length = Int where 0 <= it <= 20
+type Home = acme | bolt | nowhere
+
+data Version { status: Status, home: Home, minutes: Length, is_renamed: Bool, billable: Bool }
+
+// An entry as it was when it was first billed, and as it is now.
+data Edit { minutes: Length, billable: Bool, now: Version }
+type Edits = List<Edit> where it.size <= 6
+
+fn Edit.original(self, id: EntryId) -> Entry {
+  Entry { ..entry(id, @minutes), work: Work { ..work(), billable: @billable } }
+}
+
+fn Version.entry(self, id: EntryId) -> Entry {
+  Entry {
+    ..entry(id, @minutes),
+    status: @status,
+    contract: if @home is :nowhere { none } else { @home.name },
+    work: Work { ..work(), person: if @is_renamed { "Anne" } else { "Ann" }, billable: @billable },
+  }
+}
+
+test "once a limit that was too low is put back, the lines are as if it never was" (edits: Edits) {
+  contract = Contract { ..acme(), prepaid_minutes: 10, cap_cents: 40_00 }
+  mistyped =
+    each(Contract { ..contract, prepaid_minutes: 9 }, Contract { ..contract, cap_cents: 9_99 })
+
+  // This one takes more than either mistyped limit allows.
+  var original: List<Entry> = [entry("a", 20)], edited: List<Entry> = [entry("a", 20)]
+  for n, one in edits {
+    original.push(one.original("e{n}"))
+    edited.push(one.now.entry("e{n}"))
+  }
+
+  history = issued(next_lines(contract, original))
+  during = next_lines(mistyped, edited, [history])
+  later = next_lines(contract, edited, [history, issued(during)])
+  expect (during + later).group_by(one => one.entry)
+    == next_lines(contract, edited, [history]).group_by(one => one.entry)
 }

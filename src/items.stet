@@ -120,6 +120,17 @@ pub spec fn is_owed_credit(item: Item, contract: Contract) -> Bool {
   item.position?.contract == contract.id and item.kept() != item.invoiced()
 }
 
+// Since it was invoiced, the entry was rejected, deleted, only shortened, moved to another contract
+// or made not billable.
+pub spec fn is_withdrawn(item: Item) -> Bool {
+  entry = item.entry
+  position = item.position else return false
+  entry.status is :rejected | :deleted
+    or is_same_work(item) and entry.minutes < position.split.minutes()
+    or entry.status is :approved and entry.contract is some(named) and named != position.contract
+    or entry.status is :approved and position.work.billable and not entry.work.billable
+}
+
 // Why waiting minutes can't go on their contract's next invoice, whatever period that's for.
 pub type Obstacle = on_other_contract | no_rate
 

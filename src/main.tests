@@ -847,6 +847,7 @@ table Day  | text: Str {
 type Step =
   | record(Id, Client, Day, Role, minutes: Few)
   | resize(Id, minutes: Few)
+  | rename(Id)
   | review(Id, Status)
   | mark_billable(Id, Bool)
   | set_terms(Client, prepaid: Few, cap: Few?, lead_rate: Few)
@@ -862,6 +863,11 @@ fn apply(step: Step) {
       contract: client.name,
     })
     :resize(id, minutes) => Peers.put_entry(Entry { ..recorded(id), minutes })
+    :rename(id) => {
+      var renamed = recorded(id)
+      renamed.work.person += "e"
+      Peers.put_entry(renamed)
+    }
     :review(id, status) => Peers.put_entry(Entry { ..recorded(id), status })
     :mark_billable(id, billable) =>
       Peers.put_entry(Entry { ..recorded(id), work: Work { ..recorded(id).work, billable } })

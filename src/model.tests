@@ -23,6 +23,8 @@ fn Model.prepaid_minutes(self, contract: Str) -> Int {
 }
 
 // Credits come first. Then work is charged from the oldest, and work that moved is charged last.
+// A contract that the credits for withdrawn work leave over its limits gets no others, and no
+// billable work.
 pub fn Model.run(edit self, contracts: Map<Text, Contract>, entries: [Entry], through: Str) {
   in_order = entries.sorted_by(
     entry => (
@@ -31,11 +33,37 @@ pub fn Model.run(edit self, contracts: Map<Text, Contract>, entries: [Entry], th
       Text(entry.id),
     )
   )
-  for entry in in_order { @credit(entry) }
+  for entry in in_order {
+    if @is_withdrawn(entry) { @credit(entry) }
+  }
+
+  over =
+    contracts.values().filter(contract => @is_over(contract)).map(contract => Text(contract.id))
+  for entry in in_order {
+    if @invoiced.get(entry.id) is some(held) and not over.has(held.contract) { @credit(entry) }
+  }
+
   for entry in in_order {
     contract = contracts.get(entry.contract else continue) else continue
+    if over.has(contract.id) and entry.work.billable { continue }
+    if @invoiced.get(entry.id) is some(held) and held.work != entry.work { continue }
     if entry.status is :approved and "{entry.work.date}" <= through { @charge(entry, contract) }
   }
+}
+
+fn Model.is_withdrawn(self, entry: Entry) -> Bool {
+  held = @invoiced.get(entry.id) else return false
+  entry.status is :rejected | :deleted
+    or entry.contract is some(named) and named != held.contract
+    or held.work.billable and not entry.work.billable
+    or entry.contract == held.contract
+      and entry.work == held.work
+      and entry.minutes < held.minutes.size
+}
+
+fn Model.is_over(self, contract: Contract) -> Bool {
+  @prepaid_minutes(contract.id) > contract.prepaid_minutes
+    or contract.cap_cents is some(cap) and @net_cents(contract.id) > cap
 }
 
 fn Model.credit(edit self, entry: Entry) {
