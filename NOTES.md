@@ -5,7 +5,6 @@ SPEC.md is a brief, so each of these is a decision that the owner may want to ch
 
 - **What are the two services' APIs?** None is given, so API.md defines them. Real services need an adapter that keeps the promises listed there.
 - **Is work over the cap written off, or does it wait for a higher cap?** It's written off, and stays so if the cap is raised or a later credit makes room. It's only priced again if the entry's date, person, role or contract is changed.
-- **What if a cap is lowered below what has been charged?** Nothing more is charged and the desk is told, but nothing is refunded, since a mistyped cap would then give money away for good. The same goes for prepaid hours that are lowered below what has been used. A mistyped cap still does harm, since new work is written off, and so is an invoiced entry that's credited and billed again for an edit, even to a name. Work could wait while a contract is over its cap.
 - **Is the cap for a client or for a contract?** For a contract, over its whole life, before tax. A client with two contracts has two caps, and gets two invoices. Prepaid hours were paid for elsewhere, so they don't count toward it.
 - **What about invoices that people make by hand?** Their totals count toward the cap, if they were issued before the run read the invoices. **One that's issued during a run can take the contract past its cap,** and so can a cap that's lowered after the claim. The next summary says so. Only an invoice service that checks the cap as it issues could rule that out. Entries that are marked billed from before this program was in use need their lines on the invoice service, or it bills nothing.
 - **Does an edit count before it's approved?** No. What was invoiced stands until the edit is approved, or the entry is rejected or deleted.
@@ -24,6 +23,7 @@ SPEC.md is a brief, so each of these is a decision that the owner may want to ch
 5. A credit gives back just what was charged for those minutes, and never more.
 6. Only a draft that says what we worked out is issued.
 7. An entry is marked billed only if its invoice was issued, and released only if that invoice never can be, whatever crashes or runs at the same time.
+8. While a contract is over its limits, nothing is charged to it, none of its billable time is written off, and correcting a name moves no money.
 
 ## Other rules
 - A contract gets one invoice in a run, and a second if an entry moved to it from another contract. It's issued even if its total is zero or negative, since it's the record of prepaid time, write-offs and credits.
@@ -33,6 +33,8 @@ SPEC.md is a brief, so each of these is a decision that the owner may want to ch
 - An entry that gets longer has an extra line, at the rate that it was first billed at. One that gets shorter loses written-off minutes first, then billed ones, then prepaid ones. If it's cut to nothing and credited, any minutes that it gets later are new work.
 - An entry whose date, person, role, contract or `billable` changes is credited in full, and then billed as new work. If it moved, the new contract is charged only after the old one's credit has been issued.
 - A change to a contract's rates or prepaid hours doesn't alter what has been invoiced.
+- A contract is *over its limits* if its net charges are above its cap, or it has used more prepaid time than it has, after the run's credits for entries that were rejected, deleted, only shortened, moved to another contract or made not billable. One that's exactly at a limit isn't. The desk is told of the excess, which isn't refunded.
+- On such a contract those credits are still issued, and work that isn't billable is still written off. All other work waits, extra minutes included. Any other edit gets neither its credit nor its new line: all of the entry's approved minutes count as waiting, and it isn't listed as owed a credit. The summary lists both as `waiting: the contract is over its limits`, unless they have another reason. That doesn't change the exit code.
 - `--through` holds back charges, but not credits.
 - Work that isn't billable is written off, and shows on the invoice at no charge. Work at a rate of zero is billed at zero. Neither uses prepaid hours.
 - Work waits if it has no contract, no rate, or two different rates that begin on the same day. The summary lists it in every run, and lists a write-off when its invoice is issued. Neither changes the exit code.

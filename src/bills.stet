@@ -22,38 +22,50 @@ pub type Bill {
 pub fn Bill.plan(contract: Contract, used: Usage, items: [Item], through: time.Date) -> Bill {
   claim result.contract == contract and result.used == used
 
+  spec over = is_over_limits(contract, used, items)
+
   // No minute is lost or counted twice.
   claim every id: Text {
     minutes_for(result.lines, id)
-      == due_for(items, id, contract, through) - withdrawn_from(items, id, contract)
+      == due_for(items, id, contract, through, over) - taken_back(items, id, contract, over)
   }
 
   claim every id: Text {
     line_count(result.lines, id)
-      == credit_count(items, id, contract) + charge_count(items, id, contract, through)
+      == credit_count(items, id, contract, over) + charge_count(items, id, contract, through, over)
   }
 
   claim are_lines_for(result.lines, items, contract, through)
   claim if items.all_distinct(item => item.entry.id) {
-    every item in items { settles(result.lines, item, contract, through) }
+    every item in items { settles(result.lines, item, contract, through, over) }
   }
 
   claim uses_prepaid_first(contract, used, result.lines)
   claim writes_off_last(contract, used, result.lines)
 
   // A limit that's too low costs neither side anything.
-  claim if is_over_limits(contract, used, items) { only_withdraws(result.lines, items) }
+  claim if over { only_withdraws(result.lines, items) }
 
-  credits = credits_for(items, contract)
-  charges = charges_for(items, contract, through, used_after(used, credits))
+  is_over = stays_over_limits(contract, used, items)
+  credits = credits_for(items, contract, is_over)
+  charges = charges_for(items, contract, through, is_over, used_after(used, credits))
   lines = credits + charges
   prove every at, item in items {
-    if items.all_distinct(one => one.entry.id) { settles(lines, item, contract, through) }
+    if items.all_distinct(one => one.entry.id) { settles(lines, item, contract, through, is_over) }
   } by {
-    only_item(items, at, contract, through)
+    only_item(items, at, contract, through, is_over)
   }
 
   Bill { contract, used, revisions: revisions_for(lines, items), lines }
+}
+
+// Whether the contract is past a limit even after the credits that don't wait for one.
+pub fn stays_over_limits(contract: Contract, used: Usage, items: [Item]) -> Bool {
+  claim result == is_over_limits(contract, used, items)
+
+  usage = used_after(used, credits_for(items, contract, is_over: true))
+  contract.cap_cents is some(cap) and usage.net_cents > cap
+    or usage.prepaid_minutes > contract.prepaid_minutes
 }
 
 fn revisions_for(lines: [Line], items: [Item]) -> Map<EntryId, Int> {
@@ -82,7 +94,7 @@ pub fn Bill.verify(self, reference: Str, draft: Invoice) -> Verified? {
   if is_faithful { Verified { draft } } else { none }
 }
 
-fn credits_for(items: [Item], contract: Contract) -> List<Line> {
+fn credits_for(items: [Item], contract: Contract, is_over: Bool) -> List<Line> {
   claim every line in result {
     line.cents <= 0 and line.prepaid_minutes <= 0 and line.written_off_minutes <= 0
   }
@@ -94,27 +106,37 @@ fn credits_for(items: [Item], contract: Contract) -> List<Line> {
   }
 
   claim every id: Text {
-    minutes_for(result, id) == -withdrawn_from(items, id, contract)
-      and line_count(result, id) == credit_count(items, id, contract)
+    minutes_for(result, id) == -taken_back(items, id, contract, is_over)
+      and line_count(result, id) == credit_count(items, id, contract, is_over)
   }
+
+  claim if is_over { are_withdrawals(result, items, contract) }
 
   var lines = List<Line>()
   for at, item in items {
+    invariant if is_over { are_withdrawals(lines, items[..at], contract) }
     invariant every id: Text {
-      minutes_for(lines, id) == -withdrawn_from(items[..at], id, contract)
-        and line_count(lines, id) == credit_count(items[..at], id, contract)
+      minutes_for(lines, id) == -taken_back(items[..at], id, contract, is_over)
+        and line_count(lines, id) == credit_count(items[..at], id, contract, is_over)
     }
 
+    if item.is_held(is_over) { continue }
     if item.home() == contract.id and item.credit() is some(line) { lines.push(line) }
   }
 
   lines
 }
 
-fn charges_for(items: [Item], contract: Contract, through: time.Date, used: Usage) -> List<Line> {
+fn charges_for(
+  items: [Item],
+  contract: Contract,
+  through: time.Date,
+  is_over: Bool,
+  used: Usage,
+) -> List<Line> {
   claim every id: Text {
-    minutes_for(result, id) == due_for(items, id, contract, through)
-      and line_count(result, id) == charge_count(items, id, contract, through)
+    minutes_for(result, id) == due_for(items, id, contract, through, is_over)
+      and line_count(result, id) == charge_count(items, id, contract, through, is_over)
   }
 
   claim are_lines_for(result, items, contract, through)
@@ -124,14 +146,15 @@ fn charges_for(items: [Item], contract: Contract, through: time.Date, used: Usag
   var lines = List<Line>(), usage = used
   for at, item in items {
     invariant every id: Text {
-      minutes_for(lines, id) == due_for(items[..at], id, contract, through)
-        and line_count(lines, id) == charge_count(items[..at], id, contract, through)
+      minutes_for(lines, id) == due_for(items[..at], id, contract, through, is_over)
+        and line_count(lines, id) == charge_count(items[..at], id, contract, through, is_over)
     }
 
     invariant are_lines_for(lines, items, contract, through)
     invariant respects_limits(contract, used, lines) and uses_prepaid_first(contract, used, lines)
     invariant writes_off_last(contract, used, lines)
 
+    if item.is_held(is_over) { continue }
     if item.charge(contract, through, allowance(contract, usage)) is some(line) {
       usage.net_cents += line.cents
       usage.prepaid_minutes += line.prepaid_minutes
@@ -171,19 +194,36 @@ spec fn are_lines_for(
 
 spec fn line_count(lines: [Line], id: Str) -> Int { lines.count(line => line.entry == id) }
 
-spec fn credit_count(items: [Item], id: Str, contract: Contract) -> Int {
-  items.count(item => item.entry.id == id and is_owed_credit(item, contract))
+spec fn credit_count(items: [Item], id: Str, contract: Contract, is_over: Bool) -> Int {
+  items.count(
+    item => item.entry.id == id and is_owed_credit(item, contract) and not item.is_held(is_over)
+  )
 }
 
-spec fn charge_count(items: [Item], id: Str, contract: Contract, through: time.Date) -> Int {
-  items.count(item => item.entry.id == id and is_due(item, contract, through))
+spec fn charge_count(
+  items: [Item],
+  id: Str,
+  contract: Contract,
+  through: time.Date,
+  is_over: Bool,
+) -> Int {
+  items.count(
+    item => item.entry.id == id and is_due(item, contract, through) and not item.is_held(is_over)
+  )
 }
 
 // The lines have the credit that the entry is owed, the charge that's due, and nothing else for it.
-pub spec fn settles(lines: [Line], item: Item, contract: Contract, through: time.Date) -> Bool {
+// They have neither if it's held.
+pub spec fn settles(
+  lines: [Line],
+  item: Item,
+  contract: Contract,
+  through: time.Date,
+  is_over: Bool,
+) -> Bool {
   id = item.entry.id
-  is_charged = is_due(item, contract, through)
-  is_credited = is_owed_credit(item, contract)
+  is_charged = is_due(item, contract, through) and not item.is_held(is_over)
+  is_credited = is_owed_credit(item, contract) and not item.is_held(is_over)
   added = if is_charged { item.waiting() } else { 0 }
   removed = if is_credited { item.invoiced().minutes() - item.kept().minutes() } else { 0 }
   minutes_for(lines, id) == added - removed
@@ -193,20 +233,32 @@ pub spec fn settles(lines: [Line], item: Item, contract: Contract, through: time
     }
 }
 
-spec fn due_for(items: [Item], id: Str, contract: Contract, through: time.Date) -> Int {
-  items.sum(item => if item.entry.id == id and is_due(item, contract, through) {
-    item.waiting()
-  } else {
-    0
-  })
+spec fn due_for(
+  items: [Item],
+  id: Str,
+  contract: Contract,
+  through: time.Date,
+  is_over: Bool,
+) -> Int {
+  items.sum(
+    item => if item.entry.id == id
+        and is_due(item, contract, through)
+        and not item.is_held(is_over) {
+      item.waiting()
+    } else {
+      0
+    }
+  )
 }
 
-spec fn withdrawn_from(items: [Item], id: Str, contract: Contract) -> Int {
-  items.sum(item => if item.entry.id == id and item.home() == contract.id {
-    item.invoiced().minutes() - item.kept().minutes()
-  } else {
-    0
-  })
+spec fn taken_back(items: [Item], id: Str, contract: Contract, is_over: Bool) -> Int {
+  items.sum(
+    item => if item.entry.id == id and item.home() == contract.id and not item.is_held(is_over) {
+      item.invoiced().minutes() - item.kept().minutes()
+    } else {
+      0
+    }
+  )
 }
 
 // Lines that charge for anything leave the net charges within the cap, and likewise for prepaid
@@ -248,12 +300,18 @@ pub spec fn is_over_limits(contract: Contract, used: Usage, items: [Item]) -> Bo
   contract.cap_cents is some(cap) and net > cap or prepaid > contract.prepaid_minutes
 }
 
-spec fn withdrawal(item: Item, contract: Contract) -> Usage {
+pub spec fn withdrawal(item: Item, contract: Contract) -> Usage {
   if item.home() == contract.id and is_withdrawn(item) and item.credit() is some(line) {
     Usage { net_cents: line.cents, prepaid_minutes: line.prepaid_minutes }
   } else {
     Usage {}
   }
+}
+
+spec fn are_withdrawals(lines: [Line], items: [Item], contract: Contract) -> Bool {
+  lines.sum(line => line.cents) == items.sum(item => withdrawal(item, contract).net_cents)
+    and lines.sum(line => line.prepaid_minutes)
+      == items.sum(item => withdrawal(item, contract).prepaid_minutes)
 }
 
 // Nothing is charged, no billable time is given away, and only withdrawn work is refunded.
@@ -269,13 +327,16 @@ spec fn only_withdraws(lines: [Line], items: [Item]) -> Bool {
 }
 
 // If no entry comes twice, a total for one id has just one term.
-proof fn only_item(items: [Item], at: Int, contract: Contract, through: time.Date) {
+proof fn only_item(items: [Item], at: Int, contract: Contract, through: time.Date, is_over: Bool) {
   require items.all_distinct(item => item.entry.id) and 0 <= at < items.size
 
   spec item = items[at]
   spec id = item.entry.id
-  claim due_for(items, id, contract, through) == due_for([item], id, contract, through)
-  claim withdrawn_from(items, id, contract) == withdrawn_from([item], id, contract)
-  claim charge_count(items, id, contract, through) == Int(is_due(item, contract, through))
-  claim credit_count(items, id, contract) == Int(is_owed_credit(item, contract))
+  claim due_for(items, id, contract, through, is_over)
+    == due_for([item], id, contract, through, is_over)
+  claim taken_back(items, id, contract, is_over) == taken_back([item], id, contract, is_over)
+  claim charge_count(items, id, contract, through, is_over)
+    == Int(is_due(item, contract, through) and not item.is_held(is_over))
+  claim credit_count(items, id, contract, is_over)
+    == Int(is_owed_credit(item, contract) and not item.is_held(is_over))
 }

@@ -2,6 +2,7 @@ import ./entries { Entry, Status, Work }
 import ./invoices { Invoice }
 import ./items { items_of }
 import ./ledger { Ledger }
+import ./money { Minutes }
 import ./samples { acme, day, entry, issued, line, work }
 
 fn next_lines(contract: Contract, entries: [Entry], history: [Invoice] = []) -> List<Line> {
@@ -33,8 +34,7 @@ test "what a credit frees is used on the same invoice" {
 test "limits that were lowered below what was used allow nothing more, and refund nothing" {
   contract = Contract { ..acme(), prepaid_minutes: 10, cap_cents: 10_00 }
   history = issued([line("a", prepaid: 30, billed: 30)])
-  expect next_lines(contract, [entry("a", 60), entry("b", 5)], [history])
-    == [line("b", written_off: 5)]
+  expect next_lines(contract, [entry("a", 60), entry("b", 5)], [history]).is_empty()
 }
 
 test "a higher cap doesn't bring back what was written off" {
@@ -65,6 +65,44 @@ test "room that's too small for a dear minute is still used for a cheaper one" {
 }
 
 // ## A limit that's too low
+
+// The lines for "b", which has 10 minutes on a contract that "a" keeps above its cap.
+fn lines_over_cap(before: Line, now: Entry) -> List<Line> {
+  history = issued([line("a", billed: 30), before])
+  next_lines(Contract { ..acme(), cap_cents: 29_99 }, [entry("a", 30), now], [history])
+}
+
+fn unbillable(minutes: Minutes, person: Str = "Ann") -> Entry {
+  Entry { ..entry("b", minutes), work: Work { ..work(), person, billable: false } }
+}
+
+fn write_off(minutes: Int) -> Line {
+  Line { entry: "b", work: unbillable(0).work, hourly_cents: 0, written_off_minutes: minutes }
+}
+
+test "withdrawn work is still credited, and work that isn't billable is still written off" {
+  billed = line("b", billed: 10)
+  credit = line("b", billed: -10)
+  gone = each(
+    Entry { ..entry("b", 10), status: :rejected },
+    Entry { ..entry("b", 10), status: :deleted },
+    Entry { ..entry("b", 10, role: "lead"), contract: "bolt" },
+  )
+  expect lines_over_cap(billed, gone) == [credit]
+  expect lines_over_cap(billed, entry("b", 7)) == [line("b", billed: -3)]
+  expect lines_over_cap(billed, unbillable(10)) == [credit, write_off(10)]
+  expect lines_over_cap(write_off(10), unbillable(12)) == [write_off(2)]
+}
+
+test "extra minutes and every other edit get no line" {
+  now = each(entry("b", 12), entry("b", 7, "2027-01-11"), Entry {
+    ..entry("b", 10),
+    contract: none,
+  })
+
+  expect lines_over_cap(line("b", billed: 10), now).is_empty()
+  expect lines_over_cap(write_off(10), each(entry("b", 10), unbillable(10, "Anne"))).is_empty()
+}
 
 type Length = Int where 0 <= it <= 20
 type Home = acme | bolt | nowhere

@@ -2,7 +2,7 @@
 part books_lemmas
 
 import time
-import ./bills { Bill, settles }
+import ./bills { Bill, is_over_limits, settles, withdrawal }
 import ./contracts { Contract, ContractId }
 import ./entries { Entry }
 import ./invoice_service { InvoiceService }
@@ -83,7 +83,8 @@ pub fn Books.bills(self, through: time.Date) -> List<Bill> {
 
   claim if succeeds { result.all_distinct(bill => bill.contract.id) }
 
-  // Every credit that's owed and every charge that's due is on its contract's bill.
+  // Every credit that's owed and every charge that's due is on its contract's bill, unless it's
+  // held.
   claim if Ledger.of(@invoices) returns past {
     succeeds and are_bills_for(result, @contracts, @entries, past, through)
   }
@@ -127,6 +128,13 @@ pub fn Books.bills(self, through: time.Date) -> List<Bill> {
 fn items_by_home(entries: [Entry], invoiced: Ledger) -> Map<ContractId?, List<Item>> {
   proved require entries.all_distinct(entry => entry.id)
   claim every home: ContractId { is_group(result.get(home) else [], home, entries, invoiced) }
+  claim every contract: Contract {
+    has_all_withdrawals(
+      result.get(contract.id) else [],
+      entries.map(entry => item_for(entry, invoiced)),
+      contract,
+    )
+  }
 
   all = items_of(entries, invoiced)
   proof permutation_distinct(
@@ -135,7 +143,23 @@ fn items_by_home(entries: [Entry], invoiced: Ledger) -> Map<ContractId?, List<It
     item => item.entry.id,
   )
   prove all.all_distinct(item => item.entry.id)
-  all.group_by(item => item.home())
+  groups = all.group_by(item => item.home())
+  prove every contract: Contract {
+    has_all_withdrawals(
+      groups.get(contract.id) else [],
+      entries.map(entry => item_for(entry, invoiced)),
+      contract,
+    )
+  } by {
+    withdrawals_are_at_home(
+      groups.get(contract.id) else [],
+      all,
+      entries.map(entry => item_for(entry, invoiced)),
+      contract,
+    )
+  }
+
+  groups
 }
 
 spec fn are_bills_for(
@@ -161,7 +185,11 @@ spec fn settles_all(
   invoiced: Ledger,
   through: time.Date,
 ) -> Bool {
-  every entry in entries { settles(lines, item_for(entry, invoiced), contract, through) }
+  all = entries.map(entry => item_for(entry, invoiced))
+  is_over = is_over_limits(contract, invoiced.usage(contract.id), all)
+  every entry in entries {
+    settles(lines, item_for(entry, invoiced), contract, through, is_over)
+  }
     and every line in lines {
       any entry in entries { entry.id == line.entry }
     }

@@ -12,6 +12,22 @@ spec fn is_group(group: [Item], home: ContractId, entries: [Entry], invoiced: Le
     }
 }
 
+spec fn has_all_withdrawals(group: [Item], all: [Item], contract: Contract) -> Bool {
+  group.sum(item => withdrawal(item, contract).net_cents)
+      == all.sum(item => withdrawal(item, contract).net_cents)
+    and group.sum(item => withdrawal(item, contract).prepaid_minutes)
+      == all.sum(item => withdrawal(item, contract).prepaid_minutes)
+}
+
+proof fn withdrawals_are_at_home(group: [Item], sorted: [Item], all: [Item], contract: Contract) {
+  require is_permutation(sorted, all)
+  require group == sorted.filter(item => item.home() == contract.id)
+  claim has_all_withdrawals(group, all, contract)
+
+  permutation_sum(sorted, all, item => withdrawal(item, contract).net_cents)
+  permutation_sum(sorted, all, item => withdrawal(item, contract).prepaid_minutes)
+}
+
 // An entry that's outside a contract's group needs no line from it.
 proof fn group_is_enough(
   lines: [Line],
@@ -23,7 +39,17 @@ proof fn group_is_enough(
 ) {
   require entries.all_distinct(entry => entry.id)
     and is_group(group, contract.id, entries, invoiced)
-  require every item in group { settles(lines, item, contract, through) }
+  require has_all_withdrawals(group, entries.map(entry => item_for(entry, invoiced)), contract)
+  require every item in group {
+    settles(
+      lines,
+      item,
+      contract,
+      through,
+      is_over_limits(contract, invoiced.usage(contract.id), group),
+    )
+  }
+
   require every line in lines {
     any item in group { line.entry == item.entry.id }
   }
@@ -34,7 +60,9 @@ proof fn group_is_enough(
 // Only the bill for an entry's home changes its minutes.
 proof fn changes_fairly(planned: [Bill], item: Item, through: time.Date) {
   require planned.all_distinct(bill => bill.contract.id)
-  require every bill in planned { settles(bill.lines, item, bill.contract, through) }
+  require every bill in planned {
+    any is_over: Bool { settles(bill.lines, item, bill.contract, through, is_over) }
+  }
 
   spec change = planned_minutes(planned, item.entry.id)
   claim is_fair_change(item.entry, item.invoiced().minutes(), change)

@@ -131,6 +131,25 @@ pub spec fn is_withdrawn(item: Item) -> Bool {
     or entry.status is :approved and position.work.billable and not entry.work.billable
 }
 
+// Whether the entry's lines have to wait, where `is_over` says that its home is over its limits. A
+// limit that low may be mistyped, and what it refunded, charged or wrote off would stay that way.
+pub fn Item.is_held(self, is_over: Bool) -> Bool {
+  claim if @credit() is not none {
+    result == (is_over and not is_withdrawn(self))
+  } else {
+    result == (is_over and @waiting() > 0 and @entry.work.billable)
+  }
+
+  if not is_over or @entry.status is not :approved { return false }
+  if @position is some(position) and @kept() != position.split {
+    if position.work.billable and not @entry.work.billable { return false }
+    if @entry.contract != position.contract { return @entry.contract is none }
+    if @entry.work != position.work { return true }
+  }
+
+  @waiting() > 0 and @entry.work.billable
+}
+
 // Why waiting minutes can't go on their contract's next invoice, whatever period that's for.
 pub type Obstacle = on_other_contract | no_rate
 

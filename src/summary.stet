@@ -1,5 +1,6 @@
 // What the billing desk is told after a run.
 import unicode { Align }
+import ./bills { stays_over_limits }
 import ./books { Books }
 import ./contracts { Contract }
 import ./entries { Work }
@@ -13,12 +14,25 @@ pub fn summary(books: Books, issued: [Invoice]) -> Text {
   invoiced = Ledger.of(books.invoices)
   items = items_of(books.entries, invoiced)
   contracts = Map.of(books.contracts, contract => (Text(contract.id), contract))
+  over = contracts_over_limits(items, books.contracts, invoiced)
   [
     invoices_section(issued),
     time_section(items, contracts, invoiced),
-    unbillable_section(issued, items, contracts),
-    attention_section(items, books.contracts, invoiced),
+    unbillable_section(issued, items, contracts, over),
+    attention_section(items, books.contracts, invoiced, over),
   ].join("\n")
+}
+
+fn contracts_over_limits(items: [Item], contracts: [Contract], invoiced: Ledger) -> Set<Text> {
+  owed = items.filter(item => item.credit() is not none).group_by(item => item.home())
+  var over = Set<Text>()
+  for contract in contracts {
+    if stays_over_limits(contract, invoiced.usage(contract.id), owed.get(contract.id) else []) {
+      over.add(contract.id)
+    }
+  }
+
+  over
 }
 
 fn invoices_section(issued: [Invoice]) -> Text {
@@ -95,7 +109,12 @@ fn time_section(items: [Item], contracts: Map<Text, Contract>, invoiced: Ledger)
 // ## Unbillable work
 
 // What these invoices wrote off, and what will go on waiting until someone does something.
-fn unbillable_section(issued: [Invoice], items: [Item], contracts: Map<Text, Contract>) -> Text {
+fn unbillable_section(
+  issued: [Invoice],
+  items: [Item],
+  contracts: Map<Text, Contract>,
+  over: Set<Text>,
+) -> Text {
   proved require are_by_id(contracts)
 
   var rows = List<List<Text>>()
@@ -114,7 +133,7 @@ fn unbillable_section(issued: [Invoice], items: [Item], contracts: Map<Text, Con
 
   for item in items {
     entry = item.entry
-    if item.waiting() > 0 and why_stuck(item, contracts) is some(reason) {
+    if item.waiting() > 0 and why_stuck(item, contracts, over) is some(reason) {
       rows.push(
         work_row(
           entry.contract else "(none)",
@@ -136,7 +155,7 @@ fn unbillable_section(issued: [Invoice], items: [Item], contracts: Map<Text, Con
 }
 
 // Returns none for work that a later run will bill as things stand.
-fn why_stuck(item: Item, contracts: Map<Text, Contract>) -> Text? {
+fn why_stuck(item: Item, contracts: Map<Text, Contract>, over: Set<Text>) -> Text? {
   proved require are_by_id(contracts)
 
   // Waiting work is left off the list just if a run through its date would bill it.
@@ -144,7 +163,8 @@ fn why_stuck(item: Item, contracts: Map<Text, Contract>) -> Text? {
     (result is none)
       == (item.entry.contract is some(named)
         and contracts.get(named) is some(own)
-        and is_due(item, own, item.entry.work.date))
+        and is_due(item, own, item.entry.work.date)
+        and not item.is_held(over.has(named)))
   }
 
   id = item.entry.contract else return "it has no contract"
@@ -152,6 +172,7 @@ fn why_stuck(item: Item, contracts: Map<Text, Contract>) -> Text? {
   match item.outlook(contract) {
     :blocked(:no_rate) => "no clear rate for this role and date"
     :blocked(:on_other_contract) => "its old contract hasn't credited it yet"
+    :due(_) if item.is_held(over.has(id)) => "the contract is over its limits"
     :due(_) => none
   }
 }
@@ -166,7 +187,12 @@ fn work_row(contract: Str, entry: Str, work: Work, minutes: Int, reason: Str) ->
 
 // ## What a person should look into
 
-fn attention_section(items: [Item], contracts: [Contract], invoiced: Ledger) -> Text {
+fn attention_section(
+  items: [Item],
+  contracts: [Contract],
+  invoiced: Ledger,
+  over: Set<Text>,
+) -> Text {
   var rows = List<List<Text>>()
   for contract in contracts {
     used = invoiced.usage(contract.id)
@@ -181,7 +207,9 @@ fn attention_section(items: [Item], contracts: [Contract], invoiced: Ledger) -> 
   }
 
   for item in items {
-    if item.position is some(position) and item.credit() is not none {
+    if item.position is some(position)
+        and item.credit() is not none
+        and not item.is_held(over.has(position.contract)) {
       rows.push([position.contract, "entry {item.entry.id} is still owed a credit"])
     }
   }

@@ -77,6 +77,39 @@ test "the desk is told of lowered limits, credits that are owed and entries that
     """)
 }
 
+test "work on a contract that's over its limits keeps any other reason that it has" {
+  entries = [
+    entry("e1", 30, role: "designer"),
+    Entry { ..entry("e2", 5), contract: none },
+    entry("e3", 12),
+    entry("e4", 7),
+  ]
+  history = [
+    issued([line("e1", billed: 30), line("e2", billed: 5), line("e3", billed: 10)]),
+    issued([line("e4", billed: 7)], "bolt"),
+  ]
+  expect summary_of(entries, history, Contract { ..acme(), cap_cents: 44_00 }).ends_with("""
+    Contract  Date        Entry  Person  Role       Time  Reason
+    (none)    2027-01-10  e2     Ann     developer  0:05  waiting: it has no contract
+    acme      2027-01-10  e1     Ann     designer   0:30  waiting: no clear rate for this role and date
+    acme      2027-01-10  e3     Ann     developer  0:02  waiting: the contract is over its limits
+    acme      2027-01-10  e4     Ann     developer  0:07  waiting: its old contract hasn't credited it yet
+
+    Needs attention
+    Contract  Problem
+    acme      net charges are 1.00 above the cap
+    bolt      entry e4 is still owed a credit
+
+    """)
+}
+
+test "a contract isn't over its limits if a credit that it still owes would bring it within them" {
+  entries = [entry("e1", 20), entry("e2", 5)]
+  text =
+    summary_of(entries, [issued([line("e1", billed: 30)])], Contract { ..acme(), cap_cents: 20_00 })
+  expect text.contains("Unbillable work: none") and text.contains("e1 is still owed a credit")
+}
+
 test "a moved entry's minutes wait under its new contract, and not under its old one too" {
   moved = Entry { ..entry("e1", 30), contract: "bolt" }
   expect summary_of([moved], [issued([line("e1", billed: 30)])]).contains("""
