@@ -135,6 +135,25 @@ pub fn FakeServices.put_entry(edit self, entry: Entry) {
   @entries[entry.id] = Entry { ..entry, revision, invoice: @entries.get(entry.id)?.invoice }
 }
 
+// Issues an invoice with just these lines, as a person would. It takes the place of any draft.
+pub fn FakeServices.issue_by_hand(edit self, invoice: Invoice, lines: [Line]) {
+  @invoices[invoice.reference] = Invoice {
+    ..invoice,
+    version: invoice.version + 1,
+    status: :issued,
+    number: "INV-{@issued().size + 1}",
+    lines,
+    total_cents: lines.sum(line => line.cents),
+  }
+}
+
+// Sets or clears the invoice that an entry is marked billed on, as a person would.
+pub fn FakeServices.set_mark(edit self, id: Str, reference: Text?) {
+  edit entry = @entries.get(id) else panic("it was recorded")
+  entry.revision += 1
+  entry.invoice = reference
+}
+
 pub fn FakeServices.set_mishap(edit self, contract: Str, mishap: Mishap?) {
   if mishap is some(chosen) {
     @mishaps[contract] = chosen

@@ -9,6 +9,7 @@ import server/scenarios {
 import ./contracts { Contract, ContractId, Limit, Rate }
 import ./entries { Entry, EntryId, Status, Work }
 import ./fake_services { ApiCall, FakeServices, Mishap, addresses, wrong_address }
+import ./invoices { Line }
 import ./model { Minute, Model }
 import ./samples { acme, day, entry, line, work }
 
@@ -828,6 +829,83 @@ test "a rejection is credited first, and new work waits only if the cap is still
     expect run.exit_code == 0 and issued_totals() == [1000_00, total]
     expect last_lines().join(", ") == lines
     expect run.stdout.contains("2:00  waiting: the contract is over its limits") == (cap == 400_00)
+  })
+}
+
+// ## Records that disagree
+
+// A run leaves its claim open and its draft unissued. The desk removes a line, and issues the rest.
+fn issue_leftover_without(line_index: Int) {
+  expect run_paused(:read_draft, () => set_peer("invoice", :down)).exit_code == 1
+  set_peer("invoice", :ok)
+  draft = Peers.invoices.values().last() else panic("the run left one")
+  var lines = copy draft.lines
+  _ = lines.remove(line_index)
+  Peers.issue_by_hand(draft, lines)
+}
+
+test "a charge that was removed from a draft stops just its contract, until the mark is cleared" {
+  with_services(() => {
+    for id in ["acme", "bolt"] { put_terms(id) }
+    for id in ["e1", "e2"] { Peers.put_entry(dev_entry(id, 1)) }
+    issue_leftover_without(1)
+    Peers.put_entry(Entry { ..dev_entry("e3", 1), contract: "bolt" })
+
+    complaint = "timebill: contract acme: not billed: the records of entry e2 disagree: it's marked billed on INV-1, which has no line for it\n"
+    run = run_command("")
+    expect run.exit_code == 1 and run.stderr.ends_with(complaint) and Peers.open_claims.is_empty()
+    expect run.stdout == """
+      Invoices
+      Invoice  Contract  Client    Billed  Prepaid  Written off   Total
+      INV-1    acme      Acme Ltd    1:00     0:00         0:00  100.00
+      INV-2    bolt      Acme Ltd    1:00     0:00         0:00  100.00
+
+      Approved time to date
+      Contract  Billed  Prepaid  Written off  Waiting  Net charges  Cap
+      bolt        1:00     0:00         0:00     0:00       100.00
+
+      Unbillable work: none
+
+      Needs attention
+      Contract  Problem
+      acme      not billed: the records of entry e2 disagree
+
+      """
+
+    for options in ["", "--dry-run"] {
+      again = run_command(options)
+      expect again.exit_code == 1 and again.stderr == complaint and Peers.issued().size == 2
+      expect again.stdout.cut_text("Approved").1 == run.stdout.cut_text("Approved").1
+    }
+
+    Peers.set_mark("e2", none)
+    expect run_command("").exit_code == 0 and last_lines() == ["e2 0 60 0"]
+    expect Peers.net_cents("acme") == 200_00
+  })
+}
+
+test "so does a credit that was removed, until it's issued by hand" {
+  with_services(() => {
+    for id in ["acme", "bolt"] { put_terms(id) }
+    Peers.put_entry(dev_entry("e1", 1))
+    expect run_command("").exit_code == 0
+    Peers.put_entry(dev_entry("e1", 1, "Anne"))
+    issue_leftover_without(0)
+    Peers.put_entry(Entry { ..dev_entry("e3", 1), contract: "bolt" })
+
+    run = run_command("")
+    expect run.exit_code == 1
+    expect Peers.issued()[2..].map(invoice => "{invoice.contract} {invoice.total_cents}")
+      == ["bolt 10000"]
+    expect run.stdout.ends_with("Problem\nacme      not billed: the records of entry e1 disagree\n")
+    expect run.stderr.ends_with(
+      "acme: not billed: the records of entry e1 disagree: its issued lines don't add up\n"
+    )
+
+    credit = Line { ..Peers.issued_lines("acme")[0], billed_minutes: -60, cents: -100_00 }
+    Peers.issue_by_hand(samples.issued([]), [credit])
+    expect run_command("").exit_code == 0 and Peers.issued().size == 4
+    expect Peers.net_cents("acme") == 100_00
   })
 }
 
