@@ -909,6 +909,73 @@ test "so does a credit that was removed, until it's issued by hand" {
   })
 }
 
+type Firm = a | b | c | d | e
+type Slip = mark_without_line | excess_credit | second_charge | wrong_price
+
+// Spoils e1's records, with an invoice on this contract.
+fn make_slip(slip: Slip, firm: Firm) {
+  lines: List<Line> = match slip {
+    :mark_without_line => []
+    :excess_credit => [line("e1", billed: -11)]
+    :second_charge => [Line { ..line("e1", billed: 10), work: work("2027-01-11") }]
+    :wrong_price => [Line { ..line("e1"), cents: 1 }]
+  }
+
+  Peers.issue_by_hand(samples.issued([], firm.name), lines)
+  if slip is :mark_without_line { Peers.set_mark("e1", "ref") }
+}
+
+// e1 is billed to one contract and then to another, and now names a third. The records of e2, which
+// moves too, are sound.
+test "a slip stops the contracts that share its entry, and no others" (
+  homes: [Firm; 3],
+  slip: Slip,
+  slipped: Firm,
+  from: Firm,
+  to: Firm,
+) {
+  with_services(() => {
+    for firm in Firm.all { Peers.put_contract(Contract { ..acme(), id: firm.name }) }
+    Peers.put_entry(Entry { ..entry("e2", 7), contract: from.name })
+    for n, home in homes {
+      Peers.put_entry(Entry { ..entry("e1", 10), contract: home.name })
+      if n < 2 { expect run_command("").exit_code == 0 }
+    }
+
+    make_slip(slip, slipped)
+    Peers.put_entry(Entry { ..entry("e2", 7), contract: to.name })
+    for firm in Firm.all {
+      Peers.put_entry(Entry { ..entry(firm.name, 20), contract: firm.name })
+    }
+
+    earlier = Peers.invoices.size
+    dry = run_command("--dry-run")
+    run = run_command("")
+    expect run.exit_code == 1 and dry.exit_code == 1 and dry.stderr == run.stderr
+    expect dry.stdout.cut_text("Approved").1 == run.stdout.cut_text("Approved").1
+
+    stopped = Firm.all.filter(firm => homes.has(firm) or firm == slipped)
+    is_credited = from != to and not stopped.has(from)
+    expect run.stdout.contains("its old contract hasn't credited it yet")
+      == (from != to and stopped.has(from))
+    expect run.stderr.lines().size == stopped.size
+    time_rows = run.stdout.split_text("\n\n").get(1) else panic("there are four sections")
+    for firm in Firm.all {
+      sent = Peers.invoices.values()[earlier..].filter(invoice => invoice.contract == firm.name)
+      complaint = "not billed: the records of entry e1 disagree"
+      expect run.stderr.contains("contract {firm.name}: {complaint}") == stopped.has(firm)
+      expect run.stdout.contains("\n{firm.name}         {complaint}\n") == stopped.has(firm)
+      expect time_rows.contains("\n{firm.name} ") != stopped.has(firm)
+      if stopped.has(firm) {
+        expect sent.is_empty()
+      } else {
+        moved = if is_credited { Int(firm == to) - Int(firm == from) } else { 0 }
+        expect sent.sum(invoice => invoice.total_cents) == 20_00 + moved * 7_00
+      }
+    }
+  })
+}
+
 // ## Against a model
 
 type Id = e1 | e2 | e3
