@@ -13,7 +13,6 @@ SPEC.md is a brief, so each of these is a decision that the owner may want to ch
 - **Who is credited if a contract's client changes?** The client that it has now, since the change is taken to be a new name. The credit could wait for the desk instead.
 - **What if a contract that owes a credit is no longer listed?** The credit isn't issued, and an entry that moved from it waits, until it's listed again. The desk is told, and the exit code is 0.
 - **Is an entry that moved billed in the order of its date?** No, after its new contract's other work in that run, which gets the prepaid hours and the room under the cap first.
-- **May the desk issue one of this program's drafts by hand?** Only with all of its lines. If one was removed, its entry is still marked billed, and every later run stops until that mark is cleared on the time service. The API would have to list a claim's entries to prevent that.
 
 ## Rules that must always hold
 1. Every approved minute is billed, prepaid, written off or waiting, and only one of these.
@@ -24,6 +23,7 @@ SPEC.md is a brief, so each of these is a decision that the owner may want to ch
 6. Only a draft that says what we worked out is issued.
 7. An entry is marked billed only if its invoice was issued, and released only if that invoice never can be, whatever crashes or runs at the same time.
 8. While a contract is over its limits, nothing is charged to it, none of its billable time is written off, and correcting a name moves no money.
+9. A contract whose records disagree gets no new invoice, and one that shares no entry with it is billed as usual.
 
 ## Other rules
 - A contract gets one invoice in a run, and a second if an entry moved to it from another contract. It's issued even if its total is zero or negative, since it's the record of prepaid time, write-offs and credits.
@@ -41,6 +41,8 @@ SPEC.md is a brief, so each of these is a decision that the owner may want to ch
 - An invoice that an earlier run issued and left unmarked is in the summary of each run that finds its claim open, so the desk may see it twice. A dry run counts it in the totals, but doesn't list it.
 - An invoiced entry that the time service stops listing isn't credited, since it may only have been archived. The desk is told.
 - A wrong invoice service is noticed only once some entry is marked billed.
-- A record that's malformed or out of range, or that the other service contradicts, stops the whole run before it changes anything, even a claim that was left open. Of a draft or a void invoice in the list, only the reference and the status are read.
+- An entry's *records disagree* if it's marked billed on an issued invoice that has no line for it, or its issued lines don't add up. The desk can cause either by removing a line from one of this program's drafts and issuing it. That stops the contracts that the entry names, has issued lines on, or is marked billed on. They get no new invoice and no row under Approved time to date, and an entry that moved from one waits.
+- For each such contract and entry, Needs attention and standard error say `not billed: the records of entry e2 disagree`, and the exit code is 1, in a dry run too. Standard error adds how, and if both are wrong it names the lines. The entry isn't counted as waiting, or as owed a credit. A dry run closes no claim, so it doesn't see a mark that closing one would make.
+- A record that's malformed or out of range, or a mark that names no issued invoice, stops the whole run before it changes anything, even a claim that was left open. Of a draft or a void invoice in the list, only the reference and the status are read.
 - One contract's failure doesn't stop the others, but once three in a row have found the time service down or busy, or ended with a claim that couldn't be closed, the rest are left for the next run.
 - A call may take a minute, and is tried up to three times. A request to issue isn't repeated if it may have been carried out.

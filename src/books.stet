@@ -4,6 +4,7 @@ part books_lemmas
 import time
 import ./bills { Bill, is_over_limits, settles, withdrawal }
 import ./contracts { Contract, ContractId }
+import ./disputes { Disputes, is_stopped }
 import ./entries { Entry }
 import ./invoice_service { InvoiceService }
 import ./invoices { Invoice, Line, minutes_for }
@@ -51,7 +52,7 @@ pub fn Books.read(services: Services) -> Books {
 
   claim if succeeds { result.invoices.all_distinct(invoice => invoice.reference) }
   claim if succeeds {
-    ledger.check_marks(entries: result.entries, invoices: result.invoices) returned _
+    disputes.check_marks(entries: result.entries, invoices: result.invoices) returned _
   }
 
   contracts = services.timesheets.contracts() catch e {
@@ -66,50 +67,48 @@ pub fn Books.read(services: Services) -> Books {
     fail Unreadable { reason: "can't read the invoices: {e}" }
   }
 
-  ledger.check_marks(entries, invoices)
+  disputes.check_marks(entries, invoices)
   Books { contracts, entries, invoices }
 }
 
-// A bill for each contract that has something to charge, credit or write off.
+// A bill for each contract that has something to charge, credit or write off, and isn't stopped.
 pub fn Books.bills(self, through: time.Date) -> List<Bill> {
   // Each bill's limits are measured from all that has been issued for its contract.
-  claim if succeeds {
-    every bill in result {
-      @contracts.has(bill.contract)
-        and bill.used.net_cents == ledger.net_charges(@invoices, bill.contract.id)
-        and bill.used.prepaid_minutes == ledger.prepaid_used(@invoices, bill.contract.id)
-    }
+  claim every bill in result {
+    @contracts.has(bill.contract)
+      and bill.used.net_cents == ledger.net_charges(@invoices, bill.contract.id)
+      and bill.used.prepaid_minutes == ledger.prepaid_used(@invoices, bill.contract.id)
   }
 
-  claim if succeeds { result.all_distinct(bill => bill.contract.id) }
+  claim result.all_distinct(bill => bill.contract.id)
 
-  // Every credit that's owed and every charge that's due is on its contract's bill, unless it's
-  // held.
+  // Nothing is billed on top of records that disagree.
+  claim every bill in result { not is_stopped(bill.contract.id, @entries, @invoices) }
+
+  // On any other contract, every credit that's owed and every charge that's due is on the bill,
+  // unless it's held.
   claim if Ledger.of(@invoices) returns past {
-    succeeds and are_bills_for(result, @contracts, @entries, past, through)
+    are_bills_for(result, @contracts, self, past, through)
   }
 
   // No minute is invoiced twice, or credited twice, across all of the invoices and all of the
   // bills.
-  claim if succeeds {
-    every entry in @entries {
-      is_fair_change(
-        entry,
-        invoiced_minutes(@invoices, entry.id),
-        planned_minutes(result, entry.id),
-      )
-    }
+  claim every entry in @entries {
+    is_fair_change(entry, invoiced_minutes(@invoices, entry.id), planned_minutes(result, entry.id))
   }
 
   invoiced = Ledger.of(@invoices)
+  stopped = Disputes.of(@entries, @invoices, invoiced).stopped
   by_home = items_by_home(@entries, invoiced)
 
   var planned = List<Bill>()
   for at, contract in @contracts {
     invariant planned.all_distinct(bill => bill.contract.id)
     invariant every bill in planned { @contracts[..at].has(bill.contract) }
-    invariant are_bills_for(planned, @contracts[..at], @entries, invoiced, through)
+    invariant every bill in planned { not stopped.has(bill.contract.id) }
+    invariant are_bills_for(planned, @contracts[..at], self, invoiced, through)
 
+    if stopped.has(contract.id) { continue }
     own_items = by_home.get(contract.id) else continue
     bill = Bill.plan(contract, invoiced.usage(contract.id), own_items, through)
     proof group_is_enough(bill.lines, contract, own_items, @entries, invoiced, through)
@@ -165,16 +164,17 @@ fn items_by_home(entries: [Entry], invoiced: Ledger) -> Map<ContractId?, List<It
 spec fn are_bills_for(
   planned: [Bill],
   contracts: [Contract],
-  entries: [Entry],
+  books: Books,
   invoiced: Ledger,
   through: time.Date,
 ) -> Bool {
   every bill in planned {
-    bill.lines.size > 0 and settles_all(bill.lines, bill.contract, entries, invoiced, through)
+    bill.lines.size > 0 and settles_all(bill.lines, bill.contract, books.entries, invoiced, through)
   }
     and every contract in contracts {
       planned.any(bill => bill.contract == contract)
-        or settles_all([], contract, entries, invoiced, through)
+        or is_stopped(contract.id, books.entries, books.invoices)
+        or settles_all([], contract, books.entries, invoiced, through)
     }
 }
 
@@ -205,7 +205,7 @@ spec fn is_fair_change(entry: Entry, invoiced: Int, change: Int) -> Bool {
   if change > 0 {
     entry.status is :approved and invoiced + change == entry.minutes
   } else {
-    invoiced + change >= 0
+    change == 0 or invoiced + change >= 0
   }
 }
 

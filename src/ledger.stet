@@ -3,7 +3,7 @@
 part ledger_sums
 
 import ./contracts { ContractId }
-import ./entries { Entry, EntryId, Work }
+import ./entries { EntryId, Work }
 import ./invoices { Invoice, Line, minutes_for }
 import ./money { HourlyCents, Minutes, price }
 import ./splits { Split }
@@ -14,37 +14,28 @@ pub data Position { contract: ContractId, work: Work, rate: HourlyCents, split: 
 // How much of its cap and its prepaid hours a contract has used.
 pub data Usage { net_cents: Int = 0, prepaid_minutes: Int = 0 }
 
-pub type Ledger { pub readonly positions: Map<EntryId, Position>, usages: Map<ContractId, Usage> }
-
-// Records that this program can't have made. Billing on top of them could charge a client twice.
-pub type Discrepancy = unbalanced(entry: Text) | not_invoiced(entry: Text, invoice: Text)
-
-Discrepancy is Shown {
-  fn text(self) -> LogLine {
-    match self {
-      :unbalanced(entry) => "the invoices' lines for entry {entry} don't add up"
-      :not_invoiced(entry, invoice) =>
-        "entry {entry} is marked billed on {invoice}, but no such issued invoice has a line for it"
-    }
-  }
+// `unbalanced` has the entries whose lines don't add up. They have no position.
+pub type Ledger {
+  pub readonly positions: Map<EntryId, Position>,
+  pub readonly unbalanced: Set<EntryId>,
+  usages: Map<ContractId, Usage>,
 }
 
 // The invoices may come in any order. Drafts and void ones are left out.
 pub fn Ledger.of(invoices: [Invoice]) -> Ledger {
-  claim if succeeds {
-    every contract: ContractId {
-      result.usage(contract).net_cents == net_charges(invoices, contract)
-        and result.usage(contract).prepaid_minutes == prepaid_used(invoices, contract)
-    }
+  claim every contract: ContractId {
+    result.usage(contract).net_cents == net_charges(invoices, contract)
+      and result.usage(contract).prepaid_minutes == prepaid_used(invoices, contract)
   }
 
   // No entry's lines are forgotten or counted twice.
-  claim if succeeds { are_sums_of(result.positions, invoices) }
+  claim are_sums_of(result.positions, result.unbalanced, invoices)
 
-  // Invoices that add up are never refused.
-  claim if is_balanced(invoices) { succeeds }
+  // An entry is set aside just if its own lines don't add up.
+  claim every id: EntryId { result.unbalanced.has(id) != is_balanced(invoices, id) }
 
-  Ledger { positions: positions_of(invoices), usages: usages_of(invoices) }
+  (positions, unbalanced) = positions_of(invoices)
+  Ledger { positions, unbalanced, usages: usages_of(invoices) }
 }
 
 pub spec fn net_charges(invoices: [Invoice], contract: Str) -> Int {
@@ -138,77 +129,46 @@ fn post(edit balances: Map<Account, Balance>, invoice: Invoice) {
   }
 }
 
-fn positions_of(invoices: [Invoice]) -> Map<EntryId, Position> {
-  claim if succeeds { are_sums_of(result, invoices) }
-  claim if is_balanced(invoices) { succeeds }
+// Also returns the entries whose lines don't add up.
+fn positions_of(invoices: [Invoice]) -> (Map<EntryId, Position>, Set<EntryId>) {
+  claim are_sums_of(result.0, result.1, invoices)
+  claim every id in result.1 { not is_balanced(invoices, id) }
 
   balances = balances_of(invoices)
-  var positions = Map<EntryId, Position>()
+  var positions = Map<EntryId, Position>(), unbalanced = Set<EntryId>()
   for account, balance in balances {
     invariant every other: Account, column: Column {
-      standing(positions.get(other.entry), other, column)
-        == if _rest.has(other) { 0 } else { balance_in(balances, other, column) }
+      unbalanced.has(other.entry)
+        or standing(positions.get(other.entry), other, column)
+          == if _rest.has(other) { 0 } else { balance_in(balances, other, column) }
     }
 
-    invariant every _, position in positions { position.split.minutes() > 0 }
+    invariant every id, position in positions {
+      position.split.minutes() > 0 and not unbalanced.has(id)
+    }
+
     invariant every id: Text {
-      held_minutes(positions.get(id)) + minutes_in(_rest.entry_list(), id)
-        == invoiced_minutes(invoices, id)
+      unbalanced.has(id)
+        or held_minutes(positions.get(id)) + minutes_in(_rest.entry_list(), id)
+          == invoiced_minutes(invoices, id)
     }
 
-    if balance == Balance {} { continue }
+    invariant every id in unbalanced { not is_balanced(invoices, id) }
+
+    if balance == Balance {} or unbalanced.has(account.entry) { continue }
     proof passes_if_balanced(invoices, balances, positions.get(account.entry), account)
-    split = balance.split(account.rate) else fail Discrepancy.unbalanced(account.entry)
-    if positions.has(account.entry) { fail Discrepancy.unbalanced(account.entry) }
-    positions[account.entry] = Position {
-      contract: account.contract,
-      work: account.work,
-      rate: account.rate,
-      split,
-    }
-  }
-
-  positions
-}
-
-// Fails if the time service remembers an invoice that the invoice service doesn't, as it would if
-// the address were wrong or an old backup had been restored.
-pub fn check_marks(entries: [Entry], invoices: [Invoice]) {
-  claim succeeds == every entry in entries {
-    if entry.invoice is some(reference) { is_on_invoice(invoices, entry.id, reference) }
-  }
-
-  var invoiced = Set<(Text, Text)>()
-  for at, invoice in invoices {
-    invariant every id: Text, reference: Text {
-      invoiced.has((id, reference)) == is_on_invoice(invoices[..at], id, reference)
-    }
-
-    if invoice.status is not :issued { continue }
-    for done, line in invoice.lines {
-      invariant every id: Text, reference: Text {
-        invoiced.has((id, reference))
-          == (is_on_invoice(invoices[..at], id, reference)
-            or reference == invoice.reference and has_line(invoice.lines[..done], id))
+    if balance.split(account.rate) is some(split) and not positions.has(account.entry) {
+      positions[account.entry] = Position {
+        contract: account.contract,
+        work: account.work,
+        rate: account.rate,
+        split,
       }
-
-      invoiced.add((line.entry, invoice.reference))
+    } else {
+      _ = positions.swap_remove(account.entry)
+      unbalanced.add(account.entry)
     }
   }
 
-  for entry in entries {
-    if entry.invoice is some(reference) and not invoiced.has((entry.id, reference)) {
-      fail Discrepancy.not_invoiced(entry.id, reference)
-    }
-  }
-}
-
-spec fn is_on_invoice(invoices: [Invoice], entry: Str, reference: Str) -> Bool {
-  any invoice in invoices {
-    invoice.status is :issued and invoice.reference == reference and has_line(invoice.lines, entry)
-  }
-}
-
-spec fn has_line(lines: [Line], entry: Str) -> Bool {
-  any line in lines { line.entry == entry }
+  (positions, unbalanced)
 }

@@ -1,4 +1,4 @@
-import ./samples { entry, issued, line, work }
+import ./samples { issued, line, work }
 
 test "charges and credits add up in any order" {
   charge = issued([line("e1", prepaid: 30, billed: 60), line("e2", billed: 10)])
@@ -27,24 +27,13 @@ test "an invoice that was made by hand counts toward the cap" {
     == 500_00
 }
 
-test "lines that this program can't have written are refused" {
+test "an entry with lines that this program can't have written is set aside" {
   charge = line("e1", billed: 60)
-  expect Ledger.of([issued([charge, line("e1", billed: -61)])]) fails :unbalanced("e1")
-  expect Ledger.of([issued([Line { ..charge, cents: 1 }])]) fails :unbalanced("e1")
-  expect Ledger.of([issued([charge]), issued([charge], "bolt")]) fails :unbalanced("e1")
-}
-
-test "an entry that's marked billed has to be on that invoice" {
-  marked = Entry { ..entry("e1", 60), invoice: "ref" }
-  expect check_marks([marked, entry("e2", 5)], [issued([line("e1", billed: 60)])]) succeeds
-  expect check_marks([marked], []) fails :not_invoiced("e1", "ref")
-  expect check_marks([marked], [issued([line("e2", billed: 5)])]) fails :not_invoiced("e1", "ref")
-}
-
-test "a line on a draft, a void invoice or another invoice doesn't bear out a mark" {
-  marked = Entry { ..entry("e1", 60), invoice: "ref" }
-  invoice = issued([line("e1", billed: 60)])
-  unissued = Invoice { ..invoice, status: each(:draft, :void) }
-  other = Invoice { ..invoice, reference: "other" }
-  expect check_marks([marked], [unissued, other]) fails :not_invoiced("e1", "ref")
+  slip = each(
+    issued([line("e1", billed: -61)]),
+    issued([Line { ..charge, cents: 1 }]),
+    issued([charge], "bolt"),
+  )
+  ledger = Ledger.of([issued([charge, line("e2", billed: 5)]), slip])
+  expect ledger.unbalanced.keys() == ["e1"] and ledger.positions.keys() == ["e2"]
 }

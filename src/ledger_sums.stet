@@ -5,14 +5,20 @@ part of ledger
 type Column = prepaid | billed | written_off | cents
 
 // An entry's position is the sum of its issued lines on one account, and its lines on every other
-// account cancel out. It has no position if they all do.
-spec fn are_sums_of(positions: Map<EntryId, Position>, invoices: [Invoice]) -> Bool {
+// account cancel out. It has no position if they all do, or if it's unbalanced.
+spec fn are_sums_of(
+  positions: Map<EntryId, Position>,
+  unbalanced: Set<EntryId>,
+  invoices: [Invoice],
+) -> Bool {
   every account: Account, column: Column {
-    standing(positions.get(account.entry), account, column) == issued_sum(invoices, account, column)
+    unbalanced.has(account.entry)
+      or standing(positions.get(account.entry), account, column)
+        == issued_sum(invoices, account, column)
   }
-    and every _, position in positions { position.split.minutes() > 0 }
+    and every id, position in positions { position.split.minutes() > 0 and not unbalanced.has(id) }
     and every id: Text {
-      held_minutes(positions.get(id)) == invoiced_minutes(invoices, id)
+      unbalanced.has(id) or held_minutes(positions.get(id)) == invoiced_minutes(invoices, id)
     }
 }
 
@@ -29,11 +35,16 @@ pub spec fn invoiced_minutes(invoices: [Invoice], id: Str) -> Int {
   })
 }
 
-// Each account holds some minutes and their price, and no entry has two that are open.
-spec fn is_balanced(invoices: [Invoice]) -> Bool {
-  every account: Account { is_sound(invoices, account) } and every a: Account, b: Account {
-    if a.entry == b.entry and is_open(invoices, a) and is_open(invoices, b) { a == b }
+// Each of the entry's accounts holds some minutes and their price, and no two of them are open.
+pub spec fn is_balanced(invoices: [Invoice], id: Str) -> Bool {
+  every account: Account {
+    if account.entry == id { is_sound(invoices, account) }
   }
+    and every a: Account, b: Account {
+      if a.entry == id and b.entry == id and is_open(invoices, a) and is_open(invoices, b) {
+        a == b
+      }
+    }
 }
 
 spec fn is_sound(invoices: [Invoice], account: Account) -> Bool {
@@ -150,7 +161,7 @@ proof fn passes_if_balanced(
       and standing(held, first, :written_off) == issued_sum(invoices, first, :written_off)
   }
 
-  claim if is_balanced(invoices) {
+  claim if is_balanced(invoices, account.entry) {
     balances[account].split(account.rate) is not none and earlier is none
   }
 }

@@ -9,8 +9,8 @@ import ./api
 import ./billing
 import ./bills { Bill }
 import ./books { Books, Services, Unreadable }
+import ./disputes { StrayMark }
 import ./invoice_service { InvoiceService }
-import ./ledger { Discrepancy }
 import ./runs
 import ./summary { summary }
 import ./time_service { TimeService }
@@ -51,14 +51,11 @@ fn main() -> u8 {
   report = run(services, through, options.dry_run) catch failure {
     return match failure {
       Unreadable(e) => io.report(nothing_changed, "timebill: {e.reason}")
-      Discrepancy(e) => io.report(nothing_changed, "timebill: {e}")
+      StrayMark(e) => io.report(nothing_changed, "timebill: {e}")
     }
   }
 
-  text = summary(report.books, report.issued) catch e {
-    return io.report(unfinished, "timebill: {e}")
-  }
-
+  text = summary(report.books, report.issued)
   notice = if options.dry_run { "This is a dry run, so nothing was changed.\n\n" } else { "" }
   io.write_stdout(notice + text) catch e {
     return io.report(unfinished, "timebill: the summary was lost: {e}")

@@ -173,10 +173,10 @@ test "nothing is billed on top of invoices that don't add up" {
     Peers.put_entry(entry("e1", 10))
     body = `{"items":[` + json.encode(samples.issued([line("e1", billed: -10)])) + "]}"
     set_peer_behavior("invoice", Behavior { body })
-    expect run_command("") == CommandResult {
-      exit_code: 3,
-      stderr: "timebill: the invoices' lines for entry e1 don't add up\n",
-    }
+    run = run_command("")
+    expect run.exit_code == 1 and Peers.invoices.is_empty()
+    expect run.stderr
+      == "timebill: contract acme: not billed: the records of entry e1 disagree: its issued lines don't add up\n"
   })
 }
 
@@ -834,14 +834,19 @@ test "a rejection is credited first, and new work waits only if the cap is still
 
 // ## Records that disagree
 
-// A run leaves its claim open and its draft unissued. The desk removes a line, and issues the rest.
-fn issue_leftover_without(line_index: Int) {
-  expect run_paused(:read_draft, () => set_peer("invoice", :down)).exit_code == 1
-  set_peer("invoice", :ok)
-  draft = Peers.invoices.values().last() else panic("the run left one")
+// The desk removes a line from the latest draft, and issues the rest.
+fn issue_draft_without(line_index: Int) {
+  draft = Peers.invoices.values().last() else panic("a run has made one")
   var lines = copy draft.lines
   _ = lines.remove(line_index)
   Peers.issue_by_hand(draft, lines)
+}
+
+// The same, once the draft's run has ended and left its claim open.
+fn issue_leftover_without(line_index: Int) {
+  expect run_paused(:read_draft, () => set_peer("invoice", :down)).exit_code == 1
+  set_peer("invoice", :ok)
+  issue_draft_without(line_index)
 }
 
 test "a charge that was removed from a draft stops just its contract, until the mark is cleared" {
@@ -906,6 +911,32 @@ test "so does a credit that was removed, until it's issued by hand" {
     Peers.issue_by_hand(samples.issued([]), [credit])
     expect run_command("").exit_code == 0 and Peers.issued().size == 4
     expect Peers.net_cents("acme") == 100_00
+  })
+}
+
+test "a run reports a credit that was removed from its own draft" {
+  with_services(() => {
+    put_terms("acme")
+    Peers.put_entry(dev_entry("e1", 1))
+    expect run_command("").exit_code == 0
+    Peers.put_entry(dev_entry("e1", 1, "Anne"))
+    run = run_paused(:read_draft, () => issue_draft_without(0))
+    expect run.exit_code == 1 and run.stderr.contains("the records of entry e1 disagree")
+  })
+}
+
+test "a slip that's made or repaired between a run's two readings is still reported" {
+  with_swapped_entries(() => {
+    Peers.put_entry(Entry { ..entry("e3", 5), contract: none })
+    Peers.issue_by_hand(samples.issued([], "cord"), [])
+    is_repaired = each(true, false)
+    if is_repaired { Peers.set_mark("e3", "ref") }
+    run = run_paused(
+      :open_claim,
+      () => Peers.set_mark("e3", if is_repaired { none } else { "ref" }),
+    )
+    expect run.exit_code == 1 and run.stderr.count("cord: not billed: the records of entry e3") == 1
+    expect Peers.net_cents("acme") == 25_00 and Peers.net_cents("bolt") == 60_00
   })
 }
 

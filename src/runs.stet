@@ -5,8 +5,9 @@ import ./api
 import ./billing { Outcome }
 import ./bills { Bill }
 import ./books { Books, Services, Unreadable }
+import ./disputes { Disputes, StrayMark }
 import ./invoices { Invoice }
-import ./ledger { Discrepancy }
+import ./ledger { Ledger }
 import ./time_service { OpenClaim }
 
 // One contract's trouble doesn't hold up the others. But after this many in a row can't reach the
@@ -21,6 +22,7 @@ pub type Report {
   pub issued: List<Invoice> = [],
   pub is_finished: Bool = true,
   stuck_in_a_row: Int = 0,
+  logged_disputes: Set<(Text, Text)> = Set(),  // by contract and entry
 }
 
 // What `bill_all` would do if nothing failed.
@@ -29,6 +31,7 @@ pub fn preview(services: Services, through: time.Date) -> Report {
 
   var report = Report { books: Books.read(services) }
   report.rehearse_all(report.books.bills(through))
+  report.log_disputes()
 
   receivers = report.books.contracts_receiving(report.issued)
   report.rehearse_all(report.books.bills(through).filter(bill => receivers.has(bill.contract.id)))
@@ -58,12 +61,14 @@ pub fn bill_all(services: Services, through: time.Date) -> Report {
   }
 
   report.send_all(services, planned)
+  report.log_disputes()
 
   // An entry that moved can be charged to its new contract now that the old one has credited it.
   receivers = report.books.contracts_receiving(report.issued)
   if not receivers.is_empty() {
     planned = report.plan_again(services, through)
     report.send_all(services, planned.filter(bill => receivers.has(bill.contract.id)))
+    report.log_disputes()
   }
 
   report
@@ -80,11 +85,23 @@ fn Report.plan_again(edit self, services: Services, through: time.Date) -> List<
   } catch failure {
     match failure {
       Unreadable(e) => Log.line("timebill: {e.reason}")
-      Discrepancy(e) => Log.line("timebill: {e}")
+      StrayMark(e) => Log.line("timebill: {e}")
     }
 
     @is_finished = false
     []
+  }
+}
+
+// Says which contracts the books stop. Each reason is given once, however often they're read.
+// This comes after a round's bills, since the desk may edit and issue one of their drafts.
+fn Report.log_disputes(edit self) {
+  found = Disputes.of(@books.entries, @books.invoices, Ledger.of(@books.invoices))
+  for contract, ids in found.stopped {
+    for id in ids {
+      if not @logged_disputes.add((contract, id)) { continue }
+      @give_up(contract, "not billed: the records of entry {id} disagree: {found.entries[id]}")
+    }
   }
 }
 

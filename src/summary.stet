@@ -3,6 +3,7 @@ import unicode { Align }
 import ./bills { stays_over_limits }
 import ./books { Books }
 import ./contracts { Contract }
+import ./disputes { Disputes }
 import ./entries { Work }
 import ./invoices { Invoice }
 import ./items { Item, is_due, items_of }
@@ -12,14 +13,19 @@ import ./splits { Split }
 // `books` has to include the invoices in `issued`.
 pub fn summary(books: Books, issued: [Invoice]) -> Text {
   invoiced = Ledger.of(books.invoices)
-  items = items_of(books.entries, invoiced)
+  disputed = Disputes.of(books.entries, books.invoices, invoiced)
+
+  // There's no telling where an entry's minutes stand while its records disagree.
+  var items = items_of(books.entries, invoiced)
+  items.retain(item => not disputed.entries.has(item.entry.id))
+
   contracts = Map.of(books.contracts, contract => (Text(contract.id), contract))
   over = contracts_over_limits(items, books.contracts, invoiced)
   [
     invoices_section(issued),
-    time_section(items, contracts, invoiced),
+    time_section(items, contracts, invoiced, disputed),
     unbillable_section(issued, items, contracts, over),
-    attention_section(items, books.contracts, invoiced, over),
+    attention_section(items, books.contracts, invoiced, over, disputed),
   ].join("\n")
 }
 
@@ -83,9 +89,15 @@ spec fn approved_split(item: Item) -> Split {
   if item.entry.status is :approved { item.kept() } else { Split {} }
 }
 
-fn time_section(items: [Item], contracts: Map<Text, Contract>, invoiced: Ledger) -> Text {
+fn time_section(
+  items: [Item],
+  contracts: Map<Text, Contract>,
+  invoiced: Ledger,
+  disputed: Disputes,
+) -> Text {
   var rows = List<List<Text>>()
   for id, own_items in items.group_by(item => item.entry.contract) {
+    if id is some(named) and disputed.stopped.has(named) { continue }
     tally = Tally.of(own_items)
     if tally == Tally {} { continue }
     var row: List<Text> = [id else "(none)"]
@@ -192,8 +204,15 @@ fn attention_section(
   contracts: [Contract],
   invoiced: Ledger,
   over: Set<Text>,
+  disputed: Disputes,
 ) -> Text {
   var rows = List<List<Text>>()
+  for contract, ids in disputed.stopped {
+    for id in ids {
+      rows.push([contract, "not billed: the records of entry {id} disagree"])
+    }
+  }
+
   for contract in contracts {
     used = invoiced.usage(contract.id)
     if contract.cap_cents is some(cap) and used.net_cents > cap {
@@ -216,7 +235,7 @@ fn attention_section(
 
   listed = Set.of(items.map(item => item.entry.id))
   for id, position in invoiced.positions {
-    if not listed.has(id) {
+    if not listed.has(id) and not disputed.entries.has(id) {
       rows.push([
         position.contract,
         "entry {id} was invoiced, but the time service doesn't list it",

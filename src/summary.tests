@@ -110,6 +110,20 @@ test "a contract isn't over its limits if a credit that it still owes would brin
   expect text.contains("Unbillable work: none") and text.contains("e1 is still owed a credit")
 }
 
+test "each entry whose records disagree has one row, whether or not it's listed" {
+  marked = Entry { ..entry("e1", 5), invoice: "empty" }
+  history = [
+    issued([line("e1", billed: 10), line("e2", billed: -1), line("e2", billed: -1)]),
+    Invoice { ..issued([]), reference: "empty" },
+  ]
+  expect summary_of([marked], history).ends_with("""
+    Contract  Problem
+    acme      not billed: the records of entry e1 disagree
+    acme      not billed: the records of entry e2 disagree
+
+    """)
+}
+
 test "a moved entry's minutes wait under its new contract, and not under its old one too" {
   moved = Entry { ..entry("e1", 30), contract: "bolt" }
   expect summary_of([moved], [issued([line("e1", billed: 30)])]).contains("""
