@@ -4,7 +4,7 @@ import sim
 import tasks
 import server/scenarios {
   Behavior, CommandResult, PeerResponse, Peers, checkpoint, run_command, set_peer,
-  set_peer_behavior, wait,
+  set_peer_behavior, start_command, wait,
 }
 import ./contracts { Contract, ContractId, Limit, Rate }
 import ./entries { Entry, EntryId, Status, Work }
@@ -1004,6 +1004,57 @@ test "a slip stops the contracts that share its entry, and no others" (
         expect sent.sum(invoice => invoice.total_cents) == 20_00 + moved * 7_00
       }
     }
+  })
+}
+
+// ## Reprints
+
+test "an invoice whose run was killed before its summary can be reprinted" {
+  with_services(() => {
+    put_terms("acme", 500_00)
+    put_terms("bolt")
+    Peers.put_entry(dev_entry("e1", 10))
+    Peers.hold_reply(:mark_billed)
+    killed = start_command("")
+    wait(5s)
+    killed.signal(:kill)
+    expect Peers.entries["e1"].invoice is not none and killed.stdout() == ""
+    Peers.put_entry(Entry { ..dev_entry("e2", 1), contract: "bolt" })
+
+    expect run_command("--reprint INV-1") == CommandResult {
+      stdout: """
+        Invoices
+        Invoice  Contract  Client    Billed  Prepaid  Written off   Total
+        INV-1    acme      Acme Ltd    5:00     0:00         5:00  500.00
+
+        Unbillable work
+        Contract  Date        Entry  Person  Role  Time  Reason
+        acme      2026-12-01  e1     Ann     dev   5:00  written off: over the cap
+
+        """,
+    }
+
+    for options in ["--reprint INV-9", "--reprint INV-1 --reprint INV-9"] {
+      expect run_command(options) == CommandResult {
+        exit_code: 2,
+        stderr: "timebill: no issued invoice has the number INV-9\n",
+      }
+    }
+
+    expect Peers.invoices.size == 1
+  })
+}
+
+test "a reprint's options are checked before its settings" {
+  (options, complaint) = each(
+    ("--reprint INV-1 --dry-run", "--dry-run"),
+    ("--through 2026-12-31 --reprint INV-1", "--through"),
+    ("--reprint", "NUMBER"),
+    ("--reprint INV-1 --reprint INV-2", "_URL"),
+  )
+  scenarios.run(main, autostart: false, () => {
+    run = run_command(options)
+    expect run.exit_code == 2 and run.stdout == "" and run.stderr.contains(complaint)
   })
 }
 
