@@ -1144,20 +1144,53 @@ fn expect_invoices_to_match(expected: Model) {
   }
 }
 
-test "the invoices agree with a model that goes a minute at a time" (months: Months) {
+fn with_three_entries(story: fn()) {
   with_services(() => {
     apply(:set_terms(:acme, 5, 18, 9))
     apply(:set_terms(:bolt, 0, none, 9))
     apply(:record(:e1, :acme, :january, :lead, 10))
     apply(:record(:e2, :acme, :february, :developer, 10))
     apply(:record(:e3, :bolt, :february, :lead, 10))
+    story()
+  })
+}
 
+test "the invoices agree with a model that goes a minute at a time" (months: Months) {
+  with_three_entries(() => {
     var expected = Model {}
     for month in months {
       for step in month.steps { apply(step) }
       expected.run(Peers.contracts, Peers.entries.values(), month.through.text)
       expect run_command("--through {month.through.text}").exit_code == 0
       expect_invoices_to_match(expected)
+    }
+  })
+}
+
+// The rows for invoices and write-offs, without the padding that other rows can change.
+fn invoice_rows(output: Str) -> List<Text> {
+  output.lines()
+    .filter(row => row.starts_with("INV-") or row.contains("written off: "))
+    .map(row => row.words().list().join(" "))
+}
+
+test "whatever has changed since, a reprint has the rows that a run's summary had" (
+  months: Months,
+) {
+  with_three_entries(() => {
+    var summaries: List<Text> = [run_command("").stdout]
+    for month in months {
+      for step in month.steps { apply(step) }
+      summaries.push(run_command("--through {month.through.text}").stdout)
+    }
+
+    for lost in summaries {
+      rows = invoice_rows(lost)
+      if rows.is_empty() { continue }
+      options = rows.filter(row => row.starts_with("INV-")).map(row => "--reprint {row.cut(' ').0}")
+      run = run_command(options.join(" "))
+      expect run.exit_code == 0 and invoice_rows(run.stdout) == rows
+      expect not run.stdout.contains("waiting")
     }
   })
 }
