@@ -8,7 +8,6 @@ SPEC.md is a brief, so each of these is a decision that the owner may want to ch
 - **Is the cap for a client or for a contract?** For a contract, over its whole life, before tax. A client with two contracts has two caps, and gets two invoices. Prepaid hours were paid for elsewhere, so they don't count toward it.
 - **What about invoices that people make by hand?** Their totals count toward the cap, if they were issued before the run read the invoices. **One that's issued during a run can take the contract past its cap,** and so can a cap that's lowered after the claim. The next summary says so. Only an invoice service that checks the cap as it issues could rule that out. Entries that are marked billed from before this program was in use need their lines on the invoice service, or it bills nothing.
 - **Does an edit count before it's approved?** No. What was invoiced stands until the edit is approved, or the entry is rejected or deleted.
-- **Should a summary that was lost be printed again?** It isn't. If a run is killed or can't write its output, no later summary itemizes the invoices that it marked, or their write-offs. They're still on the invoices, and in the totals to date. An option to report past invoices would mend that.
 - **Do prepaid hours that a credit frees go to time that was already charged for?** No, only to later work. So a contract can end with hours unused, though the client paid for other time.
 - **Who is credited if a contract's client changes?** The client that it has now, since the change is taken to be a new name. The credit could wait for the desk instead.
 - **What if a contract that owes a credit is no longer listed?** The credit isn't issued, and an entry that moved from it waits, until it's listed again. The desk is told, and the exit code is 0.
@@ -24,6 +23,7 @@ SPEC.md is a brief, so each of these is a decision that the owner may want to ch
 7. An entry is marked billed only if its invoice was issued, and released only if that invoice never can be, whatever crashes or runs at the same time.
 8. While a contract is over its limits, nothing is charged to it, none of its billable time is written off, and correcting a name moves no money.
 9. A contract whose records disagree gets no new invoice, and one that shares no entry with it is billed as usual.
+10. A reprint changes nothing on either service.
 
 ## Other rules
 - A contract gets one invoice in a run, and a second if an entry moved to it from another contract. It's issued even if its total is zero or negative, since it's the record of prepaid time, write-offs and credits.
@@ -39,6 +39,7 @@ SPEC.md is a brief, so each of these is a decision that the owner may want to ch
 - Work that isn't billable is written off, and shows on the invoice at no charge. Work at a rate of zero is billed at zero. Neither uses prepaid hours.
 - Work waits if it has no contract, no rate, or two different rates that begin on the same day. The summary lists it in every run, and lists a write-off when its invoice is issued. Neither changes the exit code.
 - An invoice that an earlier run issued and left unmarked is in the summary of each run that finds its claim open, so the desk may see it twice. A dry run counts it in the totals, but doesn't list it.
+- `--reprint` calls only the invoice service, so it works even if a mark names no issued invoice. It exits with 3 if the invoices can't be read. If two issued invoices have one number, it prints both.
 - An invoiced entry that the time service stops listing isn't credited, since it may only have been archived. The desk is told.
 - A wrong invoice service is noticed only once some entry is marked billed.
 - An entry's *records disagree* if it's marked billed on an issued invoice that has no line for it, or its issued lines don't add up. The desk can cause either by removing a line from one of this program's drafts and issuing it. That stops the contracts that the entry names, has issued lines on, or is marked billed on. They get no new invoice and no row under Approved time to date, and an entry that moved from one waits.

@@ -63,12 +63,13 @@ pub fn Books.read(services: Services) -> Books {
     fail Unreadable { reason: "can't read the entries: {e}" }
   }
 
-  invoices = services.invoicing.invoices() catch e {
-    fail Unreadable { reason: "can't read the invoices: {e}" }
-  }
-
+  invoices = read_invoices(services.invoicing)
   disputes.check_marks(entries, invoices)
   Books { contracts, entries, invoices }
+}
+
+pub fn read_invoices(invoicing: InvoiceService) -> List<Invoice> {
+  invoicing.invoices() catch e { fail Unreadable { reason: "can't read the invoices: {e}" } }
 }
 
 // A bill for each contract that has something to charge, credit or write off, and isn't stopped.

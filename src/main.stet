@@ -1,4 +1,5 @@
 // timebill [--through DATE] [--dry-run]
+// timebill --reprint NUMBER [--reprint NUMBER]...
 //
 // Turns the approved hours on the time service into invoices on the invoice service. TIME_URL and
 // INVOICE_URL say where they are, and TIME_TOKEN and INVOICE_TOKEN are their tokens.
@@ -11,17 +12,21 @@ import ./bills { Bill }
 import ./books { Books, Services, Unreadable }
 import ./disputes { StrayMark }
 import ./invoice_service { InvoiceService }
+import ./reprints { NotIssued }
 import ./runs
-import ./summary { summary }
+import ./summary { invoices_summary, summary }
 import ./time_service { TimeService }
 
 // Turns approved hours into invoices.
 data Options {
   through: time.Date?,  // bill work up to this day, and not up to today in UTC
   dry_run: Bool,        // print the summary, but change nothing
+  reprint: List<Text>,  // print an issued invoice and its write-offs again, and change nothing
 }
+  where reprint.is_empty() or through is none, "--reprint can't be used with --through",
+    reprint.is_empty() or not dry_run, "--reprint can't be used with --dry-run"
 
-Options is cli.Cli { through as "--through DATE" }
+Options is cli.Cli { through as "--through DATE", reprint as "--reprint NUMBER" }
 
 // The claims on `api.write`, `billing.send` and `Books.bills` would mean little if there were ways
 // around them.
@@ -43,8 +48,7 @@ fn run(services: Services, through: time.Date, is_dry_run: Bool) -> runs.Report 
   if is_dry_run { runs.preview(services, through) } else { runs.bill_all(services, through) }
 }
 
-fn main() -> u8 {
-  options = cli.read<Options>("timebill") catch e { return cli.report(e) }
+fn bill(options: Options) -> u8 {
   services = connect() catch e { return io.report(bad_setting, "timebill: {e}") }
   through = options.through else time.date(Clock.now())
 
@@ -57,9 +61,43 @@ fn main() -> u8 {
 
   text = summary(report.books, report.issued)
   notice = if options.dry_run { "This is a dry run, so nothing was changed.\n\n" } else { "" }
-  io.write_stdout(notice + text) catch e {
+  print(notice + text, if report.is_finished { 0 } else { unfinished })
+}
+
+fn reprint(numbers: [Text]) -> u8 {
+  invoicing = InvoiceService.from_env() catch e { return io.report(bad_setting, "timebill: {e}") }
+  found = reprints.find(invoicing, numbers) catch failure {
+    return match failure {
+      Unreadable(e) => io.report(nothing_changed, "timebill: {e.reason}")
+      NotIssued(e) => {
+        for number in e.numbers {
+          Log.line("timebill: no issued invoice has the number {number}")
+        }
+
+        bad_setting
+      }
+    }
+  }
+
+  print(invoices_summary(found), 0)
+}
+
+// Returns `exit_code`, unless the text is lost.
+fn print(text: Str, exit_code: u8) -> u8 {
+  io.write_stdout(text) catch e {
     return io.report(unfinished, "timebill: the summary was lost: {e}")
   }
 
-  if report.is_finished { 0 } else { unfinished }
+  exit_code
+}
+
+fn carry_out(options: Options) -> u8 {
+  claim if not options.reprint.is_empty() { api.write never called }
+
+  if options.reprint.is_empty() { bill(options) } else { reprint(options.reprint) }
+}
+
+fn main() -> u8 {
+  options = cli.read<Options>("timebill") catch e { return cli.report(e) }
+  carry_out(options)
 }

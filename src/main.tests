@@ -1045,6 +1045,47 @@ test "an invoice whose run was killed before its summary can be reprinted" {
   })
 }
 
+test "reprinted invoices come in the order asked, each once" {
+  with_swapped_entries(() => {
+    expect run_command("--reprint INV-2 --reprint INV-1 --reprint INV-2") == CommandResult {
+      stdout: """
+        Invoices
+        Invoice  Contract  Client    Billed  Prepaid  Written off  Total
+        INV-2    bolt      Acme Ltd    0:25     0:00         0:00  25.00
+        INV-1    acme      Acme Ltd    1:00     0:00         0:00  60.00
+
+        Unbillable work: none
+
+        """,
+    }
+  })
+}
+
+test "a reprint leaves a claim open, and works while records disagree" {
+  with_unreported_invoice(() => {
+    make_slip(each(Slip.all), :a)
+    Peers.set_mark("e2", "lost")
+    since = checkpoint()
+    run = run_command("--reprint INV-2")
+    expect run.exit_code == 0 and run.stderr == ""
+    expect invoice_rows(run.stdout) == invoice_rows(summary_of_correction)
+    expect since.outgoing_calls("POST").is_empty() and since.outgoing_calls("PUT").is_empty()
+    expect Peers.open_claims.size == 1
+  })
+}
+
+test "a reprint needs only the invoice service" {
+  with_swapped_entries(() => {
+    set_peer("time", :down, optional: true)
+    expect run_command("--reprint INV-1").exit_code == 0
+    set_peer("invoice", :down)
+    run = run_command("--reprint INV-1")
+    expect run.exit_code == 3
+      and run.stdout == ""
+      and run.stderr.contains("can't read the invoices")
+  })
+}
+
 test "a reprint's options are checked before its settings" {
   (options, complaint) = each(
     ("--reprint INV-1 --dry-run", "--dry-run"),

@@ -29,6 +29,11 @@ pub fn summary(books: Books, issued: [Invoice]) -> Text {
   ].join("\n")
 }
 
+// Just the rows that these invoices and their write-offs get in a summary.
+pub fn invoices_summary(issued: [Invoice]) -> Text {
+  [invoices_section(issued), unbillable_section(issued, [], Map(), Set())].join("\n")
+}
+
 fn contracts_over_limits(items: [Item], contracts: [Contract], invoiced: Ledger) -> Set<Text> {
   owed = items.filter(item => item.credit() is not none).group_by(item => item.home())
   var over = Set<Text>()

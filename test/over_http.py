@@ -13,7 +13,8 @@ from services import Services, contract, entry, sample, serve
 def run(port, *options, exit_code=0):
     url = f"http://127.0.0.1:{port}"
     settings = {"TIME_URL": url, "TIME_TOKEN": "demo", "INVOICE_URL": url, "INVOICE_TOKEN": "demo"}
-    command = [os.environ["PROGRAM"], "--through", "2026-12-31", *options]
+    period = [] if "--reprint" in options else ["--through", "2026-12-31"]
+    command = [os.environ["PROGRAM"], *period, *options]
     start = time.monotonic()
     done = subprocess.run(command, env={**os.environ, **settings}, stdout=subprocess.PIPE, text=True)
     assert done.returncode == exit_code, done.returncode
@@ -47,11 +48,15 @@ def test_large(port):
     services = Services(contracts, entries)
     serve(services, port)
 
-    run(port)
+    summary = run(port)
     (_, large), *small = totals(services)
     assert 10**15 - 1_666_667 < large <= 10**15
     assert small == [(f"c{n}", 2400_00) for n in range(1000)]
     assert all("invoice" in billed for billed in entries)
+
+    invoices, _, unbillable, _ = summary.split("\n\n")
+    numbers = [word for n in range(1001) for word in ["--reprint", f"INV-{n + 1}"]]
+    assert run(port, *numbers) == f"{invoices}\n\n{unbillable}\n"
 
     for n in range(100_000):
         services.edit_entry(f"l{n}", status="deleted")
