@@ -1,21 +1,14 @@
 # Notes
 
 ## Open questions about the spec
-SPEC.md is a brief, so each of these is a decision that the owner may want to change.
+Both are about a contract that's over its limits.
 
-- **What are the two services' APIs?** None is given, so API.md defines them. Real services need an adapter that keeps the promises listed there.
-- **Is work over the cap written off, or does it wait for a higher cap?** It's written off, and stays so if the cap is raised or a later credit makes room. It's only priced again if the entry's date, person, role or contract is changed.
-- **Is the cap for a client or for a contract?** For a contract, over its whole life, before tax. A client with two contracts has two caps, and gets two invoices. Prepaid hours were paid for elsewhere, so they don't count toward it.
-- **What about invoices that people make by hand?** Their totals count toward the cap, if they were issued before the run read the invoices. **One that's issued during a run can take the contract past its cap,** and so can a cap that's lowered after the claim. The next summary says so. Only an invoice service that checks the cap as it issues could rule that out. Entries that are marked billed from before this program was in use need their lines on the invoice service, or it bills nothing.
-- **Does an edit count before it's approved?** No. What was invoiced stands until the edit is approved, or the entry is rejected or deleted.
-- **Do prepaid hours that a credit frees go to time that was already charged for?** No, only to later work. So a contract can end with hours unused, though the client paid for other time.
-- **Who is credited if a contract's client changes?** The client that it has now, since the change is taken to be a new name. The credit could wait for the desk instead.
-- **What if a contract that owes a credit is no longer listed?** The credit isn't issued, and an entry that moved from it waits, until it's listed again. The desk is told, and the exit code is 0.
-- **Is an entry that moved billed in the order of its date?** No, after its new contract's other work in that run, which gets the prepaid hours and the room under the cap first.
+- **Is an invoiced entry whose contract is cleared "moved to another contract"?** No. It counts as any other edit, so its credit waits.
+- **What about an edit, such as a name, to work that was already written off as not billable?** It counts as any other edit too, so the old write-off stands and the entry is listed as waiting. Extra minutes alone are still written off.
 
 ## Rules that must always hold
 1. Every approved minute is billed, prepaid, written off or waiting, and only one of these.
-2. A client's net charges never pass the contract's cap.
+2. A client's net charges never pass the contract's cap. README.md gives the limits of that.
 3. An issued invoice is never edited or issued again.
 4. A client isn't charged for time while prepaid hours are left, and never gets more prepaid hours than were bought.
 5. A credit gives back just what was charged for those minutes, and never more.
@@ -26,6 +19,15 @@ SPEC.md is a brief, so each of these is a decision that the owner may want to ch
 10. A reprint changes nothing on either service.
 
 ## Other rules
+- API.md defines the two services. Real ones need an adapter that keeps the promises listed there.
+- A cap is for one contract, over its whole life, before tax. A client with two contracts has two caps, and gets two invoices. Prepaid hours were paid for elsewhere, so they don't count toward it.
+- Work over the cap is written off, and stays so if the cap is raised or a later credit makes room. It's only priced again if the entry's date, person, role, contract or `billable` is changed.
+- The total of an invoice that was made by hand counts toward the cap, if it was issued before the run read the invoices. Entries that are marked billed from before this program was in use need their lines on the invoice service.
+- An edit doesn't count before it's approved. What was invoiced stands until then, or until the entry is rejected or deleted.
+- Prepaid hours that a credit frees go only to later work, and not to time that was already charged for. So a contract can end with hours unused.
+- A credit goes to the client that the contract has now.
+- If a contract that owes a credit is no longer listed, the credit isn't issued, and an entry that moved from it waits, until it's listed again. The desk is told, and the exit code is 0.
+- An entry that moved is billed after its new contract's other work in that run, which gets the prepaid hours and the room under the cap first.
 - A contract gets one invoice in a run, and a second if an entry moved to it from another contract. It's issued even if its total is zero or negative, since it's the record of prepaid time, write-offs and credits.
 - A bill whose total is beyond API.md's limit isn't sent, and the run exits with 1.
 - Credits come first, and the prepaid hours and room that they free are used on the same invoice. Entries from the same day go in the order of their ids, as text.
