@@ -137,11 +137,6 @@ fn items_by_home(entries: [Entry], invoiced: Ledger) -> Map<ContractId?, List<It
   }
 
   all = items_of(entries, invoiced)
-  proof permutation_distinct(
-    all,
-    entries.map(entry => item_for(entry, invoiced)),
-    item => item.entry.id,
-  )
   prove all.all_distinct(item => item.entry.id)
   groups = all.group_by(item => item.home())
   prove every contract: Contract {

@@ -19,6 +19,8 @@ spec fn has_all_withdrawals(group: [Item], all: [Item], contract: Contract) -> B
       == all.sum(item => withdrawal(item, contract).prepaid_minutes)
 }
 
+// A contract's own group is enough to tell whether it's over its limits, since sorting changes
+// neither sum.
 proof fn withdrawals_are_at_home(group: [Item], sorted: [Item], all: [Item], contract: Contract) {
   require is_permutation(sorted, all)
   require group == sorted.filter(item => item.home() == contract.id)

@@ -103,9 +103,7 @@ fn issued_names(invoices: [Invoice]) -> Map<Text, Text> {
   claim every reference: Text { result.has(reference) == is_issued(invoices, reference) }
 
   var names = Map<Text, Text>()
-  for at, invoice in invoices {
-    invariant every reference: Text { names.has(reference) == is_issued(invoices[..at], reference) }
-
+  for invoice in invoices {
     if invoice.status is :issued { names[invoice.reference] = invoice.name() }
   }
 
