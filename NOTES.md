@@ -1,10 +1,10 @@
 # Notes
 
 ## Open questions about the spec
-Both are about a contract that's over its limits.
+Both are about true-ups.
 
-- **Is an invoiced entry whose contract is cleared "moved to another contract"?** No. It counts as any other edit, so its credit waits.
-- **What about an edit, such as a name, to work that was already written off as not billable?** It counts as any other edit too, so the old write-off stands and the entry is listed as waiting. Extra minutes alone are still written off.
+- **Is a contract's usual billing "left unfinished" if an entry that moved to it is still waiting for its old contract's credit?** No. One contract's trouble doesn't stop another, so it's trued up, and the entry later gets what prepaid hours and room are left.
+- **Is the desk told of a true-up that's too large for one invoice?** Yes, though asking for it fails as any such bill does. An earlier `--through` may make it fit.
 
 ## Rules that must always hold
 1. Every approved minute is billed, prepaid, written off or waiting, and only one of these.
@@ -17,27 +17,33 @@ Both are about a contract that's over its limits.
 8. While a contract is over its limits, nothing is charged to it, none of its billable time is written off, and correcting a name moves no money.
 9. A contract whose records disagree gets no new invoice, and one that shares no entry with it is billed as usual.
 10. A reprint changes nothing on either service.
+11. Nothing is trued up unasked.
+12. A true-up never changes how many minutes are invoiced for an entry, and leaves its contract within its cap and prepaid hours.
+13. After a true-up, none of the time that it covers is charged for or written off while prepaid hours are left, or written off while another minute of it fits under the cap.
+14. Repeating a true-up with nothing else changed issues nothing, and neither a crash nor two runs at once issues one twice.
 
 ## Other rules
 - API.md defines the two services. Real ones need an adapter that keeps the promises listed there.
 - A cap is for one contract, over its whole life, before tax. A client with two contracts has two caps, and gets two invoices. Prepaid hours were paid for elsewhere, so they don't count toward it.
-- Work over the cap is written off, and stays so if the cap is raised or a later credit makes room. It's only priced again if the entry's date, person, role, contract or `billable` is changed.
+- Work over the cap is written off, and stays so if the cap is raised or a later credit makes room. It's only priced again by a true-up, or if the entry's date, person, role, contract or `billable` is changed.
 - The total of an invoice that was made by hand counts toward the cap, if it was issued before the run read the invoices. Entries that are marked billed from before this program was in use need their lines on the invoice service.
 - An edit doesn't count before it's approved. What was invoiced stands until then, or until the entry is rejected or deleted.
-- Prepaid hours that a credit frees go only to later work, and not to time that was already charged for. So a contract can end with hours unused.
+- Prepaid hours that a credit frees go only to later work, and not to time that was already charged for, unless the contract is trued up. So a contract can end with hours unused.
 - A credit goes to the client that the contract has now.
 - If a contract that owes a credit is no longer listed, the credit isn't issued, and an entry that moved from it waits, until it's listed again. The desk is told, and the exit code is 0.
 - An entry that moved is billed after its new contract's other work in that run, which gets the prepaid hours and the room under the cap first.
-- A contract gets one invoice in a run, and a second if an entry moved to it from another contract. It's issued even if its total is zero or negative, since it's the record of prepaid time, write-offs and credits.
+- A contract gets one invoice in a run, a second if an entry moved to it from another contract, and one more if it's trued up. Each is issued even if its total is zero or negative, since it's the record of prepaid time, write-offs and credits.
 - A bill whose total is beyond API.md's limit isn't sent, and the run exits with 1.
 - Credits come first, and the prepaid hours and room that they free are used on the same invoice. Entries from the same day go in the order of their ids, as text.
 - An entry's price is rounded once, half a cent up. Only whole minutes are billed, so charges may stop just short of the cap.
-- An entry that gets longer has an extra line, at the rate that it was first billed at. One that gets shorter loses written-off minutes first, then billed ones, then prepaid ones. If it's cut to nothing and credited, any minutes that it gets later are new work.
+- An entry that gets longer has an extra line, at the rate that it's invoiced at. One that gets shorter loses written-off minutes first, then billed ones, then prepaid ones. If it's cut to nothing and credited, any minutes that it gets later are new work.
 - An entry whose date, person, role, contract or `billable` changes is credited in full, and then billed as new work. If it moved, the new contract is charged only after the old one's credit has been issued.
-- A change to a contract's rates or prepaid hours doesn't alter what has been invoiced.
+- A change to a contract's rates or prepaid hours doesn't alter what has been invoiced, until the contract is trued up.
 - A contract is *over its limits* if its net charges are above its cap, or it has used more prepaid time than it has, after the run's credits for entries that were rejected, deleted, only shortened, moved to another contract or made not billable. One that's exactly at a limit isn't. The desk is told of the excess, which isn't refunded.
 - On such a contract those credits are still issued, and work that isn't billable is still written off. All other work waits, extra minutes included. Any other edit gets neither its credit nor its new line: all of the entry's approved minutes count as waiting, and it isn't listed as owed a credit. The summary lists both as `waiting: the contract is over its limits`, unless they have another reason. That doesn't change the exit code.
-- `--through` holds back charges, but not credits.
+- Clearing an invoiced entry's contract doesn't move it to another. It's any other edit, so its credit waits while the contract is over its limits.
+- So is an edit, such as a name, to work that was already written off as not billable: the old write-off stands, and the entry is listed as waiting. Extra minutes alone are still written off.
+- In the usual billing, `--through` holds back charges, but not credits.
 - Work that isn't billable is written off, and shows on the invoice at no charge. Work at a rate of zero is billed at zero. Neither uses prepaid hours.
 - Work waits if it has no contract, no rate, or two different rates that begin on the same day. The summary lists it in every run, and lists a write-off when its invoice is issued. Neither changes the exit code.
 - An invoice that an earlier run issued and left unmarked is in the summary of each run that finds its claim open, so the desk may see it twice. A dry run counts it in the totals, but doesn't list it.
@@ -49,3 +55,16 @@ Both are about a contract that's over its limits.
 - A record that's malformed or out of range, or a mark that names no issued invoice, stops the whole run before it changes anything, even a claim that was left open. Of a draft or a void invoice in the list, only the reference and the status are read.
 - One contract's failure doesn't stop the others, but once three in a row have found the time service down or busy, or ended with a claim that couldn't be closed, the rest are left for the next run.
 - A call may take a minute, and is tried up to three times. A request to issue isn't repeated if it may have been carried out.
+
+### True-ups
+- After all of the usual billing, each contract that `--true-up` names gets its true-up, once and in the order asked, if that has any line. It's sent like any other bill, and fails with the same messages.
+- It covers the contract's approved, billable entries that are in the period and invoiced in full as they now stand. Each step goes through them all, oldest first, before the next begins:
+  1. An entry whose clear rate differs from its invoiced rate is credited in full, takes the new rate, and goes on with all of its minutes written off. One with no clear rate keeps its own.
+  2. The prepaid hours that are left replace each entry's billed minutes, which are refunded, and then its written-off ones. Work at a rate of zero uses none.
+  3. Each entry's written-off minutes are billed at its rate, as many whole minutes as fit under the cap.
+- An entry whose rate changed gets its credit and one new line, and any other gets one line for the difference, if there is one. Step 1's credits come first, then the other lines, each group oldest first.
+- A contract gets no true-up if `its records disagree`, `its usual billing was left unfinished`, or `the contract is over its limits`. If it was named, standard error says `not trued up: ` and the first of those that applies, and the exit code is 1, even if the true-up would have had no line.
+- For that, only issued invoices count toward the limits, and not a credit for an edit that was made during the run.
+- The usual billing is unfinished if one of the contract's bills wasn't issued as planned and marked, a claim on it couldn't be closed, or the records couldn't be read again for a round that might have billed it.
+- A run that has invoiced a named contract reads the records again before the true-ups. If that fails, none is sent. That, or a named contract that's no longer listed by then, also says `not trued up: ` and exits with 1.
+- For each contract that wasn't named but would have got a true-up, Needs attention says `a true-up would total 500.00`, even if that's zero or negative. That doesn't change the exit code.
