@@ -63,9 +63,7 @@ pub fn Bill.plan(contract: Contract, used: Usage, items: [Item], through: time.D
 pub fn stays_over_limits(contract: Contract, used: Usage, items: [Item]) -> Bool {
   claim result == is_over_limits(contract, used, items)
 
-  usage = used_after(used, credits_for(items, contract, is_over: true))
-  contract.cap_cents is some(cap) and usage.net_cents > cap
-    or usage.prepaid_minutes > contract.prepaid_minutes
+  not used_after(used, credits_for(items, contract, is_over: true)).is_within(contract)
 }
 
 fn revisions_for(lines: [Line], items: [Item]) -> Map<EntryId, Int> {

@@ -267,7 +267,7 @@ pub proof fn new_length_keeps_what_was_invoiced(
 
 // The price is rounded for the entry as a whole, so any number of corrections add up to what one
 // line for the same minutes would have cost.
-fn line_between(entry: EntryId, work: Work, rate: HourlyCents, from: Split, to: Split) -> Line {
+pub fn line_between(entry: EntryId, work: Work, rate: HourlyCents, from: Split, to: Split) -> Line {
   Line {
     entry,
     work,

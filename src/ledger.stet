@@ -2,7 +2,7 @@
 // them up afresh, and there's no second copy for a crash to leave behind.
 part ledger_sums
 
-import ./contracts { ContractId }
+import ./contracts { Contract, ContractId }
 import ./entries { EntryId, Work }
 import ./invoices { Invoice, Line, minutes_for }
 import ./money { HourlyCents, Minutes, price }
@@ -13,6 +13,11 @@ pub data Position { contract: ContractId, work: Work, rate: HourlyCents, split: 
 
 // How much of its cap and its prepaid hours a contract has used.
 pub data Usage { net_cents: Int = 0, prepaid_minutes: Int = 0 }
+
+pub fn Usage.is_within(self, contract: Contract) -> Bool {
+  if contract.cap_cents is some(cap) and @net_cents > cap { return false }
+  @prepaid_minutes <= contract.prepaid_minutes
+}
 
 // `unbalanced` has the entries whose lines don't add up. They have no position.
 pub type Ledger {

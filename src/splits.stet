@@ -36,6 +36,24 @@ pub fn Split.grown_to(self, total: Minutes, rate: HourlyCents, left: Allowance) 
   Split { prepaid: @prepaid + prepaid, billed, written_off: total - @prepaid - prepaid - billed }
 }
 
+// Up to `minutes_left` more prepaid minutes take the place of billed ones, and then of written-off
+// ones.
+pub fn Split.with_prepaid(self, minutes_left: Int) -> Split {
+  refunded = min(@billed, minutes_left)
+  recovered = min(@written_off, minutes_left - refunded)
+  Split {
+    prepaid: @prepaid + refunded + recovered,
+    billed: @billed - refunded,
+    written_off: @written_off - recovered,
+  }
+}
+
+// Bills as many of the written-off minutes as `cents_left` pays for, or all of them if it's none.
+pub fn Split.with_room(self, rate: HourlyCents, cents_left: Int?) -> Split {
+  billed = affordable(@billed, @billed + @written_off, rate, cents_left)
+  Split { prepaid: @prepaid, billed, written_off: @billed + @written_off - billed }
+}
+
 // The most minutes, up to `wanted`, that cost at most `cents_left` more than `billed` minutes do.
 fn affordable(billed: Minutes, wanted: Minutes, rate: HourlyCents, cents_left: Int?) -> Int {
   cents = cents_left else return wanted
