@@ -6,6 +6,7 @@ import ./invoices { Cents, Invoice, Line, minutes_for }
 import ./items { Item, is_due, is_line_for, is_owed_credit, is_withdrawn }
 import ./ledger { Usage }
 import ./splits { Allowance }
+import ./true_ups { true_up_lines }
 
 // `used` is what the contract had used before this bill, and `revisions` has the revision of each
 // entry that has a line.
@@ -56,6 +57,13 @@ pub fn Bill.plan(contract: Contract, used: Usage, items: [Item], through: time.D
     only_item(items, at, contract, through, is_over)
   }
 
+  Bill { contract, used, revisions: revisions_for(lines, items), lines }
+}
+
+pub fn Bill.true_up(contract: Contract, used: Usage, items: [Item], through: time.Date) -> Bill {
+  require used.is_within(contract)
+
+  lines = true_up_lines(contract, used, items, through)
   Bill { contract, used, revisions: revisions_for(lines, items), lines }
 }
 

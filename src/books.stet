@@ -125,6 +125,40 @@ pub fn Books.bills(self, through: time.Date) -> List<Bill> {
   planned
 }
 
+pub table Refusal | reason: LogLine {
+  disputed        | "its records disagree"
+  unfinished      | "its usual billing was left unfinished"
+  over_limits     | "the contract is over its limits"
+}
+
+pub type TrueUp = due(Bill) | not_needed | refused(Refusal)
+
+// What each listed contract would get if it were trued up now. `unfinished` has those whose usual
+// billing was left so.
+pub fn Books.true_ups(self, through: time.Date, unfinished: Set<Text>) -> Map<Text, TrueUp> {
+  invoiced = Ledger.of(@invoices)
+  stopped = Disputes.of(@entries, @invoices, invoiced).stopped
+  by_home = items_by_home(@entries, invoiced)
+
+  var planned = Map<Text, TrueUp>()
+  for contract in @contracts {
+    used = invoiced.usage(contract.id)
+    planned[contract.id] = if stopped.has(contract.id) {
+      :refused(:disputed)
+    } else if unfinished.has(contract.id) {
+      :refused(:unfinished)
+    } else if not used.is_within(contract) {
+      // A credit that's still owed doesn't count, since a true-up wouldn't issue it.
+      :refused(:over_limits)
+    } else {
+      bill = Bill.true_up(contract, used, by_home.get(contract.id) else [], through)
+      if bill.lines.is_empty() { :not_needed } else { :due(bill) }
+    }
+  }
+
+  planned
+}
+
 fn items_by_home(entries: [Entry], invoiced: Ledger) -> Map<ContractId?, List<Item>> {
   proved require entries.all_distinct(entry => entry.id)
   claim every home: ContractId { is_group(result.get(home) else [], home, entries, invoiced) }
