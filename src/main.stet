@@ -1,4 +1,4 @@
-// timebill [--through DATE] [--dry-run]
+// timebill [--through DATE] [--dry-run] [--true-up CONTRACT]...
 // timebill --reprint NUMBER [--reprint NUMBER]...
 //
 // Turns the approved hours on the time service into invoices on the invoice service. TIME_URL and
@@ -13,7 +13,7 @@ import ./books { Books, Services, Unreadable }
 import ./disputes { StrayMark }
 import ./invoice_service { InvoiceService }
 import ./reprints { NotIssued }
-import ./runs
+import ./runs { Unlisted }
 import ./summary { invoices_summary, summary }
 import ./time_service { TimeService }
 
@@ -21,18 +21,23 @@ import ./time_service { TimeService }
 data Options {
   through: time.Date?,  // bill work up to this day, and not up to today in UTC
   dry_run: Bool,        // print the summary, but change nothing
+  true_up: List<Text>,  // after billing, price this contract's invoiced work on its current terms
   reprint: List<Text>,  // print an issued invoice and its write-offs again, and change nothing
 }
-  where reprint.is_empty() or through is none, "--reprint can't be used with --through",
+  where reprint.is_empty() or true_up.is_empty(), "--reprint can't be used with --true-up",
+    reprint.is_empty() or through is none, "--reprint can't be used with --through",
     reprint.is_empty() or not dry_run, "--reprint can't be used with --dry-run"
 
-Options is cli.Cli { through as "--through DATE", reprint as "--reprint NUMBER" }
+Options is cli.Cli {
+  through as "--through DATE", true_up as "--true-up CONTRACT", reprint as "--reprint NUMBER"
+}
 
-// The claims on `api.write`, `billing.send` and `Books.bills` would mean little if there were ways
-// around them.
+// The claims on `api.write`, `billing.send`, `Books.bills` and `Books.true_ups` would mean little
+// if there were ways around them.
 claim never uses network except [api.get, api.write]
 claim never uses InvoiceService.issue except [billing.send]
 claim never uses Bill.plan except [Books.bills]
+claim never uses Bill.true_up except [Books.true_ups]
 
 const unfinished: u8 = 1
 const bad_setting: u8 = 2
@@ -42,20 +47,31 @@ fn connect() -> Services {
   Services { timesheets: TimeService.from_env(), invoicing: InvoiceService.from_env() }
 }
 
-fn run(services: Services, through: time.Date, is_dry_run: Bool) -> runs.Report {
+fn run(services: Services, through: time.Date, named: Set<Text>, is_dry_run: Bool) -> runs.Report {
   claim if is_dry_run { api.write never called }
 
-  if is_dry_run { runs.preview(services, through) } else { runs.bill_all(services, through) }
+  if is_dry_run {
+    runs.preview(services, through, named)
+  } else {
+    runs.bill_all(services, through, named)
+  }
 }
 
 fn bill(options: Options) -> u8 {
   services = connect() catch e { return io.report(bad_setting, "timebill: {e}") }
   through = options.through else time.date(Clock.now())
 
-  report = run(services, through, options.dry_run) catch failure {
+  report = run(services, through, Set.of(options.true_up), options.dry_run) catch failure {
     return match failure {
       Unreadable(e) => io.report(nothing_changed, "timebill: {e.reason}")
       StrayMark(e) => io.report(nothing_changed, "timebill: {e}")
+      Unlisted(e) => {
+        for name in e.names {
+          Log.line("timebill: the time service lists no contract {name}")
+        }
+
+        bad_setting
+      }
     }
   }
 

@@ -9,7 +9,7 @@ import server/scenarios {
 import ./contracts { Contract, ContractId, Limit, Rate }
 import ./entries { Entry, EntryId, Status, Work }
 import ./fake_services { ApiCall, FakeServices, Mishap, addresses, wrong_address }
-import ./invoices { Line }
+import ./invoices { Invoice, Line }
 import ./model { Minute, Model }
 import ./samples { acme, day, entry, line, work }
 
@@ -1092,6 +1092,191 @@ test "a reprint's options are checked before its settings" {
     ("--through 2026-12-31 --reprint INV-1", "--through"),
     ("--reprint", "NUMBER"),
     ("--reprint INV-1 --reprint INV-2", "_URL"),
+  )
+  scenarios.run(main, autostart: false, () => {
+    run = run_command(options)
+    expect run.exit_code == 2 and run.stdout == "" and run.stderr.contains(complaint)
+  })
+}
+
+// ## True-ups
+
+fn dev_entry_on(id: EntryId, hours: Int, date: Str) -> Entry { entry(id, hours * 60, date, "dev") }
+
+// INV-1 has e1 and e2, of 10:00 each. Under the usual limits, it billed e1 and wrote off e2.
+fn with_two_days_invoiced(story: fn(), cap_cents: Limit? = 1000_00, prepaid_minutes: Limit = 0) {
+  with_services(() => {
+    put_terms("acme", cap_cents, prepaid_minutes)
+    Peers.put_entry(dev_entry("e1", 10))
+    Peers.put_entry(dev_entry_on("e2", 10, "2026-12-02"))
+    expect run_command("").exit_code == 0
+    story()
+  })
+}
+
+fn last_amounts() -> List<Int> {
+  invoice = Peers.issued().last() else panic("something was issued")
+  invoice.lines.map(one => one.cents)
+}
+
+const summary_of_true_up = """
+  Invoices
+  Invoice  Contract  Client    Billed  Prepaid  Written off   Total
+  INV-2    acme      Acme Ltd    5:00     0:00        -5:00  500.00
+
+  Approved time to date
+  Contract  Billed  Prepaid  Written off  Waiting  Net charges       Cap
+  acme       15:00     0:00         5:00     0:00     1,500.00  1,500.00
+
+  Unbillable work: none
+
+  Needs attention: none
+
+  """
+
+test "a true-up bills what a higher cap has room for, once, and a rejection credits that" {
+  with_two_days_invoiced(() => {
+    put_terms("acme", 1500_00)
+    expect run_command("").exit_code == 0 and issued_totals() == [1000_00]
+
+    expect run_command("--true-up acme") == CommandResult { stdout: summary_of_true_up }
+    expect last_lines() == ["e2 0 300 -300"] and last_amounts() == [500_00]
+    expect run_command("--true-up acme").exit_code == 0 and Peers.invoices.size == 2
+
+    apply(:review(:e2, :rejected))
+    expect run_command("").exit_code == 0 and issued_totals() == [1000_00, 500_00, -500_00]
+  })
+}
+
+// The usual invoice will credit e1 and bill e3, which leaves room for 8:00 of e2.
+fn with_room_to_be_freed(story: fn()) {
+  with_two_days_invoiced(() => {
+    apply(:review(:e1, :rejected))
+    Peers.put_entry(dev_entry_on("e3", 2, "2026-12-03"))
+    story()
+  })
+}
+
+test "a true-up gets the room that the usual invoice leaves, as a dry run shows" {
+  with_room_to_be_freed(() => {
+    since = checkpoint()
+    dry = run_command("--true-up acme --dry-run")
+    expect dry.exit_code == 0 and dry.stdout.count("(planned)") == 2
+    expect since.outgoing_calls("POST").is_empty() and since.outgoing_calls("PUT").is_empty()
+
+    run = run_command("--true-up acme")
+    expect run.exit_code == 0 and issued_totals() == [1000_00, -800_00, 800_00]
+    expect last_lines() == ["e2 0 480 -480"]
+    expect dry.stdout.cut_text("Approved").1 == run.stdout.cut_text("Approved").1
+  })
+}
+
+test "prepaid hours that are bought later refund billed time, which makes room" {
+  with_two_days_invoiced(() => {
+    put_terms("acme", 1000_00, 720)
+    expect run_command("--true-up acme").exit_code == 0 and issued_totals() == [1000_00, -200_00]
+    expect last_lines() == ["e1 600 -600 0", "e2 120 480 -600"]
+    expect last_amounts() == [-1000_00, 800_00]
+  })
+}
+
+test "so do prepaid hours that a credit frees" {
+  with_two_days_invoiced(cap_cents: none, prepaid_minutes: 600, story: () => {
+    Peers.put_entry(dev_entry("e1", 6))
+    expect run_command("--true-up acme").exit_code == 0
+    expect issued_totals() == [1000_00, 0, -400_00] and last_lines() == ["e2 240 -240 0"]
+  })
+}
+
+fn correct_first_days_rate(hourly_cents: Int) {
+  rates: List<Rate> = [
+    Rate { role: "dev", from: day("2026-01-01"), hourly_cents },
+    Rate { role: "dev", from: day("2026-12-02"), hourly_cents: 100_00 },
+  ]
+  Peers.put_contract(Contract { ..Peers.contracts["acme"], rates })
+}
+
+test "a lower rate is credited and billed again, and a write-off gets the room" {
+  with_two_days_invoiced(() => {
+    correct_first_days_rate(80_00)
+    expect run_command("--true-up acme").exit_code == 0
+    expect last_lines() == ["e1 0 -600 0", "e1 0 600 0", "e2 0 120 -120"]
+    expect last_amounts() == [-1000_00, 800_00, 200_00]
+  })
+}
+
+test "a higher rate writes off what no longer fits" {
+  with_two_days_invoiced(() => {
+    correct_first_days_rate(120_00)
+    run = run_command("--true-up acme")
+    expect run.exit_code == 0 and last_lines() == ["e1 0 -600 0", "e1 0 500 100"]
+    expect last_amounts() == [-1000_00, 1000_00]
+    expect invoice_rows(run.stdout)[1..]
+      == ["acme 2026-12-01 e1 Ann dev 1:40 written off: over the cap"]
+  })
+}
+
+test "an entry whose rate was removed is trued up at its own" {
+  with_two_days_invoiced(() => {
+    Peers.put_contract(Contract { ..acme(), rates: [], cap_cents: 1500_00 })
+    expect run_command("--true-up acme") == CommandResult { stdout: summary_of_true_up }
+  })
+}
+
+test "an entry that's back to submitted, or after the period, isn't trued up" {
+  (status, period) = each((Status.submitted, ""), (Status.approved, "--through 2026-12-01"))
+  with_two_days_invoiced(() => {
+    put_terms("acme", 1500_00)
+    apply(:review(:e2, status))
+    expect run_command("--true-up acme {period}").exit_code == 0 and Peers.invoices.size == 1
+    expect not run_command(period).stdout.contains("true-up")
+  })
+}
+
+test "true-ups come after the round for entries that moved, each once and in the order asked" {
+  with_swapped_entries(() => {
+    for client in Client.all {
+      Peers.put_entry(Entry { ..entry(client.name, 5), contract: client.name })
+      Peers.issue_by_hand(Invoice { ..samples.issued([], client.name), reference: client.name }, [
+        line(client.name, written_off: 5),
+      ])
+    }
+
+    expect run_command("--true-up bolt --true-up acme --true-up bolt").exit_code == 0
+    expect Peers.issued()[4..].map(invoice => "{invoice.contract} {invoice.total_cents}")
+      == ["acme -6000", "bolt -2500", "acme 2500", "bolt 6000", "bolt 500", "acme 500"]
+  })
+}
+
+test "a contract that's over its limits isn't trued up, and an unknown one stops the run" {
+  with_two_days_invoiced(() => {
+    put_terms("acme", 20_00, 720)
+    put_terms("bolt")
+    Peers.put_entry(Entry { ..dev_entry("e3", 1), contract: "bolt" })
+    for mode in ["--dry-run", ""] {
+      expect run_command("--true-up nope {mode}") == CommandResult {
+        exit_code: 2,
+        stderr: "timebill: the time service lists no contract nope\n",
+      }
+
+      expect Peers.invoices.size == 1
+      run = run_command("--true-up acme {mode}")
+      expect run.exit_code == 1
+      expect run.stderr
+        == "timebill: contract acme: not trued up: the contract is over its limits\n"
+    }
+
+    expect issued_totals() == [1000_00, 100_00] and Peers.net_cents("bolt") == 100_00
+  })
+}
+
+test "a true-up's options are checked before its settings" {
+  (options, complaint) = each(
+    ("--true-up", "CONTRACT"),
+    ("--true-up acme --reprint INV-1", "--reprint can't be used with --true-up"),
+    ("--reprint INV-1 --true-up acme", "--reprint can't be used with --true-up"),
+    ("--true-up acme --through 2026-02-30", "--through"),
+    ("--true-up acme --true-up bolt --dry-run --through 2026-12-31", "_URL"),
   )
   scenarios.run(main, autostart: false, () => {
     run = run_command(options)

@@ -16,33 +16,45 @@ import ./time_service { OpenClaim }
 const outage_after = 3
 
 // `books` includes the invoices in `issued`. `is_finished` is false if something was logged that
-// needs another run.
+// needs another run, and `unfinished` has the contracts whose billing was left so.
 pub type Report {
   pub books: Books,
   pub issued: List<Invoice> = [],
   pub is_finished: Bool = true,
+  unfinished: Set<Text> = Set(),
   stuck_in_a_row: Int = 0,
   logged_disputes: Set<(Text, Text)> = Set(),  // by contract and entry
 }
 
+// Contracts that were named for a true-up, but that the time service doesn't list.
+pub data Unlisted { names: List<Text> }
+
 // What `bill_all` would do if nothing failed.
-pub fn preview(services: Services, through: time.Date) -> Report {
+pub fn preview(services: Services, through: time.Date, named: Set<Text>) -> Report {
   claim api.write never called
 
   var report = Report { books: Books.read(services) }
+  check_names(named, report.books)
   report.rehearse_all(report.books.bills(through))
   report.log_disputes()
 
   receivers = report.books.contracts_receiving(report.issued)
   report.rehearse_all(report.books.bills(through).filter(bill => receivers.has(bill.contract.id)))
+  report.rehearse_all(report.plan_true_ups(through, named))
   report
+}
+
+fn check_names(named: Set<Text>, books: Books) {
+  unlisted = named.difference(Set.of(books.contracts.map(contract => Text(contract.id))))
+  if not unlisted.is_empty() { fail Unlisted { names: unlisted.keys() } }
 }
 
 fn Report.rehearse_all(edit self, planned: [Bill]) {
   for bill in planned { @record(bill.contract.id, billing.rehearse(bill)) }
 }
 
-pub fn bill_all(services: Services, through: time.Date) -> Report {
+// Bills every contract, and then trues up those that are `named`.
+pub fn bill_all(services: Services, through: time.Date, named: Set<Text>) -> Report {
   // Nothing is changed on the word of services whose records haven't been checked.
   claim before api.write(_, _, _, _, _) { Books.read returned _ and Books.bills returned _ }
 
@@ -54,10 +66,11 @@ pub fn bill_all(services: Services, through: time.Date) -> Report {
   }
 
   var report = Report { books: Books.read(services) }
+  check_names(named, report.books)
   var planned = report.books.bills(through)
   if not leftovers.is_empty() {
     report.settle_leftovers(services, leftovers)
-    planned = report.plan_again(services, through)
+    planned = report.plan_again(services, through, _ => true)
   }
 
   report.send_all(services, planned)
@@ -66,31 +79,83 @@ pub fn bill_all(services: Services, through: time.Date) -> Report {
   // An entry that moved can be charged to its new contract now that the old one has credited it.
   receivers = report.books.contracts_receiving(report.issued)
   if not receivers.is_empty() {
-    planned = report.plan_again(services, through)
-    report.send_all(services, planned.filter(bill => receivers.has(bill.contract.id)))
+    planned = report.plan_again(services, through, contract => receivers.has(contract))
+    report.send_all(services, planned)
     report.log_disputes()
   }
 
+  report.true_up(services, through, named)
   report
 }
 
+// The bills of the contracts that are in this round, or none of them if the books can't be read.
+fn Report.plan_again(
+  edit self,
+  services: Services,
+  through: time.Date,
+  is_in_round: fn(Str) -> Bool,
+) -> List<Bill> {
+  if @read_again(services) {
+    return @books.bills(through).filter(bill => is_in_round(bill.contract.id))
+  }
+
+  for contract in @books.contracts {
+    if is_in_round(contract.id) { @unfinished.add(contract.id) }
+  }
+
+  []
+}
+
 // Marking entries changes their revisions, so everything has to be read again before they're next
-// claimed. If that fails, there are no bills, and the report keeps the books that it had.
-fn Report.plan_again(edit self, services: Services, through: time.Date) -> List<Bill> {
-  {
-    books = Books.read(services)
-    planned = books.bills(through)
-    @books = books
-    planned
-  } catch failure {
+// claimed. If that fails, this returns false, and the report keeps the books that it had.
+fn Report.read_again(edit self, services: Services) -> Bool {
+  @books = Books.read(services) catch failure {
     match failure {
       Unreadable(e) => Log.line("timebill: {e.reason}")
       StrayMark(e) => Log.line("timebill: {e}")
     }
 
     @is_finished = false
-    []
+    return false
   }
+
+  true
+}
+
+fn Report.true_up(edit self, services: Services, through: time.Date, named: Set<Text>) {
+  is_stale =
+    @issued.any(invoice => named.has(invoice.contract) and not @unfinished.has(invoice.contract))
+  is_current = not is_stale or @read_again(services)
+  planned = @plan_true_ups(through, named)
+  if is_current {
+    @send_all(services, planned)
+  } else {
+    for bill in planned {
+      @refuse(bill.contract.id, "the records couldn't be read again")
+    }
+  }
+
+  if is_stale or not planned.is_empty() { @log_disputes() }
+}
+
+// The true-ups of the named contracts, in their order. It logs those that are refused.
+fn Report.plan_true_ups(edit self, through: time.Date, named: Set<Text>) -> List<Bill> {
+  by_contract = @books.true_ups(through, @unfinished)
+  var planned = List<Bill>()
+  for contract in named {
+    match by_contract.get(contract) {
+      some(:due(bill)) => planned.push(bill)
+      some(:not_needed) => {}
+      some(:refused(refusal)) => @refuse(contract, refusal.reason)
+      none => @refuse(contract, "the time service no longer lists it")
+    }
+  }
+
+  planned
+}
+
+fn Report.refuse(edit self, contract: Str, why: LogLine) {
+  @give_up(contract, "not trued up: {why}")
 }
 
 // Says which contracts the books stop. Each reason is given once, however often they're read.
@@ -163,6 +228,7 @@ fn Report.add_issued(edit self, invoice: Invoice) {
 
 fn Report.give_up(edit self, contract: Str, why: LogLine) {
   log(contract, why)
+  @unfinished.add(contract)
   @is_finished = false
 }
 
