@@ -1270,6 +1270,33 @@ test "a contract that's over its limits isn't trued up, and an unknown one stops
   })
 }
 
+test "the desk is told what a true-up would total, even if that's zero or negative" {
+  (cap, prepaid, rate, total) = each(
+    (1500_00, 0, 100_00, "500.00"),
+    (1000_00, 720, 100_00, "-200.00"),
+    (1000_00, 0, 80_00, "0.00"),
+  )
+  with_two_days_invoiced(() => {
+    put_terms("acme", cap, prepaid)
+    correct_first_days_rate(rate)
+    put_terms("bolt")
+    for options in ["", "--dry-run", "--true-up bolt"] {
+      run = run_command(options)
+      expect run.exit_code == 0 and run.stderr == "" and Peers.invoices.size == 1
+      expect run.stdout.ends_with("Problem\nacme      a true-up would total {total}\n")
+    }
+
+    expect run_command("--true-up acme --dry-run").stdout.ends_with("Needs attention: none\n")
+  })
+}
+
+test "that total counts the run's own invoice, and isn't given if the desk cut that short" {
+  with_room_to_be_freed(() => {
+    expect run_command("--dry-run").stdout.ends_with("a true-up would total 800.00\n")
+    expect not run_paused(:read_draft, () => issue_draft_without(1)).stdout.contains("true-up")
+  })
+}
+
 test "a true-up's options are checked before its settings" {
   (options, complaint) = each(
     ("--true-up", "CONTRACT"),

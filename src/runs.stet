@@ -20,6 +20,7 @@ const outage_after = 3
 pub type Report {
   pub books: Books,
   pub issued: List<Invoice> = [],
+  pub unasked_true_ups: Map<Text, Int> = Map(),  // what each contract's would total, in cents
   pub is_finished: Bool = true,
   unfinished: Set<Text> = Set(),
   stuck_in_a_row: Int = 0,
@@ -138,9 +139,16 @@ fn Report.true_up(edit self, services: Services, through: time.Date, named: Set<
   if is_stale or not planned.is_empty() { @log_disputes() }
 }
 
-// The true-ups of the named contracts, in their order. It logs those that are refused.
+// The true-ups of the named contracts, in their order. It logs those that are refused, and keeps
+// the other contracts' totals for the summary.
 fn Report.plan_true_ups(edit self, through: time.Date, named: Set<Text>) -> List<Bill> {
   by_contract = @books.true_ups(through, @unfinished)
+  for contract, true_up in by_contract {
+    if true_up is :due(bill) and not named.has(contract) {
+      @unasked_true_ups[contract] = bill.lines.sum(line => line.cents)
+    }
+  }
+
   var planned = List<Bill>()
   for contract in named {
     match by_contract.get(contract) {
@@ -182,6 +190,12 @@ fn Report.send_all(edit self, services: Services, planned: [Bill]) {
       @stuck_in_a_row + 1
     } else {
       0
+    }
+
+    // The desk edited the draft and issued it. The books won't show its marks until they're next
+    // read.
+    if outcome is :billed(invoice) and invoice.lines != bill.lines {
+      @unfinished.add(bill.contract.id)
     }
 
     @record(bill.contract.id, outcome)

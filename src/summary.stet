@@ -10,8 +10,9 @@ import ./items { Item, is_due, items_of }
 import ./ledger { Ledger }
 import ./splits { Split }
 
-// `books` has to include the invoices in `issued`.
-pub fn summary(books: Books, issued: [Invoice]) -> Text {
+// `books` has to include the invoices in `issued`. `true_ups` has the total of each one that a
+// contract would have got if it had been named.
+pub fn summary(books: Books, issued: [Invoice], true_ups: Map<Text, Int>) -> Text {
   invoiced = Ledger.of(books.invoices)
   disputed = Disputes.of(books.entries, books.invoices, invoiced)
 
@@ -25,7 +26,7 @@ pub fn summary(books: Books, issued: [Invoice]) -> Text {
     invoices_section(issued),
     time_section(items, contracts, invoiced, disputed),
     unbillable_section(issued, items, contracts, over),
-    attention_section(items, books.contracts, invoiced, over, disputed),
+    attention_section(items, books.contracts, invoiced, over, disputed, true_ups),
   ].join("\n")
 }
 
@@ -210,6 +211,7 @@ fn attention_section(
   invoiced: Ledger,
   over: Set<Text>,
   disputed: Disputes,
+  true_ups: Map<Text, Int>,
 ) -> Text {
   var rows = List<List<Text>>()
   for contract, ids in disputed.stopped {
@@ -246,6 +248,10 @@ fn attention_section(
         "entry {id} was invoiced, but the time service doesn't list it",
       ])
     }
+  }
+
+  for contract, cents in true_ups {
+    rows.push([contract, "a true-up would total {amount(cents)}"])
   }
 
   rows.sort()

@@ -2,7 +2,7 @@ import ./entries { Entry }
 import ./samples { acme, entry, issued, line }
 
 fn summary_of(entries: [Entry], invoices: [Invoice], contract: Contract = acme()) -> Text {
-  summary(Books([contract], entries, invoices), invoices)
+  summary(Books([contract], entries, invoices), invoices, Map())
 }
 
 test hours {
@@ -137,7 +137,7 @@ test "a moved entry's minutes wait under its new contract, and not under its old
 test "taking back a write-off isn't listed as unbillable work" {
   credit = issued([line("e1", written_off: -10)])
   books = Books([acme()], [entry("e1", 20)], [issued([line("e1", written_off: 30)]), credit])
-  expect summary(books, [credit]).contains("Unbillable work: none")
+  expect summary(books, [credit], Map()).contains("Unbillable work: none")
 }
 
 test "a name can't send commands to the desk's terminal" {
