@@ -360,10 +360,10 @@ test "a run gives up on a service that stops answering, and the next one catches
 // ## Between two of a run's calls
 
 // Does something else while a run is waiting for the reply to this call.
-fn run_paused(call: ApiCall, meanwhile: fn()) -> CommandResult {
+fn run_paused(call: ApiCall, meanwhile: fn(), options: Str = "") -> CommandResult {
   Peers.hold_reply(call)
   (run, _) = tasks.all(
-    () => run_command(""),
+    () => run_command(options),
     () => {
       wait(5s)
       expect Peers.has_held_reply()
@@ -1308,6 +1308,144 @@ test "a true-up's options are checked before its settings" {
   scenarios.run(main, autostart: false, () => {
     run = run_command(options)
     expect run.exit_code == 2 and run.stdout == "" and run.stderr.contains(complaint)
+  })
+}
+
+// ## True-ups that meet trouble
+
+// Bolt has nothing to bill, but a true-up would charge it 5.00.
+fn add_write_off_on_bolt() {
+  Peers.put_contract(Contract { ..acme(), id: "bolt" })
+  Peers.put_entry(Entry { ..entry("e9", 5), contract: "bolt" })
+  invoice = Invoice { ..samples.issued([], "bolt"), reference: "for-bolt" }
+  Peers.issue_by_hand(invoice, [line("e9", written_off: 5)])
+}
+
+test "an unknown name leaves even an open claim alone" {
+  with_unreported_invoice(() => {
+    since = checkpoint()
+    run = run_command("--true-up nope --true-up acme --true-up typo")
+    expect run.exit_code == 2 and run.stdout == ""
+    expect run.stderr.contains("nope") and run.stderr.contains("typo")
+    expect since.outgoing_calls("POST").is_empty() and since.outgoing_calls("PUT").is_empty()
+  })
+}
+
+table Trouble   | reason: Str {
+  low_cap       | "the contract is over its limits"
+  slip          | "its records disagree"
+  refused_draft | "its usual billing was left unfinished"
+  refused_mark  | "its usual billing was left unfinished"
+}
+
+test "a true-up that's refused isn't suggested either, and other contracts get theirs" {
+  trouble = each(Trouble.all)
+  is_named = each(true, false)
+  with_room_to_be_freed(() => {
+    add_write_off_on_bolt()
+    put_terms("acme", 1500_00)
+    match trouble {
+      :low_cap => {
+        apply(:review(:e1, :approved))
+        put_terms("acme", 999_99, 600)
+      }
+      :slip => make_slip(:wrong_price, :a)
+      :refused_draft => Peers.set_mishap("acme", :refused)
+      :refused_mark => Peers.refuse_marks("acme")
+    }
+
+    run = run_command(if is_named { "--true-up acme --true-up bolt" } else { "--true-up bolt" })
+    expect run.exit_code == Int(is_named or trouble is not :low_cap)
+    expect run.stderr.contains("contract acme: not trued up: {trouble.reason}\n") == is_named
+    expect not run.stdout.contains("true-up")
+    expect Peers.issued_lines("acme").count(one => one.entry == "e2") == 1
+    expect Peers.net_cents("bolt") == 5_00
+  })
+}
+
+test "a contract that missed the round for entries that moved isn't trued up" {
+  with_swapped_entries(() => {
+    Peers.put_contract(Contract { ..acme(), id: "cord" })
+    run = run_paused(
+      :open_claim,
+      () => Peers.refuse_next(:list_entries),
+      "--true-up acme --true-up cord",
+    )
+    expect run.exit_code == 1 and run.stderr.count("not trued up") == 1
+    expect run.stderr.contains("acme: not trued up: its usual billing was left unfinished")
+  })
+}
+
+test "no true-up is sent if the books can't be read again for it" {
+  with_room_to_be_freed(() => {
+    run = run_paused(:mark_billed, () => Peers.refuse_next(:list_entries), "--true-up acme")
+    expect run.exit_code == 1 and run.stdout.contains("INV-2") and Peers.invoices.size == 2
+    expect run.stderr.ends_with("acme: not trued up: the records couldn't be read again\n")
+  })
+}
+
+test "a credit that came due during the run doesn't bring a contract within its limits" {
+  with_room_to_be_freed(() => {
+    run = run_paused(:mark_billed, () => {
+      put_terms("acme", 100_00, 60)
+      apply(:review(:e3, :rejected))
+    }, "--true-up acme")
+
+    expect run.exit_code == 1 and Peers.invoices.size == 2
+    expect run.stderr.ends_with("not trued up: the contract is over its limits\n")
+  })
+}
+
+test "a run reports a credit that was removed from its true-up's draft" {
+  with_two_days_invoiced(() => {
+    correct_first_days_rate(80_00)
+    run = run_paused(:read_draft, () => issue_draft_without(0), "--true-up acme")
+    expect run.exit_code == 1 and run.stderr.contains("the records of entry e1 disagree")
+  })
+}
+
+fn expect_one_true_up() {
+  expect run_command("--true-up acme").exit_code == 0
+  expect issued_totals() == [1000_00, -800_00, 800_00] and last_lines() == ["e2 0 480 -480"]
+  expect Peers.entries["e2"].invoice == Peers.issued()[2].reference
+  expect Peers.open_claims.is_empty()
+    and Peers.invoices.all((_, invoice) => invoice.status is not :draft)
+}
+
+test "whatever fails, a true-up is issued once" {
+  with_room_to_be_freed(() => {
+    run = simulate(() => run_command("--true-up acme"))
+    if run.exit_code == 0 { expect Peers.issued().size == 3 }
+    expect_one_true_up()
+  })
+}
+
+test "three runs at once issue one true-up" {
+  with_room_to_be_freed(() => {
+    if each(true, false) { expect run_command("").exit_code == 0 }
+    response: PeerResponse = each(:slow(10ms), :flaky(20))
+    for service in ["time", "invoice"] { set_peer(service, response) }
+    _ = simulate(only: [], () => tasks.map_index(3, _ => {
+      wait(5ms * Sim.below(40))
+      run_command("--true-up acme")
+    }))
+
+    for service in ["time", "invoice"] { set_peer(service, :ok) }
+    expect_one_true_up()
+  })
+}
+
+test "a true-up that's overtaken by another isn't issued twice" {
+  with_room_to_be_freed(() => {
+    expect run_command("").exit_code == 0
+    call = each(ApiCall.all)
+    run = run_paused(call, () => {
+      expect run_command("--true-up acme").exit_code == 0
+    }, "--true-up acme")
+
+    has_lost_its_bill = call is :list_invoices | :open_claim | :create_draft | :read_draft
+    expect run.exit_code == if has_lost_its_bill { 1 } else { 0 }
+    expect_one_true_up()
   })
 }
 
