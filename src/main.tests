@@ -1565,6 +1565,15 @@ fn invoice_rows(output: Str) -> List<Text> {
     .map(row => row.words().list().join(" "))
 }
 
+fn expect_reprint_of(lost: Str) {
+  rows = invoice_rows(lost)
+  if rows.is_empty() { return }
+  options = rows.filter(row => row.starts_with("INV-")).map(row => "--reprint {row.cut(' ').0}")
+  run = run_command(options.join(" "))
+  expect run.exit_code == 0 and invoice_rows(run.stdout) == rows
+  expect not run.stdout.contains("waiting")
+}
+
 test "whatever has changed since, a reprint has the rows that a run's summary had" (
   months: Months,
 ) {
@@ -1575,13 +1584,45 @@ test "whatever has changed since, a reprint has the rows that a run's summary ha
       summaries.push(run_command("--through {month.through.text}").stdout)
     }
 
-    for lost in summaries {
-      rows = invoice_rows(lost)
-      if rows.is_empty() { continue }
-      options = rows.filter(row => row.starts_with("INV-")).map(row => "--reprint {row.cut(' ').0}")
-      run = run_command(options.join(" "))
-      expect run.exit_code == 0 and invoice_rows(run.stdout) == rows
-      expect not run.stdout.contains("waiting")
+    for lost in summaries { expect_reprint_of(lost) }
+  })
+}
+
+data Terms { prepaid: Few, cap: Few?, lead_rate: Few }
+
+// Acme gets new terms at the end of each month.
+type MonthsWithTerms = List<(Month, Terms)> where it.size <= 4
+
+test "a true-up agrees with the model and with what the desk was told, and is issued once" (
+  months: MonthsWithTerms,
+) {
+  with_three_entries(() => {
+    apply(:record(:e3, :acme, :february, :lead, 10))
+    var expected = Model {}
+    for (month, terms) in months {
+      through = month.through.text
+      for step in month.steps { apply(step) }
+      expected.run(Peers.contracts, Peers.entries.values(), "2027-03-01")
+      expect run_command("").exit_code == 0
+
+      apply(:set_terms(:acme, terms.prepaid, terms.cap, terms.lead_rate))
+      expected.run(Peers.contracts, Peers.entries.values(), through)
+      usual = copy expected
+      is_allowed = expected.true_up(Peers.contracts["acme"], Peers.entries.values(), through)
+
+      preview = run_command("--through {through} --dry-run").stdout
+      told = preview.cut_text("acme      a true-up would total ").1
+      expect (told is none) == (expected == usual)
+      if told is some(rest) {
+        expect rest.cut('\n').0.replace(".", "").to_int()
+          == expected.net_cents("acme") - usual.net_cents("acme")
+      }
+
+      run = run_command("--through {through} --true-up acme")
+      expect run.exit_code == Int(not is_allowed)
+      expect_invoices_to_match(expected)
+      expect_reprint_of(run.stdout)
+      expect run_command("--through {through} --true-up acme").stdout.starts_with("Invoices: none")
     }
   })
 }

@@ -113,3 +113,54 @@ fn Model.charge(edit self, entry: Entry, contract: Contract) {
     @invoiced[entry.id] = held
   }
 }
+
+// Returns false if the contract is over its limits.
+pub fn Model.true_up(edit self, contract: Contract, entries: [Entry], through: Str) -> Bool {
+  if @is_over(contract) { return false }
+  covered = entries
+    .filter(entry => entry.contract == contract.id and @is_covered(entry, through))
+    .sorted_by(entry => ("{entry.work.date}", Text(entry.id)))
+  for entry in covered { @take_current_rate(entry.id, contract) }
+  for entry in covered {
+    for kind in [Minute.billed, :written_off] {
+      if @invoiced[entry.id].hourly_cents > 0 { @convert(entry.id, kind, :prepaid, contract) }
+    }
+  }
+
+  for entry in covered { @convert(entry.id, :written_off, :billed, contract) }
+  true
+}
+
+fn Model.is_covered(self, entry: Entry, through: Str) -> Bool {
+  held = @invoiced.get(entry.id) else return false
+  entry.status is :approved
+    and entry.work.billable
+    and "{entry.work.date}" <= through
+    and entry.contract == held.contract
+    and entry.work == held.work
+    and entry.minutes == held.minutes.size
+}
+
+fn Model.take_current_rate(edit self, id: Str, contract: Contract) {
+  edit held = @invoiced.get(id) else panic("it's covered")
+  latest = contract.rates
+      .filter(rate => rate.role == held.work.role and rate.from <= held.work.date)
+      .sorted_by(rate => rate.from)
+      .last()?.hourly_cents
+    else return
+  if latest == held.hourly_cents { return }
+  held.hourly_cents = latest
+  for edit minute in held.minutes { minute = :written_off }
+}
+
+// Changes one minute after another, for as long as the contract stays within its limits.
+fn Model.convert(edit self, id: Str, from: Minute, to: Minute, contract: Contract) {
+  loop {
+    at = @invoiced[id].minutes.find(from) else return
+    @invoiced[id].minutes[at] = to
+    if @is_over(contract) {
+      @invoiced[id].minutes[at] = from
+      return
+    }
+  }
+}
