@@ -1,6 +1,7 @@
 #!/usr/bin/env python3
 # Runs the built program, $PROGRAM, over real sockets: on the README's sample, on 200,000 entries
-# with half of them on one invoice, and on a bill that's too large for an invoice.
+# with half of them on one invoice, on a bill that's too large for an invoice, and on a true-up of
+# 100,000 entries.
 import os
 import subprocess
 import sys
@@ -64,6 +65,27 @@ def test_large(port):
     assert totals(services)[1001:] == [("large", -large)]
 
 
+def test_large_true_up(port):
+    # Free work gets the highest rate. With no cap, that's too much for one invoice.
+    terms = contract("large", "Large", 0)
+    entries = [entry(f"l{n}", "large", "2026-06-01", "Ann", "developer", 100_000) for n in range(100_000)]
+    services = Services([terms], entries)
+    serve(services, port)
+    run(port)
+
+    terms["rates"][0]["hourly_cents"] = 100_000_000
+    run(port, "--true-up", "large", exit_code=1)
+    assert totals(services) == [("large", 0)] and not services.open_claims
+
+    terms["cap_cents"] = 10**15
+    told = run(port)
+    run(port, "--true-up", "large")
+    _, (_, total) = totals(services)
+    assert 10**15 - 1_666_667 < total <= 10**15
+    assert told.endswith(f"a true-up would total {total // 100:,}.{total % 100:02}\n")
+    assert run(port, "--true-up", "large").startswith("Invoices: none")
+
+
 def test_too_large(port):
     # An invoice has room for 5,999 of these, but not for 6,000, whose price is rounded up.
     contracts = [contract("large", "Large", 100_000_000), contract("small", "Small", 60_00)]
@@ -90,3 +112,4 @@ def test_too_large(port):
 test_sample(int(os.environ["PORT"]))
 test_large(int(os.environ["PORT"]) + 1)
 test_too_large(int(os.environ["PORT"]) + 2)
+test_large_true_up(int(os.environ["PORT"]) + 3)
