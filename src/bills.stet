@@ -61,7 +61,9 @@ pub fn Bill.plan(contract: Contract, used: Usage, items: [Item], through: time.D
 }
 
 pub fn Bill.true_up(contract: Contract, used: Usage, items: [Item], through: time.Date) -> Bill {
-  require used.is_within(contract)
+  proved require used.is_within(contract)
+  claim result.contract == contract and result.used == used
+  claim result.lines == true_up_lines(contract, used, items, through)
 
   lines = true_up_lines(contract, used, items, through)
   Bill { contract, used, revisions: revisions_for(lines, items), lines }

@@ -11,6 +11,7 @@ import ./invoices { Invoice, Line, minutes_for }
 import ./items { Item, item_for, items_of }
 import ./ledger { Ledger, invoiced_minutes }
 import ./time_service { TimeService }
+import ./true_ups { fits }
 
 pub data Services { timesheets: TimeService, invoicing: InvoiceService }
 pub data Unreadable { reason: LogLine }
@@ -136,12 +137,26 @@ pub type TrueUp = due(Bill) | not_needed | refused(Refusal)
 // What each listed contract would get if it were trued up now. `unfinished` has those whose usual
 // billing was left so.
 pub fn Books.true_ups(self, through: time.Date, unfinished: Set<Text>) -> Map<Text, TrueUp> {
+  claim every contract in @contracts { result.has(contract.id) }
+  claim every id, true_up in result {
+    any contract in @contracts {
+      contract.id == id and is_true_up_for(true_up, contract, self, unfinished)
+    }
+  }
+
   invoiced = Ledger.of(@invoices)
   stopped = Disputes.of(@entries, @invoices, invoiced).stopped
   by_home = items_by_home(@entries, invoiced)
 
   var planned = Map<Text, TrueUp>()
-  for contract in @contracts {
+  for at, contract in @contracts {
+    invariant every done in @contracts[..at] { planned.has(done.id) }
+    invariant every id, true_up in planned {
+      any done in @contracts {
+        done.id == id and is_true_up_for(true_up, done, self, unfinished)
+      }
+    }
+
     used = invoiced.usage(contract.id)
     planned[contract.id] = if stopped.has(contract.id) {
       :refused(:disputed)
@@ -157,6 +172,34 @@ pub fn Books.true_ups(self, through: time.Date, unfinished: Set<Text>) -> Map<Te
   }
 
   planned
+}
+
+// It's refused just for one of the three reasons. One that's due changes no entry's minutes, and
+// leaves the contract within its limits, counting all that has been issued for it.
+spec fn is_true_up_for(
+  true_up: TrueUp,
+  contract: Contract,
+  books: Books,
+  unfinished: Set<Text>,
+) -> Bool {
+  is_barred = is_stopped(contract.id, books.entries, books.invoices)
+    or unfinished.has(contract.id)
+    or not ends_within_limits(contract, books.invoices, [])
+  match true_up {
+    :refused(_) => is_barred
+    :not_needed => not is_barred
+    :due(bill) => not is_barred
+      and bill.contract == contract
+      and bill.lines.size > 0
+      and ends_within_limits(contract, books.invoices, bill.lines)
+      and every id: Text { minutes_for(bill.lines, id) == 0 }
+  }
+}
+
+spec fn ends_within_limits(contract: Contract, invoices: [Invoice], lines: [Line]) -> Bool {
+  net = ledger.net_charges(invoices, contract.id) + lines.sum(line => line.cents)
+  prepaid = ledger.prepaid_used(invoices, contract.id) + lines.sum(line => line.prepaid_minutes)
+  fits(net, contract.cap_cents) and prepaid <= contract.prepaid_minutes
 }
 
 fn items_by_home(entries: [Entry], invoiced: Ledger) -> Map<ContractId?, List<Item>> {

@@ -142,6 +142,10 @@ fn Report.true_up(edit self, services: Services, through: time.Date, named: Set<
 // The true-ups of the named contracts, in their order. It logs those that are refused, and keeps
 // the other contracts' totals for the summary.
 fn Report.plan_true_ups(edit self, through: time.Date, named: Set<Text>) -> List<Bill> {
+  // Nothing is trued up unasked, or twice in one run.
+  claim every bill in result { named.has(bill.contract.id) }
+  claim result.all_distinct(bill => bill.contract.id)
+
   by_contract = @books.true_ups(through, @unfinished)
   for contract, true_up in by_contract {
     if true_up is :due(bill) and not named.has(contract) {
@@ -151,6 +155,10 @@ fn Report.plan_true_ups(edit self, through: time.Date, named: Set<Text>) -> List
 
   var planned = List<Bill>()
   for contract in named {
+    invariant every bill in planned {
+      named.has(bill.contract.id) and not _rest.has(bill.contract.id)
+    }
+
     match by_contract.get(contract) {
       some(:due(bill)) => planned.push(bill)
       some(:not_needed) => {}

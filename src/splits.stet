@@ -39,6 +39,11 @@ pub fn Split.grown_to(self, total: Minutes, rate: HourlyCents, left: Allowance) 
 // Up to `minutes_left` more prepaid minutes take the place of billed ones, and then of written-off
 // ones.
 pub fn Split.with_prepaid(self, minutes_left: Int) -> Split {
+  require minutes_left >= 0
+  claim result.minutes() == @minutes()
+  claim result.prepaid == min(@prepaid + minutes_left, @minutes())
+  claim result.billed <= @billed and (result.billed == 0 or result.written_off == @written_off)
+
   refunded = min(@billed, minutes_left)
   recovered = min(@written_off, minutes_left - refunded)
   Split {
@@ -50,6 +55,13 @@ pub fn Split.with_prepaid(self, minutes_left: Int) -> Split {
 
 // Bills as many of the written-off minutes as `cents_left` pays for, or all of them if it's none.
 pub fn Split.with_room(self, rate: HourlyCents, cents_left: Int?) -> Split {
+  require cents_left is none or cents_left is some(cents) and cents >= 0
+  claim result.minutes() == @minutes() and result.prepaid == @prepaid and result.billed >= @billed
+  claim if cents_left is some(cents) { price(result.billed, rate) - price(@billed, rate) <= cents }
+  claim if result.written_off > 0 {
+    cents_left is some(cents) and price(result.billed + 1, rate) - price(@billed, rate) > cents
+  }
+
   billed = affordable(@billed, @billed + @written_off, rate, cents_left)
   Split { prepaid: @prepaid, billed, written_off: @billed + @written_off - billed }
 }
