@@ -27,6 +27,8 @@ proof fn withdrawals_are_at_home(group: [Item], sorted: [Item], all: [Item], con
   claim has_all_withdrawals(group, all, contract)
 
   permutation_sum(sorted, all, item => withdrawal(item, contract).net_cents)
+
+  // The prepaid minutes go the same way as the cents.
   permutation_sum(sorted, all, item => withdrawal(item, contract).prepaid_minutes)
 }
 

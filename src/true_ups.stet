@@ -152,7 +152,6 @@ fn use_prepaid(edit covered: List<Repricing>, minutes: Int) {
 
   var left = minutes
   for at, edit one in covered {
-    invariant only_moves_minutes(old covered, covered)
     invariant left >= 0 and prepaid_in(covered) + left == prepaid_in(old covered) + minutes
     invariant cents_in(covered) <= cents_in(old covered)
     invariant left == 0 or every i in 0..at { is_all_prepaid(covered[i]) }
@@ -180,17 +179,10 @@ fn use_room(edit covered: List<Repricing>, net_before: Int, cap_cents: Limit?) {
 
   var net = net_before
   for at, edit one in covered {
-    invariant only_moves_minutes(old covered, covered)
-    invariant every i in 0..covered.size {
-      covered[i].split.prepaid == (old covered)[i].split.prepaid
-    }
-
-    invariant prepaid_in(covered) == prepaid_in(old covered)
     invariant net - net_before == cents_in(covered) - cents_in(old covered)
+
+    // The net charges only rise, so a minute that didn't fit in its turn never will.
     invariant fits(net, cap_cents) and every i in 0..at { has_no_room(covered[i], net, cap_cents) }
-    invariant if every other in old covered { has_no_room(other, net_before, cap_cents) } {
-      covered == old covered
-    }
 
     split = one.split.with_room(one.rate, cap_cents.map(cap => cap - net))
     net += price(split.billed, one.rate) - price(one.split.billed, one.rate)
