@@ -1376,6 +1376,26 @@ test "a contract that missed the round for entries that moved isn't trued up" {
   })
 }
 
+test "nor is one whose billing stopped after an earlier run's claim was closed" {
+  with_unreported_invoice(() => {
+    set_limits(30, none)
+    run = run_paused(:mark_billed, () => Peers.refuse_next(:list_entries), "--true-up acme")
+    expect run.exit_code == 1 and Peers.invoices.size == 2
+    expect run.stderr.ends_with("acme: not trued up: its usual billing was left unfinished\n")
+
+    expect run_command("--true-up acme").exit_code == 0 and last_lines() == ["e2 0 20 -20"]
+  })
+}
+
+test "nor is one that stops being listed during the run" {
+  with_room_to_be_freed(() => {
+    emptied = Behavior { path: "/contracts", body: `{"items":[]}` }
+    run = run_paused(:mark_billed, () => set_peer_behavior("time", emptied), "--true-up acme")
+    expect run.exit_code == 1 and Peers.invoices.size == 2
+    expect run.stderr.ends_with("acme: not trued up: the time service no longer lists it\n")
+  })
+}
+
 test "no true-up is sent if the books can't be read again for it" {
   with_room_to_be_freed(() => {
     run = run_paused(:mark_billed, () => Peers.refuse_next(:list_entries), "--true-up acme")
