@@ -1440,18 +1440,26 @@ test "whatever fails, a true-up is issued once" {
   })
 }
 
-test "three runs at once issue one true-up" {
-  with_room_to_be_freed(() => {
-    if each(true, false) { expect run_command("").exit_code == 0 }
-    response: PeerResponse = each(:slow(10ms), :flaky(20))
-    for service in ["time", "invoice"] { set_peer(service, response) }
-    _ = simulate(only: [], () => tasks.map_index(3, _ => {
-      wait(5ms * Sim.below(40))
-      run_command("--true-up acme")
-    }))
+fn race_for_true_up() {
+  response: PeerResponse = each(:slow(10ms), :flaky(20))
+  for service in ["time", "invoice"] { set_peer(service, response) }
+  _ = simulate(only: [], () => tasks.map_index(3, _ => {
+    wait(5ms * Sim.below(40))
+    run_command("--true-up acme")
+  }))
 
-    for service in ["time", "invoice"] { set_peer(service, :ok) }
-    expect_one_true_up()
+  for service in ["time", "invoice"] { set_peer(service, :ok) }
+  expect_one_true_up()
+}
+
+test "three runs at once issue one usual invoice and one true-up" {
+  with_room_to_be_freed(() => race_for_true_up())
+}
+
+test "three runs at once issue one true-up when there's nothing else to bill" {
+  with_room_to_be_freed(() => {
+    expect run_command("").exit_code == 0
+    race_for_true_up()
   })
 }
 
