@@ -1,10 +1,10 @@
 # Notes
 
 ## Open questions about the spec
-Both are about true-ups.
+Both are about `--hold-credits`, where leaving off just the credit lines would break a rule below.
 
-- **Is a contract's usual billing "left unfinished" if an entry that moved to it is still waiting for its old contract's credit?** No. One contract's trouble doesn't stop another, so it's trued up, and the entry later gets what prepaid hours and room are left.
-- **Is the desk told of a true-up that's too large for one invoice?** Yes, though asking for it fails as any such bill does. An earlier `--through` may make it fit.
+- **Is an edited entry's new line issued while its credit is held?** No. After a corrected name, say, the client would be invoiced twice for the same minutes (rule 1). The new line waits for the credit.
+- **What becomes of work that needs the room under the cap, or the prepaid hours, that a held credit would free?** It waits for the credit too, since its usual line would break rule 2, 4 or 8. It could be priced on what's left instead, so that more of it is invoiced at month end. But then time would be written off or charged for just because a credit was held, and only a true-up would undo that.
 
 ## Rules that must always hold
 1. Every approved minute is billed, prepaid, written off or waiting, and only one of these.
@@ -21,6 +21,8 @@ Both are about true-ups.
 12. A true-up never changes how many minutes are invoiced for an entry, and leaves its contract within its cap and prepaid hours.
 13. After a true-up, none of the time that it covers is charged for or written off while prepaid hours are left, or written off while another minute of it fits under the cap.
 14. Repeating a true-up with nothing else changed issues nothing, and neither a crash nor two runs at once issues one twice.
+15. A run with `--hold-credits` issues no credit.
+16. No credit is lost by being held. If it's still owed, the next plain run issues it, once.
 
 ## Other rules
 - API.md defines the two services. Real ones need an adapter that keeps the promises listed there.
@@ -34,7 +36,7 @@ Both are about true-ups.
 - An entry that moved is billed after its new contract's other work in that run, which gets the prepaid hours and the room under the cap first.
 - A contract gets one invoice in a run, a second if an entry moved to it from another contract, and one more if it's trued up. Each is issued even if its total is zero or negative, since it's the record of prepaid time, write-offs and credits.
 - A bill whose total is beyond API.md's limit isn't sent, and the run exits with 1.
-- Credits come first, and the prepaid hours and room that they free are used on the same invoice. Entries from the same day go in the order of their ids, as text.
+- Credits come first, unless they're held, and the prepaid hours and room that they free are used on the same invoice. Entries from the same day go in the order of their ids, as text.
 - An entry's price is rounded once, half a cent up. Only whole minutes are billed, so charges may stop just short of the cap.
 - An entry that gets longer has an extra line, at the rate that it's invoiced at. One that gets shorter loses written-off minutes first, then billed ones, then prepaid ones. If it's cut to nothing and credited, any minutes that it gets later are new work.
 - An entry whose date, person, role, contract or `billable` changes is credited in full, and then billed as new work. If it moved, the new contract is charged only after the old one's credit has been issued.
@@ -66,5 +68,18 @@ Both are about true-ups.
 - A contract gets no true-up if `its records disagree`, `its usual billing was left unfinished`, or `the contract is over its limits`. If it was named, standard error says `not trued up: ` and the first of those that applies, and the exit code is 1, even if the true-up would have had no line.
 - For that, only issued invoices count toward the limits, and not a credit for an edit that was made during the run.
 - The usual billing is unfinished if one of the contract's bills wasn't issued as planned and marked, a claim on it couldn't be closed, or the records couldn't be read again for a round that might have billed it.
+- It isn't unfinished just because an entry that moved to the contract is still waiting for its old contract's credit. That entry later gets what prepaid hours and room are left.
 - A run that has invoiced a named contract reads the records again before the true-ups. If that fails, none is sent. That, or a named contract that's no longer listed by then, also says `not trued up: ` and exits with 1.
 - For each contract that wasn't named but would have got a true-up, Needs attention says `a true-up would total 500.00`, even if that's zero or negative. That doesn't change the exit code.
+- It says so even of a true-up that's too large for one invoice, though asking for that fails as any such bill does. An earlier `--through` may make it fit.
+
+### Held credits
+- A *credit* is any line that takes back invoiced minutes, even one for 0.00. `--hold-credits` plans each bill as a plain run would, and leaves those lines off. A contract that's left with no lines gets no invoice. Nothing is remembered, so the desk signs credits off by running without it.
+- No line is priced differently for it. Each of the others is issued as it stands, oldest first, or else waits whole:
+  - An entry whose credit is held gets no other line, on any contract.
+  - Billable work waits if the issued invoices are over the contract's limits, since a held credit doesn't count toward them.
+  - A line waits if, after the lines that were kept before it, it would pass the cap or the prepaid hours, charge for or write off billable time while prepaid hours are left, or write it off while a minute's rate is left under the cap. Later work that does fit is still billed.
+- The summary lists such work as `waiting: a credit is held`, unless it has another reason.
+- For each credit that's left off, Needs attention says `a credit of 200.00 for entry e1 is held`, under the contract that owes it, in place of `entry e1 is still owed a credit`. It does so even if the rest of that bill then fails. Neither that nor the work that waits changes the exit code.
+- A credit that a plain run wouldn't have issued either is reported as in a plain run. That's so if its contract isn't listed or is stopped, the edit is waiting for the contract's limits, or the plain bill is too large for an invoice.
+- Such a run offers no true-up. It still closes the claims that others left, so its summary may list a credit that an earlier run issued.
