@@ -69,6 +69,44 @@ pub fn Bill.true_up(contract: Contract, used: Usage, items: [Item], through: tim
   Bill { contract, used, revisions: revisions_for(lines, items), lines }
 }
 
+// The lines that can be issued while this bill's credits are held. The others are left as they are
+// for a later bill, since whatever they charged or wrote off at another price would stay that way.
+pub fn Bill.without_credits(self) -> Bill {
+  credited = Set.of(@lines.filter(line => line.is_credit()).map(line => line.entry))
+  var lines = List<Line>(), usage = @used
+  for line in @lines {
+    // Without its credit, an edited entry's new line would invoice the same minutes again.
+    if credited.has(line.entry) or not can_follow(line, @contract, usage) { continue }
+    usage.net_cents += line.cents
+    usage.prepaid_minutes += line.prepaid_minutes
+    lines.push(line)
+  }
+
+  ids = Set.of(lines.map(line => line.entry))
+  var revisions = copy @revisions
+  revisions.retain((id, _) => ids.has(id))
+  Bill { contract: @contract, used: @used, lines, revisions }
+}
+
+// Whether a line that was priced after some credits is still right on top of this usage.
+fn can_follow(line: Line, contract: Contract, usage: Usage) -> Bool {
+  if not line.work.billable and line.cents == 0 and line.prepaid_minutes == 0 { return true }
+  after = Usage {
+    net_cents: usage.net_cents + line.cents,
+    prepaid_minutes: usage.prepaid_minutes + line.prepaid_minutes,
+  }
+
+  if not after.is_within(contract) { return false }
+  has_prepaid_left = after.prepaid_minutes < contract.prepaid_minutes
+  if line.written_off_minutes > 0 {
+    cap = contract.cap_cents else return false
+    return not has_prepaid_left and (cap - after.net_cents) * 60 < line.hourly_cents
+  }
+
+  is_charged = line.cents > 0 or line.billed_minutes > 0 and line.hourly_cents > 0
+  not (is_charged and has_prepaid_left)
+}
+
 // Whether the contract is past a limit even after the credits that don't wait for one.
 pub fn stays_over_limits(contract: Contract, used: Usage, items: [Item]) -> Bool {
   claim result == is_over_limits(contract, used, items)

@@ -144,3 +144,77 @@ test "once a limit that was too low is put back, the lines are as if it never wa
   expect (during + later).group_by(one => one.entry)
     == next_lines(contract, edited, [history]).group_by(one => one.entry)
 }
+
+// ## Holding credits back
+
+fn lines_without_credits(contract: Contract, entries: [Entry], history: Invoice) -> List<Line> {
+  books = Ledger.of([history])
+  usual = Bill.plan(contract, books.usage("acme"), items_of(entries, books), day("2027-02-28"))
+  bill = usual.without_credits()
+  expect Set.of(bill.revisions.keys()) == Set.of(bill.lines.map(one => one.entry))
+  bill.lines
+}
+
+test "an entry whose credit is held gets no line, and other work gets its usual one" {
+  before = each(line("b", billed: 10), line("b", written_off: 10))
+  now = each(
+    entry("b", 7),
+    Entry { ..entry("b", 10), status: :rejected },
+    entry("b", 10, "2027-01-11"),
+    unbillable(10),
+  )
+  expect lines_without_credits(acme(), [entry("a", 5), now], issued([before]))
+    == [line("a", billed: 5)]
+}
+
+test "work that needs a held credit's room waits, and work that fits is billed" {
+  entries = [entry("a", 40), entry("b", 15), entry("c", 5)]
+  (cap, billed) = each((80_00, "bc"), (79_99, "b"), (75_00, "b"), (74_99, "c"), (64_99, ""))
+  contract = Contract { ..acme(), cap_cents: cap }
+  expect lines_without_credits(contract, entries, issued([line("a", billed: 60)]))
+    == [line("b", billed: 15), line("c", billed: 5)].filter(one => billed.contains(one.entry))
+}
+
+test "so does work that needs its prepaid hours, and nothing is charged while any are left" {
+  entries = [entry("a", 50), entry("b", 15), entry("c", 5)]
+  (prepaid_minutes, lines) = each<(Int, List<Line>)>(
+    (80, [line("b", prepaid: 15), line("c", prepaid: 5)]),
+    (74, [line("c", prepaid: 5)]),
+    (61, []),
+    (60, [line("c", billed: 5)]),
+  )
+  contract = Contract { ..acme(), prepaid_minutes }
+  expect lines_without_credits(contract, entries, issued([line("a", prepaid: 60)])) == lines
+}
+
+test "time is written off as usual only if the invoices leave no room for it" {
+  history = issued([line("a", billed: 60)])
+  contract = Contract { ..acme(), cap_cents: 65_00 }
+  expect lines_without_credits(contract, [entry("a", 60, "2027-01-09"), entry("b", 9)], history)
+    == [line("b", billed: 5, written_off: 4)]
+
+  // As a lead's, the entry that's held would take all of the room.
+  expect lines_without_credits(contract, [entry("a", 60, role: "lead"), entry("b", 9)], history)
+    .is_empty()
+}
+
+test "a held credit doesn't bring a contract within its limits" {
+  contract = each(
+    Contract { ..acme(), prepaid_minutes: 10, cap_cents: 40_00 },
+    Contract { ..acme(), prepaid_minutes: 0 },
+  )
+  history = issued([line("a", billed: 40), line("z", prepaid: 10, billed: 20)])
+  entries = [entry("a", 40), unbillable(3), entry("c", 30), entry("d", 5), entry("z", 0)]
+  expect lines_without_credits(contract, entries, history) == [write_off(3)]
+}
+
+test "a bill that has no credit to hold keeps every line" (edits: Edits, prepaid_minutes: Length) {
+  var entries = List<Entry>()
+  for n, one in edits {
+    entries.push(one.original("e{n}"))
+    entries.push(entry("e{n}-lead", one.now.minutes, role: "lead"))
+  }
+
+  contract = Contract { ..acme(), prepaid_minutes, cap_cents: 20_50 }
+  expect lines_without_credits(contract, entries, issued([])) == next_lines(contract, entries)
+}

@@ -20,6 +20,11 @@ pub data Line {
 
 pub fn Line.minutes(self) -> Int { @prepaid_minutes + @billed_minutes + @written_off_minutes }
 
+// Whether it takes anything back, even minutes that cost nothing.
+pub fn Line.is_credit(self) -> Bool {
+  @prepaid_minutes < 0 or @billed_minutes < 0 or @written_off_minutes < 0 or @cents < 0
+}
+
 pub spec fn minutes_for(lines: [Line], id: Str) -> Int {
   lines.sum(line => if line.entry == id {
     line.prepaid_minutes + line.billed_minutes + line.written_off_minutes
