@@ -1,4 +1,5 @@
 // timebill [--through DATE] [--dry-run] [--true-up CONTRACT]...
+// timebill [--through DATE] [--dry-run] --hold-credits
 // timebill --reprint NUMBER [--reprint NUMBER]...
 //
 // Turns the approved hours on the time service into invoices on the invoice service. TIME_URL and
@@ -21,10 +22,13 @@ import ./time_service { TimeService }
 data Options {
   through: time.Date?,  // bill work up to this day, and not up to today in UTC
   dry_run: Bool,        // print the summary, but change nothing
+  hold_credits: Bool,   // bill as usual, but leave credits for a run without this option
   true_up: List<Text>,  // after billing, price this contract's invoiced work on its current terms
   reprint: List<Text>,  // print an issued invoice and its write-offs again, and change nothing
 }
-  where reprint.is_empty() or true_up.is_empty(), "--reprint can't be used with --true-up",
+  where not hold_credits or true_up.is_empty(), "--hold-credits can't be used with --true-up",
+    not hold_credits or reprint.is_empty(), "--hold-credits can't be used with --reprint",
+    reprint.is_empty() or true_up.is_empty(), "--reprint can't be used with --true-up",
     reprint.is_empty() or through is none, "--reprint can't be used with --through",
     reprint.is_empty() or not dry_run, "--reprint can't be used with --dry-run"
 
@@ -47,21 +51,21 @@ fn connect() -> Services {
   Services { timesheets: TimeService.from_env(), invoicing: InvoiceService.from_env() }
 }
 
-fn run(services: Services, through: time.Date, named: Set<Text>, is_dry_run: Bool) -> runs.Report {
-  claim if is_dry_run { api.write never called }
+fn run(services: Services, options: Options) -> runs.Report {
+  claim if options.dry_run { api.write never called }
 
-  if is_dry_run {
-    runs.preview(services, through, named)
+  through = options.through else time.date(Clock.now())
+  named = Set.of(options.true_up)
+  if options.dry_run {
+    runs.preview(services, through, named, options.hold_credits)
   } else {
-    runs.bill_all(services, through, named)
+    runs.bill_all(services, through, named, options.hold_credits)
   }
 }
 
 fn bill(options: Options) -> u8 {
   services = connect() catch e { return io.report(bad_setting, "timebill: {e}") }
-  through = options.through else time.date(Clock.now())
-
-  report = run(services, through, Set.of(options.true_up), options.dry_run) catch failure {
+  report = run(services, options) catch failure {
     return match failure {
       Unreadable(e) => io.report(nothing_changed, "timebill: {e.reason}")
       StrayMark(e) => io.report(nothing_changed, "timebill: {e}")

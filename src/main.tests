@@ -1477,6 +1477,73 @@ test "a true-up that's overtaken by another isn't issued twice" {
   })
 }
 
+// ## Held credits
+
+// INV-1 billed e1, of 10:00, to Acme.
+fn with_one_day_invoiced(story: fn(), cap_cents: Limit? = none, prepaid_minutes: Limit = 0) {
+  with_services(() => {
+    put_terms("acme", cap_cents, prepaid_minutes)
+    put_terms("bolt")
+    Peers.put_entry(dev_entry("e1", 10))
+    expect run_command("").exit_code == 0
+    story()
+  })
+}
+
+// e1 has since been cut to 8:00, and e2, of 3:00, is new.
+fn with_credit_and_new_work(story: fn(), cap_cents: Limit? = none, prepaid_minutes: Limit = 0) {
+  with_one_day_invoiced(cap_cents: cap_cents, prepaid_minutes: prepaid_minutes, story: () => {
+    Peers.put_entry(dev_entry("e1", 8))
+    Peers.put_entry(dev_entry_on("e2", 3, "2026-12-02"))
+    story()
+  })
+}
+
+// The rows under Needs attention, of a run that has to go well.
+fn attention_after(options: Str) -> List<Text> {
+  run = run_command(options)
+  expect run.exit_code == 0 and run.stderr == ""
+  rows = run.stdout.cut_text("Contract  Problem\n").1 else return []
+  rows.lines().map(row => row.words().list().join(" "))
+}
+
+test "a credit is held until a plain run issues it, and new work is billed meanwhile" {
+  with_credit_and_new_work(() => {
+    expect run_command("--hold-credits").exit_code == 0
+    expect last_lines() == ["e2 0 180 0"] and issued_totals() == [1000_00, 300_00]
+    expect run_command("--hold-credits").exit_code == 0 and Peers.invoices.size == 2
+
+    expect attention_after("").is_empty()
+    expect last_lines() == ["e1 0 -120 0"] and issued_totals() == [1000_00, 300_00, -200_00]
+  })
+}
+
+test "extra minutes are billed while credits are held, and no true-up is offered" {
+  with_one_day_invoiced(() => {
+    Peers.put_entry(dev_entry("e1", 11))
+    correct_first_days_rate(80_00)
+    for mode in ["--dry-run", ""] { expect attention_after("--hold-credits {mode}").is_empty() }
+    expect last_lines() == ["e1 0 60 0"] and issued_totals() == [1000_00, 100_00]
+    expect attention_after("") == ["acme a true-up would total -220.00"]
+    expect Peers.invoices.size == 2
+  })
+}
+
+test "the options that go with holding credits are checked before the settings" {
+  (options, complaint) = each(
+    ("--hold-credits", "_URL"),
+    ("--dry-run --hold-credits --through 2026-12-31", "_URL"),
+    ("--hold-credits --true-up acme", "--hold-credits can't be used with --true-up"),
+    ("--true-up acme --hold-credits", "--hold-credits can't be used with --true-up"),
+    ("--hold-credits --reprint INV-1", "--hold-credits can't be used with --reprint"),
+    ("--reprint INV-1 --hold-credits", "--hold-credits can't be used with --reprint"),
+  )
+  scenarios.run(main, autostart: false, () => {
+    run = run_command(options)
+    expect run.exit_code == 2 and run.stdout == "" and run.stderr.contains(complaint)
+  })
+}
+
 // ## Against a model
 
 type Id = e1 | e2 | e3

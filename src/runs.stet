@@ -22,6 +22,7 @@ pub type Report {
   pub issued: List<Invoice> = [],
   pub unasked_true_ups: Map<Text, Int> = Map(),  // what each contract's would total, in cents
   pub is_finished: Bool = true,
+  holds_credits: Bool,
   unfinished: Set<Text> = Set(),
   stuck_in_a_row: Int = 0,
   logged_disputes: Set<(Text, Text)> = Set(),  // by contract and entry
@@ -31,17 +32,22 @@ pub type Report {
 pub data Unlisted { names: List<Text> }
 
 // What `bill_all` would do if nothing failed.
-pub fn preview(services: Services, through: time.Date, named: Set<Text>) -> Report {
+pub fn preview(
+  services: Services,
+  through: time.Date,
+  named: Set<Text>,
+  holds_credits: Bool,
+) -> Report {
   claim api.write never called
 
-  var report = Report { books: Books.read(services) }
+  var report = Report { books: Books.read(services), holds_credits }
   check_names(named, report.books)
   report.rehearse_all(report.books.bills(through))
   report.log_disputes()
 
   receivers = report.books.contracts_receiving(report.issued)
   report.rehearse_all(report.books.bills(through).filter(bill => receivers.has(bill.contract.id)))
-  report.rehearse_all(report.plan_true_ups(through, named))
+  if not holds_credits { report.rehearse_all(report.plan_true_ups(through, named)) }
   report
 }
 
@@ -50,12 +56,24 @@ fn check_names(named: Set<Text>, books: Books) {
   if not unlisted.is_empty() { fail Unlisted { names: unlisted.keys() } }
 }
 
-fn Report.rehearse_all(edit self, planned: [Bill]) {
-  for bill in planned { @record(bill.contract.id, billing.rehearse(bill)) }
+fn Report.rehearse_all(edit self, take planned: List<Bill>) {
+  for bill in @to_issue(planned) { @record(bill.contract.id, billing.rehearse(bill)) }
 }
 
-// Bills every contract, and then trues up those that are `named`.
-pub fn bill_all(services: Services, through: time.Date, named: Set<Text>) -> Report {
+// The planned bills, or what's left of them if this run holds credits.
+fn Report.to_issue(self, take planned: List<Bill>) -> List<Bill> {
+  if not @holds_credits { return planned }
+  planned.map(bill => bill.without_credits()).filter(bill => not bill.lines.is_empty())
+}
+
+// Bills every contract, and then trues up those that are `named`. A run that holds credits neither
+// sends nor offers a true-up.
+pub fn bill_all(
+  services: Services,
+  through: time.Date,
+  named: Set<Text>,
+  holds_credits: Bool,
+) -> Report {
   // Nothing is changed on the word of services whose records haven't been checked.
   claim before api.write(_, _, _, _, _) { Books.read returned _ and Books.bills returned _ }
 
@@ -66,7 +84,7 @@ pub fn bill_all(services: Services, through: time.Date, named: Set<Text>) -> Rep
     fail Unreadable { reason: "can't read the claims: {e}" }
   }
 
-  var report = Report { books: Books.read(services) }
+  var report = Report { books: Books.read(services), holds_credits }
   check_names(named, report.books)
   var planned = report.books.bills(through)
   if not leftovers.is_empty() {
@@ -85,7 +103,7 @@ pub fn bill_all(services: Services, through: time.Date, named: Set<Text>) -> Rep
     report.log_disputes()
   }
 
-  report.true_up(services, through, named)
+  if not holds_credits { report.true_up(services, through, named) }
   report
 }
 
@@ -128,6 +146,7 @@ fn Report.true_up(edit self, services: Services, through: time.Date, named: Set<
     @issued.any(invoice => named.has(invoice.contract) and not @unfinished.has(invoice.contract))
   is_current = not is_stale or @read_again(services)
   planned = @plan_true_ups(through, named)
+  has_work = not planned.is_empty()
   if is_current {
     @send_all(services, planned)
   } else {
@@ -136,7 +155,7 @@ fn Report.true_up(edit self, services: Services, through: time.Date, named: Set<
     }
   }
 
-  if is_stale or not planned.is_empty() { @log_disputes() }
+  if is_stale or has_work { @log_disputes() }
 }
 
 // The true-ups of the named contracts, in their order. It logs those that are refused, and keeps
@@ -186,8 +205,8 @@ fn Report.log_disputes(edit self) {
   }
 }
 
-fn Report.send_all(edit self, services: Services, planned: [Bill]) {
-  for bill in planned {
+fn Report.send_all(edit self, services: Services, take planned: List<Bill>) {
+  for bill in @to_issue(planned) {
     if @stuck_in_a_row == outage_after {
       @give_up(bill.contract.id, "not tried, since a service seems to be down")
       continue
