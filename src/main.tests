@@ -1507,14 +1507,89 @@ fn attention_after(options: Str) -> List<Text> {
   rows.lines().map(row => row.words().list().join(" "))
 }
 
+const held_row = "acme a credit of 200.00 for entry e1 is held"
+
 test "a credit is held until a plain run issues it, and new work is billed meanwhile" {
   with_credit_and_new_work(() => {
-    expect run_command("--hold-credits").exit_code == 0
+    expect run_command("--hold-credits") == CommandResult {
+      stdout: """
+        Invoices
+        Invoice  Contract  Client    Billed  Prepaid  Written off   Total
+        INV-2    acme      Acme Ltd    3:00     0:00         0:00  300.00
+
+        Approved time to date
+        Contract  Billed  Prepaid  Written off  Waiting  Net charges  Cap
+        acme       11:00     0:00         0:00     0:00     1,300.00
+
+        Unbillable work: none
+
+        Needs attention
+        Contract  Problem
+        acme      a credit of 200.00 for entry e1 is held
+
+        """,
+    }
+
     expect last_lines() == ["e2 0 180 0"] and issued_totals() == [1000_00, 300_00]
-    expect run_command("--hold-credits").exit_code == 0 and Peers.invoices.size == 2
+    expect attention_after("--hold-credits") == [held_row] and Peers.invoices.size == 2
 
     expect attention_after("").is_empty()
     expect last_lines() == ["e1 0 -120 0"] and issued_totals() == [1000_00, 300_00, -200_00]
+  })
+}
+
+test "a credit is held in a dry run too, and whatever the period" {
+  with_credit_and_new_work(() => {
+    since = checkpoint()
+    expect run_command("--hold-credits --dry-run").stdout
+      .contains("(planned)  acme      Acme Ltd    3:00     0:00         0:00  300.00\n\n")
+    expect attention_after("--hold-credits --dry-run") == [held_row]
+    expect attention_after("--hold-credits --through 2026-12-01") == [held_row]
+    expect since.outgoing_calls("POST").is_empty() and since.outgoing_calls("PUT").is_empty()
+  })
+}
+
+test "a held credit that's no longer owed is never issued" {
+  with_one_day_invoiced(() => {
+    apply(:review(:e1, :rejected))
+    Peers.put_entry(Entry { ..dev_entry_on("e2", 1, "2026-12-02"), contract: "bolt" })
+    expect attention_after("--hold-credits") == ["acme a credit of 1,000.00 for entry e1 is held"]
+    expect issued_totals() == [1000_00, 100_00] and Peers.net_cents("bolt") == 100_00
+
+    apply(:review(:e1, :approved))
+    expect attention_after("").is_empty() and Peers.invoices.size == 2
+  })
+}
+
+test "taking back a write-off is a credit too" {
+  with_services(() => {
+    put_terms("acme")
+    Peers.put_entry(dev_entry("e1", 10))
+    apply(:mark_billable(:e1, false))
+    expect run_command("").exit_code == 0
+    apply(:review(:e1, :deleted))
+    expect attention_after("--hold-credits") == ["acme a credit of 0.00 for entry e1 is held"]
+    expect Peers.invoices.size == 1
+  })
+}
+
+type Hindrance = unlisted | stopped | over_limits
+
+test "a credit that a plain run wouldn't issue either isn't said to be held" {
+  hindrance = each(Hindrance.all)
+  with_one_day_invoiced(() => {
+    apply(if hindrance is :over_limits { :rename(:e1) } else { :review(:e1, :rejected) })
+    match hindrance {
+      :unlisted => set_peer_behavior("time", Behavior { path: "/contracts", body: `{"items":[]}` })
+      :stopped => Peers.issue_by_hand(samples.issued([]), [line("e9", billed: -1)])
+      :over_limits => put_terms("acme", 20_00)
+    }
+
+    invoices = Peers.invoices.size
+    run = run_command("--hold-credits")
+    expect run == run_command("") and Peers.invoices.size == invoices
+    expect run.exit_code == Int(hindrance is :stopped) and not run.stdout.contains("held")
+    expect run.stdout.contains("entry e1 is still owed a credit") == (hindrance is not :over_limits)
   })
 }
 

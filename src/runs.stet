@@ -21,6 +21,7 @@ pub type Report {
   pub books: Books,
   pub issued: List<Invoice> = [],
   pub unasked_true_ups: Map<Text, Int> = Map(),  // what each contract's would total, in cents
+  pub left_off: Set<Text> = Set(),  // entries that missed their bill because credits are held
   pub is_finished: Bool = true,
   holds_credits: Bool,
   unfinished: Set<Text> = Set(),
@@ -61,9 +62,24 @@ fn Report.rehearse_all(edit self, take planned: List<Bill>) {
 }
 
 // The planned bills, or what's left of them if this run holds credits.
-fn Report.to_issue(self, take planned: List<Bill>) -> List<Bill> {
+fn Report.to_issue(edit self, take planned: List<Bill>) -> List<Bill> {
   if not @holds_credits { return planned }
-  planned.map(bill => bill.without_credits()).filter(bill => not bill.lines.is_empty())
+
+  var remaining = List<Bill>()
+  for usual in planned {
+    bill = usual.without_credits()
+
+    // A plain run wouldn't have issued a bill that's too large either.
+    if usual.total_cents() is not none {
+      for id, _ in usual.revisions {
+        if not bill.revisions.has(id) { @left_off.add(id) }
+      }
+    }
+
+    if not bill.lines.is_empty() { remaining.push(bill) }
+  }
+
+  remaining
 }
 
 // Bills every contract, and then trues up those that are `named`. A run that holds credits neither

@@ -11,8 +11,14 @@ import ./ledger { Ledger }
 import ./splits { Split }
 
 // `books` has to include the invoices in `issued`. `true_ups` has the total of each one that a
-// contract would have got if it had been named.
-pub fn summary(books: Books, issued: [Invoice], true_ups: Map<Text, Int>) -> Text {
+// contract would have got if it had been named. `left_off` has the entries whose lines weren't
+// issued because the run held credits.
+pub fn summary(
+  books: Books,
+  issued: [Invoice],
+  true_ups: Map<Text, Int>,
+  left_off: Set<Text> = Set(),
+) -> Text {
   invoiced = Ledger.of(books.invoices)
   disputed = Disputes.of(books.entries, books.invoices, invoiced)
 
@@ -21,22 +27,30 @@ pub fn summary(books: Books, issued: [Invoice], true_ups: Map<Text, Int>) -> Tex
   items.retain(item => not disputed.entries.has(item.entry.id))
 
   contracts = Map.of(books.contracts, contract => (Text(contract.id), contract))
-  over = contracts_over_limits(items, books.contracts, invoiced)
+  over = contracts_over_limits(items, books.contracts, invoiced, left_off)
   [
     invoices_section(issued),
     time_section(items, contracts, invoiced, disputed),
-    unbillable_section(issued, items, contracts, over),
-    attention_section(items, books.contracts, invoiced, over, disputed, true_ups),
+    unbillable_section(issued, items, contracts, over, left_off),
+    attention_section(items, books.contracts, invoiced, over, disputed, true_ups, left_off),
   ].join("\n")
 }
 
 // Just the rows that these invoices and their write-offs get in a summary.
 pub fn invoices_summary(issued: [Invoice]) -> Text {
-  [invoices_section(issued), unbillable_section(issued, [], Map(), Set())].join("\n")
+  [invoices_section(issued), unbillable_section(issued, [], Map(), Set(), Set())].join("\n")
 }
 
-fn contracts_over_limits(items: [Item], contracts: [Contract], invoiced: Ledger) -> Set<Text> {
-  owed = items.filter(item => item.credit() is not none).group_by(item => item.home())
+fn contracts_over_limits(
+  items: [Item],
+  contracts: [Contract],
+  invoiced: Ledger,
+  left_off: Set<Text>,
+) -> Set<Text> {
+  // A credit that's held doesn't bring its contract within its limits.
+  owed = items
+    .filter(item => item.credit() is not none and not left_off.has(item.entry.id))
+    .group_by(item => item.home())
   var over = Set<Text>()
   for contract in contracts {
     if stays_over_limits(contract, invoiced.usage(contract.id), owed.get(contract.id) else []) {
@@ -132,6 +146,7 @@ fn unbillable_section(
   items: [Item],
   contracts: Map<Text, Contract>,
   over: Set<Text>,
+  left_off: Set<Text>,
 ) -> Text {
   proved require are_by_id(contracts)
 
@@ -151,7 +166,7 @@ fn unbillable_section(
 
   for item in items {
     entry = item.entry
-    if item.waiting() > 0 and why_stuck(item, contracts, over) is some(reason) {
+    if item.waiting() > 0 and why_stuck(item, contracts, over, left_off) is some(reason) {
       rows.push(
         work_row(
           entry.contract else "(none)",
@@ -173,16 +188,23 @@ fn unbillable_section(
 }
 
 // Returns none for work that a later run will bill as things stand.
-fn why_stuck(item: Item, contracts: Map<Text, Contract>, over: Set<Text>) -> Text? {
+fn why_stuck(
+  item: Item,
+  contracts: Map<Text, Contract>,
+  over: Set<Text>,
+  left_off: Set<Text>,
+) -> Text? {
   proved require are_by_id(contracts)
 
-  // Waiting work is left off the list just if a run through its date would bill it.
+  // Waiting work isn't listed just if a run through its date would bill it, and this run didn't
+  // leave it off for a held credit.
   claim if item.waiting() > 0 {
     (result is none)
       == (item.entry.contract is some(named)
         and contracts.get(named) is some(own)
         and is_due(item, own, item.entry.work.date)
-        and not item.is_held(over.has(named)))
+        and not item.is_held(over.has(named))
+        and not left_off.has(item.entry.id))
   }
 
   id = item.entry.contract else return "it has no contract"
@@ -191,6 +213,7 @@ fn why_stuck(item: Item, contracts: Map<Text, Contract>, over: Set<Text>) -> Tex
     :blocked(:no_rate) => "no clear rate for this role and date"
     :blocked(:on_other_contract) => "its old contract hasn't credited it yet"
     :due(_) if item.is_held(over.has(id)) => "the contract is over its limits"
+    :due(_) if left_off.has(item.entry.id) => "a credit is held"
     :due(_) => none
   }
 }
@@ -212,6 +235,7 @@ fn attention_section(
   over: Set<Text>,
   disputed: Disputes,
   true_ups: Map<Text, Int>,
+  left_off: Set<Text>,
 ) -> Text {
   var rows = List<List<Text>>()
   for contract, ids in disputed.stopped {
@@ -233,10 +257,13 @@ fn attention_section(
   }
 
   for item in items {
-    if item.position is some(position)
-        and item.credit() is not none
-        and not item.is_held(over.has(position.contract)) {
-      rows.push([position.contract, "entry {item.entry.id} is still owed a credit"])
+    position = item.position else continue
+    credit = item.credit() else continue
+    id = item.entry.id
+    if left_off.has(id) {
+      rows.push([position.contract, "a credit of {amount(-credit.cents)} for entry {id} is held"])
+    } else if not item.is_held(over.has(position.contract)) {
+      rows.push([position.contract, "entry {id} is still owed a credit"])
     }
   }
 
