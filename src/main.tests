@@ -1619,6 +1619,131 @@ test "the options that go with holding credits are checked before the settings" 
   })
 }
 
+// ## Work that waits for a held credit
+
+// Each waiting entry's id and its reason.
+fn waiting_in(output: Str) -> List<Text> {
+  output.lines().filter_map(row => {
+    reason = try row.cut_text("waiting: ").1
+    id = row.words().get(2) else panic("that's the third column")
+    "{id} {reason}"
+  })
+}
+
+test "a corrected name isn't invoiced twice while its credit is held" {
+  with_one_day_invoiced(() => {
+    apply(:rename(:e1))
+    Peers.put_entry(dev_entry("e2", 3))
+    run = run_command("--hold-credits")
+    expect run.exit_code == 0 and last_lines() == ["e2 0 180 0"]
+    expect waiting_in(run.stdout) == ["e1 a credit is held"]
+    expect run.stdout.ends_with("Problem\nacme      a credit of 1,000.00 for entry e1 is held\n")
+
+    expect attention_after("").is_empty() and last_lines() == ["e1 0 -600 0", "e1 0 600 0"]
+  })
+}
+
+test "nor is an entry that moved" {
+  with_swapped_entries(() => {
+    run = run_command("--hold-credits")
+    expect run.exit_code == 0 and Peers.invoices.size == 2
+    expect waiting_in(run.stdout)
+      == ["e2", "e1"].map(id => "{id} its old contract hasn't credited it yet")
+    expect attention_after("--hold-credits --dry-run") == [
+      "acme a credit of 60.00 for entry e1 is held",
+      "bolt a credit of 25.00 for entry e2 is held",
+    ]
+  })
+}
+
+test "work that needs what a held credit frees waits, and then gets its usual line" {
+  (cap, prepaid, later) = each<(Limit?, Limit, Str)>(
+    (1000_00, 0, "e2 0 120 60"),
+    (1299_99, 0, "e2 0 180 0"),
+    (none, 600, "e2 120 60 0"),
+    (none, 779, "e2 180 0 0"),
+  )
+  with_credit_and_new_work(cap_cents: cap, prepaid_minutes: prepaid, story: () => {
+    run = run_command("--hold-credits")
+    expect run.exit_code == 0 and Peers.invoices.size == 1
+    expect waiting_in(run.stdout) == ["e2 a credit is held"]
+    expect run_command("").exit_code == 0 and last_lines()[1..] == [later]
+  })
+}
+
+test "a contract stays over its limits while the credit that would end that is held" {
+  with_credit_and_new_work(() => {
+    put_terms("acme", 800_00)
+    run = run_command("--hold-credits")
+    expect run.exit_code == 0 and Peers.invoices.size == 1
+    expect waiting_in(run.stdout) == ["e2 the contract is over its limits"]
+    expect attention_after("--hold-credits")
+      == [held_row, "acme net charges are 200.00 above the cap"]
+    expect attention_after("").is_empty() and last_lines() == ["e1 0 -120 0", "e2 0 0 180"]
+  })
+}
+
+// ## Held credits that meet trouble
+
+fn expect_one_credit_after_sign_off() {
+  expect run_command("").exit_code == 0 and Peers.open_claims.is_empty()
+  expect Peers.issued_lines("acme").map(one => one.cents).sorted() == [-200_00, 300_00, 1000_00]
+}
+
+test "whatever fails, a run that holds credits issues none and loses none" {
+  with_credit_and_new_work(() => {
+    run = simulate(() => run_command("--hold-credits"))
+    if run.exit_code == 0 { expect issued_totals() == [1000_00, 300_00] }
+    expect Peers.issued_lines("acme").all(one => one.cents > 0)
+    expect_one_credit_after_sign_off()
+  })
+}
+
+test "a credit is still said to be held if the rest of its bill fails" {
+  with_credit_and_new_work(() => {
+    Peers.set_mishap("acme", :refused)
+    run = run_command("--hold-credits")
+    expect run.exit_code == 1
+      and run.stdout.ends_with("Problem\nacme      a credit of 200.00 for entry e1 is held\n")
+  })
+}
+
+test "a credit that another run left in a draft is discarded, and held" {
+  with_credit_and_new_work(() => {
+    expect run_paused(:read_draft, () => set_peer("invoice", :down)).exit_code == 1
+    set_peer("invoice", :ok)
+    run = run_command("--hold-credits")
+    expect run.exit_code == 0 and run.stdout.ends_with("for entry e1 is held\n")
+    expect issued_totals() == [1000_00, 300_00]
+    expect_one_credit_after_sign_off()
+  })
+}
+
+test "an entry whose credit an earlier run issued is charged to its new contract" {
+  with_one_day_invoiced(() => {
+    Peers.put_entry(Entry { ..dev_entry("e1", 10), contract: "bolt" })
+    expect run_paused(:issue, () => set_peer("time", :down)).exit_code == 1
+    set_peer("time", :ok)
+    run = run_command("--hold-credits")
+    expect run.exit_code == 0 and run.stdout.ends_with("Needs attention: none\n")
+    expect issued_totals() == [1000_00, -1000_00, 1000_00]
+  })
+}
+
+test "a credit is issued once if a plain run overtakes one that holds it, or the other way round" {
+  (first, second) = each(("--hold-credits", ""), ("", "--hold-credits"))
+  with_credit_and_new_work(() => {
+    call = each(ApiCall.all)
+    run = run_paused(call, () => { expect run_command(second).exit_code == 0 }, first)
+
+    // An overtaken plain run still has the credit to claim, at a revision that's no longer current.
+    is_stale = first == "" and call is :list_contracts | :list_entries
+    has_lost_its_bill = call is :list_invoices | :open_claim | :create_draft | :read_draft
+    expect run.exit_code == Int(is_stale or has_lost_its_bill)
+    expect_one_credit_after_sign_off()
+  })
+}
+
 // ## Against a model
 
 type Id = e1 | e2 | e3
