@@ -218,3 +218,28 @@ test "a bill that has no credit to hold keeps every line" (edits: Edits, prepaid
   contract = Contract { ..acme(), prepaid_minutes, cap_cents: 20_50 }
   expect lines_without_credits(contract, entries, issued([])) == next_lines(contract, entries)
 }
+
+test "once credits are signed off, the lines are as if they were never held" (
+  edits: Edits,
+  lengths: [Length; 3],
+  prepaid_minutes: Length,
+  room: Length,
+) {
+  var original = List<Entry>(), edited = List<Entry>()
+  for n, one in edits {
+    original.push(one.original("e{n}"))
+    edited.push(one.now.entry("e{n}"))
+  }
+
+  for n, minutes in lengths {
+    edited.push(entry("e{n}-new", minutes, role: if n == 1 { "developer" } else { "lead" }))
+  }
+
+  contract = Contract { ..acme(), prepaid_minutes, cap_cents: room * 2_11 }
+  history = issued(next_lines(contract, original))
+  during = lines_without_credits(contract, edited, history)
+  later = next_lines(contract, edited, [history, issued(during)])
+  expect during.all(one => one.minutes() > 0)
+  expect (during + later).group_by(one => one.entry)
+    == next_lines(contract, edited, [history]).group_by(one => one.entry)
+}

@@ -1921,3 +1921,39 @@ test "a true-up agrees with the model and with what the desk was told, and is is
     }
   })
 }
+
+// Each month's run holds credits, and the desk may then sign them off.
+type MonthsWithSignOff = List<(Month, Bool)> where it.size <= 5
+
+test "holding credits agrees with the model, and signing them off ends as if they weren't held" (
+  months: MonthsWithSignOff,
+) {
+  with_three_entries(() => {
+    var expected = Model {}
+    expected.run(Peers.contracts, Peers.entries.values(), "2027-01-31")
+    expect run_command("--through 2027-01-31").exit_code == 0
+    for (month, is_signed_off) in months {
+      through = month.through.text
+      for step in month.steps { apply(step) }
+      var never_held = copy expected
+      never_held.run(Peers.contracts, Peers.entries.values(), through)
+      credited = expected.run_holding_credits(Peers.contracts, Peers.entries.values(), through)
+
+      earlier = Peers.issued().size
+      rows = attention_after("--hold-credits --through {through}")
+      expect rows
+          .filter_map(row => row.strip_suffix(" is held")?.cut_last(' ').1)
+          .map(id => Text(id))
+          .sorted()
+        == credited.sorted()
+      expect Peers.issued()[earlier..].all(invoice => invoice.lines.all(one => one.minutes() > 0))
+      expect_invoices_to_match(expected)
+
+      if is_signed_off {
+        expect run_command("--through {through}").exit_code == 0
+        expected = never_held
+        expect_invoices_to_match(expected)
+      }
+    }
+  })
+}

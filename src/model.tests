@@ -114,6 +114,54 @@ fn Model.charge(edit self, entry: Entry, contract: Contract) {
   }
 }
 
+// Each entry ends up as a plain run would leave it, or else as it was. Returns those that a plain
+// run would have credited.
+pub fn Model.run_holding_credits(
+  edit self,
+  contracts: Map<Text, Contract>,
+  entries: [Entry],
+  through: Str,
+) -> List<Text> {
+  var usual = copy self, credited = List<Text>()
+  usual.run(contracts, entries, through)
+  for entry in entries.sorted_by(entry => ("{entry.work.date}", Text(entry.id))) {
+    after = usual.invoiced.get(entry.id)
+    if @invoiced.get(entry.id) is some(before) and not only_adds(before, after) {
+      credited.push(entry.id)
+    } else if after is some(wanted) and @can_take(entry.id, wanted, contracts[wanted.contract]) {
+      @invoiced[entry.id] = wanted
+    }
+  }
+
+  credited
+}
+
+fn only_adds(before: Invoiced, after: read Invoiced?) -> Bool {
+  after is some(now)
+    and now.contract == before.contract
+    and now.work == before.work
+    and now.minutes.size >= before.minutes.size
+}
+
+fn Model.can_take(self, id: Str, wanted: Invoiced, contract: Contract) -> Bool {
+  if not wanted.work.billable { return true }
+  var trial = copy self
+  trial.invoiced[id] = wanted
+  if trial.is_over(contract) { return false }
+
+  added = wanted.minutes[(@invoiced.get(id)?.minutes.size else 0)..]
+  has_prepaid =
+    wanted.hourly_cents > 0 and trial.prepaid_minutes(contract.id) < contract.prepaid_minutes
+  has_room = contract.cap_cents is none
+    or contract.cap_cents is some(cap)
+      and (cap - trial.net_cents(contract.id)) * 60 >= wanted.hourly_cents
+  added.all(minute => match minute {
+    :prepaid => true
+    :billed => not has_prepaid
+    :written_off => not has_prepaid and not has_room
+  })
+}
+
 // Returns false if the contract is over its limits.
 pub fn Model.true_up(edit self, contract: Contract, entries: [Entry], through: Str) -> Bool {
   if @is_over(contract) { return false }
