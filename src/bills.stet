@@ -6,7 +6,7 @@ import ./invoices { Cents, Invoice, Line, minutes_for }
 import ./items { Item, is_due, is_line_for, is_owed_credit, is_withdrawn }
 import ./ledger { Usage }
 import ./splits { Allowance }
-import ./true_ups { true_up_lines }
+import ./true_ups { fits, true_up_lines }
 
 // `used` is what the contract had used before this bill, and `revisions` has the revision of each
 // entry that has a line.
@@ -72,9 +72,40 @@ pub fn Bill.true_up(contract: Contract, used: Usage, items: [Item], through: tim
 // The lines that can be issued while this bill's credits are held. The others are left as they are
 // for a later bill, since whatever they charged or wrote off at another price would stay that way.
 pub fn Bill.without_credits(self) -> Bill {
+  claim result.contract == @contract and result.used == @used
+  claim only_adds(result.lines)
+
+  // Each line is one of the usual ones, and none is for an entry whose credit is left off.
+  claim every line in result.lines { @lines.has(line) and not is_credited(@lines, line.entry) }
+
+  // Nothing is charged or given away on the strength of a credit that isn't issued.
+  claim uses_prepaid_first(@contract, @used, result.lines)
+  claim writes_off_last(@contract, @used, result.lines)
+  claim if not @used.is_within(@contract) {
+    every line in result.lines { is_free_of_limits(line) }
+  }
+
+  // Other work isn't held up if the contract has room for it without the credits.
+  claim if has_room_for_all(@contract, @used, @lines) {
+    every line in @lines { is_credited(@lines, line.entry) or result.lines.has(line) }
+  }
+
   credited = Set.of(@lines.filter(line => line.is_credit()).map(line => line.entry))
   var lines = List<Line>(), usage = @used
-  for line in @lines {
+  for at, line in @lines {
+    invariant usage.net_cents == @used.net_cents + lines.sum(kept => kept.cents)
+    invariant usage.prepaid_minutes
+      == @used.prepaid_minutes + lines.sum(kept => kept.prepaid_minutes)
+    invariant only_adds(lines) and respects_limits(@contract, @used, lines)
+    invariant uses_prepaid_first(@contract, @used, lines)
+      and writes_off_last(@contract, @used, lines)
+    invariant usage.net_cents <= @used.net_cents + @lines[..at].sum(one => max(one.cents, 0))
+    invariant usage.prepaid_minutes
+      <= @used.prepaid_minutes + @lines[..at].sum(one => max(one.prepaid_minutes, 0))
+    invariant if has_room_for_all(@contract, @used, @lines) {
+      every done in @lines[..at] { is_credited(@lines, done.entry) or lines.has(done) }
+    }
+
     // Without its credit, an edited entry's new line would invoice the same minutes again.
     if credited.has(line.entry) or not can_follow(line, @contract, usage) { continue }
     usage.net_cents += line.cents
@@ -317,6 +348,37 @@ pub spec fn respects_limits(contract: Contract, used: Usage, lines: [Line]) -> B
   } else {
     true
   }) and (prepaid <= contract.prepaid_minutes or lines.all(line => line.prepaid_minutes <= 0))
+}
+
+// No minute and no cent is taken back.
+pub spec fn only_adds(lines: [Line]) -> Bool {
+  every line in lines {
+    line.prepaid_minutes >= 0
+      and line.billed_minutes >= 0
+      and line.written_off_minutes >= 0
+      and line.cents >= 0
+  }
+}
+
+spec fn is_credited(lines: [Line], id: Str) -> Bool {
+  any line in lines { line.entry == id and line.is_credit() }
+}
+
+spec fn is_free_of_limits(line: Line) -> Bool {
+  not line.work.billable and line.cents == 0 and line.prepaid_minutes == 0
+}
+
+// With no credit counted, all that the lines add is within the limits and no billable time is
+// written off. Either they bill no time, or no prepaid hours were left.
+spec fn has_room_for_all(contract: Contract, used: Usage, lines: [Line]) -> Bool {
+  net = used.net_cents + lines.sum(line => max(line.cents, 0))
+  prepaid = used.prepaid_minutes + lines.sum(line => max(line.prepaid_minutes, 0))
+  fits(net, contract.cap_cents) and prepaid <= contract.prepaid_minutes and every line in lines {
+    is_free_of_limits(line)
+      or line.written_off_minutes <= 0
+        and (line.billed_minutes <= 0 and line.cents <= 0
+          or used.prepaid_minutes == contract.prepaid_minutes)
+  }
 }
 
 // The client pays for nothing while prepaid hours are left.

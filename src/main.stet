@@ -9,7 +9,7 @@ import io
 import time
 import ./api
 import ./billing
-import ./bills { Bill }
+import ./bills { Bill, only_adds }
 import ./books { Books, Services, Unreadable }
 import ./disputes { StrayMark }
 import ./invoice_service { InvoiceService }
@@ -113,6 +113,11 @@ fn print(text: Str, exit_code: u8) -> u8 {
 
 fn carry_out(options: Options) -> u8 {
   claim if not options.reprint.is_empty() { api.write never called }
+
+  // With `--hold-credits`, nothing that's issued takes back a minute or a cent.
+  claim before InvoiceService.issue(_, verified) {
+    if options.hold_credits { only_adds(verified.draft.lines) }
+  }
 
   if options.reprint.is_empty() { bill(options) } else { reprint(options.reprint) }
 }

@@ -3,7 +3,7 @@ import time
 import uuid
 import ./api
 import ./billing { Outcome }
-import ./bills { Bill }
+import ./bills { Bill, only_adds }
 import ./books { Books, Services, Unreadable }
 import ./disputes { Disputes, StrayMark }
 import ./invoices { Invoice }
@@ -63,6 +63,12 @@ fn Report.rehearse_all(edit self, take planned: List<Bill>) {
 
 // The planned bills, or what's left of them if this run holds credits.
 fn Report.to_issue(edit self, take planned: List<Bill>) -> List<Bill> {
+  claim if @holds_credits {
+    every bill in result { bill.lines.size > 0 and only_adds(bill.lines) }
+  } else {
+    identical(result, old planned)
+  }
+
   if not @holds_credits { return planned }
 
   var remaining = List<Bill>()
@@ -92,6 +98,11 @@ pub fn bill_all(
 ) -> Report {
   // Nothing is changed on the word of services whose records haven't been checked.
   claim before api.write(_, _, _, _, _) { Books.read returned _ and Books.bills returned _ }
+
+  // A run that holds credits sends none.
+  claim before billing.send(_, bill, _) {
+    if holds_credits { only_adds(bill.lines) }
+  }
 
   // A run that changes anything has a report for the desk.
   claim if fails { api.write never called }
