@@ -26,6 +26,7 @@ proof fn withdrawals_are_at_home(group: [Item], sorted: [Item], all: [Item], con
   require group == sorted.filter(item => item.home() == contract.id)
   claim has_all_withdrawals(group, all, contract)
 
+  // The cents add up the same in either order.
   permutation_sum(sorted, all, item => withdrawal(item, contract).net_cents)
 
   // The prepaid minutes go the same way as the cents.
