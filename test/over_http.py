@@ -1,7 +1,7 @@
 #!/usr/bin/env python3
 # Runs the built program, $PROGRAM, over real sockets: on the README's sample, on 200,000 entries
-# with half of them on one invoice, on a bill that's too large for an invoice, and on a true-up of
-# 100,000 entries.
+# with half of them on one invoice, on a bill that's too large for an invoice, on a true-up of
+# 100,000 entries, and on 100,000 held credits.
 import os
 import subprocess
 import sys
@@ -86,6 +86,25 @@ def test_large_true_up(port):
     assert run(port, "--true-up", "large").startswith("Invoices: none")
 
 
+def test_large_hold(port):
+    # Every entry is halved. The cap has room for half of the new ones until that's credited.
+    entries = [entry(f"l{n}", "large", "2026-06-01", "Ann", "developer", 60) for n in range(100_000)]
+    services = Services([contract("large", "Large", 60_00, cap_cents=7_500_000_00)], entries)
+    serve(services, port)
+    run(port)
+
+    for n in range(100_000):
+        services.edit_entry(f"l{n}", minutes=30)
+        services.entries[f"n{n}"] = entry(f"n{n}", "large", "2026-06-02", "Bo", "developer", 30)
+    summary = run(port, "--hold-credits")
+    assert totals(services)[1:] == [("large", 1_500_000_00)]
+    assert summary.count("a credit of 30.00 for entry") == 100_000
+    assert summary.count("waiting: a credit is held") == 50_000
+
+    assert run(port).endswith("Unbillable work: none\n\nNeeds attention: none\n")
+    assert totals(services)[2:] == [("large", -1_500_000_00)]
+
+
 def test_too_large(port):
     # An invoice has room for 5,999 of these, but not for 6,000, whose price is rounded up.
     contracts = [contract("large", "Large", 100_000_000), contract("small", "Small", 60_00)]
@@ -106,6 +125,8 @@ def test_too_large(port):
         services.edit_entry(f"l{n}", status="deleted")
     run(port, "--dry-run", exit_code=1)
     run(port, exit_code=1)
+    summary = run(port, "--hold-credits")
+    assert summary.count("is still owed a credit") == 6000 and "held" not in summary
     assert totals(services)[1:] == [("large", 3000 * 166_666_666_667)] * 2
 
 
@@ -113,3 +134,4 @@ test_sample(int(os.environ["PORT"]))
 test_large(int(os.environ["PORT"]) + 1)
 test_too_large(int(os.environ["PORT"]) + 2)
 test_large_true_up(int(os.environ["PORT"]) + 3)
+test_large_hold(int(os.environ["PORT"]) + 4)
