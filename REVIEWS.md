@@ -41,3 +41,49 @@ README.md or NOTES.md allows each of these, but each could hurt a user. All were
 10. **A wrong invoice service isn't noticed before the first mark.** A first invoice was issued but couldn't be marked. A run against an empty invoice service then released its entry, and invoiced it again there.
 
 The overflow that README.md names is real too, but took over 9,000 invoices of the largest total.
+
+## 2027-01-08, a second review, at 5512f54
+
+Three more bugs. None charges a client wrongly. The code hasn't changed since the review above, so its two are still open.
+
+### What was tried
+All of it was the built program, against two servers with different tokens, made from test/services.py.
+
+- About 60,000 random months on four contracts, with entries that moved or were archived, contracts that stopped being listed, and invoices made by hand. In 11,000 of them a run was killed, and the desk removed a line from its draft and issued it. The stopped contracts, the exit code and Approved time to date matched a separate calculation, and all waiting work in the period had a reason. Held credits matched a plain run's credits, reprints matched summaries, and README.md's repairs always got a contract going again.
+- Each of a bill's five calls failing by itself for every contract, with 401, 408, 502, 503, 504 or a dropped connection. One more run always reached the right total.
+- What a run prints when another overtakes it, Ctrl-C and SIGTERM, and a draft that the desk issues with another client, contract, rate, length or total.
+- Replies that were chunked, cut short, empty, HTTP/1.0 or exactly 512 MiB, odd unknown fields, and a local date that wasn't UTC's.
+- A million entries on one invoice (16 s), 200,000 that all moved among 2,000 contracts (9 s), and 6,000 reprints or 2,000 `--true-up` options in one command.
+
+### Bugs
+The rate is 100.00 an hour, with no limits.
+
+**1. One contract's claim that can't be closed stops all of another contract's billing, if an entry moved between them.**
+
+- *Input.* e1 (1:00) was billed to acme, and is then moved to bolt. The time service answers 500 to marking acme's claim billed, and every other call works. Run once, which issues acme's credit. Add e2 (10:00) on bolt, and run twice more.
+- *Right answer.* NOTES.md says "One contract's failure doesn't stop the others". e1 may have to wait for acme's claim, but bolt should be invoiced 1,000.00 for e2. It is, if e1 was shortened and not moved.
+- *What it did.* bolt got no invoice in either run. Each exited 1 and said twice of bolt `it was edited just now, or another run is billing it`, though neither was so. `--dry-run` planned 1,100.00 for bolt, and exited 0. bolt was billed only once acme's claim could be closed.
+
+**2. A run that another overtakes reports a held credit that was never owed, and exits 0.**
+
+- *Input.* e1 (10:00) was billed to acme. Start `--hold-credits`. After it has read the entries, and before it reads the invoices, e1 grows to 12:00 and a second run bills the extra 2:00.
+- *Right answer.* `Needs attention: none`, or exit 1 so that the desk runs it again. Nothing was ever cut or rejected, and TICKET.md has that row only for a credit that a plain run would have issued. README.md says that either of two runs "may have to be repeated", but nothing tells the desk that this one has to be.
+- *What it did.* It said `a credit of 200.00 for entry e1 is held`, showed 10:00 billed beside net charges of 1,200.00, and exited 0 with nothing on standard error. So the desk is asked to sign off a refund of a correct charge. The next plain run issued nothing.
+- A plain run that's overtaken at the same point also exits 0 with a false row. If the other run trued acme up to a new rate of 80.00, it says `a true-up would total 200.00`. If the other billed a new entry, it says `entry e2 was invoiced, but the time service doesn't list it`.
+
+**3. A run never gives up on a time service that's too busy to open claims.**
+
+- *Input.* Eight contracts have one unbilled entry each. Every `PUT /claims/REFERENCE` gets 503. Other calls are answered as API.md says, so releasing a claim that never arrived gets 404. No claim is left over, unlike in the first review's bug 2.
+- *Right answer.* NOTES.md says that "once three in a row have found the time service down or busy", the rest are left for the next run. So five should be `not tried`.
+- *What it did.* It tried all eight, and exited 1. It did the same for 502, 504 and a dropped connection. When that call got no answer at all, five contracts took 15 minutes, at three minutes each. At that pace 200 would take ten hours, where giving up takes nine minutes.
+
+### For the owner to decide
+These are besides the ten above. README.md or NOTES.md allows each. All were seen in the program, and exit 0 unless it says otherwise.
+
+1. **Correcting a name can refund the whole entry, with no warning.** 10:00 dated 2027-01-04 was billed, and Ann was changed to Anne. A run with `--through 2026-12-31` issued -1,000.00 and no new line. The time showed as waiting, but neither Unbillable work nor Needs attention had a row.
+2. **A mistyped year isn't noticed.** An approved entry dated 2062 waits with no row to name it. Giving an invoiced entry that date refunded it in full, just as quietly. `--through 2072-12-31` is accepted, and billed work that's dated in the future.
+3. **A held credit drops out of sight if its entry is submitted again.** 1,000.00 was billed, the entry was rejected, and its credit was held. It then went back to `submitted`. The run that signed credits off issued nothing, and all four sections said `none`. The client stays charged for work that isn't approved, and the desk isn't told.
+4. **The program can't undo a limit that was typed too high.** With a cap of 5,000.00 for 500.00, a client was billed 1,000.00. Once the cap was corrected the excess was reported, but `--true-up` was refused (exit 1). It was the same for 100 prepaid hours in place of 10, with 12 used: the other two can't be billed, and all new billable work waits.
+5. **Undoing an edit doesn't always undo its charge.** Of 10:00, half was billed and half written off, and then the cap was raised. The entry was mistyped as 12:00, which charged 200.00. Putting it back to 10:00 credited 0.00.
+6. **Ctrl-C loses the list of what was issued and written off.** A run was stopped after its first invoice, which wrote off 9:00. It printed nothing, and the next summary had that only in its totals. `--reprint` needs the invoice's number, which neither run gave.
+7. **Archiving old entries buries Needs attention.** With 200,000 invoiced entries no longer listed, it had 200,000 rows for them. Held credits are listed in that same table.
