@@ -1,10 +1,7 @@
 # Notes
 
 ## Open questions about the spec
-Both are about `--hold-credits`, where leaving off just the credit lines would break a rule below.
-
-- **Is an edited entry's new line issued while its credit is held?** No. After a corrected name, say, the client would be invoiced twice for the same minutes (rule 1). The new line waits for the credit.
-- **What becomes of work that needs the room under the cap, or the prepaid hours, that a held credit would free?** It waits for the credit too, since its usual line would break rule 2, 4 or 8. It could be priced on what's left instead, so that more of it is invoiced at month end. But then time would be written off or charged for just because a credit was held, and only a true-up would undo that.
+None.
 
 ## Rules that must always hold
 1. Every approved minute is billed, prepaid, written off or waiting, and only one of these.
@@ -76,7 +73,8 @@ Both are about `--hold-credits`, where leaving off just the credit lines would b
 ### Held credits
 - A *credit* is any line that takes back invoiced minutes, even one for 0.00. `--hold-credits` plans each bill as a plain run would, and leaves those lines off. A contract that's left with no lines gets no invoice. Nothing is remembered, so the desk signs credits off by running without it.
 - No line is priced differently for it. Each of the others is issued as it stands, oldest first, or else waits whole:
-  - An entry whose credit is held gets no other line, on any contract.
+  - An entry whose credit is held gets no other line, on any contract. So an edited entry's new line waits for its credit.
+  - Work that needs the room under the cap or the prepaid hours that a held credit would free waits for it, and isn't priced on what's left.
   - Billable work waits if the issued invoices are over the contract's limits, since a held credit doesn't count toward them.
   - A line waits if, after the lines that were kept before it, it would pass the cap or the prepaid hours, charge for or write off billable time while prepaid hours are left, or write it off while a minute's rate is left under the cap. Later work that does fit is still billed.
 - The summary lists such work as `waiting: a credit is held`, unless it has another reason.
