@@ -6,6 +6,7 @@ import ./api { Page }
 import ./contracts { Contract }
 import ./entries { Entry }
 import ./invoices { Invoice, Line }
+import ./samples
 import ./time_service { NewClaim, OpenClaim }
 
 // Something that goes wrong with each of a contract's drafts.
@@ -47,7 +48,8 @@ pub shared type FakeServices {
   discarded: Set<Text> = Set(),
   unmarkable: Set<Text> = Set(),  // contracts whose claims can't be marked billed
   asked_to_issue: Set<Text> = Set(),
-  mishaps: Map<Text, Mishap> = Map(),  // by contract
+  mishaps: Map<Text, Mishap> = Map(),    // by contract
+  typed_lines: List<(Line, Text)> = [],  // each stand-in, and the JSON that's served for it
 }
 
 pub fn FakeServices.new() -> FakeServices { FakeServices {} }
@@ -82,6 +84,9 @@ pub FakeServices is Peers {
     }
 
     response.body = response.body.replace(json.quote(garbage), "null")
+    for (stand_in, typed) in @typed_lines {
+      response.body = response.body.replace(json.encode(stand_in), typed)
+    }
 
     if @slow_call is some(call) and is_call(request, call) {
       @slow_call = none
@@ -145,6 +150,22 @@ pub fn FakeServices.issue_by_hand(edit self, invoice: Invoice, lines: [Line]) {
     lines,
     total_cents: lines.sum(line => line.cents),
   }
+}
+
+// A line that stands in for one that a person typed, and is served as that JSON.
+pub fn FakeServices.typed_line(edit self, typed: Str, cents: Int) -> Line {
+  stand_in = Line { ..samples.line("typed line {@typed_lines.size}"), cents }
+  @typed_lines.push((stand_in, typed))
+  stand_in
+}
+
+// Adds a line to the latest draft, as a person would.
+pub fn FakeServices.add_to_draft(edit self, line: Line) {
+  reference = @invoices.keys().last() else panic("a run has made one")
+  edit draft = @invoices[reference]
+  draft.version += 1
+  draft.total_cents += line.cents
+  draft.lines.push(line)
 }
 
 // Sets or clears the invoice that an entry is marked billed on, as a person would.

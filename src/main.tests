@@ -1007,6 +1007,43 @@ test "a slip stops the contracts that share its entry, and no others" (
   })
 }
 
+// ## Lines that aren't time
+
+fn travel(cents: Int) -> Line {
+  Peers.typed_line(`{"description": "Travel", "cents": ` + "{cents}}", cents)
+}
+
+// Whether the output has this row, apart from its padding.
+fn has_row(output: Str, wanted: Str) -> Bool {
+  output.lines().any(row => row.words().list().join(" ") == wanted)
+}
+
+test "a line for travel stops nobody's billing, and its invoice counts toward the cap" {
+  with_services(() => {
+    put_terms("acme", 1000_00)
+    put_terms("bolt")
+    Peers.issue_by_hand(samples.issued([]), [travel(50_00)])
+    Peers.put_entry(dev_entry("e1", 10))
+    Peers.put_entry(Entry { ..dev_entry("e2", 1), contract: "bolt" })
+
+    run = run_command("")
+    expect run.exit_code == 0 and issued_totals() == [50_00, 950_00, 100_00]
+    expect has_row(run.stdout, "acme 9:30 0:00 0:30 0:00 1,000.00 1,000.00")
+    expect invoice_rows(run_command("--reprint INV-1").stdout)
+      == ["INV-1 acme Acme Ltd 0:00 0:00 0:00 50.00"]
+  })
+}
+
+test "a draft that gains such a line is discarded, even if its total is the same" {
+  with_services(() => {
+    put_terms("acme")
+    Peers.put_entry(dev_entry("e1", 1))
+    expect run_paused(:create_draft, () => Peers.add_to_draft(travel(0))).exit_code == 1
+    expect Peers.invoices.values().map(invoice => invoice.status) == [:void]
+    expect Peers.open_claims.is_empty() and Peers.entries["e1"].invoice is none
+  })
+}
+
 // ## Reprints
 
 test "an invoice whose run was killed before its summary can be reprinted" {
