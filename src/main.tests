@@ -834,9 +834,19 @@ test "a rejection is credited first, and new work waits only if the cap is still
 
 // ## Records that disagree
 
+fn latest_draft() -> Invoice {
+  Peers.invoices.values().last() else panic("a run has made one")
+}
+
+// A run makes a draft, and ends with its claim still open.
+fn leave_draft_behind() {
+  expect run_paused(:read_draft, () => set_peer("invoice", :down)).exit_code == 1
+  set_peer("invoice", :ok)
+}
+
 // The desk removes a line from the latest draft, and issues the rest.
 fn issue_draft_without(line_index: Int) {
-  draft = Peers.invoices.values().last() else panic("a run has made one")
+  draft = latest_draft()
   var lines = copy draft.lines
   _ = lines.remove(line_index)
   Peers.issue_by_hand(draft, lines)
@@ -844,8 +854,7 @@ fn issue_draft_without(line_index: Int) {
 
 // The same, once the draft's run has ended and left its claim open.
 fn issue_leftover_without(line_index: Int) {
-  expect run_paused(:read_draft, () => set_peer("invoice", :down)).exit_code == 1
-  set_peer("invoice", :ok)
+  leave_draft_behind()
   issue_draft_without(line_index)
 }
 
@@ -1041,6 +1050,70 @@ test "a draft that gains such a line is discarded, even if its total is the same
     expect run_paused(:create_draft, () => Peers.add_to_draft(travel(0))).exit_code == 1
     expect Peers.invoices.values().map(invoice => invoice.status) == [:void]
     expect Peers.open_claims.is_empty() and Peers.entries["e1"].invoice is none
+  })
+}
+
+type LineField = description | work | hourly_cents | prepaid_minutes | billed_minutes | cents
+type LineFields = List<(LineField, json.Sample)> where it.size <= 4
+type Unnamed = left_out(LineFields) | null(LineFields) | bare(Text?)
+
+fn Unnamed.typed(self) -> Text {
+  match self {
+    :left_out(fields) | :null(fields) => {
+      var members = fields.map(((field, value)) => "\"{field.name}\":{value.tree().json()}")
+      if self is :null(_) { members.push(`"entry":null`) }
+      "\{{members.join(",")}}"
+    }
+    :bare(text) => json.encode(text)
+  }
+}
+
+// The invoice is one that the desk made, or a run's draft that it issued at one of these times.
+type Occasion = by_hand | before_reading | after_reading | after_the_run
+
+test "whatever a line that names no entry holds, only its invoice's total counts" (
+  unnamed: Unnamed,
+  is_first: Bool,
+  occasion: Occasion,
+  cost: Few,
+) {
+  with_services(() => {
+    set_limits(5, 40_00)
+    Peers.put_entry(entry("e1", 10))
+    var lines: List<Line> = [line("e1", prepaid: 5, billed: 5)]
+    lines.insert(Int(not is_first), Peers.typed_line(unnamed.typed(), cost * 1_00))
+    match occasion {
+      :by_hand => Peers.issue_by_hand(samples.issued([]), lines)
+      :before_reading | :after_reading => {
+        call: ApiCall = if occasion is :before_reading { :create_draft } else { :read_draft }
+        expect run_paused(call, () => Peers.issue_by_hand(latest_draft(), lines)).exit_code == 0
+      }
+      :after_the_run => {
+        leave_draft_behind()
+        Peers.issue_by_hand(latest_draft(), lines)
+      }
+    }
+
+    Peers.put_entry(entry("e2", 60))
+    expect run_command("").exit_code == 0 and Peers.open_claims.is_empty()
+    expect last_lines() == ["e2 0 {35 - cost} {25 + cost}"] and Peers.net_cents("acme") == 40_00
+    expect invoice_rows(run_command("--reprint INV-1").stdout)
+      == ["INV-1 acme Acme Ltd 0:05 0:05 0:00 {5 + cost}.00"]
+  })
+}
+
+test "beside such a line, one that names an entry still has to be sound" {
+  sound = json.encode(line("e1", billed: 10))
+  (typed, field) = each<(Text, Str)>(
+    (sound.replace(`"e1"`, `""`), "entry"),
+    (sound.replace(`"e1"`, "false"), "entry"),
+    (sound.replace(`"work"`, `"ignored"`), "work"),
+    (sound.replace("6000", "-1"), "hourly_cents"),
+  )
+  with_services(() => {
+    Peers.issue_by_hand(samples.issued([]), [travel(50_00), Peers.typed_line(typed, 10_00)])
+    run = run_command("")
+    expect run.exit_code == 3 and run.stderr.contains("lines[1].{field}")
   })
 }
 
