@@ -33,7 +33,7 @@ Any edit to a contract or an entry raises its revision too.
 
 ## The invoice service
 
-`GET /invoices` lists the invoices that belong to a contract, including any that people made by hand. `status` is `draft`, `issued` or `void`, and an issued one has a `number`. `lines` are kept as they were sent, and `total_cents` is their sum plus anything else on the invoice. A credit has negative minutes and cents, and a total can be zero or negative. It's at most 10^15 cents either way.
+`GET /invoices` lists the invoices that belong to a contract, including any that people made by hand. `status` is `draft`, `issued` or `void`, and an issued one has a `number`. `lines` are kept as they were sent, and `total_cents` is their sum plus anything else on the invoice. A credit has negative minutes and cents, and a total can be zero or negative. It's at most 10^15 cents either way. A line whose `entry` is left out or null isn't time, and may hold anything.
 
 ```json
 {"reference": "REFERENCE", "version": 2, "status": "issued", "number": "INV-1",

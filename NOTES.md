@@ -20,12 +20,14 @@ None.
 14. Repeating a true-up with nothing else changed issues nothing, and neither a crash nor two runs at once issues one twice.
 15. A run with `--hold-credits` issues no credit.
 16. No credit is lost by being held. If it's still owed, the next plain run issues it, once.
+17. An issued line that names no entry never stops a run, and its invoice always counts toward the cap.
 
 ## Other rules
 - API.md defines the two services. Real ones need an adapter that keeps the promises listed there.
 - A cap is for one contract, over its whole life, before tax. A client with two contracts has two caps, and gets two invoices. Prepaid hours were paid for elsewhere, so they don't count toward it.
 - Work over the cap is written off, and stays so if the cap is raised or a later credit makes room. It's only priced again by a true-up, or if the entry's date, person, role, contract or `billable` is changed.
 - The total of an invoice that was made by hand counts toward the cap, if it was issued before the run read the invoices. Entries that are marked billed from before this program was in use need their lines on the invoice service.
+- On an issued invoice, a line whose `entry` is left out or null isn't time, and is ignored whatever else it holds. So is one that isn't a JSON object. Any other `entry`, even an empty one, has its line checked in full. One of this program's drafts that gains any line is discarded.
 - An edit doesn't count before it's approved. What was invoiced stands until then, or until the entry is rejected or deleted.
 - Prepaid hours that a credit frees go only to later work, and not to time that was already charged for, unless the contract is trued up. So a contract can end with hours unused.
 - A credit goes to the client that the contract has now.

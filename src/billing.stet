@@ -91,7 +91,7 @@ fn draft_and_issue(invoicing: InvoiceService, bill: Bill, reference: Str) -> Iss
     fail Setback { reason: "can't create the draft: {e}" }
   }
 
-  found = invoicing.find(reference) catch e {
+  found = invoicing.read_back(reference) catch e {
     fail Setback { reason: "can't read the draft back: {e}" }
   }
 

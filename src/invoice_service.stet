@@ -4,7 +4,8 @@ import json { Json, RawJson }
 import web
 import ./api
 import ./bills { Bill, Verified }
-import ./invoices { Invoice, Line, Status }
+import ./contracts { ContractId }
+import ./invoices { Cents, Invoice, Line, Status }
 
 pub type InvoiceService { client: web.Client }
 
@@ -28,10 +29,60 @@ data Heading is Json { reference: Text, status: Status }
 fn decode_if_issued(listed: RawJson) -> Invoice? {
   heading = listed.decode<Heading>() catch e { fail error.other("an invoice is malformed: {e}") }
   if heading.status is not :issued { return none }
-  listed.decode<Invoice>() catch e { fail error.other("{heading.reference} is malformed: {e}") }
+  decode(listed) catch e { fail error.other("{heading.reference} is malformed: {e}") }
 }
 
-pub fn InvoiceService.find(self, reference: Str) -> Invoice? {
+// An invoice whose lines haven't been read yet.
+data RawInvoice is Json {
+  reference: Text,
+  version: Int,
+  status: Status,
+  number: Text? = none,
+  contract: ContractId,
+  client: Text,
+  lines: List<RawJson> = [],
+  total_cents: Cents,
+}
+
+// A line that names no entry isn't time, so it's left out whatever else it holds.
+fn decode(source: RawJson) -> Invoice {
+  raw = source.decode<RawInvoice>()
+  var lines = List<Line>()
+  for at, raw_line in raw.lines {
+    line = raw_line.decode<Line>() catch e {
+      if not names_entry(raw_line) { continue }
+      fail e.with_logged_path("lines[{at}].{e.logged_path()}")
+    }
+
+    lines.push(line)
+  }
+
+  RawInvoice { reference, version, status, number, contract, client, total_cents, .. } = raw
+  Invoice { reference, version, status, number, contract, client, lines, total_cents }
+}
+
+data Subject is Json { entry: RawJson? = none }
+
+fn names_entry(line: RawJson) -> Bool {
+  line.text().starts_with("\{")
+    and line.decode<Subject>().entry is some(entry)
+    and entry.text() != "null"
+}
+
+fn InvoiceService.find(self, reference: Str) -> Invoice? {
+  source = api.get<RawJson>(
+    @client,
+    "/invoices/{reference}",
+  ) catch error.Error { cause: :missing, .. } {
+    return none
+  }
+
+  decode(source) catch e { fail error.other("{reference} is malformed: {e}") }
+}
+
+// Unlike `find`, this fails on a line that isn't time, so a draft that gained one is never
+// verified.
+pub fn InvoiceService.read_back(self, reference: Str) -> Invoice? {
   api.get<Invoice>(@client, "/invoices/{reference}") catch error.Error { cause: :missing, .. } {
     none
   }

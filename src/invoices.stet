@@ -35,7 +35,8 @@ pub spec fn minutes_for(lines: [Line], id: Str) -> Int {
 
 pub type Status = draft | issued | void
 
-// `total_cents` also covers anything that a person added, so an invoice may have no lines.
+// `lines` has only the lines for time, and may be empty. `total_cents` also covers anything else
+// that a person added.
 pub data Invoice {
   reference: Text,
   version: Int,
