@@ -1854,6 +1854,113 @@ test "a credit is issued once if a plain run overtakes one that holds it, or the
   })
 }
 
+// ## Edits that are dated after the period
+
+// INV-1 billed e1, of 10:00, which is dated 2027-01-04.
+fn with_january_invoiced(story: fn(), cap_cents: Limit? = none, prepaid_minutes: Limit = 0) {
+  with_services(() => {
+    put_terms("acme", cap_cents, prepaid_minutes)
+    put_terms("bolt")
+    Peers.put_entry(dev_entry_on("e1", 10, "2027-01-04"))
+    expect run_command("").exit_code == 0
+    story()
+  })
+}
+
+const after_the_period = "edited, and dated after the period"
+
+test "a corrected name gets neither line until a run reaches its date" {
+  with_january_invoiced(() => {
+    apply(:rename(:e1))
+    Peers.put_entry(dev_entry("e2", 3))
+    options = "--through 2026-12-31 {each("", "--hold-credits")}"
+    dry = run_command("{options} --dry-run")
+    run = run_command(options)
+    expect run.exit_code == 0 and last_lines() == ["e2 0 180 0"]
+    expect has_row(run.stdout, "acme 3:00 0:00 0:00 10:00 1,300.00")
+    expect has_row(run.stdout, "acme 2027-01-04 e1 Anne dev 10:00 waiting: {after_the_period}")
+    expect run.stdout.ends_with("Needs attention: none\n")
+    expect dry.stdout.cut_text("Approved").1 == run.stdout.cut_text("Approved").1
+
+    expect attention_after("--through 2027-01-04").is_empty()
+    expect last_lines() == ["e1 0 -600 0", "e1 0 600 0"] and issued_totals() == [1000_00, 300_00, 0]
+  })
+}
+
+test "a mistyped year refunds nothing, and is listed until it's put back" {
+  with_one_day_invoiced(() => {
+    Peers.put_entry(dev_entry_on("e1", 10, "2062-12-01"))
+    run = run_command("")
+    expect run.exit_code == 0 and Peers.invoices.size == 1
+    expect waiting_in(run.stdout) == ["e1 {after_the_period}"]
+
+    Peers.put_entry(dev_entry("e1", 10))
+    expect run_command("").stdout.ends_with("Unbillable work: none\n\nNeeds attention: none\n")
+    expect Peers.invoices.size == 1
+  })
+}
+
+test "such an edit frees no room and no prepaid hours" {
+  (cap, prepaid, wanted) =
+    each<(Limit?, Limit, Str)>((1100_00, 0, "e2 0 60 120"), (none, 660, "e2 60 120 0"))
+  with_january_invoiced(cap_cents: cap, prepaid_minutes: prepaid, story: () => {
+    apply(:rename(:e1))
+    Peers.put_entry(dev_entry("e2", 3))
+    expect attention_after("--through 2026-12-31").is_empty() and last_lines() == [wanted]
+  })
+}
+
+test "such an edit keeps any other reason that it has to wait" {
+  redated = dev_entry_on("e1", 10, "2027-01-05")
+  (edited, cap, reason) = each<(Entry, Limit?, Str)>(
+    (entry("e1", 600, "2027-01-04", "designer"), none, "no clear rate for this role and date"),
+    (Entry { ..redated, contract: none }, none, "it has no contract"),
+    (redated, 20_00, "the contract is over its limits"),
+  )
+  with_january_invoiced(() => {
+    put_terms("acme", cap)
+    Peers.put_entry(edited)
+    run = run_command("--through 2026-12-31")
+    expect run.exit_code == 0 and Peers.invoices.size == 1 and not run.stdout.contains("credit")
+    expect waiting_in(run.stdout) == ["e1 {reason}"]
+  })
+}
+
+test "work that's withdrawn is credited whatever its date" {
+  (steps, total) = each<(List<Step>, Int)>(
+    ([:review(:e1, :rejected)], -1000_00),
+    ([:review(:e1, :deleted)], -1000_00),
+    ([:record(:e1, :bolt, :january, :lead, 10)], -1000_00),
+    ([:rename(:e1), :mark_billable(:e1, false)], -1000_00),
+    ([:rename(:e1), :resize(:e1, 0)], -1000_00),
+  )
+  with_january_invoiced(() => {
+    for step in steps { apply(step) }
+    expect attention_after("--through 2026-12-31").is_empty()
+      and issued_totals() == [1000_00, total]
+  })
+}
+
+test "so is an entry that's only shortened" {
+  with_january_invoiced(() => {
+    Peers.put_entry(dev_entry_on("e1", 8, "2027-01-04"))
+    expect attention_after("--through 2026-12-31").is_empty() and last_amounts() == [-200_00]
+  })
+}
+
+test "the period is checked before the settings, and may end far in the future" {
+  (options, complaint) = each(
+    ("--through 2062-12-01", "_URL"),
+    ("--through 2062-02-29", "--through"),
+    ("--through 62-12-01", "--through"),
+    ("--hold-credits --through", "DATE"),
+  )
+  scenarios.run(main, autostart: false, () => {
+    run = run_command(options)
+    expect run.exit_code == 2 and run.stdout == "" and run.stderr.contains(complaint)
+  })
+}
+
 // ## Against a model
 
 type Id = e1 | e2 | e3
