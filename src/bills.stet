@@ -1,7 +1,7 @@
 // What one contract's next invoice has to say.
 import time
 import ./contracts { Contract }
-import ./entries { EntryId }
+import ./entries { EntryId, Work }
 import ./invoices { Cents, Invoice, Line, minutes_for }
 import ./items { Item, is_due, is_line_for, is_owed_credit, is_withdrawn }
 import ./ledger { Usage }
@@ -46,6 +46,15 @@ pub fn Bill.plan(contract: Contract, used: Usage, items: [Item], through: time.D
 
   // A limit that's too low costs neither side anything.
   claim if over { only_withdraws(result.lines, items) }
+
+  // Whatever the period, correcting work that has a price leaves all of its minutes invoiced.
+  claim if items.all_distinct(item => item.entry.id) {
+    every item in items {
+      if is_only_corrected(item) and has_price(item.entry.work, contract) {
+        minutes_for(result.lines, item.entry.id) == 0
+      }
+    }
+  }
 
   is_over = stays_over_limits(contract, used, items)
   credits = credits_for(items, contract, is_over)
@@ -432,6 +441,19 @@ spec fn only_withdraws(lines: [Line], items: [Item]) -> Bool {
       and (line.cents == 0 and line.prepaid_minutes == 0
         or any item in items { item.entry.id == line.entry and is_withdrawn(item) })
   }
+}
+
+// The entry is as it was invoiced, apart perhaps from its person, role or date.
+spec fn is_only_corrected(item: Item) -> Bool {
+  item.position is some(position)
+    and item.entry.status is :approved
+    and item.entry.contract == position.contract
+    and item.entry.minutes == position.split.minutes()
+    and item.entry.work.billable == position.work.billable
+}
+
+spec fn has_price(work: Work, contract: Contract) -> Bool {
+  not work.billable or contract.rate_for(work.role, work.date) is not none
 }
 
 // If no entry comes twice, a total for one id has just one term.

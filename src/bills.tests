@@ -1,4 +1,4 @@
-import ./entries { Entry, Status, Work }
+import ./entries { Entry, Status }
 import ./invoices { Invoice }
 import ./items { items_of }
 import ./ledger { Ledger }

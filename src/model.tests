@@ -24,7 +24,7 @@ fn Model.prepaid_minutes(self, contract: Str) -> Int {
 
 // Credits come first. Then work is charged from the oldest, and work that moved is charged last.
 // A contract that the credits for withdrawn work leave over its limits gets no others, and no
-// billable work.
+// billable work. Nor is any other edit credited while it has minutes that are after the period.
 pub fn Model.run(edit self, contracts: Map<Text, Contract>, entries: [Entry], through: Str) {
   in_order = entries.sorted_by(
     entry => (
@@ -40,6 +40,7 @@ pub fn Model.run(edit self, contracts: Map<Text, Contract>, entries: [Entry], th
   over =
     contracts.values().filter(contract => @is_over(contract)).map(contract => Text(contract.id))
   for entry in in_order {
+    if entry.minutes > 0 and "{entry.work.date}" > through { continue }
     if @invoiced.get(entry.id) is some(held) and not over.has(held.contract) { @credit(entry) }
   }
 
