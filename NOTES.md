@@ -1,7 +1,7 @@
 # Notes
 
 ## Open questions about the spec
-None.
+- **Does the credit wait for an edit that's dated after the period, and that also clears the entry's contract or cuts it to 0:00?** With no contract it waits, since that's neither a move nor any other edit whose credit goes out. At 0:00 it goes out, since no new line will ever follow, and no row would show the desk that it was waiting.
 
 ## Rules that must always hold
 1. Every approved minute is billed, prepaid, written off or waiting, and only one of these.
@@ -21,6 +21,7 @@ None.
 15. A run with `--hold-credits` issues no credit.
 16. No credit is lost by being held. If it's still owed, the next plain run issues it, once.
 17. An issued line that names no entry never stops a run, and its invoice always counts toward the cap.
+18. Where only a name, role or date was corrected, the period never lets the credit go out without the new line.
 
 ## Other rules
 - API.md defines the two services. Real ones need an adapter that keeps the promises listed there.
@@ -44,7 +45,8 @@ None.
 - On such a contract those credits are still issued, and work that isn't billable is still written off. All other work waits, extra minutes included. Any other edit gets neither its credit nor its new line: all of the entry's approved minutes count as waiting, and it isn't listed as owed a credit. The summary lists both as `waiting: the contract is over its limits`, unless they have another reason. That doesn't change the exit code.
 - Clearing an invoiced entry's contract doesn't move it to another. It's any other edit, so its credit waits while the contract is over its limits.
 - So is an edit, such as a name, to work that was already written off as not billable: the old write-off stands, and the entry is listed as waiting. Extra minutes alone are still written off.
-- In the usual billing, `--through` holds back charges, but not credits.
+- In the usual billing, `--through` holds back charges. Credits for entries that were rejected, deleted, only shortened, moved to another contract or made not billable go out whatever the date.
+- Any other approved edit that would be credited in full and billed anew gets neither line while the entry's date, as it now stands, is after the period. What was invoiced stands, and frees no room or prepaid hours. All of the entry's approved minutes count as waiting, and are listed as `waiting: edited, and dated after the period`, unless they have another reason, such as the contract's limits. No credit is listed as owed or held for it, and the exit code doesn't change. The first plain run that reaches its date issues both lines, by the usual rules.
 - Work that isn't billable is written off, and shows on the invoice at no charge. Work at a rate of zero is billed at zero. Neither uses prepaid hours.
 - Work waits if it has no contract, no rate, or two different rates that begin on the same day. The summary lists it in every run, and lists a write-off when its invoice is issued. Neither changes the exit code.
 - An invoice that an earlier run issued and left unmarked is in the summary of each run that finds its claim open, so the desk may see it twice. A dry run counts it in the totals, but doesn't list it.
@@ -81,5 +83,5 @@ None.
   - A line waits if, after the lines that were kept before it, it would pass the cap or the prepaid hours, charge for or write off billable time while prepaid hours are left, or write it off while a minute's rate is left under the cap. Later work that does fit is still billed.
 - The summary lists such work as `waiting: a credit is held`, unless it has another reason.
 - For each credit that's left off, Needs attention says `a credit of 200.00 for entry e1 is held`, under the contract that owes it, in place of `entry e1 is still owed a credit`. It does so even if the rest of that bill then fails. Neither that nor the work that waits changes the exit code.
-- A credit that a plain run wouldn't have issued either is reported as in a plain run. That's so if its contract isn't listed or is stopped, the edit is waiting for the contract's limits, or the plain bill is too large for an invoice.
+- A credit that a plain run wouldn't have issued either is reported as in a plain run. That's so if its contract isn't listed or is stopped, the edit is waiting for the contract's limits or for its date, or the plain bill is too large for an invoice.
 - Such a run offers no true-up. It still closes the claims that others left, so its summary may list a credit that an earlier run issued.

@@ -28,12 +28,14 @@ pub fn Bill.plan(contract: Contract, used: Usage, items: [Item], through: time.D
   // No minute is lost or counted twice.
   claim every id: Text {
     minutes_for(result.lines, id)
-      == due_for(items, id, contract, through, over) - taken_back(items, id, contract, over)
+      == due_for(items, id, contract, through, over)
+        - taken_back(items, id, contract, through, over)
   }
 
   claim every id: Text {
     line_count(result.lines, id)
-      == credit_count(items, id, contract, over) + charge_count(items, id, contract, through, over)
+      == credit_count(items, id, contract, through, over)
+        + charge_count(items, id, contract, through, over)
   }
 
   claim are_lines_for(result.lines, items, contract, through)
@@ -56,8 +58,8 @@ pub fn Bill.plan(contract: Contract, used: Usage, items: [Item], through: time.D
     }
   }
 
-  is_over = stays_over_limits(contract, used, items)
-  credits = credits_for(items, contract, is_over)
+  is_over = stays_over_limits(contract, used, items, through)
+  credits = credits_for(items, contract, through, is_over)
   charges = charges_for(items, contract, through, is_over, used_after(used, credits))
   lines = credits + charges
   prove every at, item in items {
@@ -148,10 +150,15 @@ fn can_follow(line: Line, contract: Contract, usage: Usage) -> Bool {
 }
 
 // Whether the contract is past a limit even after the credits that don't wait for one.
-pub fn stays_over_limits(contract: Contract, used: Usage, items: [Item]) -> Bool {
+pub fn stays_over_limits(
+  contract: Contract,
+  used: Usage,
+  items: [Item],
+  through: time.Date,
+) -> Bool {
   claim result == is_over_limits(contract, used, items)
 
-  not used_after(used, credits_for(items, contract, is_over: true)).is_within(contract)
+  not used_after(used, credits_for(items, contract, through, is_over: true)).is_within(contract)
 }
 
 fn revisions_for(lines: [Line], items: [Item]) -> Map<EntryId, Int> {
@@ -180,7 +187,7 @@ pub fn Bill.verify(self, reference: Str, draft: Invoice) -> Verified? {
   if is_faithful { Verified { draft } } else { none }
 }
 
-fn credits_for(items: [Item], contract: Contract, is_over: Bool) -> List<Line> {
+fn credits_for(items: [Item], contract: Contract, through: time.Date, is_over: Bool) -> List<Line> {
   claim every line in result {
     line.cents <= 0 and line.prepaid_minutes <= 0 and line.written_off_minutes <= 0
   }
@@ -192,8 +199,8 @@ fn credits_for(items: [Item], contract: Contract, is_over: Bool) -> List<Line> {
   }
 
   claim every id: Text {
-    minutes_for(result, id) == -taken_back(items, id, contract, is_over)
-      and line_count(result, id) == credit_count(items, id, contract, is_over)
+    minutes_for(result, id) == -taken_back(items, id, contract, through, is_over)
+      and line_count(result, id) == credit_count(items, id, contract, through, is_over)
   }
 
   claim if is_over { are_withdrawals(result, items, contract) }
@@ -202,11 +209,11 @@ fn credits_for(items: [Item], contract: Contract, is_over: Bool) -> List<Line> {
   for at, item in items {
     invariant if is_over { are_withdrawals(lines, items[..at], contract) }
     invariant every id: Text {
-      minutes_for(lines, id) == -taken_back(items[..at], id, contract, is_over)
-        and line_count(lines, id) == credit_count(items[..at], id, contract, is_over)
+      minutes_for(lines, id) == -taken_back(items[..at], id, contract, through, is_over)
+        and line_count(lines, id) == credit_count(items[..at], id, contract, through, is_over)
     }
 
-    if item.is_held(is_over) { continue }
+    if item.is_held(is_over) or item.is_postponed(through) { continue }
     if item.home() == contract.id and item.credit() is some(line) { lines.push(line) }
   }
 
@@ -280,9 +287,17 @@ spec fn are_lines_for(
 
 spec fn line_count(lines: [Line], id: Str) -> Int { lines.count(line => line.entry == id) }
 
-spec fn credit_count(items: [Item], id: Str, contract: Contract, is_over: Bool) -> Int {
+spec fn credit_count(
+  items: [Item],
+  id: Str,
+  contract: Contract,
+  through: time.Date,
+  is_over: Bool,
+) -> Int {
   items.count(
-    item => item.entry.id == id and is_owed_credit(item, contract) and not item.is_held(is_over)
+    item => item.entry.id == id
+      and is_owed_credit(item, contract, through)
+      and not item.is_held(is_over)
   )
 }
 
@@ -309,7 +324,7 @@ pub spec fn settles(
 ) -> Bool {
   id = item.entry.id
   is_charged = is_due(item, contract, through) and not item.is_held(is_over)
-  is_credited = is_owed_credit(item, contract) and not item.is_held(is_over)
+  is_credited = is_owed_credit(item, contract, through) and not item.is_held(is_over)
   added = if is_charged { item.waiting() } else { 0 }
   removed = if is_credited { item.invoiced().minutes() - item.kept().minutes() } else { 0 }
   minutes_for(lines, id) == added - removed
@@ -337,9 +352,17 @@ spec fn due_for(
   )
 }
 
-spec fn taken_back(items: [Item], id: Str, contract: Contract, is_over: Bool) -> Int {
+spec fn taken_back(
+  items: [Item],
+  id: Str,
+  contract: Contract,
+  through: time.Date,
+  is_over: Bool,
+) -> Int {
   items.sum(
-    item => if item.entry.id == id and item.home() == contract.id and not item.is_held(is_over) {
+    item => if item.entry.id == id
+        and is_owed_credit(item, contract, through)
+        and not item.is_held(is_over) {
       item.invoiced().minutes() - item.kept().minutes()
     } else {
       0
@@ -464,9 +487,10 @@ proof fn only_item(items: [Item], at: Int, contract: Contract, through: time.Dat
   spec id = item.entry.id
   claim due_for(items, id, contract, through, is_over)
     == due_for([item], id, contract, through, is_over)
-  claim taken_back(items, id, contract, is_over) == taken_back([item], id, contract, is_over)
+  claim taken_back(items, id, contract, through, is_over)
+    == taken_back([item], id, contract, through, is_over)
   claim charge_count(items, id, contract, through, is_over)
     == Int(is_due(item, contract, through) and not item.is_held(is_over))
-  claim credit_count(items, id, contract, is_over)
-    == Int(is_owed_credit(item, contract) and not item.is_held(is_over))
+  claim credit_count(items, id, contract, through, is_over)
+    == Int(is_owed_credit(item, contract, through) and not item.is_held(is_over))
 }

@@ -116,8 +116,10 @@ pub fn Item.credit(self) -> Line? {
 }
 
 // Whether this contract's next invoice has to credit the entry.
-pub spec fn is_owed_credit(item: Item, contract: Contract) -> Bool {
-  item.position?.contract == contract.id and item.kept() != item.invoiced()
+pub spec fn is_owed_credit(item: Item, contract: Contract, through: time.Date) -> Bool {
+  item.position?.contract == contract.id
+    and item.kept() != item.invoiced()
+    and not item.is_postponed(through)
 }
 
 // Since it was invoiced, the entry was rejected, deleted, only shortened, moved to another contract
@@ -140,14 +142,28 @@ pub fn Item.is_held(self, is_over: Bool) -> Bool {
     result == (is_over and @waiting() > 0 and @entry.work.billable)
   }
 
-  if not is_over or @entry.status is not :approved { return false }
-  if @position is some(position) and @kept() != position.split {
-    if position.work.billable and not @entry.work.billable { return false }
-    if @entry.contract != position.contract { return @entry.contract is none }
-    if @entry.work != position.work { return true }
-  }
+  if not is_over { return false }
+  if @kept() != @invoiced() { @is_rebilled() } else { @waiting() > 0 and @entry.work.billable }
+}
 
-  @waiting() > 0 and @entry.work.billable
+// Whether an edit's new line is after the period, so that its credit has to wait for it.
+pub fn Item.is_postponed(self, through: time.Date) -> Bool {
+  claim result
+    == (@credit() is not none
+      and not is_withdrawn(self)
+      and @waiting() > 0
+      and @entry.work.date > through)
+
+  @entry.work.date > through and @entry.minutes > 0 and @is_rebilled()
+}
+
+// Whether the entry is to be credited just so that it can be billed as it now stands.
+fn Item.is_rebilled(self) -> Bool {
+  position = @position else return false
+  if @entry.status is not :approved or @kept() == position.split { return false }
+  if position.work.billable and not @entry.work.billable { return false }
+  if @entry.contract != position.contract { return @entry.contract is none }
+  @entry.work != position.work
 }
 
 // Why waiting minutes can't go on their contract's next invoice, whatever period that's for.

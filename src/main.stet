@@ -51,10 +51,9 @@ fn connect() -> Services {
   Services { timesheets: TimeService.from_env(), invoicing: InvoiceService.from_env() }
 }
 
-fn run(services: Services, options: Options) -> runs.Report {
+fn run(services: Services, options: Options, through: time.Date) -> runs.Report {
   claim if options.dry_run { api.write never called }
 
-  through = options.through else time.date(Clock.now())
   named = Set.of(options.true_up)
   if options.dry_run {
     runs.preview(services, through, named, options.hold_credits)
@@ -65,7 +64,8 @@ fn run(services: Services, options: Options) -> runs.Report {
 
 fn bill(options: Options) -> u8 {
   services = connect() catch e { return io.report(bad_setting, "timebill: {e}") }
-  report = run(services, options) catch failure {
+  through = options.through else time.date(Clock.now())
+  report = run(services, options, through) catch failure {
     return match failure {
       Unreadable(e) => io.report(nothing_changed, "timebill: {e.reason}")
       StrayMark(e) => io.report(nothing_changed, "timebill: {e}")
@@ -79,7 +79,7 @@ fn bill(options: Options) -> u8 {
     }
   }
 
-  text = summary(report.books, report.issued, report.unasked_true_ups, report.left_off)
+  text = summary(report.books, through, report.issued, report.unasked_true_ups, report.left_off)
   notice = if options.dry_run { "This is a dry run, so nothing was changed.\n\n" } else { "" }
   print(notice + text, if report.is_finished { 0 } else { unfinished })
 }

@@ -1,4 +1,5 @@
 // What the billing desk is told after a run.
+import time
 import unicode { Align }
 import ./bills { stays_over_limits }
 import ./books { Books }
@@ -15,6 +16,7 @@ import ./splits { Split }
 // issued because the run held credits.
 pub fn summary(
   books: Books,
+  through: time.Date,
   issued: [Invoice],
   true_ups: Map<Text, Int>,
   left_off: Set<Text> = Set(),
@@ -27,24 +29,29 @@ pub fn summary(
   items.retain(item => not disputed.entries.has(item.entry.id))
 
   contracts = Map.of(books.contracts, contract => (Text(contract.id), contract))
-  over = contracts_over_limits(items, books.contracts, invoiced, left_off)
+  over = contracts_over_limits(items, books.contracts, invoiced, through, left_off)
   [
     invoices_section(issued),
     time_section(items, contracts, invoiced, disputed),
-    unbillable_section(issued, items, contracts, over, left_off),
-    attention_section(items, books.contracts, invoiced, over, disputed, true_ups, left_off),
+    unbillable_section(
+      write_off_rows(issued) + waiting_rows(items, contracts, through, over, left_off)
+    ),
+    attention_section(
+      items, books.contracts, invoiced, through, over, disputed, true_ups, left_off,
+    ),
   ].join("\n")
 }
 
 // Just the rows that these invoices and their write-offs get in a summary.
 pub fn invoices_summary(issued: [Invoice]) -> Text {
-  [invoices_section(issued), unbillable_section(issued, [], Map(), Set(), Set())].join("\n")
+  [invoices_section(issued), unbillable_section(write_off_rows(issued))].join("\n")
 }
 
 fn contracts_over_limits(
   items: [Item],
   contracts: [Contract],
   invoiced: Ledger,
+  through: time.Date,
   left_off: Set<Text>,
 ) -> Set<Text> {
   // A credit that's held doesn't bring its contract within its limits.
@@ -53,7 +60,8 @@ fn contracts_over_limits(
     .group_by(item => item.home())
   var over = Set<Text>()
   for contract in contracts {
-    if stays_over_limits(contract, invoiced.usage(contract.id), owed.get(contract.id) else []) {
+    used = invoiced.usage(contract.id)
+    if stays_over_limits(contract, used, owed.get(contract.id) else [], through) {
       over.add(contract.id)
     }
   }
@@ -140,16 +148,16 @@ fn time_section(
 
 // ## Unbillable work
 
-// What these invoices wrote off, and what will go on waiting until someone does something.
-fn unbillable_section(
-  issued: [Invoice],
-  items: [Item],
-  contracts: Map<Text, Contract>,
-  over: Set<Text>,
-  left_off: Set<Text>,
-) -> Text {
-  proved require are_by_id(contracts)
+fn unbillable_section(take rows: List<List<Text>>) -> Text {
+  rows.sort()
+  section(
+    "Unbillable work",
+    ["Contract", "Date", "Entry", "Person", "Role", ">Time", "Reason"],
+    rows,
+  )
+}
 
+fn write_off_rows(issued: [Invoice]) -> List<List<Text>> {
   var rows = List<List<Text>>()
   for invoice in issued {
     for line in invoice.lines {
@@ -164,9 +172,23 @@ fn unbillable_section(
     }
   }
 
+  rows
+}
+
+// What will go on waiting until someone does something.
+fn waiting_rows(
+  items: [Item],
+  contracts: Map<Text, Contract>,
+  through: time.Date,
+  over: Set<Text>,
+  left_off: Set<Text>,
+) -> List<List<Text>> {
+  proved require are_by_id(contracts)
+
+  var rows = List<List<Text>>()
   for item in items {
     entry = item.entry
-    if item.waiting() > 0 and why_stuck(item, contracts, over, left_off) is some(reason) {
+    if item.waiting() > 0 and why_stuck(item, contracts, through, over, left_off) is some(reason) {
       rows.push(
         work_row(
           entry.contract else "(none)",
@@ -179,32 +201,29 @@ fn unbillable_section(
     }
   }
 
-  rows.sort()
-  section(
-    "Unbillable work",
-    ["Contract", "Date", "Entry", "Person", "Role", ">Time", "Reason"],
-    rows,
-  )
+  rows
 }
 
-// Returns none for work that a later run will bill as things stand.
+// Returns none for work that the desk needn't know about.
 fn why_stuck(
   item: Item,
   contracts: Map<Text, Contract>,
+  through: time.Date,
   over: Set<Text>,
   left_off: Set<Text>,
 ) -> Text? {
   proved require are_by_id(contracts)
 
   // Waiting work isn't listed just if a run through its date would bill it, and this run didn't
-  // leave it off for a held credit.
+  // leave it off for a held credit or postpone its edit.
   claim if item.waiting() > 0 {
     (result is none)
       == (item.entry.contract is some(named)
         and contracts.get(named) is some(own)
         and is_due(item, own, item.entry.work.date)
         and not item.is_held(over.has(named))
-        and not left_off.has(item.entry.id))
+        and not left_off.has(item.entry.id)
+        and not item.is_postponed(through))
   }
 
   id = item.entry.contract else return "it has no contract"
@@ -214,6 +233,7 @@ fn why_stuck(
     :blocked(:on_other_contract) => "its old contract hasn't credited it yet"
     :due(_) if item.is_held(over.has(id)) => "the contract is over its limits"
     :due(_) if left_off.has(item.entry.id) => "a credit is held"
+    :due(_) if item.is_postponed(through) => "edited, and dated after the period"
     :due(_) => none
   }
 }
@@ -232,6 +252,7 @@ fn attention_section(
   items: [Item],
   contracts: [Contract],
   invoiced: Ledger,
+  through: time.Date,
   over: Set<Text>,
   disputed: Disputes,
   true_ups: Map<Text, Int>,
@@ -262,7 +283,7 @@ fn attention_section(
     id = item.entry.id
     if left_off.has(id) {
       rows.push([position.contract, "a credit of {amount(-credit.cents)} for entry {id} is held"])
-    } else if not item.is_held(over.has(position.contract)) {
+    } else if not item.is_held(over.has(position.contract)) and not item.is_postponed(through) {
       rows.push([position.contract, "entry {id} is still owed a credit"])
     }
   }

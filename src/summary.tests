@@ -1,8 +1,8 @@
 import ./entries { Entry }
-import ./samples { acme, entry, issued, line }
+import ./samples { acme, day, entry, issued, line }
 
 fn summary_of(entries: [Entry], invoices: [Invoice], contract: Contract = acme()) -> Text {
-  summary(Books([contract], entries, invoices), invoices, Map())
+  summary(Books([contract], entries, invoices), day("2027-02-28"), invoices, Map())
 }
 
 test hours {
@@ -137,7 +137,7 @@ test "a moved entry's minutes wait under its new contract, and not under its old
 test "taking back a write-off isn't listed as unbillable work" {
   credit = issued([line("e1", written_off: -10)])
   books = Books([acme()], [entry("e1", 20)], [issued([line("e1", written_off: 30)]), credit])
-  expect summary(books, [credit], Map()).contains("Unbillable work: none")
+  expect summary(books, day("2027-02-28"), [credit], Map()).contains("Unbillable work: none")
 }
 
 test "a name can't send commands to the desk's terminal" {
