@@ -934,6 +934,23 @@ test "a run reports a credit that was removed from its own draft" {
   })
 }
 
+test "so it does for a charge, and still lists the invoice" {
+  with_services(() => {
+    put_terms("acme")
+    Peers.put_entry(dev_entry("e1", 1))
+    Peers.put_entry(dev_entry("e2", 2))
+    run = run_paused(:create_draft, () => issue_draft_without(1))
+    expect run.exit_code == 1
+    expect invoice_rows(run.stdout) == ["INV-1 acme Acme Ltd 1:00 0:00 0:00 100.00"]
+    expect run.stdout.ends_with("Problem\nacme      not billed: the records of entry e2 disagree\n")
+    expect run.stderr
+      == "timebill: contract acme: not billed: the records of entry e2 disagree: it's marked billed on INV-1, which has no line for it\n"
+
+    Peers.set_mark("e2", none)
+    expect run_command("").exit_code == 0 and issued_totals() == [100_00, 200_00]
+  })
+}
+
 test "a slip that's made or repaired between a run's two readings is still reported" {
   with_swapped_entries(() => {
     Peers.put_entry(Entry { ..entry("e3", 5), contract: none })
