@@ -951,6 +951,74 @@ test "so it does for a charge, and still lists the invoice" {
   })
 }
 
+type Purpose = new_work | while_holding | extra_minutes | moving_out | moving_in | true_up
+
+// Sees to it that a run will draft one line for each entry, and returns that run's options.
+fn prepare_draft(purpose: Purpose) -> Str {
+  Peers.put_contract(Contract { ..acme(), id: "bolt" })
+  for id in Id.all { Peers.put_entry(entry(id.name, 10)) }
+  if purpose is :new_work { return "" }
+  if purpose is :while_holding { return "--hold-credits" }
+
+  expect run_command("").exit_code == 0
+  if purpose is :true_up {
+    set_limits(30, none)
+    return "--true-up acme"
+  }
+
+  for id in Id.all {
+    apply(
+      if purpose is :extra_minutes {
+        :resize(id, 15)
+      } else {
+        :record(id, :bolt, :january, :developer, 10)
+      }
+    )
+  }
+
+  if purpose is :moving_out {
+    Peers.put_entry(Entry { ..entry("e4", 5), contract: "bolt" })
+  }
+
+  ""
+}
+
+test "whichever lines the desk takes off a draft, its run reports what a fresh reading would" {
+  purpose = each(Purpose.all)
+  call = each(ApiCall.create_draft, :read_draft)
+  removed = Id.all.filter(_ => each(false, true)).map(id => Text(id.name))
+  with_services(() => {
+    options = prepare_draft(purpose)
+    run = run_paused(
+      if purpose is :moving_in { :mark_billed } else { call },
+      () => {
+        // That draft comes in the second round.
+        if purpose is :moving_in {
+          Peers.hold_reply(call)
+          wait(30s)
+        }
+
+        draft = latest_draft()
+        expect draft.status is :draft and draft.lines.size == 3
+        Peers.issue_by_hand(draft, draft.lines.filter(one => not removed.has(one.entry)))
+      },
+      options,
+    )
+
+    expect run.exit_code == Int(not removed.is_empty())
+    for id in Id.all {
+      expect run.stdout.contains("the records of entry {id.name} disagree") == removed.has(id.name)
+    }
+
+    // Nothing more is sent to a contract that shares one of those entries.
+    for id in removed { expect Peers.entries[id].invoice == latest_draft().reference }
+
+    fresh = run_command("--dry-run")
+    expect run.stderr == fresh.stderr
+    expect run.stdout.cut_text("Approved").1 == fresh.stdout.cut_text("Approved").1
+  })
+}
+
 test "a slip that's made or repaired between a run's two readings is still reported" {
   with_swapped_entries(() => {
     Peers.put_entry(Entry { ..entry("e3", 5), contract: none })
