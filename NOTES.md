@@ -2,6 +2,7 @@
 
 ## Open questions about the spec
 - **Does the credit wait for an edit that's dated after the period, and that also clears the entry's contract or cuts it to 0:00?** With no contract it waits, since that's neither a move nor any other edit whose credit goes out. At 0:00 it goes out, since no new line will ever follow, and no row would show the desk that it was waiting.
+- **Should a run exit 1 if the desk edits and issues its draft, but the records still agree?** It exits 0. That's so if the desk shortens a line, or removes an edited entry's new line and leaves its credit. The minutes count as waiting, and the next run bills them.
 
 ## Rules that must always hold
 1. Every approved minute is billed, prepaid, written off or waiting, and only one of these.
@@ -22,6 +23,7 @@
 16. No credit is lost by being held. If it's still owed, the next plain run issues it, once.
 17. An issued line that names no entry never stops a run, and its invoice always counts toward the cap.
 18. Where only a name, role or date was corrected, the period never lets the credit go out without the new line.
+19. A run never exits 0 after marking an entry billed on an invoice that has no line for it.
 
 ## Other rules
 - API.md defines the two services. Real ones need an adapter that keeps the promises listed there.
@@ -55,6 +57,7 @@
 - A wrong invoice service is noticed only once some entry is marked billed.
 - An entry's *records disagree* if it's marked billed on an issued invoice that has no line for it, or its issued lines don't add up. The desk can cause either by removing a line from one of this program's drafts and issuing it. That stops the contracts that the entry names, has issued lines on, or is marked billed on. They get no new invoice and no row under Approved time to date, and an entry that moved from one waits.
 - For each such contract and entry, Needs attention and standard error say `not billed: the records of entry e2 disagree`, and the exit code is 1, in a dry run too. Standard error adds how, and if both are wrong it names the lines. The entry isn't counted as waiting, or as owed a credit. A dry run closes no claim, so it doesn't see a mark that closing one would make.
+- If the desk does that to a draft while its run is at work, that same run reports it, lists the invoice as it was issued, and sends nothing more to the contracts that are stopped.
 - A record that's malformed or out of range, or a mark that names no issued invoice, stops the whole run before it changes anything, even a claim that was left open. Of a draft or a void invoice in the list, only the reference and the status are read.
 - One contract's failure doesn't stop the others, but once three in a row have found the time service down or busy, or ended with a claim that couldn't be closed, the rest are left for the next run.
 - A call may take a minute, and is tried up to three times. A request to issue isn't repeated if it may have been carried out.

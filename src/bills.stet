@@ -171,6 +171,8 @@ fn revisions_for(lines: [Line], items: [Item]) -> Map<EntryId, Int> {
   revisions
 }
 
+pub fn Bill.entry_ids(self) -> Set<EntryId> { Set.of(@revisions.keys()) }
+
 // Returns none if it's more than an invoice can hold.
 pub fn Bill.total_cents(self) -> Cents? { Cents.of(@lines.sum(line => line.cents)) }
 

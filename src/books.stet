@@ -5,7 +5,7 @@ import time
 import ./bills { Bill, is_over_limits, settles, withdrawal }
 import ./contracts { Contract, ContractId }
 import ./disputes { Disputes, is_stopped }
-import ./entries { Entry }
+import ./entries { Entry, EntryId }
 import ./invoice_service { InvoiceService }
 import ./invoices { Invoice, Line, minutes_for }
 import ./items { Item, item_for, items_of }
@@ -72,6 +72,16 @@ pub fn Books.read(services: Services) -> Books {
 pub fn read_invoices(invoicing: InvoiceService) -> List<Invoice> {
   invoicing.invoices() catch e { fail Unreadable { reason: "can't read the invoices: {e}" } }
 }
+
+// Shows that these entries have been marked billed since they were read. Their revisions stay
+// stale.
+pub fn Books.add_marks(edit self, ids: Set<EntryId>, reference: Str) {
+  for edit entry in @entries {
+    if ids.has(entry.id) { entry.invoice = reference }
+  }
+}
+
+pub fn Books.disputes(self) -> Disputes { Disputes.of(@entries, @invoices, Ledger.of(@invoices)) }
 
 // A bill for each contract that has something to charge, credit or write off, and isn't stopped.
 pub fn Books.bills(self, through: time.Date) -> List<Bill> {

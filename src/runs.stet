@@ -5,9 +5,9 @@ import ./api
 import ./billing { Outcome }
 import ./bills { Bill, only_adds }
 import ./books { Books, Services, Unreadable }
-import ./disputes { Disputes, StrayMark }
+import ./contracts { ContractId }
+import ./disputes { StrayMark }
 import ./invoices { Invoice }
-import ./ledger { Ledger }
 import ./time_service { OpenClaim }
 
 // One contract's trouble doesn't hold up the others. But after this many in a row can't reach the
@@ -223,7 +223,7 @@ fn Report.refuse(edit self, contract: Str, why: LogLine) {
 // Says which contracts the books stop. Each reason is given once, however often they're read.
 // This comes after a round's bills, since the desk may edit and issue one of their drafts.
 fn Report.log_disputes(edit self) {
-  found = Disputes.of(@books.entries, @books.invoices, Ledger.of(@books.invoices))
+  found = @books.disputes()
   for contract, ids in found.stopped {
     for id in ids {
       if not @logged_disputes.add((contract, id)) { continue }
@@ -233,7 +233,9 @@ fn Report.log_disputes(edit self) {
 }
 
 fn Report.send_all(edit self, services: Services, take planned: List<Bill>) {
+  var stopped = Set<ContractId>()  // since these bills were planned
   for bill in @to_issue(planned) {
+    if stopped.has(bill.contract.id) { continue }
     if @stuck_in_a_row == outage_after {
       @give_up(bill.contract.id, "not tried, since a service seems to be down")
       continue
@@ -246,13 +248,14 @@ fn Report.send_all(edit self, services: Services, take planned: List<Bill>) {
       0
     }
 
-    // The desk edited the draft and issued it. The books won't show its marks until they're next
-    // read.
-    if outcome is :billed(invoice) and invoice.lines != bill.lines {
-      @unfinished.add(bill.contract.id)
-    }
-
     @record(bill.contract.id, outcome)
+
+    // The desk edited the draft and issued it, so its marks and its lines may disagree.
+    if outcome is :billed(invoice) | :unmarked(invoice, _) and invoice.lines != bill.lines {
+      if outcome is :billed(_) { @books.add_marks(bill.entry_ids(), invoice.reference) }
+      @unfinished.add(bill.contract.id)
+      stopped = Set.of(@books.disputes().stopped.keys())
+    }
   }
 }
 
