@@ -184,6 +184,7 @@ pub fn FakeServices.set_mishap(edit self, contract: Str, mishap: Mishap?) {
 }
 
 pub fn FakeServices.refuse_marks(edit self, contract: Str) { @unmarkable.add(contract) }
+pub fn FakeServices.let_claims_close(edit self) { @unmarkable = Set() }
 pub fn FakeServices.garble_issue_reply(edit self, body: Str) { @garbled_reply = body }
 
 pub fn FakeServices.issued(self) -> List<Invoice> {

@@ -2046,6 +2046,35 @@ test "the period is checked before the settings, and may end far in the future" 
   })
 }
 
+// ## A claim that stays open
+
+test "an entry in another contract's open claim waits, and the rest of its bill doesn't" {
+  with_services(() => {
+    for id in ["acme", "bolt"] { put_terms(id) }
+    Peers.put_entry(dev_entry("e1", 1))
+    expect run_command("").exit_code == 0
+
+    Peers.put_entry(Entry { ..dev_entry("e1", 1), contract: "bolt" })
+    Peers.refuse_marks("acme")
+    first = run_command("")
+    expect first.exit_code == 1 and issued_totals() == [100_00, -100_00]
+
+    Peers.put_entry(Entry { ..dev_entry("e2", 10), contract: "bolt" })
+    dry = run_command("--dry-run")
+    expect dry.exit_code == 0
+      and has_row(dry.stdout, "(planned) bolt Acme Ltd 11:00 0:00 0:00 1,100.00")
+
+    second = run_command("")
+    expect second.exit_code == 1 and issued_totals() == [100_00, -100_00, 1000_00]
+    expect has_row(second.stdout, "bolt 10:00 0:00 0:00 1:00 1,000.00")
+    expect not first.stderr.contains("bolt") and not second.stderr.contains("bolt")
+
+    Peers.let_claims_close()
+    expect run_command("").exit_code == 0 and last_lines() == ["e1 0 60 0"]
+    expect Peers.net_cents("bolt") == 1100_00
+  })
+}
+
 // ## Against a model
 
 type Id = e1 | e2 | e3
