@@ -47,6 +47,8 @@ pub shared type FakeServices {
   claimed: Map<Text, Claimed> = Map(),
   discarded: Set<Text> = Set(),
   unmarkable: Set<Text> = Set(),  // contracts whose claims can't be marked billed
+  unreleasable: Set<Text> = Set(),
+  undiscardable: Set<Text> = Set(),
   asked_to_issue: Set<Text> = Set(),
   mishaps: Map<Text, Mishap> = Map(),    // by contract
   typed_lines: List<(Line, Text)> = [],  // each stand-in, and the JSON that's served for it
@@ -184,7 +186,15 @@ pub fn FakeServices.set_mishap(edit self, contract: Str, mishap: Mishap?) {
 }
 
 pub fn FakeServices.refuse_marks(edit self, contract: Str) { @unmarkable.add(contract) }
-pub fn FakeServices.let_claims_close(edit self) { @unmarkable = Set() }
+pub fn FakeServices.refuse_releases(edit self, contract: Str) { @unreleasable.add(contract) }
+pub fn FakeServices.refuse_discards(edit self, contract: Str) { @undiscardable.add(contract) }
+
+pub fn FakeServices.let_claims_close(edit self) {
+  @unmarkable = Set()
+  @unreleasable = Set()
+  @undiscardable = Set()
+}
+
 pub fn FakeServices.garble_issue_reply(edit self, body: Str) { @garbled_reply = body }
 
 pub fn FakeServices.issued(self) -> List<Invoice> {
@@ -213,6 +223,7 @@ fn FakeServices.time_service(edit self, request: PeerRequest) -> FakeResponse {
     ["POST", "claims", reference, "billed"] => @mark_billed(reference)
     ["POST", "claims", reference, "release"] => {
       expect @discarded.has(reference)
+      if @is_claimed_for(reference, @unreleasable) { return FakeResponse { status: 500 } }
       _ = @open_claims.swap_remove(reference)
       FakeResponse { status: if @claimed.has(reference) { 200 } else { 404 } }
     }
@@ -237,11 +248,13 @@ fn FakeServices.open_claim(edit self, reference: Str, wanted: NewClaim) -> FakeR
   FakeResponse { status: 201 }
 }
 
+fn FakeServices.is_claimed_for(self, reference: Str, contracts: Set<Text>) -> Bool {
+  @open_claims.get(reference) is some(open) and contracts.has(open.contract)
+}
+
 fn FakeServices.mark_billed(edit self, reference: Str) -> FakeResponse {
   expect @invoices.get(reference)?.status == :issued
-  if @open_claims.get(reference) is some(open) and @unmarkable.has(open.contract) {
-    return FakeResponse { status: 500 }
-  }
+  if @is_claimed_for(reference, @unmarkable) { return FakeResponse { status: 500 } }
 
   closed = @open_claims.swap_remove(reference) else return FakeResponse {}
   edit contract = @contracts.get(closed.contract) else panic("contracts aren't removed")
@@ -273,6 +286,7 @@ fn FakeServices.invoice_service(edit self, request: PeerRequest) -> FakeResponse
     }
     ["POST", "invoices", reference, "issue"] => @issue(reference, request.int_at("version"))
     ["POST", "invoices", reference, "discard"] => {
+      if @is_claimed_for(reference, @undiscardable) { return FakeResponse { status: 500 } }
       if edit @invoices.get(reference) is some(invoice) {
         if invoice.status is :issued { return FakeResponse { status: 409 } }
         invoice.status = :void
