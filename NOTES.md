@@ -3,6 +3,7 @@
 ## Open questions about the spec
 - **Does the credit wait for an edit that's dated after the period, and that also clears the entry's contract or cuts it to 0:00?** With no contract it waits, since that's neither a move nor any other edit whose credit goes out. At 0:00 it goes out, since no new line will ever follow, and no row would show the desk that it was waiting.
 - **Should a run exit 1 if the desk edits and issues its draft, but the records still agree?** It exits 0. That's so if the desk shortens a line, or removes an edited entry's new line and leaves its credit. The minutes count as waiting, and the next run bills them.
+- **Could `GET /claims` list each claim's entries?** API.md doesn't ask for that, so a run takes those of an earlier run's claim from its invoice or draft. README.md's Limits says what that misses.
 
 ## Rules that must always hold
 1. Every approved minute is billed, prepaid, written off or waiting, and only one of these.
@@ -60,6 +61,8 @@
 - If the desk does that to a draft while its run is at work, that same run reports it, lists the invoice as it was issued, and sends nothing more to the contracts that are stopped.
 - A record that's malformed or out of range, or a mark that names no issued invoice, stops the whole run before it changes anything, even a claim that was left open. Of a draft or a void invoice in the list, only the reference and the status are read.
 - One contract's failure doesn't stop the others, but once three in a row have found the time service down or busy, or ended with a claim that couldn't be closed, the rest are left for the next run.
+- The entries in a claim that a run can't close wait, even if they've moved to another contract. They take none of its room or prepaid hours, and its other work is billed as usual. They count as waiting, and get no row for that under Unbillable work. A dry run takes no notice of claims.
+- If that claim's own contract has more to bill, standard error adds `its next invoice waits until its open claim is closed`.
 - A call may take a minute, and is tried up to three times. A request to issue isn't repeated if it may have been carried out.
 
 ### True-ups
@@ -72,7 +75,7 @@
 - A contract gets no true-up if `its records disagree`, `its usual billing was left unfinished`, or `the contract is over its limits`. If it was named, standard error says `not trued up: ` and the first of those that applies, and the exit code is 1, even if the true-up would have had no line.
 - For that, only issued invoices count toward the limits, and not a credit for an edit that was made during the run.
 - The usual billing is unfinished if one of the contract's bills wasn't issued as planned and marked, a claim on it couldn't be closed, or the records couldn't be read again for a round that might have billed it.
-- It isn't unfinished just because an entry that moved to the contract is still waiting for its old contract's credit. That entry later gets what prepaid hours and room are left.
+- It isn't unfinished just because an entry that moved to the contract is still waiting for its old contract's credit, or for that contract's claim to be closed. That entry later gets what prepaid hours and room are left.
 - A run that has invoiced a named contract reads the records again before the true-ups. If that fails, none is sent. That, or a named contract that's no longer listed by then, also says `not trued up: ` and exits with 1.
 - For each contract that wasn't named but would have got a true-up, Needs attention says `a true-up would total 500.00`, even if that's zero or negative. That doesn't change the exit code.
 - It says so even of a true-up that's too large for one invoice, though asking for that fails as any such bill does. An earlier `--through` may make it fit.

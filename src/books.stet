@@ -84,7 +84,8 @@ pub fn Books.add_marks(edit self, ids: Set<EntryId>, reference: Str) {
 pub fn Books.disputes(self) -> Disputes { Disputes.of(@entries, @invoices, Ledger.of(@invoices)) }
 
 // A bill for each contract that has something to charge, credit or write off, and isn't stopped.
-pub fn Books.bills(self, through: time.Date) -> List<Bill> {
+// The `claimed` entries wait, since the time service would refuse any bill that had one.
+pub fn Books.bills(self, through: time.Date, claimed: Set<EntryId> = Set()) -> List<Bill> {
   // Each bill's limits are measured from all that has been issued for its contract.
   claim every bill in result {
     @contracts.has(bill.contract)
@@ -98,9 +99,16 @@ pub fn Books.bills(self, through: time.Date) -> List<Bill> {
   claim every bill in result { not is_stopped(bill.contract.id, @entries, @invoices) }
 
   // On any other contract, every credit that's owed and every charge that's due is on the bill,
-  // unless it's held.
+  // unless it's held or its entry is claimed.
   claim if Ledger.of(@invoices) returns past {
-    are_bills_for(result, @contracts, self, past, through)
+    are_bills_for(
+      result,
+      @contracts,
+      @entries.filter(entry => not claimed.has(entry.id)),
+      self,
+      past,
+      through,
+    )
   }
 
   // No minute is invoiced twice, or credited twice, across all of the invoices and all of the
@@ -111,26 +119,32 @@ pub fn Books.bills(self, through: time.Date) -> List<Bill> {
 
   invoiced = Ledger.of(@invoices)
   stopped = Disputes.of(@entries, @invoices, invoiced).stopped
-  by_home = items_by_home(@entries, invoiced)
+  unclaimed = @entries.filter(entry => not claimed.has(entry.id))
+  by_home = items_by_home(unclaimed, invoiced)
 
   var planned = List<Bill>()
   for at, contract in @contracts {
     invariant planned.all_distinct(bill => bill.contract.id)
     invariant every bill in planned { @contracts[..at].has(bill.contract) }
     invariant every bill in planned { not stopped.has(bill.contract.id) }
-    invariant are_bills_for(planned, @contracts[..at], self, invoiced, through)
+    invariant are_bills_for(planned, @contracts[..at], unclaimed, self, invoiced, through)
 
     if stopped.has(contract.id) { continue }
     own_items = by_home.get(contract.id) else continue
     bill = Bill.plan(contract, invoiced.usage(contract.id), own_items, through)
-    proof group_is_enough(bill.lines, contract, own_items, @entries, invoiced, through)
+    proof group_is_enough(bill.lines, contract, own_items, unclaimed, invoiced, through)
     if not bill.lines.is_empty() { planned.push(bill) }
   }
 
   prove every entry in @entries {
     is_fair_change(entry, invoiced_minutes(@invoices, entry.id), planned_minutes(planned, entry.id))
   } by {
-    changes_fairly(planned, item_for(entry, invoiced), through)
+    if claimed.has(entry.id) {
+      changes_nothing(planned, entry.id, unclaimed, invoiced, through)
+    } else {
+      prove unclaimed.has(entry)
+      changes_fairly(planned, item_for(entry, invoiced), through)
+    }
   }
 
   planned
@@ -247,17 +261,18 @@ fn items_by_home(entries: [Entry], invoiced: Ledger) -> Map<ContractId?, List<It
 spec fn are_bills_for(
   planned: [Bill],
   contracts: [Contract],
+  entries: [Entry],
   books: Books,
   invoiced: Ledger,
   through: time.Date,
 ) -> Bool {
   every bill in planned {
-    bill.lines.size > 0 and settles_all(bill.lines, bill.contract, books.entries, invoiced, through)
+    bill.lines.size > 0 and settles_all(bill.lines, bill.contract, entries, invoiced, through)
   }
     and every contract in contracts {
       planned.any(bill => bill.contract == contract)
         or is_stopped(contract.id, books.entries, books.invoices)
-        or settles_all([], contract, books.entries, invoiced, through)
+        or settles_all([], contract, entries, invoiced, through)
     }
 }
 

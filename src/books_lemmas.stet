@@ -75,3 +75,19 @@ proof fn changes_fairly(planned: [Bill], item: Item, through: time.Date) {
 
   if planned.size > 0 { changes_fairly(planned[..planned.size - 1], item, through) }
 }
+
+// An entry that the bills weren't planned from has no line on them.
+proof fn changes_nothing(
+  planned: [Bill],
+  id: Str,
+  entries: [Entry],
+  invoiced: Ledger,
+  through: time.Date,
+) {
+  require every bill in planned {
+    settles_all(bill.lines, bill.contract, entries, invoiced, through)
+  }
+
+  require every entry in entries { entry.id != id }
+  claim planned_minutes(planned, id) == 0
+}

@@ -69,7 +69,7 @@ fn names_entry(line: RawJson) -> Bool {
     and entry.text() != "null"
 }
 
-fn InvoiceService.find(self, reference: Str) -> Invoice? {
+pub fn InvoiceService.find(self, reference: Str) -> Invoice? {
   source = api.get<RawJson>(
     @client,
     "/invoices/{reference}",

@@ -51,5 +51,7 @@ pub data Invoice {
 // What the desk knows it by.
 pub fn Invoice.name(self) -> Text { @number else @reference }
 
+pub fn Invoice.entry_ids(self) -> Set<EntryId> { Set.of(@lines.map(line => line.entry)) }
+
 pub Invoice is Json
 pub Line is Json

@@ -7,6 +7,7 @@ import ./bills { Bill, only_adds }
 import ./books { Books, Services, Unreadable }
 import ./contracts { ContractId }
 import ./disputes { StrayMark }
+import ./entries { EntryId }
 import ./invoices { Invoice }
 import ./time_service { OpenClaim }
 
@@ -25,9 +26,13 @@ pub type Report {
   pub is_finished: Bool = true,
   holds_credits: Bool,
   unfinished: Set<Text> = Set(),
+  unclosed: Map<Text, Unclosed> = Map(),  // by reference
   stuck_in_a_row: Int = 0,
   logged_disputes: Set<(Text, Text)> = Set(),  // by contract and entry
 }
+
+// What's reserved by a claim that this run failed to close.
+data Unclosed { contract: Text, entries: Set<EntryId> }
 
 // Contracts that were named for a true-up, but that the time service doesn't list.
 pub data Unlisted { names: List<Text> }
@@ -141,8 +146,11 @@ fn Report.plan_again(
   through: time.Date,
   is_in_round: fn(Str) -> Bool,
 ) -> List<Bill> {
+  @forget_closed_claims(services)
   if @read_again(services) {
-    return @books.bills(through).filter(bill => is_in_round(bill.contract.id))
+    var claimed = Set<EntryId>()
+    for _, open in @unclosed { claimed.add_all(open.entries) }
+    return @books.bills(through, claimed).filter(bill => is_in_round(bill.contract.id))
   }
 
   for contract in @books.contracts {
@@ -150,6 +158,14 @@ fn Report.plan_again(
   }
 
   []
+}
+
+// A call to close a claim may only have seemed to fail. If there's no telling, it counts as open.
+fn Report.forget_closed_claims(edit self, services: Services) {
+  if @unclosed.is_empty() { return }
+  listed = services.timesheets.open_claims() catch _ { return }
+  references = Set.of(listed.map(open => open.reference))
+  @unclosed.retain((reference, _) => references.has(reference))
 }
 
 // Marking entries changes their revisions, so everything has to be read again before they're next
@@ -233,30 +249,43 @@ fn Report.log_disputes(edit self) {
 }
 
 fn Report.send_all(edit self, services: Services, take planned: List<Bill>) {
+  claimed = Set.of(@unclosed.map((_, open) => open.contract))
   var stopped = Set<ContractId>()  // since these bills were planned
   for bill in @to_issue(planned) {
-    if stopped.has(bill.contract.id) { continue }
+    contract = bill.contract.id
+    if stopped.has(contract) { continue }
     if @stuck_in_a_row == outage_after {
-      @give_up(bill.contract.id, "not tried, since a service seems to be down")
+      @give_up(contract, "not tried, since a service seems to be down")
       continue
     }
 
-    outcome = billing.send(services, bill, "{uuid.v4(Random.bytes(16))}")
-    @stuck_in_a_row = if outcome is :unavailable(_) | :unmarked(_, _) | :unsettled(_) {
-      @stuck_in_a_row + 1
-    } else {
-      0
+    if claimed.has(contract) {
+      @give_up(contract, "its next invoice waits until its open claim is closed")
+      continue
     }
 
-    @record(bill.contract.id, outcome)
+    outcome = @send(services, bill)
 
     // The desk edited the draft and issued it, so its marks and its lines may disagree.
     if outcome is :billed(invoice) | :unmarked(invoice, _) and invoice.lines != bill.lines {
       if outcome is :billed(_) { @books.add_marks(bill.entry_ids(), invoice.reference) }
-      @unfinished.add(bill.contract.id)
+      @unfinished.add(contract)
       stopped = Set.of(@books.disputes().stopped.keys())
     }
   }
+}
+
+fn Report.send(edit self, services: Services, bill: Bill) -> Outcome {
+  reference = "{uuid.v4(Random.bytes(16))}"
+  outcome = billing.send(services, bill, reference)
+  is_unclosed = outcome is :unmarked(_, _) | :unsettled(_)
+  if is_unclosed {
+    @unclosed[reference] = Unclosed { contract: bill.contract.id, entries: bill.entry_ids() }
+  }
+
+  @stuck_in_a_row = if is_unclosed or outcome is :unavailable(_) { @stuck_in_a_row + 1 } else { 0 }
+  @record(bill.contract.id, outcome)
+  outcome
 }
 
 // An open claim is from a run that was cut short, or one that's still at work. There's no need to
@@ -280,9 +309,21 @@ fn Report.settle_leftovers(edit self, services: Services, leftovers: [OpenClaim]
         "an earlier run issued {invoice.name()}, and its entries are now marked billed",
       )
       :not_billed(why) => log(contract, "{why}, and its entries are now released")
-      :unavailable(why) | :unmarked(_, why) | :unsettled(why) => @give_up(contract, why)
+      :unavailable(why) | :unmarked(_, why) | :unsettled(why) => {
+        entries = entries_claimed(services, leftover.reference, outcome)
+        @unclosed[leftover.reference] = Unclosed { contract, entries }
+        @give_up(contract, why)
+      }
     }
   }
+}
+
+// The time service doesn't list a claim's entries, so they're known only from its invoice or draft.
+// One that's missed can't be billed twice, since the service refuses a second claim on it.
+fn entries_claimed(services: Services, reference: Str, outcome: Outcome) -> Set<EntryId> {
+  if outcome is :unmarked(invoice, _) { return invoice.entry_ids() }
+  draft = services.invoicing.find(reference) catch _ { none }
+  draft?.entry_ids() else Set()
 }
 
 fn Report.record(edit self, contract: Str, outcome: Outcome) {
