@@ -49,6 +49,7 @@ pub shared type FakeServices {
   unmarkable: Set<Text> = Set(),  // contracts whose claims can't be marked billed
   unreleasable: Set<Text> = Set(),
   undiscardable: Set<Text> = Set(),
+  claim_refusals: Map<Text, FakeResponse> = Map(),  // by contract
   asked_to_issue: Set<Text> = Set(),
   mishaps: Map<Text, Mishap> = Map(),    // by contract
   typed_lines: List<(Line, Text)> = [],  // each stand-in, and the JSON that's served for it
@@ -185,6 +186,12 @@ pub fn FakeServices.set_mishap(edit self, contract: Str, mishap: Mishap?) {
   }
 }
 
+// Each call to open a claim on this contract gets this response, and isn't carried out.
+pub fn FakeServices.refuse_claims(edit self, contract: Str, response: FakeResponse) {
+  @claim_refusals[contract] = response
+}
+
+pub fn FakeServices.let_claims_open(edit self) { @claim_refusals = Map() }
 pub fn FakeServices.refuse_marks(edit self, contract: Str) { @unmarkable.add(contract) }
 pub fn FakeServices.refuse_releases(edit self, contract: Str) { @unreleasable.add(contract) }
 pub fn FakeServices.refuse_discards(edit self, contract: Str) { @undiscardable.add(contract) }
@@ -232,6 +239,7 @@ fn FakeServices.time_service(edit self, request: PeerRequest) -> FakeResponse {
 }
 
 fn FakeServices.open_claim(edit self, reference: Str, wanted: NewClaim) -> FakeResponse {
+  if @claim_refusals.get(wanted.contract) is some(refusal) { return refusal }
   if @claimed.has(reference) { return FakeResponse {} }
 
   contract = @contracts.get(wanted.contract) else return FakeResponse { status: 409 }

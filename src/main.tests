@@ -3,7 +3,7 @@ import json
 import sim
 import tasks
 import server/scenarios {
-  Behavior, CommandResult, PeerResponse, Peers, checkpoint, run_command, set_peer,
+  Behavior, CommandResult, FakeResponse, PeerResponse, Peers, checkpoint, run_command, set_peer,
   set_peer_behavior, start_command, wait,
 }
 import ./contracts { Contract, ContractId, Limit, Rate }
@@ -700,6 +700,20 @@ test "claims that are refused don't make a run give up" {
     expect run.exit_code == 1
       and run.stderr.lines().size == 5
       and not run.stderr.contains("not tried")
+  })
+}
+
+test "a run gives up if it's only the call to open a claim that finds the service busy" {
+  (status, not_tried) = each((503, 5), (409, 0))
+  with_services(() => {
+    add_contracts("........")
+    for n in 0..8 { Peers.refuse_claims("c{n}", FakeResponse { status }) }
+    run = run_command("")
+    expect run.exit_code == 1 and run.stderr.lines().size == 8
+    expect run.stderr.count("not tried, since a service seems to be down") == not_tried
+
+    Peers.let_claims_open()
+    expect run_command("").exit_code == 0 and issued_totals() == List.filled(8, 10_00)
   })
 }
 
