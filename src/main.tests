@@ -717,6 +717,52 @@ test "a run gives up if it's only the call to open a claim that finds the servic
   })
 }
 
+// What a contract's calls to open a claim get. A status of 0 drops the connection.
+table ClaimReply  | status: Int | is_busy: Bool {
+  opened          | 201         | false
+  forbidden       | 403         | false
+  conflict        | 409         | false
+  broken          | 500         | false
+  too_many        | 429         | true
+  bad_gateway     | 502         | true
+  unavailable     | 503         | true
+  retry_later     | 503         | true
+  gateway_timeout | 504         | true
+  dropped         | 0           | true
+  unanswered      | 0           | true
+}
+
+fn expect_three_in_a_row_to_end_run(replies: [ClaimReply]) {
+  with_services(() => {
+    add_contracts(".".repeat(replies.size))
+    for n, reply in replies {
+      var response = FakeResponse { status: reply.status }
+      if reply is :retry_later { response.headers = [("retry-after", "1")] }
+      if reply is :unanswered { response.delay_ms = 90_000 }
+      if reply is not :opened { Peers.refuse_claims("c{n}", response) }
+    }
+
+    pattern = replies.map(reply => if reply.is_busy { "b" } else { "." }).join("")
+    tried = pattern.find_bytes("bbb").map(at => at + 3) else replies.size
+    run = run_command("")
+    expect run.exit_code == Int(replies.any(reply => reply is not :opened))
+    for n, reply in replies {
+      expect run.stderr.contains("contract c{n}: not tried") == (n >= tried)
+      expect Peers.issued_lines("c{n}").size == Int(n < tried and reply is :opened)
+    }
+  })
+}
+
+test "each way of being busy counts toward giving up, and no other refusal does" {
+  expect_three_in_a_row_to_end_run(List.filled(4, each(ClaimReply.all)))
+}
+
+test "in any mix, a run gives up just after three busy contracts in a row" (
+  replies: [ClaimReply; 7],
+) {
+  expect_three_in_a_row_to_end_run(replies)
+}
+
 test "a run that has given up doesn't start again for entries that moved" {
   with_swapped_entries(() => {
     add_contracts("mmm")
