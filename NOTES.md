@@ -60,7 +60,7 @@
 - For each such contract and entry, Needs attention and standard error say `not billed: the records of entry e2 disagree`, and the exit code is 1, in a dry run too. Standard error adds how, and if both are wrong it names the lines. The entry isn't counted as waiting, or as owed a credit. A dry run closes no claim, so it doesn't see a mark that closing one would make.
 - If the desk does that to a draft while its run is at work, that same run reports it, lists the invoice as it was issued, and sends nothing more to the contracts that are stopped.
 - A record that's malformed or out of range, or a mark that names no issued invoice, stops the whole run before it changes anything, even a claim that was left open. Of a draft or a void invoice in the list, only the reference and the status are read.
-- One contract's failure doesn't stop the others, but once three in a row have found the time service down or busy, or ended with a claim that couldn't be closed, the rest are left for the next run.
+- One contract's failure doesn't stop the others, but once three in a row have found the time service down or busy, or ended with a claim that couldn't be closed, the rest are left for the next run. It's down or busy if the last try to open the claim got 429, 502, 503, 504, a refused or dropped connection, or no answer, however it answers other calls. A 409 isn't that.
 - The entries in a claim that a run can't close wait, even if they've moved to another contract. They take none of its room or prepaid hours, and its other work is billed as usual. They count as waiting, and get no row for that under Unbillable work. A dry run takes no notice of claims.
 - If that claim's own contract has more to bill, standard error adds `its next invoice waits until its open claim is closed`.
 - A call may take a minute, and is tried up to three times. A request to issue isn't repeated if it may have been carried out.

@@ -32,8 +32,12 @@ pub fn is_conflict(failure: error.Error) -> Bool {
   failure.source is :peer and failure.code == "409"
 }
 
-// Whether the service couldn't be reached or was too busy, as it would have been for any call.
-pub fn is_unavailable(failure: error.Error) -> Bool { failure.cause is :down | :busy | :timed_out }
+// Whether the call's last attempt got no answer, or found the service too busy. If a write may have
+// been carried out, only its status shows that the service was busy.
+pub fn is_unavailable(failure: error.Error) -> Bool {
+  failure.cause is :down | :busy | :timed_out | :gone
+    or failure.source is :peer and failure.code is "429" | "502" | "503" | "504"
+}
 
 pub data Page<T> { items: List<T>, next: Text? = none }
 pub Page<T: Json> is Json

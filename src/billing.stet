@@ -9,7 +9,7 @@ import ./invoice_service { InvoiceService, Issued }
 import ./invoices { Cents, Invoice }
 import ./time_service { TimeService }
 
-// `unavailable` means that the time service wasn't taking calls, so nothing was begun. The last two
+// `unavailable` means that the time service was down, or too busy to open the claim. The last two
 // may leave a claim open.
 pub type Outcome =
   | billed(Invoice)
@@ -57,8 +57,14 @@ pub fn send(services: Services, bill: Bill, reference: Str) -> Outcome {
       "can't claim its entries: {e}"
     }
 
-    if not e.had_no_effect() { return settle(services, reference, why) }
-    return if api.is_unavailable(e) { :unavailable(why) } else { :not_billed(why) }
+    outcome: Outcome = if e.had_no_effect() {
+      :not_billed(why)
+    } else {
+      settle(services, reference, why)
+    }
+
+    if outcome is :not_billed(_) and api.is_unavailable(e) { return :unavailable(why) }
+    return outcome
   }
 
   issued = draft_and_issue(services.invoicing, bill, reference) catch e {
