@@ -3,28 +3,11 @@
 # with half of them on one invoice, on a bill that's too large for an invoice, on a true-up of
 # 100,000 entries, and on 100,000 held credits.
 import os
-import subprocess
 import sys
-import time
 
 sys.dont_write_bytecode = True
+from program import run, totals
 from services import Services, contract, entry, sample, serve
-
-
-def run(port, *options, exit_code=0):
-    url = f"http://127.0.0.1:{port}"
-    settings = {"TIME_URL": url, "TIME_TOKEN": "demo", "INVOICE_URL": url, "INVOICE_TOKEN": "demo"}
-    period = [] if "--reprint" in options else ["--through", "2026-12-31"]
-    command = [os.environ["PROGRAM"], *period, *options]
-    start = time.monotonic()
-    done = subprocess.run(command, env={**os.environ, **settings}, stdout=subprocess.PIPE, text=True)
-    assert done.returncode == exit_code, done.returncode
-    print(f"a run took {time.monotonic() - start:.1f} s")
-    return done.stdout
-
-
-def totals(services):
-    return [(invoice["contract"], invoice["total_cents"]) for invoice in services.invoices.values()]
 
 
 def test_sample(port):
