@@ -4,6 +4,7 @@
 - **Does the credit wait for an edit that's dated after the period, and that also clears the entry's contract or cuts it to 0:00?** With no contract it waits, since that's neither a move nor any other edit whose credit goes out. At 0:00 it goes out, since no new line will ever follow, and no row would show the desk that it was waiting.
 - **Should a run exit 1 if the desk edits and issues its draft, but the records still agree?** It exits 0. That's so if the desk shortens a line, or removes an edited entry's new line and leaves its credit. The minutes count as waiting, and the next run bills them.
 - **Could `GET /claims` list each claim's entries?** API.md doesn't ask for that, so a run takes those of an earlier run's claim from its invoice or draft. README.md's Limits says what that misses.
+- **Do claims that an earlier run left, and that can't be closed, count toward the three in a row that end a run?** No. If they did, three such contracts would stop everyone's billing, run after run. So during an outage each run may leave three more claims open.
 
 ## Rules that must always hold
 1. Every approved minute is billed, prepaid, written off or waiting, and only one of these.
@@ -58,7 +59,7 @@
 - A wrong invoice service is noticed only once some entry is marked billed.
 - An entry's *records disagree* if it's marked billed on an issued invoice that has no line for it, or its issued lines don't add up. The desk can cause either by removing a line from one of this program's drafts and issuing it. That stops the contracts that the entry names, has issued lines on, or is marked billed on. They get no new invoice and no row under Approved time to date, and an entry that moved from one waits.
 - For each such contract and entry, Needs attention and standard error say `not billed: the records of entry e2 disagree`, and the exit code is 1, in a dry run too. Standard error adds how, and if both are wrong it names the lines. The entry isn't counted as waiting, or as owed a credit. A dry run closes no claim, so it doesn't see a mark that closing one would make.
-- If the desk does that to a draft while its run is at work, that same run reports it, lists the invoice as it was issued, and sends nothing more to the contracts that are stopped.
+- If the desk makes records disagree by editing and issuing a draft while its run is at work, that same run reports it, lists the invoice as it was issued, and sends nothing more to the contracts that are stopped.
 - A record that's malformed or out of range, or a mark that names no issued invoice, stops the whole run before it changes anything, even a claim that was left open. Of a draft or a void invoice in the list, only the reference and the status are read.
 - One contract's failure doesn't stop the others, but once three in a row have found the time service down or busy, or ended with a claim that couldn't be closed, the rest are left for the next run. It's down or busy if the last try to open the claim got 429, 502, 503, 504, a refused or dropped connection, or no answer, however it answers other calls. A 409 isn't that.
 - The entries in a claim that a run can't close wait, even if they've moved to another contract. They take none of its room or prepaid hours, and its other work is billed as usual. They count as waiting, and get no row for that under Unbillable work. A dry run takes no notice of claims.
