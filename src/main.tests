@@ -76,6 +76,11 @@ test "an entry is invoiced once, and again only for an edit" {
   })
 }
 
+fn expect_nothing_left_open() {
+  expect Peers.open_claims.is_empty()
+  expect Peers.invoices.all((_, invoice) => invoice.status is not :draft)
+}
+
 test "a draft that fails is discarded and its entries are released, and other contracts go on" {
   with_services(() => {
     Peers.put_contract(Contract { ..acme(), id: "bolt" })
@@ -85,8 +90,7 @@ test "a draft that fails is discarded and its entries are released, and other co
     run = run_command("")
     expect run.exit_code == 1 and run.stderr.contains("contract acme: ")
     expect Peers.issued().map(invoice => invoice.contract) == ["bolt"]
-    expect Peers.open_claims.is_empty()
-      and Peers.invoices.all((_, invoice) => invoice.status is not :draft)
+    expect_nothing_left_open()
 
     Peers.set_mishap("acme", none)
     expect run_command("").exit_code == 0 and Peers.net_cents("acme") == 60_00
@@ -97,6 +101,35 @@ test "a wrong option or setting exits with 2" {
   with_services(() => {
     expect run_command("--through 2027-02-30").exit_code == 2
     expect run_command("INVOICE_URL=nowhere").exit_code == 2
+  })
+}
+
+// There are no settings here, so a complaint about a URL shows that the options were accepted.
+test "the options are checked before the settings" {
+  (options, complaint) = each(
+    ("--through 2062-12-01", "_URL"),
+    ("--through 2062-02-29", "--through"),
+    ("--through 62-12-01", "--through"),
+    ("--hold-credits --through", "DATE"),
+    ("--reprint INV-1 --dry-run", "--dry-run"),
+    ("--through 2026-12-31 --reprint INV-1", "--through"),
+    ("--reprint", "NUMBER"),
+    ("--reprint INV-1 --reprint INV-2", "_URL"),
+    ("--true-up", "CONTRACT"),
+    ("--true-up acme --reprint INV-1", "--reprint can't be used with --true-up"),
+    ("--reprint INV-1 --true-up acme", "--reprint can't be used with --true-up"),
+    ("--true-up acme --through 2026-02-30", "--through"),
+    ("--true-up acme --true-up bolt --dry-run --through 2026-12-31", "_URL"),
+    ("--hold-credits", "_URL"),
+    ("--dry-run --hold-credits --through 2026-12-31", "_URL"),
+    ("--hold-credits --true-up acme", "--hold-credits can't be used with --true-up"),
+    ("--true-up acme --hold-credits", "--hold-credits can't be used with --true-up"),
+    ("--hold-credits --reprint INV-1", "--hold-credits can't be used with --reprint"),
+    ("--reprint INV-1 --hold-credits", "--hold-credits can't be used with --reprint"),
+  )
+  scenarios.run(main, autostart: false, () => {
+    run = run_command(options)
+    expect run.exit_code == 2 and run.stdout == "" and run.stderr.contains(complaint)
   })
 }
 
@@ -203,16 +236,22 @@ test "one run credits a moved entry's old contract, and then charges its new one
   })
 }
 
+// A run that has to send no change to either service.
+fn run_without_writes(options: Str) -> CommandResult {
+  since = checkpoint()
+  run = run_command(options)
+  expect since.outgoing_calls("POST").is_empty() and since.outgoing_calls("PUT").is_empty()
+  run
+}
+
 test "a dry run changes nothing, and prints what the real run goes on to do" {
   with_swapped_entries(() => {
-    since = checkpoint()
-    dry = run_command("--dry-run")
+    dry = run_without_writes("--dry-run")
     expect dry.exit_code == 0 and dry.stdout.starts_with("This is a dry run")
-    expect since.outgoing_calls("POST").is_empty() and since.outgoing_calls("PUT").is_empty()
 
     real = run_command("")
     expect dry.stdout.count("(planned)") == 4
-    expect dry.stdout.cut_text("Approved").1 == real.stdout.cut_text("Approved").1
+    expect below_invoices(dry.stdout) == below_invoices(real.stdout)
   })
 }
 
@@ -255,8 +294,7 @@ fn expect_next_run_to_finish() {
     [line("e1", billed: -20), line("e2", billed: 80, written_off: 20)],
   ]
   expect Peers.entries.all((_, marked) => marked.invoice == Peers.issued()[1].reference)
-  expect Peers.open_claims.is_empty()
-    and Peers.invoices.all((_, invoice) => invoice.status is not :draft)
+  expect_nothing_left_open()
 }
 
 test "whatever fails, the next run leaves each minute invoiced once" {
@@ -279,16 +317,22 @@ test "the same goes for a run that's clearing up after another" {
   })
 }
 
+// Makes three runs at once, against services that are slow or flaky. Each begins at one of
+// `start_times` moments, which are 5 ms apart.
+fn race_three(start_times: Int, run: fn() -> CommandResult) {
+  response: PeerResponse = each(:slow(10ms), :flaky(20))
+  for service in ["time", "invoice"] { set_peer(service, response) }
+  _ = simulate(only: [], () => tasks.map_index(3, _ => {
+    wait(5ms * Sim.below(start_times))
+    run()
+  }))
+
+  for service in ["time", "invoice"] { set_peer(service, :ok) }
+}
+
 test "three runs at once invoice each minute once" {
   with_work_to_correct(() => {
-    response: PeerResponse = each(:slow(10ms), :flaky(20))
-    for service in ["time", "invoice"] { set_peer(service, response) }
-    _ = simulate(only: [], () => tasks.map_index(3, _ => {
-      wait(5ms * Sim.below(20))
-      run_command("")
-    }))
-
-    for service in ["time", "invoice"] { set_peer(service, :ok) }
+    race_three(20, () => run_command(""))
     expect_next_run_to_finish()
   })
 }
@@ -617,14 +661,7 @@ test "nor does it if the other run issued its invoice, but couldn't mark it" {
 test "three runs at once, each for its own entry, share one cap and one set of prepaid hours" {
   with_services(() => {
     set_limits(30, 50_00)
-    response: PeerResponse = each(:slow(10ms), :flaky(20))
-    for service in ["time", "invoice"] { set_peer(service, response) }
-    _ = simulate(only: [], () => tasks.map_index(3, _ => {
-      wait(5ms * Sim.below(30))
-      record_and_bill()
-    }))
-
-    for service in ["time", "invoice"] { set_peer(service, :ok) }
+    race_three(30, () => record_and_bill())
     expect_limits_to_be_used_once()
   })
 }
@@ -792,7 +829,7 @@ test "the summary has any work that only that round read" {
   with_swapped_entries(() => {
     run = run_paused(:open_claim, () => Peers.put_entry(entry("e3", 5)))
     expect run.exit_code == 0 and Peers.net_cents("acme") == 30_00
-    expect run.stdout.cut_text("Approved").1 == run_command("").stdout.cut_text("Approved").1
+    expect below_invoices(run.stdout) == below_invoices(run_command("").stdout)
   })
 }
 
@@ -949,7 +986,7 @@ test "a charge that was removed from a draft stops just its contract, until the 
     for options in ["", "--dry-run"] {
       again = run_command(options)
       expect again.exit_code == 1 and again.stderr == complaint and Peers.issued().size == 2
-      expect again.stdout.cut_text("Approved").1 == run.stdout.cut_text("Approved").1
+      expect below_invoices(again.stdout) == below_invoices(run.stdout)
     }
 
     Peers.set_mark("e2", none)
@@ -1075,7 +1112,7 @@ test "whichever lines the desk takes off a draft, its run reports what a fresh r
 
     fresh = run_command("--dry-run")
     expect run.stderr == fresh.stderr
-    expect run.stdout.cut_text("Approved").1 == fresh.stdout.cut_text("Approved").1
+    expect below_invoices(run.stdout) == below_invoices(fresh.stdout)
   })
 }
 
@@ -1137,7 +1174,7 @@ test "a slip stops the contracts that share its entry, and no others" (
     dry = run_command("--dry-run")
     run = run_command("")
     expect run.exit_code == 1 and dry.exit_code == 1 and dry.stderr == run.stderr
-    expect dry.stdout.cut_text("Approved").1 == run.stdout.cut_text("Approved").1
+    expect below_invoices(dry.stdout) == below_invoices(run.stdout)
 
     stopped = Firm.all.filter(firm => homes.has(firm) or firm == slipped)
     is_credited = from != to and not stopped.has(from)
@@ -1167,10 +1204,13 @@ fn travel(cents: Int) -> Line {
   Peers.typed_line(`{"description": "Travel", "cents": ` + "{cents}}", cents)
 }
 
+fn unpadded(row: Str) -> Text { row.words().list().join(" ") }
+
+// All of a summary but its first section.
+fn below_invoices(output: Str) -> Str? { output.cut_text("Approved").1 }
+
 // Whether the output has this row, apart from its padding.
-fn has_row(output: Str, wanted: Str) -> Bool {
-  output.lines().any(row => row.words().list().join(" ") == wanted)
-}
+fn has_row(output: Str, wanted: Str) -> Bool { output.lines().any(row => unpadded(row) == wanted) }
 
 test "a line for travel stops nobody's billing, and its invoice counts toward the cap" {
   with_services(() => {
@@ -1320,11 +1360,9 @@ test "a reprint leaves a claim open, and works while records disagree" {
   with_unreported_invoice(() => {
     make_slip(each(Slip.all), :a)
     Peers.set_mark("e2", "lost")
-    since = checkpoint()
-    run = run_command("--reprint INV-2")
+    run = run_without_writes("--reprint INV-2")
     expect run.exit_code == 0 and run.stderr == ""
     expect invoice_rows(run.stdout) == invoice_rows(summary_of_correction)
-    expect since.outgoing_calls("POST").is_empty() and since.outgoing_calls("PUT").is_empty()
     expect Peers.open_claims.size == 1
   })
 }
@@ -1338,19 +1376,6 @@ test "a reprint needs only the invoice service" {
     expect run.exit_code == 3
       and run.stdout == ""
       and run.stderr.contains("can't read the invoices")
-  })
-}
-
-test "a reprint's options are checked before its settings" {
-  (options, complaint) = each(
-    ("--reprint INV-1 --dry-run", "--dry-run"),
-    ("--through 2026-12-31 --reprint INV-1", "--through"),
-    ("--reprint", "NUMBER"),
-    ("--reprint INV-1 --reprint INV-2", "_URL"),
-  )
-  scenarios.run(main, autostart: false, () => {
-    run = run_command(options)
-    expect run.exit_code == 2 and run.stdout == "" and run.stderr.contains(complaint)
   })
 }
 
@@ -1414,15 +1439,13 @@ fn with_room_to_be_freed(story: fn()) {
 
 test "a true-up gets the room that the usual invoice leaves, as a dry run shows" {
   with_room_to_be_freed(() => {
-    since = checkpoint()
-    dry = run_command("--true-up acme --dry-run")
+    dry = run_without_writes("--true-up acme --dry-run")
     expect dry.exit_code == 0 and dry.stdout.count("(planned)") == 2
-    expect since.outgoing_calls("POST").is_empty() and since.outgoing_calls("PUT").is_empty()
 
     run = run_command("--true-up acme")
     expect run.exit_code == 0 and issued_totals() == [1000_00, -800_00, 800_00]
     expect last_lines() == ["e2 0 480 -480"]
-    expect dry.stdout.cut_text("Approved").1 == run.stdout.cut_text("Approved").1
+    expect below_invoices(dry.stdout) == below_invoices(run.stdout)
   })
 }
 
@@ -1552,20 +1575,6 @@ test "that total counts the run's own invoice, and isn't given if the desk cut t
   })
 }
 
-test "a true-up's options are checked before its settings" {
-  (options, complaint) = each(
-    ("--true-up", "CONTRACT"),
-    ("--true-up acme --reprint INV-1", "--reprint can't be used with --true-up"),
-    ("--reprint INV-1 --true-up acme", "--reprint can't be used with --true-up"),
-    ("--true-up acme --through 2026-02-30", "--through"),
-    ("--true-up acme --true-up bolt --dry-run --through 2026-12-31", "_URL"),
-  )
-  scenarios.run(main, autostart: false, () => {
-    run = run_command(options)
-    expect run.exit_code == 2 and run.stdout == "" and run.stderr.contains(complaint)
-  })
-}
-
 // ## True-ups that meet trouble
 
 // Bolt has nothing to bill, but a true-up would charge it 5.00.
@@ -1578,11 +1587,9 @@ fn add_write_off_on_bolt() {
 
 test "an unknown name leaves even an open claim alone" {
   with_unreported_invoice(() => {
-    since = checkpoint()
-    run = run_command("--true-up nope --true-up acme --true-up typo")
+    run = run_without_writes("--true-up nope --true-up acme --true-up typo")
     expect run.exit_code == 2 and run.stdout == ""
     expect run.stderr.contains("nope") and run.stderr.contains("typo")
-    expect since.outgoing_calls("POST").is_empty() and since.outgoing_calls("PUT").is_empty()
   })
 }
 
@@ -1683,8 +1690,7 @@ fn expect_one_true_up() {
   expect run_command("--true-up acme").exit_code == 0
   expect issued_totals() == [1000_00, -800_00, 800_00] and last_lines() == ["e2 0 480 -480"]
   expect Peers.entries["e2"].invoice == Peers.issued()[2].reference
-  expect Peers.open_claims.is_empty()
-    and Peers.invoices.all((_, invoice) => invoice.status is not :draft)
+  expect_nothing_left_open()
 }
 
 test "whatever fails, a true-up is issued once" {
@@ -1696,14 +1702,7 @@ test "whatever fails, a true-up is issued once" {
 }
 
 fn race_for_true_up() {
-  response: PeerResponse = each(:slow(10ms), :flaky(20))
-  for service in ["time", "invoice"] { set_peer(service, response) }
-  _ = simulate(only: [], () => tasks.map_index(3, _ => {
-    wait(5ms * Sim.below(40))
-    run_command("--true-up acme")
-  }))
-
-  for service in ["time", "invoice"] { set_peer(service, :ok) }
+  race_three(40, () => run_command("--true-up acme"))
   expect_one_true_up()
 }
 
@@ -1755,12 +1754,13 @@ fn with_credit_and_new_work(story: fn(), cap_cents: Limit? = none, prepaid_minut
 }
 
 // The rows under Needs attention, of a run that has to go well.
-fn attention_after(options: Str) -> List<Text> {
-  run = run_command(options)
+fn attention_in(run: CommandResult) -> List<Text> {
   expect run.exit_code == 0 and run.stderr == ""
   rows = run.stdout.cut_text("Contract  Problem\n").1 else return []
-  rows.lines().map(row => row.words().list().join(" "))
+  rows.lines().map(unpadded)
 }
+
+fn attention_after(options: Str) -> List<Text> { attention_in(run_command(options)) }
 
 const held_row = "acme a credit of 200.00 for entry e1 is held"
 
@@ -1795,12 +1795,10 @@ test "a credit is held until a plain run issues it, and new work is billed meanw
 
 test "a credit is held in a dry run too, and whatever the period" {
   with_credit_and_new_work(() => {
-    since = checkpoint()
-    expect run_command("--hold-credits --dry-run").stdout
+    expect run_without_writes("--hold-credits --dry-run").stdout
       .contains("(planned)  acme      Acme Ltd    3:00     0:00         0:00  300.00\n\n")
-    expect attention_after("--hold-credits --dry-run") == [held_row]
-    expect attention_after("--hold-credits --through 2026-12-01") == [held_row]
-    expect since.outgoing_calls("POST").is_empty() and since.outgoing_calls("PUT").is_empty()
+    expect attention_in(run_without_writes("--hold-credits --dry-run")) == [held_row]
+    expect attention_in(run_without_writes("--hold-credits --through 2026-12-01")) == [held_row]
   })
 }
 
@@ -1856,21 +1854,6 @@ test "extra minutes are billed while credits are held, and no true-up is offered
     expect last_lines() == ["e1 0 60 0"] and issued_totals() == [1000_00, 100_00]
     expect attention_after("") == ["acme a true-up would total -220.00"]
     expect Peers.invoices.size == 2
-  })
-}
-
-test "the options that go with holding credits are checked before the settings" {
-  (options, complaint) = each(
-    ("--hold-credits", "_URL"),
-    ("--dry-run --hold-credits --through 2026-12-31", "_URL"),
-    ("--hold-credits --true-up acme", "--hold-credits can't be used with --true-up"),
-    ("--true-up acme --hold-credits", "--hold-credits can't be used with --true-up"),
-    ("--hold-credits --reprint INV-1", "--hold-credits can't be used with --reprint"),
-    ("--reprint INV-1 --hold-credits", "--hold-credits can't be used with --reprint"),
-  )
-  scenarios.run(main, autostart: false, () => {
-    run = run_command(options)
-    expect run.exit_code == 2 and run.stdout == "" and run.stderr.contains(complaint)
   })
 }
 
@@ -1965,8 +1948,7 @@ test "a credit is still said to be held if the rest of its bill fails" {
 
 test "a credit that another run left in a draft is discarded, and held" {
   with_credit_and_new_work(() => {
-    expect run_paused(:read_draft, () => set_peer("invoice", :down)).exit_code == 1
-    set_peer("invoice", :ok)
+    leave_draft_behind()
     run = run_command("--hold-credits")
     expect run.exit_code == 0 and run.stdout.ends_with("for entry e1 is held\n")
     expect issued_totals() == [1000_00, 300_00]
@@ -2025,7 +2007,7 @@ test "a corrected name gets neither line until a run reaches its date" {
     expect has_row(run.stdout, "acme 3:00 0:00 0:00 10:00 1,300.00")
     expect has_row(run.stdout, "acme 2027-01-04 e1 Anne dev 10:00 waiting: {after_the_period}")
     expect run.stdout.ends_with("Needs attention: none\n")
-    expect dry.stdout.cut_text("Approved").1 == run.stdout.cut_text("Approved").1
+    expect below_invoices(dry.stdout) == below_invoices(run.stdout)
 
     expect attention_after("--through 2027-01-04").is_empty()
     expect last_lines() == ["e1 0 -600 0", "e1 0 600 0"] and issued_totals() == [1000_00, 300_00, 0]
@@ -2090,19 +2072,6 @@ test "so is an entry that's only shortened" {
   with_january_invoiced(() => {
     Peers.put_entry(dev_entry_on("e1", 8, "2027-01-04"))
     expect attention_after("--through 2026-12-31").is_empty() and last_amounts() == [-200_00]
-  })
-}
-
-test "the period is checked before the settings, and may end far in the future" {
-  (options, complaint) = each(
-    ("--through 2062-12-01", "_URL"),
-    ("--through 2062-02-29", "--through"),
-    ("--through 62-12-01", "--through"),
-    ("--hold-credits --through", "DATE"),
-  )
-  scenarios.run(main, autostart: false, () => {
-    run = run_command(options)
-    expect run.exit_code == 2 and run.stdout == "" and run.stderr.contains(complaint)
   })
 }
 
@@ -2268,9 +2237,7 @@ fn recorded(id: Id) -> Entry {
 fn expect_invoices_to_match(expected: Model) {
   for client in Client.all {
     expect Peers.net_cents(client.name) == expected.net_cents(client.name)
-    all_lines = Peers.issued()
-      .filter(invoice => invoice.contract == client.name)
-      .flat_map(invoice => invoice.lines)
+    all_lines = Peers.issued_lines(client.name)
     for id in Id.all {
       lines = all_lines.filter(one => one.entry == id.name)
       counts = [Minute.prepaid, :billed, :written_off].map(
@@ -2314,7 +2281,7 @@ test "the invoices agree with a model that goes a minute at a time" (months: Mon
 fn invoice_rows(output: Str) -> List<Text> {
   output.lines()
     .filter(row => row.starts_with("INV-") or row.contains("written off: "))
-    .map(row => row.words().list().join(" "))
+    .map(unpadded)
 }
 
 fn expect_reprint_of(lost: Str) {
