@@ -16,7 +16,7 @@ import ./samples { acme, day, entry, line, work }
 with scenarios, Peers = FakeServices.new()
 
 fn with_services(story: fn()) {
-  Peers.put_contract(acme())
+  put_terms("acme")
   variables = addresses()
   scenarios.run(main, autostart: false, settings: variables.map(variable => variable[..]), story)
 }
@@ -83,7 +83,7 @@ fn expect_nothing_left_open() {
 
 test "a draft that fails is discarded and its entries are released, and other contracts go on" {
   with_services(() => {
-    Peers.put_contract(Contract { ..acme(), id: "bolt" })
+    put_terms("bolt")
     Peers.put_entry(entry("e1", 60))
     Peers.put_entry(Entry { ..entry("e2", 30), contract: "bolt" })
     Peers.set_mishap("acme", each(Mishap.all))
@@ -218,7 +218,7 @@ test "nothing is billed on top of invoices that don't add up" {
 // Acme was invoiced for e1 and Bolt for e2, and each turns out to be the other's.
 fn with_swapped_entries(story: fn()) {
   with_services(() => {
-    Peers.put_contract(Contract { ..acme(), id: "bolt" })
+    put_terms("bolt")
     Peers.put_entry(entry("e1", 60))
     Peers.put_entry(Entry { ..entry("e2", 25), contract: "bolt" })
     expect run_command("").exit_code == 0
@@ -278,7 +278,7 @@ test "whatever fails, a moved entry ends up charged to its new contract alone" {
 // Acme has been invoiced for 60 minutes, which have since been cut to 40, and has 100 new ones.
 fn with_work_to_correct(story: fn()) {
   with_services(() => {
-    Peers.put_contract(Contract { ..acme(), prepaid_minutes: 30, cap_cents: 90_00 })
+    put_terms("acme", 90_00, prepaid_minutes: 30)
     Peers.put_entry(entry("e1", 60))
     expect run_command("").exit_code == 0
     Peers.put_entry(entry("e1", 40))
@@ -386,7 +386,7 @@ test "an edit made during a run is billed by that run or the next" {
 test "a run gives up on a service that stops answering, and the next one catches up" {
   with_services(() => {
     for n in 1..=5 {
-      Peers.put_contract(Contract { ..acme(), id: "c{n}" })
+      put_terms("c{n}")
       Peers.put_entry(Entry { ..entry("e{n}", 10), contract: "c{n}" })
     }
 
@@ -427,13 +427,9 @@ test "a run that's overtaken by another bills nothing twice, and finds no fault 
   })
 }
 
-fn set_limits(prepaid_minutes: Limit, cap_cents: Limit?) {
-  Peers.put_contract(Contract { ..acme(), prepaid_minutes, cap_cents })
-}
-
 test "an invoice follows the cap and the prepaid hours as they were when its claim was opened" {
   with_services(() => {
-    set_limits(30, 50_00)
+    put_terms("acme", 50_00, prepaid_minutes: 30)
     Peers.put_entry(entry("e1", 100))
     on_old_terms = line("e1", prepaid: 30, billed: 50, written_off: 20)
     (prepaid, cap, on_new_terms) = each(
@@ -444,7 +440,7 @@ test "an invoice follows the cap and the prepaid hours as they were when its cla
     )
 
     call = each(ApiCall.all)
-    run = run_paused(call, () => set_limits(prepaid, cap))
+    run = run_paused(call, () => put_terms("acme", cap, prepaid))
     is_stale = call is :list_contracts | :list_entries | :list_invoices
     if is_stale {
       expect run.exit_code == 1 and run.stderr.contains("it was edited just now")
@@ -635,7 +631,7 @@ fn expect_limits_to_be_used_once() {
 
 test "a run doesn't use room that another has given to a different entry" {
   with_services(() => {
-    set_limits(30, 50_00)
+    put_terms("acme", 50_00, prepaid_minutes: 30)
     Peers.put_entry(entry("e1", 60, "2027-01-19"))
     call = each(ApiCall.all)
     run = run_paused(call, () => { expect record_and_bill().exit_code == 0 })
@@ -646,7 +642,7 @@ test "a run doesn't use room that another has given to a different entry" {
 
 test "nor does it if the other run issued its invoice, but couldn't mark it" {
   with_services(() => {
-    set_limits(30, 50_00)
+    put_terms("acme", 50_00, prepaid_minutes: 30)
     Peers.put_entry(entry("e1", 60, "2027-01-19"))
     run = run_paused(:list_invoices, () => {
       Peers.refuse_next(:mark_billed)
@@ -660,7 +656,7 @@ test "nor does it if the other run issued its invoice, but couldn't mark it" {
 
 test "three runs at once, each for its own entry, share one cap and one set of prepaid hours" {
   with_services(() => {
-    set_limits(30, 50_00)
+    put_terms("acme", 50_00, prepaid_minutes: 30)
     race_three(30, () => record_and_bill())
     expect_limits_to_be_used_once()
   })
@@ -672,7 +668,7 @@ test "three runs at once, each for its own entry, share one cap and one set of p
 // can't be marked if it's `m`.
 fn add_contracts(troubles: Str) {
   for n, trouble in troubles.bytes {
-    Peers.put_contract(Contract { ..acme(), id: "c{n}" })
+    put_terms("c{n}")
     Peers.put_entry(Entry { ..entry("for-c{n}", 10), contract: "c{n}" })
     if trouble == 'd' { Peers.set_mishap("c{n}", :refused) }
     if trouble == 'm' { Peers.refuse_marks("c{n}") }
@@ -835,14 +831,15 @@ test "the summary has any work that only that round read" {
 
 // ## A contract that's over its limits
 
-// A dev costs 100.00 an hour.
+// Adds or replaces a contract. It always has the sample's rates, and 100.00 an hour for an analyst.
 fn put_terms(id: ContractId, cap_cents: Limit? = none, prepaid_minutes: Limit = 0) {
-  rate = Rate { role: "dev", from: day("2026-01-01"), hourly_cents: 100_00 }
-  Peers.put_contract(Contract { ..acme(), id, rates: [rate], prepaid_minutes, cap_cents })
+  var contract = Contract { ..acme(), id, prepaid_minutes, cap_cents }
+  contract.rates.push(Rate { role: "analyst", from: day("2026-01-01"), hourly_cents: 100_00 })
+  Peers.put_contract(contract)
 }
 
-fn dev_entry(id: EntryId, hours: Int, person: Str = "Ann") -> Entry {
-  Entry { ..entry(id, hours * 60), work: Work { ..work("2026-12-01", "dev"), person } }
+fn analyst_entry(id: EntryId, hours: Int, date: Str = "2026-12-01", person: Str = "Ann") -> Entry {
+  Entry { ..entry(id, hours * 60), work: Work { ..work(date, "analyst"), person } }
 }
 
 fn issued_totals() -> List<Int> { Peers.issued().map(invoice => invoice.total_cents) }
@@ -858,12 +855,12 @@ fn last_lines() -> List<Text> {
 test "under a mistyped cap, a corrected name and new work wait until it's put back" {
   with_services(() => {
     put_terms("acme", 2000_00)
-    Peers.put_entry(dev_entry("e1", 10))
+    Peers.put_entry(analyst_entry("e1", 10))
     expect run_command("").exit_code == 0
 
     put_terms("acme", 20_00)
-    Peers.put_entry(dev_entry("e1", 10, "Anne"))
-    Peers.put_entry(dev_entry("e2", 2))
+    Peers.put_entry(analyst_entry("e1", 10, person: "Anne"))
+    Peers.put_entry(analyst_entry("e2", 2))
     run = run_command("")
     expect issued_totals() == [1000_00]
     expect run == CommandResult {
@@ -875,9 +872,9 @@ test "under a mistyped cap, a corrected name and new work wait until it's put ba
         acme        0:00     0:00         0:00    12:00     1,000.00  20.00
 
         Unbillable work
-        Contract  Date        Entry  Person  Role   Time  Reason
-        acme      2026-12-01  e1     Anne    dev   10:00  waiting: the contract is over its limits
-        acme      2026-12-01  e2     Ann     dev    2:00  waiting: the contract is over its limits
+        Contract  Date        Entry  Person  Role      Time  Reason
+        acme      2026-12-01  e1     Anne    analyst  10:00  waiting: the contract is over its limits
+        acme      2026-12-01  e2     Ann     analyst   2:00  waiting: the contract is over its limits
 
         Needs attention
         Contract  Problem
@@ -895,11 +892,11 @@ test "under a mistyped cap, a corrected name and new work wait until it's put ba
 test "under mistyped prepaid hours, a corrected name isn't charged for" {
   with_services(() => {
     put_terms("acme", prepaid_minutes: 600)
-    Peers.put_entry(dev_entry("e1", 10))
+    Peers.put_entry(analyst_entry("e1", 10))
     expect run_command("").exit_code == 0
 
     put_terms("acme", prepaid_minutes: 60)
-    Peers.put_entry(dev_entry("e1", 10, "Anne"))
+    Peers.put_entry(analyst_entry("e1", 10, person: "Anne"))
     expect run_command("").exit_code == 0 and issued_totals() == [0]
 
     put_terms("acme", prepaid_minutes: 600)
@@ -916,12 +913,12 @@ test "a rejection is credited first, and new work waits only if the cap is still
   )
   with_services(() => {
     put_terms("acme", 1000_00)
-    for id in ["e1", "e2"] { Peers.put_entry(dev_entry(id, 5)) }
+    for id in ["e1", "e2"] { Peers.put_entry(analyst_entry(id, 5)) }
     expect run_command("").exit_code == 0
 
     put_terms("acme", cap)
-    Peers.put_entry(Entry { ..dev_entry("e2", 5), status: :rejected })
-    Peers.put_entry(dev_entry("e3", 2))
+    Peers.put_entry(Entry { ..analyst_entry("e2", 5), status: :rejected })
+    Peers.put_entry(analyst_entry("e3", 2))
     run = run_command("")
     expect run.exit_code == 0 and issued_totals() == [1000_00, total]
     expect last_lines().join(", ") == lines
@@ -957,10 +954,10 @@ fn issue_leftover_without(line_index: Int) {
 
 test "a charge that was removed from a draft stops just its contract, until the mark is cleared" {
   with_services(() => {
-    for id in ["acme", "bolt"] { put_terms(id) }
-    for id in ["e1", "e2"] { Peers.put_entry(dev_entry(id, 1)) }
+    put_terms("bolt")
+    for id in ["e1", "e2"] { Peers.put_entry(analyst_entry(id, 1)) }
     issue_leftover_without(1)
-    Peers.put_entry(Entry { ..dev_entry("e3", 1), contract: "bolt" })
+    Peers.put_entry(Entry { ..analyst_entry("e3", 1), contract: "bolt" })
 
     complaint = "timebill: contract acme: not billed: the records of entry e2 disagree: it's marked billed on INV-1, which has no line for it\n"
     run = run_command("")
@@ -997,12 +994,12 @@ test "a charge that was removed from a draft stops just its contract, until the 
 
 test "so does a credit that was removed, until it's issued by hand" {
   with_services(() => {
-    for id in ["acme", "bolt"] { put_terms(id) }
-    Peers.put_entry(dev_entry("e1", 1))
+    put_terms("bolt")
+    Peers.put_entry(analyst_entry("e1", 1))
     expect run_command("").exit_code == 0
-    Peers.put_entry(dev_entry("e1", 1, "Anne"))
+    Peers.put_entry(analyst_entry("e1", 1, person: "Anne"))
     issue_leftover_without(0)
-    Peers.put_entry(Entry { ..dev_entry("e3", 1), contract: "bolt" })
+    Peers.put_entry(Entry { ..analyst_entry("e3", 1), contract: "bolt" })
 
     run = run_command("")
     expect run.exit_code == 1
@@ -1022,10 +1019,9 @@ test "so does a credit that was removed, until it's issued by hand" {
 
 test "a run reports a credit that was removed from its own draft" {
   with_services(() => {
-    put_terms("acme")
-    Peers.put_entry(dev_entry("e1", 1))
+    Peers.put_entry(analyst_entry("e1", 1))
     expect run_command("").exit_code == 0
-    Peers.put_entry(dev_entry("e1", 1, "Anne"))
+    Peers.put_entry(analyst_entry("e1", 1, person: "Anne"))
     run = run_paused(:read_draft, () => issue_draft_without(0))
     expect run.exit_code == 1 and run.stderr.contains("the records of entry e1 disagree")
   })
@@ -1033,9 +1029,8 @@ test "a run reports a credit that was removed from its own draft" {
 
 test "so it does for a charge, and still lists the invoice" {
   with_services(() => {
-    put_terms("acme")
-    Peers.put_entry(dev_entry("e1", 1))
-    Peers.put_entry(dev_entry("e2", 2))
+    Peers.put_entry(analyst_entry("e1", 1))
+    Peers.put_entry(analyst_entry("e2", 2))
     run = run_paused(:create_draft, () => issue_draft_without(1))
     expect run.exit_code == 1
     expect invoice_rows(run.stdout) == ["INV-1 acme Acme Ltd 1:00 0:00 0:00 100.00"]
@@ -1052,14 +1047,14 @@ type Purpose = new_work | while_holding | extra_minutes | moving_out | moving_in
 
 // Sees to it that a run will draft one line for each entry, and returns that run's options.
 fn prepare_draft(purpose: Purpose) -> Str {
-  Peers.put_contract(Contract { ..acme(), id: "bolt" })
+  put_terms("bolt")
   for id in Id.all { Peers.put_entry(entry(id.name, 10)) }
   if purpose is :new_work { return "" }
   if purpose is :while_holding { return "--hold-credits" }
 
   expect run_command("").exit_code == 0
   if purpose is :true_up {
-    set_limits(30, none)
+    put_terms("acme", prepaid_minutes: 30)
     return "--true-up acme"
   }
 
@@ -1157,7 +1152,7 @@ test "a slip stops the contracts that share its entry, and no others" (
   to: Firm,
 ) {
   with_services(() => {
-    for firm in Firm.all { Peers.put_contract(Contract { ..acme(), id: firm.name }) }
+    for firm in Firm.all { put_terms(firm.name) }
     Peers.put_entry(Entry { ..entry("e2", 7), contract: from.name })
     for n, home in homes {
       Peers.put_entry(Entry { ..entry("e1", 10), contract: home.name })
@@ -1217,8 +1212,8 @@ test "a line for travel stops nobody's billing, and its invoice counts toward th
     put_terms("acme", 1000_00)
     put_terms("bolt")
     Peers.issue_by_hand(samples.issued([]), [travel(50_00)])
-    Peers.put_entry(dev_entry("e1", 10))
-    Peers.put_entry(Entry { ..dev_entry("e2", 1), contract: "bolt" })
+    Peers.put_entry(analyst_entry("e1", 10))
+    Peers.put_entry(Entry { ..analyst_entry("e2", 1), contract: "bolt" })
 
     run = run_command("")
     expect run.exit_code == 0 and issued_totals() == [50_00, 950_00, 100_00]
@@ -1230,8 +1225,7 @@ test "a line for travel stops nobody's billing, and its invoice counts toward th
 
 test "a draft that gains such a line is discarded, even if its total is the same" {
   with_services(() => {
-    put_terms("acme")
-    Peers.put_entry(dev_entry("e1", 1))
+    Peers.put_entry(analyst_entry("e1", 1))
     expect run_paused(:create_draft, () => Peers.add_to_draft(travel(0))).exit_code == 1
     expect Peers.invoices.values().map(invoice => invoice.status) == [:void]
     expect Peers.open_claims.is_empty() and Peers.entries["e1"].invoice is none
@@ -1263,7 +1257,7 @@ test "whatever a line that names no entry holds, only its invoice's total counts
   cost: Few,
 ) {
   with_services(() => {
-    set_limits(5, 40_00)
+    put_terms("acme", 40_00, prepaid_minutes: 5)
     Peers.put_entry(entry("e1", 10))
     var lines: List<Line> = [line("e1", prepaid: 5, billed: 5)]
     lines.insert(Int(not is_first), Peers.typed_line(unnamed.typed(), cost * 1_00))
@@ -1308,13 +1302,13 @@ test "an invoice whose run was killed before its summary can be reprinted" {
   with_services(() => {
     put_terms("acme", 500_00)
     put_terms("bolt")
-    Peers.put_entry(dev_entry("e1", 10))
+    Peers.put_entry(analyst_entry("e1", 10))
     Peers.hold_reply(:mark_billed)
     killed = start_command("")
     wait(5s)
     killed.signal(:kill)
     expect Peers.entries["e1"].invoice is not none and killed.stdout() == ""
-    Peers.put_entry(Entry { ..dev_entry("e2", 1), contract: "bolt" })
+    Peers.put_entry(Entry { ..analyst_entry("e2", 1), contract: "bolt" })
 
     expect run_command("--reprint INV-1") == CommandResult {
       stdout: """
@@ -1323,8 +1317,8 @@ test "an invoice whose run was killed before its summary can be reprinted" {
         INV-1    acme      Acme Ltd    5:00     0:00         5:00  500.00
 
         Unbillable work
-        Contract  Date        Entry  Person  Role  Time  Reason
-        acme      2026-12-01  e1     Ann     dev   5:00  written off: over the cap
+        Contract  Date        Entry  Person  Role     Time  Reason
+        acme      2026-12-01  e1     Ann     analyst  5:00  written off: over the cap
 
         """,
     }
@@ -1381,14 +1375,12 @@ test "a reprint needs only the invoice service" {
 
 // ## True-ups
 
-fn dev_entry_on(id: EntryId, hours: Int, date: Str) -> Entry { entry(id, hours * 60, date, "dev") }
-
 // INV-1 has e1 and e2, of 10:00 each. Under the usual limits, it billed e1 and wrote off e2.
 fn with_two_days_invoiced(story: fn(), cap_cents: Limit? = 1000_00, prepaid_minutes: Limit = 0) {
   with_services(() => {
     put_terms("acme", cap_cents, prepaid_minutes)
-    Peers.put_entry(dev_entry("e1", 10))
-    Peers.put_entry(dev_entry_on("e2", 10, "2026-12-02"))
+    Peers.put_entry(analyst_entry("e1", 10))
+    Peers.put_entry(analyst_entry("e2", 10, "2026-12-02"))
     expect run_command("").exit_code == 0
     story()
   })
@@ -1432,7 +1424,7 @@ test "a true-up bills what a higher cap has room for, once, and a rejection cred
 fn with_room_to_be_freed(story: fn()) {
   with_two_days_invoiced(() => {
     apply(:review(:e1, :rejected))
-    Peers.put_entry(dev_entry_on("e3", 2, "2026-12-03"))
+    Peers.put_entry(analyst_entry("e3", 2, "2026-12-03"))
     story()
   })
 }
@@ -1451,7 +1443,7 @@ test "a true-up gets the room that the usual invoice leaves, as a dry run shows"
 
 test "prepaid hours that are bought later refund billed time, which makes room" {
   with_two_days_invoiced(() => {
-    put_terms("acme", 1000_00, 720)
+    put_terms("acme", 1000_00, prepaid_minutes: 720)
     expect run_command("--true-up acme").exit_code == 0 and issued_totals() == [1000_00, -200_00]
     expect last_lines() == ["e1 600 -600 0", "e2 120 480 -600"]
     expect last_amounts() == [-1000_00, 800_00]
@@ -1460,7 +1452,7 @@ test "prepaid hours that are bought later refund billed time, which makes room" 
 
 test "so do prepaid hours that a credit frees" {
   with_two_days_invoiced(cap_cents: none, prepaid_minutes: 600, story: () => {
-    Peers.put_entry(dev_entry("e1", 6))
+    Peers.put_entry(analyst_entry("e1", 6))
     expect run_command("--true-up acme").exit_code == 0
     expect issued_totals() == [1000_00, 0, -400_00] and last_lines() == ["e2 240 -240 0"]
   })
@@ -1468,8 +1460,8 @@ test "so do prepaid hours that a credit frees" {
 
 fn correct_first_days_rate(hourly_cents: Int) {
   rates: List<Rate> = [
-    Rate { role: "dev", from: day("2026-01-01"), hourly_cents },
-    Rate { role: "dev", from: day("2026-12-02"), hourly_cents: 100_00 },
+    Rate { role: "analyst", from: day("2026-01-01"), hourly_cents },
+    Rate { role: "analyst", from: day("2026-12-02"), hourly_cents: 100_00 },
   ]
   Peers.put_contract(Contract { ..Peers.contracts["acme"], rates })
 }
@@ -1490,7 +1482,7 @@ test "a higher rate writes off what no longer fits" {
     expect run.exit_code == 0 and last_lines() == ["e1 0 -600 0", "e1 0 500 100"]
     expect last_amounts() == [-1000_00, 1000_00]
     expect invoice_rows(run.stdout)[1..]
-      == ["acme 2026-12-01 e1 Ann dev 1:40 written off: over the cap"]
+      == ["acme 2026-12-01 e1 Ann analyst 1:40 written off: over the cap"]
   })
 }
 
@@ -1528,9 +1520,9 @@ test "true-ups come after the round for entries that moved, each once and in the
 
 test "a contract that's over its limits isn't trued up, and an unknown one stops the run" {
   with_two_days_invoiced(() => {
-    put_terms("acme", 20_00, 720)
+    put_terms("acme", 20_00, prepaid_minutes: 720)
     put_terms("bolt")
-    Peers.put_entry(Entry { ..dev_entry("e3", 1), contract: "bolt" })
+    Peers.put_entry(Entry { ..analyst_entry("e3", 1), contract: "bolt" })
     for mode in ["--dry-run", ""] {
       expect run_command("--true-up nope {mode}") == CommandResult {
         exit_code: 2,
@@ -1579,7 +1571,7 @@ test "that total counts the run's own invoice, and isn't given if the desk cut t
 
 // Bolt has nothing to bill, but a true-up would charge it 5.00.
 fn add_write_off_on_bolt() {
-  Peers.put_contract(Contract { ..acme(), id: "bolt" })
+  put_terms("bolt")
   Peers.put_entry(Entry { ..entry("e9", 5), contract: "bolt" })
   invoice = Invoice { ..samples.issued([], "bolt"), reference: "for-bolt" }
   Peers.issue_by_hand(invoice, [line("e9", written_off: 5)])
@@ -1609,7 +1601,7 @@ test "a true-up that's refused isn't suggested either, and other contracts get t
     match trouble {
       :low_cap => {
         apply(:review(:e1, :approved))
-        put_terms("acme", 999_99, 600)
+        put_terms("acme", 999_99, prepaid_minutes: 600)
       }
       :slip => make_slip(:wrong_price, :a)
       :refused_draft => Peers.set_mishap("acme", :refused)
@@ -1627,7 +1619,7 @@ test "a true-up that's refused isn't suggested either, and other contracts get t
 
 test "a contract that missed the round for entries that moved isn't trued up" {
   with_swapped_entries(() => {
-    Peers.put_contract(Contract { ..acme(), id: "cord" })
+    put_terms("cord")
     run = run_paused(
       :open_claim,
       () => Peers.refuse_next(:list_entries),
@@ -1640,7 +1632,7 @@ test "a contract that missed the round for entries that moved isn't trued up" {
 
 test "nor is one whose billing stopped after an earlier run's claim was closed" {
   with_unreported_invoice(() => {
-    set_limits(30, none)
+    put_terms("acme", prepaid_minutes: 30)
     run = run_paused(:mark_billed, () => Peers.refuse_next(:list_entries), "--true-up acme")
     expect run.exit_code == 1 and Peers.invoices.size == 2
     expect run.stderr.ends_with("acme: not trued up: its usual billing was left unfinished\n")
@@ -1669,7 +1661,7 @@ test "no true-up is sent if the books can't be read again for it" {
 test "a credit that came due during the run doesn't bring a contract within its limits" {
   with_room_to_be_freed(() => {
     run = run_paused(:mark_billed, () => {
-      put_terms("acme", 100_00, 60)
+      put_terms("acme", 100_00, prepaid_minutes: 60)
       apply(:review(:e3, :rejected))
     }, "--true-up acme")
 
@@ -1734,11 +1726,16 @@ test "a true-up that's overtaken by another isn't issued twice" {
 // ## Held credits
 
 // INV-1 billed e1, of 10:00, to Acme.
-fn with_one_day_invoiced(story: fn(), cap_cents: Limit? = none, prepaid_minutes: Limit = 0) {
+fn with_one_day_invoiced(
+  story: fn(),
+  cap_cents: Limit? = none,
+  prepaid_minutes: Limit = 0,
+  date: Str = "2026-12-01",
+) {
   with_services(() => {
     put_terms("acme", cap_cents, prepaid_minutes)
     put_terms("bolt")
-    Peers.put_entry(dev_entry("e1", 10))
+    Peers.put_entry(analyst_entry("e1", 10, date))
     expect run_command("").exit_code == 0
     story()
   })
@@ -1747,8 +1744,8 @@ fn with_one_day_invoiced(story: fn(), cap_cents: Limit? = none, prepaid_minutes:
 // e1 has since been cut to 8:00, and e2, of 3:00, is new.
 fn with_credit_and_new_work(story: fn(), cap_cents: Limit? = none, prepaid_minutes: Limit = 0) {
   with_one_day_invoiced(cap_cents: cap_cents, prepaid_minutes: prepaid_minutes, story: () => {
-    Peers.put_entry(dev_entry("e1", 8))
-    Peers.put_entry(dev_entry_on("e2", 3, "2026-12-02"))
+    Peers.put_entry(analyst_entry("e1", 8))
+    Peers.put_entry(analyst_entry("e2", 3, "2026-12-02"))
     story()
   })
 }
@@ -1805,7 +1802,7 @@ test "a credit is held in a dry run too, and whatever the period" {
 test "a held credit that's no longer owed is never issued" {
   with_one_day_invoiced(() => {
     apply(:review(:e1, :rejected))
-    Peers.put_entry(Entry { ..dev_entry_on("e2", 1, "2026-12-02"), contract: "bolt" })
+    Peers.put_entry(Entry { ..analyst_entry("e2", 1, "2026-12-02"), contract: "bolt" })
     expect attention_after("--hold-credits") == ["acme a credit of 1,000.00 for entry e1 is held"]
     expect issued_totals() == [1000_00, 100_00] and Peers.net_cents("bolt") == 100_00
 
@@ -1816,8 +1813,7 @@ test "a held credit that's no longer owed is never issued" {
 
 test "taking back a write-off is a credit too" {
   with_services(() => {
-    put_terms("acme")
-    Peers.put_entry(dev_entry("e1", 10))
+    Peers.put_entry(analyst_entry("e1", 10))
     apply(:mark_billable(:e1, false))
     expect run_command("").exit_code == 0
     apply(:review(:e1, :deleted))
@@ -1848,7 +1844,7 @@ test "a credit that a plain run wouldn't issue either isn't said to be held" {
 
 test "extra minutes are billed while credits are held, and no true-up is offered" {
   with_one_day_invoiced(() => {
-    Peers.put_entry(dev_entry("e1", 11))
+    Peers.put_entry(analyst_entry("e1", 11))
     correct_first_days_rate(80_00)
     for mode in ["--dry-run", ""] { expect attention_after("--hold-credits {mode}").is_empty() }
     expect last_lines() == ["e1 0 60 0"] and issued_totals() == [1000_00, 100_00]
@@ -1871,7 +1867,7 @@ fn waiting_in(output: Str) -> List<Text> {
 test "a corrected name isn't invoiced twice while its credit is held" {
   with_one_day_invoiced(() => {
     apply(:rename(:e1))
-    Peers.put_entry(dev_entry("e2", 3))
+    Peers.put_entry(analyst_entry("e2", 3))
     run = run_command("--hold-credits")
     expect run.exit_code == 0 and last_lines() == ["e2 0 180 0"]
     expect waiting_in(run.stdout) == ["e1 a credit is held"]
@@ -1958,7 +1954,7 @@ test "a credit that another run left in a draft is discarded, and held" {
 
 test "an entry whose credit an earlier run issued is charged to its new contract" {
   with_one_day_invoiced(() => {
-    Peers.put_entry(Entry { ..dev_entry("e1", 10), contract: "bolt" })
+    Peers.put_entry(Entry { ..analyst_entry("e1", 10), contract: "bolt" })
     expect run_paused(:issue, () => set_peer("time", :down)).exit_code == 1
     set_peer("time", :ok)
     run = run_command("--hold-credits")
@@ -1983,29 +1979,18 @@ test "a credit is issued once if a plain run overtakes one that holds it, or the
 
 // ## Edits that are dated after the period
 
-// INV-1 billed e1, of 10:00, which is dated 2027-01-04.
-fn with_january_invoiced(story: fn(), cap_cents: Limit? = none, prepaid_minutes: Limit = 0) {
-  with_services(() => {
-    put_terms("acme", cap_cents, prepaid_minutes)
-    put_terms("bolt")
-    Peers.put_entry(dev_entry_on("e1", 10, "2027-01-04"))
-    expect run_command("").exit_code == 0
-    story()
-  })
-}
-
 const after_the_period = "edited, and dated after the period"
 
 test "a corrected name gets neither line until a run reaches its date" {
-  with_january_invoiced(() => {
+  with_one_day_invoiced(date: "2027-01-04", story: () => {
     apply(:rename(:e1))
-    Peers.put_entry(dev_entry("e2", 3))
+    Peers.put_entry(analyst_entry("e2", 3))
     options = "--through 2026-12-31 {each("", "--hold-credits")}"
     dry = run_command("{options} --dry-run")
     run = run_command(options)
     expect run.exit_code == 0 and last_lines() == ["e2 0 180 0"]
     expect has_row(run.stdout, "acme 3:00 0:00 0:00 10:00 1,300.00")
-    expect has_row(run.stdout, "acme 2027-01-04 e1 Anne dev 10:00 waiting: {after_the_period}")
+    expect has_row(run.stdout, "acme 2027-01-04 e1 Anne analyst 10:00 waiting: {after_the_period}")
     expect run.stdout.ends_with("Needs attention: none\n")
     expect below_invoices(dry.stdout) == below_invoices(run.stdout)
 
@@ -2016,12 +2001,12 @@ test "a corrected name gets neither line until a run reaches its date" {
 
 test "a mistyped year refunds nothing, and is listed until it's put back" {
   with_one_day_invoiced(() => {
-    Peers.put_entry(dev_entry_on("e1", 10, "2062-12-01"))
+    Peers.put_entry(analyst_entry("e1", 10, "2062-12-01"))
     run = run_command("")
     expect run.exit_code == 0 and Peers.invoices.size == 1
     expect waiting_in(run.stdout) == ["e1 {after_the_period}"]
 
-    Peers.put_entry(dev_entry("e1", 10))
+    Peers.put_entry(analyst_entry("e1", 10))
     expect run_command("").stdout.ends_with("Unbillable work: none\n\nNeeds attention: none\n")
     expect Peers.invoices.size == 1
   })
@@ -2030,21 +2015,21 @@ test "a mistyped year refunds nothing, and is listed until it's put back" {
 test "such an edit frees no room and no prepaid hours" {
   (cap, prepaid, wanted) =
     each<(Limit?, Limit, Str)>((1100_00, 0, "e2 0 60 120"), (none, 660, "e2 60 120 0"))
-  with_january_invoiced(cap_cents: cap, prepaid_minutes: prepaid, story: () => {
+  with_one_day_invoiced(cap_cents: cap, prepaid_minutes: prepaid, date: "2027-01-04", story: () => {
     apply(:rename(:e1))
-    Peers.put_entry(dev_entry("e2", 3))
+    Peers.put_entry(analyst_entry("e2", 3))
     expect attention_after("--through 2026-12-31").is_empty() and last_lines() == [wanted]
   })
 }
 
 test "such an edit keeps any other reason that it has to wait" {
-  redated = dev_entry_on("e1", 10, "2027-01-05")
+  redated = analyst_entry("e1", 10, "2027-01-05")
   (edited, cap, reason) = each<(Entry, Limit?, Str)>(
     (entry("e1", 600, "2027-01-04", "designer"), none, "no clear rate for this role and date"),
     (Entry { ..redated, contract: none }, none, "it has no contract"),
     (redated, 20_00, "the contract is over its limits"),
   )
-  with_january_invoiced(() => {
+  with_one_day_invoiced(date: "2027-01-04", story: () => {
     put_terms("acme", cap)
     Peers.put_entry(edited)
     run = run_command("--through 2026-12-31")
@@ -2061,7 +2046,7 @@ test "work that's withdrawn is credited whatever its date" {
     ([:rename(:e1), :mark_billable(:e1, false)], -1000_00),
     ([:rename(:e1), :resize(:e1, 0)], -1000_00),
   )
-  with_january_invoiced(() => {
+  with_one_day_invoiced(date: "2027-01-04", story: () => {
     for step in steps { apply(step) }
     expect attention_after("--through 2026-12-31").is_empty()
       and issued_totals() == [1000_00, total]
@@ -2069,8 +2054,8 @@ test "work that's withdrawn is credited whatever its date" {
 }
 
 test "so is an entry that's only shortened" {
-  with_january_invoiced(() => {
-    Peers.put_entry(dev_entry_on("e1", 8, "2027-01-04"))
+  with_one_day_invoiced(date: "2027-01-04", story: () => {
+    Peers.put_entry(analyst_entry("e1", 8, "2027-01-04"))
     expect attention_after("--through 2026-12-31").is_empty() and last_amounts() == [-200_00]
   })
 }
@@ -2079,16 +2064,16 @@ test "so is an entry that's only shortened" {
 
 test "an entry in another contract's open claim waits, and the rest of its bill doesn't" {
   with_services(() => {
-    for id in ["acme", "bolt"] { put_terms(id) }
-    Peers.put_entry(dev_entry("e1", 1))
+    put_terms("bolt")
+    Peers.put_entry(analyst_entry("e1", 1))
     expect run_command("").exit_code == 0
 
-    Peers.put_entry(Entry { ..dev_entry("e1", 1), contract: "bolt" })
+    Peers.put_entry(Entry { ..analyst_entry("e1", 1), contract: "bolt" })
     Peers.refuse_marks("acme")
     first = run_command("")
     expect first.exit_code == 1 and issued_totals() == [100_00, -100_00]
 
-    Peers.put_entry(Entry { ..dev_entry("e2", 10), contract: "bolt" })
+    Peers.put_entry(Entry { ..analyst_entry("e2", 10), contract: "bolt" })
     dry = run_command("--dry-run")
     expect dry.exit_code == 0
       and has_row(dry.stdout, "(planned) bolt Acme Ltd 11:00 0:00 0:00 1,100.00")
@@ -2136,7 +2121,7 @@ test "however a claim stays open, only its entries wait, and they take no room m
   claimed = each<List<Id>>([:e1], [:e2], [:e1, :e3], [:e1, :e2, :e3])
   options = each("", "--hold-credits", "--true-up bolt")
   with_services(() => {
-    Peers.put_contract(Contract { ..acme(), id: "bolt", prepaid_minutes: 5, cap_cents: 12_00 })
+    put_terms("bolt", 12_00, prepaid_minutes: 5)
     move_out_of_open_claim(claimed, jam)
     others = Id.all.filter(id => not claimed.has(id))
     for id in others {
