@@ -80,7 +80,7 @@ fn write_off(minutes: Int) -> Line {
   Line { entry: "b", work: unbillable(0).work, hourly_cents: 0, written_off_minutes: minutes }
 }
 
-test "withdrawn work is still credited, and work that isn't billable is still written off" {
+test "over the cap, withdrawn work is credited, and work that isn't billable is written off" {
   billed = line("b", billed: 10)
   credit = line("b", billed: -10)
   gone = each(
@@ -94,7 +94,7 @@ test "withdrawn work is still credited, and work that isn't billable is still wr
   expect lines_over_cap(write_off(10), unbillable(12)) == [write_off(2)]
 }
 
-test "extra minutes and every other edit get no line" {
+test "over the cap, extra minutes and edits that withdraw no work get no line" {
   now = each(entry("b", 12), entry("b", 7, "2027-01-11"), Entry {
     ..entry("b", 10),
     contract: none,
@@ -175,7 +175,7 @@ test "work that needs a held credit's room waits, and work that fits is billed" 
     == [line("b", billed: 15), line("c", billed: 5)].filter(one => billed.contains(one.entry))
 }
 
-test "so does work that needs its prepaid hours, and nothing is charged while any are left" {
+test "work that needs a held credit's prepaid hours waits, and none is charged while any are left" {
   entries = [entry("a", 50), entry("b", 15), entry("c", 5)]
   (prepaid_minutes, lines) = each<(Int, List<Line>)>(
     (80, [line("b", prepaid: 15), line("c", prepaid: 5)]),

@@ -306,7 +306,7 @@ test "whatever fails, the next run leaves each minute invoiced once" {
   })
 }
 
-test "the same goes for a run that's clearing up after another" {
+test "whatever fails in a run that clears up after another, each minute is invoiced once" {
   with_work_to_correct(() => {
     set_peer_behavior("invoice", Behavior { path: "/invoices/", response: :status(500) })
     expect run_command("").exit_code == 1 and Peers.open_claims.size == 1
@@ -504,7 +504,7 @@ test "the next summary has an invoice that was never reported, and what it wrote
   })
 }
 
-test "that summary has it even if marking seems to fail, since no later run may find its claim" {
+test "an unreported invoice is listed even if marking only seems to fail, which closes its claim" {
   with_unreported_invoice(() => {
     set_peer_behavior("time", Behavior { path: "/claims/", response: :late(1s) })
     run = run_command("")
@@ -514,7 +514,7 @@ test "that summary has it even if marking seems to fail, since no later run may 
   })
 }
 
-test "a run that marks such an invoice and then can't read the books again still reports it" {
+test "a run that marks an unreported invoice lists it, even if it can't read the books again" {
   with_unreported_invoice(() => {
     run = run_paused(:mark_billed, () => Peers.refuse_next(:list_entries))
     expect run.exit_code == 1 and run.stdout == summary_of_correction
@@ -523,7 +523,7 @@ test "a run that marks such an invoice and then can't read the books again still
   })
 }
 
-test "so it does if the invoice was still a draft when the books were first read" {
+test "another run's invoice is listed even if it was a draft at the only reading that worked" {
   with_work_to_correct(() => {
     _ = run_paused(:read_draft, () => {
       run = run_paused(:list_invoices, () => Peers.refuse_next(:list_entries))
@@ -534,7 +534,7 @@ test "so it does if the invoice was still a draft when the books were first read
   })
 }
 
-test "a run that's pointed at the wrong invoice service doesn't release that invoice's entries" {
+test "a run that has the wrong invoice service doesn't release an unreported invoice's entries" {
   with_unreported_invoice(() => {
     run = run_command(wrong_address())
     expect run.exit_code == 3 and run.stderr.contains("no such issued invoice")
@@ -543,7 +543,7 @@ test "a run that's pointed at the wrong invoice service doesn't release that inv
   })
 }
 
-test "a run that can't read the books leaves that invoice for the next summary" {
+test "a run that can't read the books leaves an unreported invoice for the next summary" {
   with_unreported_invoice(() => {
     Peers.refuse_next(each(:list_contracts, :list_entries, :list_invoices))
     expect run_command("").exit_code == 3
@@ -640,7 +640,7 @@ test "a run doesn't use room that another has given to a different entry" {
   })
 }
 
-test "nor does it if the other run issued its invoice, but couldn't mark it" {
+test "a run doesn't use room that another has invoiced but couldn't mark" {
   with_services(() => {
     put_terms("acme", 50_00, prepaid_minutes: 30)
     Peers.put_entry(entry("e1", 60, "2027-01-19"))
@@ -813,7 +813,7 @@ test "the round for entries that moved doesn't try a failed contract again" {
   })
 }
 
-test "if the books can't be read for that round, the summary still has the first one's invoices" {
+test "if the books can't be read for entries that moved, the first round's invoices are listed" {
   with_swapped_entries(() => {
     run = run_paused(:open_claim, () => Peers.refuse_next(:list_entries))
     expect run.exit_code == 1 and run.stderr.contains("can't read the entries")
@@ -821,7 +821,7 @@ test "if the books can't be read for that round, the summary still has the first
   })
 }
 
-test "the summary has any work that only that round read" {
+test "the summary has any work that only the round for entries that moved read" {
   with_swapped_entries(() => {
     run = run_paused(:open_claim, () => Peers.put_entry(entry("e3", 5)))
     expect run.exit_code == 0 and Peers.net_cents("acme") == 30_00
@@ -992,7 +992,7 @@ test "a charge that was removed from a draft stops just its contract, until the 
   })
 }
 
-test "so does a credit that was removed, until it's issued by hand" {
+test "a credit that was removed from a draft stops just its contract, until it's issued by hand" {
   with_services(() => {
     put_terms("bolt")
     Peers.put_entry(analyst_entry("e1", 1))
@@ -1027,7 +1027,7 @@ test "a run reports a credit that was removed from its own draft" {
   })
 }
 
-test "so it does for a charge, and still lists the invoice" {
+test "a run reports a charge that was removed from its own draft, and still lists the invoice" {
   with_services(() => {
     Peers.put_entry(analyst_entry("e1", 1))
     Peers.put_entry(analyst_entry("e2", 2))
@@ -1223,7 +1223,7 @@ test "a line for travel stops nobody's billing, and its invoice counts toward th
   })
 }
 
-test "a draft that gains such a line is discarded, even if its total is the same" {
+test "a draft that gains a line for travel is discarded, even if its total is the same" {
   with_services(() => {
     Peers.put_entry(analyst_entry("e1", 1))
     expect run_paused(:create_draft, () => Peers.add_to_draft(travel(0))).exit_code == 1
@@ -1281,7 +1281,7 @@ test "whatever a line that names no entry holds, only its invoice's total counts
   })
 }
 
-test "beside such a line, one that names an entry still has to be sound" {
+test "beside a line for travel, one that names an entry still has to be sound" {
   sound = json.encode(line("e1", billed: 10))
   (typed, field) = each<(Text, Str)>(
     (sound.replace(`"e1"`, `""`), "entry"),
@@ -1441,7 +1441,7 @@ test "a true-up gets the room that the usual invoice leaves, as a dry run shows"
   })
 }
 
-test "prepaid hours that are bought later refund billed time, which makes room" {
+test "a true-up refunds billed time with prepaid hours that were bought later, which makes room" {
   with_two_days_invoiced(() => {
     put_terms("acme", 1000_00, prepaid_minutes: 720)
     expect run_command("--true-up acme").exit_code == 0 and issued_totals() == [1000_00, -200_00]
@@ -1450,7 +1450,7 @@ test "prepaid hours that are bought later refund billed time, which makes room" 
   })
 }
 
-test "so do prepaid hours that a credit frees" {
+test "a true-up refunds billed time with the prepaid hours that a credit frees" {
   with_two_days_invoiced(cap_cents: none, prepaid_minutes: 600, story: () => {
     Peers.put_entry(analyst_entry("e1", 6))
     expect run_command("--true-up acme").exit_code == 0
@@ -1466,7 +1466,7 @@ fn correct_first_days_rate(hourly_cents: Int) {
   Peers.put_contract(Contract { ..Peers.contracts["acme"], rates })
 }
 
-test "a lower rate is credited and billed again, and a write-off gets the room" {
+test "a true-up to a lower rate credits and bills again, and a write-off gets the room" {
   with_two_days_invoiced(() => {
     correct_first_days_rate(80_00)
     expect run_command("--true-up acme").exit_code == 0
@@ -1475,7 +1475,7 @@ test "a lower rate is credited and billed again, and a write-off gets the room" 
   })
 }
 
-test "a higher rate writes off what no longer fits" {
+test "a true-up to a higher rate writes off what no longer fits" {
   with_two_days_invoiced(() => {
     correct_first_days_rate(120_00)
     run = run_command("--true-up acme")
@@ -1560,7 +1560,7 @@ test "the desk is told what a true-up would total, even if that's zero or negati
   })
 }
 
-test "that total counts the run's own invoice, and isn't given if the desk cut that short" {
+test "the true-up that's offered counts the run's own invoice, and none is if the desk cut that" {
   with_room_to_be_freed(() => {
     expect run_command("--dry-run").stdout.ends_with("a true-up would total 800.00\n")
     expect not run_paused(:read_draft, () => issue_draft_without(1)).stdout.contains("true-up")
@@ -1577,7 +1577,7 @@ fn add_write_off_on_bolt() {
   Peers.issue_by_hand(invoice, [line("e9", written_off: 5)])
 }
 
-test "an unknown name leaves even an open claim alone" {
+test "a true-up of an unknown contract leaves even an open claim alone" {
   with_unreported_invoice(() => {
     run = run_without_writes("--true-up nope --true-up acme --true-up typo")
     expect run.exit_code == 2 and run.stdout == ""
@@ -1630,7 +1630,7 @@ test "a contract that missed the round for entries that moved isn't trued up" {
   })
 }
 
-test "nor is one whose billing stopped after an earlier run's claim was closed" {
+test "a contract whose billing stopped after an earlier run's claim was closed isn't trued up" {
   with_unreported_invoice(() => {
     put_terms("acme", prepaid_minutes: 30)
     run = run_paused(:mark_billed, () => Peers.refuse_next(:list_entries), "--true-up acme")
@@ -1641,7 +1641,7 @@ test "nor is one whose billing stopped after an earlier run's claim was closed" 
   })
 }
 
-test "nor is one that stops being listed during the run" {
+test "a contract that stops being listed during the run isn't trued up" {
   with_room_to_be_freed(() => {
     emptied = Behavior { path: "/contracts", body: `{"items":[]}` }
     run = run_paused(:mark_billed, () => set_peer_behavior("time", emptied), "--true-up acme")
@@ -1658,7 +1658,7 @@ test "no true-up is sent if the books can't be read again for it" {
   })
 }
 
-test "a credit that came due during the run doesn't bring a contract within its limits" {
+test "a credit that came due during the run doesn't allow a true-up over the limits" {
   with_room_to_be_freed(() => {
     run = run_paused(:mark_billed, () => {
       put_terms("acme", 100_00, prepaid_minutes: 60)
@@ -1811,7 +1811,7 @@ test "a held credit that's no longer owed is never issued" {
   })
 }
 
-test "taking back a write-off is a credit too" {
+test "taking back a write-off is held like any other credit" {
   with_services(() => {
     Peers.put_entry(analyst_entry("e1", 10))
     apply(:mark_billable(:e1, false))
@@ -1877,7 +1877,7 @@ test "a corrected name isn't invoiced twice while its credit is held" {
   })
 }
 
-test "nor is an entry that moved" {
+test "an entry that moved isn't invoiced twice while its credit is held" {
   with_swapped_entries(() => {
     run = run_command("--hold-credits")
     expect run.exit_code == 0 and Peers.invoices.size == 2
@@ -2012,7 +2012,7 @@ test "a mistyped year refunds nothing, and is listed until it's put back" {
   })
 }
 
-test "such an edit frees no room and no prepaid hours" {
+test "an edit that's dated after the period frees no room and no prepaid hours" {
   (cap, prepaid, wanted) =
     each<(Limit?, Limit, Str)>((1100_00, 0, "e2 0 60 120"), (none, 660, "e2 60 120 0"))
   with_one_day_invoiced(cap_cents: cap, prepaid_minutes: prepaid, date: "2027-01-04", story: () => {
@@ -2022,7 +2022,7 @@ test "such an edit frees no room and no prepaid hours" {
   })
 }
 
-test "such an edit keeps any other reason that it has to wait" {
+test "an edit that's dated after the period keeps any other reason that it has to wait" {
   redated = analyst_entry("e1", 10, "2027-01-05")
   (edited, cap, reason) = each<(Entry, Limit?, Str)>(
     (entry("e1", 600, "2027-01-04", "designer"), none, "no clear rate for this role and date"),
@@ -2053,7 +2053,7 @@ test "work that's withdrawn is credited whatever its date" {
   })
 }
 
-test "so is an entry that's only shortened" {
+test "an entry that's only shortened is credited whatever its date" {
   with_one_day_invoiced(date: "2027-01-04", story: () => {
     Peers.put_entry(analyst_entry("e1", 8, "2027-01-04"))
     expect attention_after("--through 2026-12-31").is_empty() and last_amounts() == [-200_00]

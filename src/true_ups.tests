@@ -72,7 +72,7 @@ test "an entry that isn't invoiced in full as it now stands keeps what it has" {
   expect lines_after([line("a", written_off: 10)], contract, [now]).is_empty()
 }
 
-test "so does work that isn't billable, or is after the period" {
+test "work that isn't billable, or is after the period, isn't trued up" {
   done = each(Work { ..work(), billable: false }, work("2027-01-11"))
   history = [Line { ..line("a", written_off: 10), work: done }]
   expect lines_after(history, acme(), [Entry { ..entry("a", 10), work: done }]).is_empty()
