@@ -1,25 +1,33 @@
 // These tests run the real main against the fake services. Each begins on 2027-03-01.
 import json
-import sim
 import tasks
 import server/scenarios {
-  Behavior, CommandResult, FakeResponse, PeerResponse, Peers, checkpoint, run_command, set_peer,
-  set_peer_behavior, start_command, wait,
+  Behavior, CommandResult, FakeResponse, Peers, run_command, set_peer, set_peer_behavior,
+  start_command, wait,
 }
-import ./contracts { Contract, ContractId, Limit, Rate }
-import ./entries { Entry, EntryId, Status, Work }
-import ./fake_services { ApiCall, FakeServices, Mishap, addresses, wrong_address }
+import ./contracts { Contract, Limit }
+import ./entries { Entry, Status, Work }
+import ./fake_services { ApiCall, FakeServices, Mishap, wrong_address }
 import ./invoices { Invoice, Line }
 import ./model { Minute, Model }
-import ./samples { acme, day, entry, line, work }
+import ./samples { acme, entry, line, work }
+import ./end_to_end/helpers/edits {
+  Client, Day, Few, Id, Slip, Step, analyst_entry, apply, correct_first_days_rate,
+  issue_draft_without, latest_draft, make_slip, put_terms, travel,
+}
+import ./end_to_end/helpers/results {
+  attention_after, attention_in, below_invoices, expect_nothing_left_open, has_row, invoice_rows,
+  issued_totals, last_amounts, last_lines, waiting_in,
+}
+import ./end_to_end/helpers/running {
+  leave_draft_behind, race_three, run_paused, run_without_writes, with_services,
+}
+import ./end_to_end/helpers/situations {
+  expect_next_run_to_finish, summary_of_correction, with_one_day_invoiced, with_swapped_entries,
+  with_unreported_invoice, with_work_to_correct,
+}
 
 with scenarios, Peers = FakeServices.new()
-
-fn with_services(story: fn()) {
-  put_terms("acme")
-  variables = addresses()
-  scenarios.run(main, autostart: false, settings: variables.map(variable => variable[..]), story)
-}
 
 test "every page of entries is read, and work after the period is left" {
   with_services(() => {
@@ -74,11 +82,6 @@ test "an entry is invoiced once, and again only for an edit" {
     expect Peers.issued().map(invoice => invoice.total_cents) == [60_00, 30_00, -70_00]
     expect Peers.open_claims.is_empty()
   })
-}
-
-fn expect_nothing_left_open() {
-  expect Peers.open_claims.is_empty()
-  expect Peers.invoices.all((_, invoice) => invoice.status is not :draft)
 }
 
 test "a draft that fails is discarded and its entries are released, and other contracts go on" {
@@ -215,33 +218,12 @@ test "nothing is billed on top of invoices that don't add up" {
 
 // ## Entries that move
 
-// Acme was invoiced for e1 and Bolt for e2, and each turns out to be the other's.
-fn with_swapped_entries(story: fn()) {
-  with_services(() => {
-    put_terms("bolt")
-    Peers.put_entry(entry("e1", 60))
-    Peers.put_entry(Entry { ..entry("e2", 25), contract: "bolt" })
-    expect run_command("").exit_code == 0
-    Peers.put_entry(Entry { ..entry("e1", 60), contract: "bolt" })
-    Peers.put_entry(entry("e2", 25))
-    story()
-  })
-}
-
 test "one run credits a moved entry's old contract, and then charges its new one" {
   with_swapped_entries(() => {
     expect run_command("").exit_code == 0
     expect Peers.issued()[2..].map(invoice => "{invoice.contract} {invoice.total_cents}")
       == ["acme -6000", "bolt -2500", "acme 2500", "bolt 6000"]
   })
-}
-
-// A run that has to send no change to either service.
-fn run_without_writes(options: Str) -> CommandResult {
-  since = checkpoint()
-  run = run_command(options)
-  expect since.outgoing_calls("POST").is_empty() and since.outgoing_calls("PUT").is_empty()
-  run
 }
 
 test "a dry run changes nothing, and prints what the real run goes on to do" {
@@ -275,28 +257,6 @@ test "whatever fails, a moved entry ends up charged to its new contract alone" {
 
 // ## Failures and races
 
-// Acme has been invoiced for 60 minutes, which have since been cut to 40, and has 100 new ones.
-fn with_work_to_correct(story: fn()) {
-  with_services(() => {
-    put_terms("acme", 90_00, prepaid_minutes: 30)
-    Peers.put_entry(entry("e1", 60))
-    expect run_command("").exit_code == 0
-    Peers.put_entry(entry("e1", 40))
-    Peers.put_entry(entry("e2", 100))
-    story()
-  })
-}
-
-fn expect_next_run_to_finish() {
-  expect run_command("").exit_code == 0
-  expect Peers.issued().map(invoice => invoice.lines) == [
-    [line("e1", prepaid: 30, billed: 30)],
-    [line("e1", billed: -20), line("e2", billed: 80, written_off: 20)],
-  ]
-  expect Peers.entries.all((_, marked) => marked.invoice == Peers.issued()[1].reference)
-  expect_nothing_left_open()
-}
-
 test "whatever fails, the next run leaves each minute invoiced once" {
   with_work_to_correct(() => {
     run = simulate(() => run_command(""))
@@ -315,19 +275,6 @@ test "whatever fails in a run that clears up after another, each minute is invoi
     _ = simulate(() => run_command(""))
     expect_next_run_to_finish()
   })
-}
-
-// Makes three runs at once, against services that are slow or flaky. Each begins at one of
-// `start_times` moments, which are 5 ms apart.
-fn race_three(start_times: Int, run: fn() -> CommandResult) {
-  response: PeerResponse = each(:slow(10ms), :flaky(20))
-  for service in ["time", "invoice"] { set_peer(service, response) }
-  _ = simulate(only: [], () => tasks.map_index(3, _ => {
-    wait(5ms * Sim.below(start_times))
-    run()
-  }))
-
-  for service in ["time", "invoice"] { set_peer(service, :ok) }
 }
 
 test "three runs at once invoice each minute once" {
@@ -403,20 +350,6 @@ test "a run gives up on a service that stops answering, and the next one catches
 
 // ## Between two of a run's calls
 
-// Does something else while a run is waiting for the reply to this call.
-fn run_paused(call: ApiCall, meanwhile: fn(), options: Str = "") -> CommandResult {
-  Peers.hold_reply(call)
-  (run, _) = tasks.all(
-    () => run_command(options),
-    () => {
-      wait(5s)
-      expect Peers.has_held_reply()
-      meanwhile()
-    },
-  )
-  run
-}
-
 test "a run that's overtaken by another bills nothing twice, and finds no fault in the records" {
   with_work_to_correct(() => {
     call = each(ApiCall.all)
@@ -466,35 +399,6 @@ test "an entry that's rejected after it was read, and before its claim, is never
 }
 
 // ## An invoice that its run didn't report
-
-// INV-2 has been issued, by a run that never learned of it.
-fn with_unreported_invoice(story: fn()) {
-  with_work_to_correct(() => {
-    Peers.garble_issue_reply("<html>")
-    run = run_paused(:issue, () => set_peer("invoice", :status(500)))
-    expect run.exit_code == 1 and run.stdout.starts_with("Invoices: none")
-    expect Peers.issued().size == 2
-    set_peer("invoice", :ok)
-    story()
-  })
-}
-
-const summary_of_correction = """
-  Invoices
-  Invoice  Contract  Client    Billed  Prepaid  Written off  Total
-  INV-2    acme      Acme Ltd    1:00     0:00         0:20  60.00
-
-  Approved time to date
-  Contract  Billed  Prepaid  Written off  Waiting  Net charges    Cap
-  acme        1:30     0:30         0:20     0:00        90.00  90.00
-
-  Unbillable work
-  Contract  Date        Entry  Person  Role       Time  Reason
-  acme      2027-01-10  e2     Ann     developer  0:20  written off: over the cap
-
-  Needs attention: none
-
-  """
 
 test "the next summary has an invoice that was never reported, and what it wrote off" {
   with_unreported_invoice(() => {
@@ -831,27 +735,6 @@ test "the summary has any work that only the round for entries that moved read" 
 
 // ## A contract that's over its limits
 
-// Adds or replaces a contract. It always has the sample's rates, and 100.00 an hour for an analyst.
-fn put_terms(id: ContractId, cap_cents: Limit? = none, prepaid_minutes: Limit = 0) {
-  var contract = Contract { ..acme(), id, prepaid_minutes, cap_cents }
-  contract.rates.push(Rate { role: "analyst", from: day("2026-01-01"), hourly_cents: 100_00 })
-  Peers.put_contract(contract)
-}
-
-fn analyst_entry(id: EntryId, hours: Int, date: Str = "2026-12-01", person: Str = "Ann") -> Entry {
-  Entry { ..entry(id, hours * 60), work: Work { ..work(date, "analyst"), person } }
-}
-
-fn issued_totals() -> List<Int> { Peers.issued().map(invoice => invoice.total_cents) }
-
-// Each line of the latest invoice, as its entry and its prepaid, billed and written-off minutes.
-fn last_lines() -> List<Text> {
-  invoice = Peers.issued().last() else panic("something was issued")
-  invoice.lines.map(
-    one => "{one.entry} {one.prepaid_minutes} {one.billed_minutes} {one.written_off_minutes}"
-  )
-}
-
 test "under a mistyped cap, a corrected name and new work wait until it's put back" {
   with_services(() => {
     put_terms("acme", 2000_00)
@@ -927,24 +810,6 @@ test "a rejection is credited first, and new work waits only if the cap is still
 }
 
 // ## Records that disagree
-
-fn latest_draft() -> Invoice {
-  Peers.invoices.values().last() else panic("a run has made one")
-}
-
-// A run makes a draft, and ends with its claim still open.
-fn leave_draft_behind() {
-  expect run_paused(:read_draft, () => set_peer("invoice", :down)).exit_code == 1
-  set_peer("invoice", :ok)
-}
-
-// The desk removes a line from the latest draft, and issues the rest.
-fn issue_draft_without(line_index: Int) {
-  draft = latest_draft()
-  var lines = copy draft.lines
-  _ = lines.remove(line_index)
-  Peers.issue_by_hand(draft, lines)
-}
 
 // The same, once the draft's run has ended and left its claim open.
 fn issue_leftover_without(line_index: Int) {
@@ -1127,20 +992,6 @@ test "a slip that's made or repaired between a run's two readings is still repor
 }
 
 type Firm = a | b | c | d | e
-type Slip = mark_without_line | excess_credit | second_charge | wrong_price
-
-// Spoils e1's records, with an invoice on this contract.
-fn make_slip(slip: Slip, firm: Firm) {
-  lines: List<Line> = match slip {
-    :mark_without_line => []
-    :excess_credit => [line("e1", billed: -11)]
-    :second_charge => [Line { ..line("e1", billed: 10), work: work("2027-01-11") }]
-    :wrong_price => [Line { ..line("e1"), cents: 1 }]
-  }
-
-  Peers.issue_by_hand(samples.issued([], firm.name), lines)
-  if slip is :mark_without_line { Peers.set_mark("e1", "ref") }
-}
 
 // e1 is billed to one contract and then to another, and now names a third. The records of e2, which
 // moves too, are sound.
@@ -1159,7 +1010,7 @@ test "a slip stops the contracts that share its entry, and no others" (
       if n < 2 { expect run_command("").exit_code == 0 }
     }
 
-    make_slip(slip, slipped)
+    make_slip(slip, slipped.name)
     Peers.put_entry(Entry { ..entry("e2", 7), contract: to.name })
     for firm in Firm.all {
       Peers.put_entry(Entry { ..entry(firm.name, 20), contract: firm.name })
@@ -1194,18 +1045,6 @@ test "a slip stops the contracts that share its entry, and no others" (
 }
 
 // ## Lines that aren't time
-
-fn travel(cents: Int) -> Line {
-  Peers.typed_line(`{"description": "Travel", "cents": ` + "{cents}}", cents)
-}
-
-fn unpadded(row: Str) -> Text { row.words().list().join(" ") }
-
-// All of a summary but its first section.
-fn below_invoices(output: Str) -> Str? { output.cut_text("Approved").1 }
-
-// Whether the output has this row, apart from its padding.
-fn has_row(output: Str, wanted: Str) -> Bool { output.lines().any(row => unpadded(row) == wanted) }
 
 test "a line for travel stops nobody's billing, and its invoice counts toward the cap" {
   with_services(() => {
@@ -1352,7 +1191,7 @@ test "reprinted invoices come in the order asked, each once" {
 
 test "a reprint leaves a claim open, and works while records disagree" {
   with_unreported_invoice(() => {
-    make_slip(each(Slip.all), :a)
+    make_slip(each(Slip.all), "a")
     Peers.set_mark("e2", "lost")
     run = run_without_writes("--reprint INV-2")
     expect run.exit_code == 0 and run.stderr == ""
@@ -1384,11 +1223,6 @@ fn with_two_days_invoiced(story: fn(), cap_cents: Limit? = 1000_00, prepaid_minu
     expect run_command("").exit_code == 0
     story()
   })
-}
-
-fn last_amounts() -> List<Int> {
-  invoice = Peers.issued().last() else panic("something was issued")
-  invoice.lines.map(one => one.cents)
 }
 
 const summary_of_true_up = """
@@ -1456,14 +1290,6 @@ test "a true-up refunds billed time with the prepaid hours that a credit frees" 
     expect run_command("--true-up acme").exit_code == 0
     expect issued_totals() == [1000_00, 0, -400_00] and last_lines() == ["e2 240 -240 0"]
   })
-}
-
-fn correct_first_days_rate(hourly_cents: Int) {
-  rates: List<Rate> = [
-    Rate { role: "analyst", from: day("2026-01-01"), hourly_cents },
-    Rate { role: "analyst", from: day("2026-12-02"), hourly_cents: 100_00 },
-  ]
-  Peers.put_contract(Contract { ..Peers.contracts["acme"], rates })
 }
 
 test "a true-up to a lower rate credits and bills again, and a write-off gets the room" {
@@ -1603,7 +1429,7 @@ test "a true-up that's refused isn't suggested either, and other contracts get t
         apply(:review(:e1, :approved))
         put_terms("acme", 999_99, prepaid_minutes: 600)
       }
-      :slip => make_slip(:wrong_price, :a)
+      :slip => make_slip(:wrong_price, "a")
       :refused_draft => Peers.set_mishap("acme", :refused)
       :refused_mark => Peers.refuse_marks("acme")
     }
@@ -1725,22 +1551,6 @@ test "a true-up that's overtaken by another isn't issued twice" {
 
 // ## Held credits
 
-// INV-1 billed e1, of 10:00, to Acme.
-fn with_one_day_invoiced(
-  story: fn(),
-  cap_cents: Limit? = none,
-  prepaid_minutes: Limit = 0,
-  date: Str = "2026-12-01",
-) {
-  with_services(() => {
-    put_terms("acme", cap_cents, prepaid_minutes)
-    put_terms("bolt")
-    Peers.put_entry(analyst_entry("e1", 10, date))
-    expect run_command("").exit_code == 0
-    story()
-  })
-}
-
 // e1 has since been cut to 8:00, and e2, of 3:00, is new.
 fn with_credit_and_new_work(story: fn(), cap_cents: Limit? = none, prepaid_minutes: Limit = 0) {
   with_one_day_invoiced(cap_cents: cap_cents, prepaid_minutes: prepaid_minutes, story: () => {
@@ -1749,15 +1559,6 @@ fn with_credit_and_new_work(story: fn(), cap_cents: Limit? = none, prepaid_minut
     story()
   })
 }
-
-// The rows under Needs attention, of a run that has to go well.
-fn attention_in(run: CommandResult) -> List<Text> {
-  expect run.exit_code == 0 and run.stderr == ""
-  rows = run.stdout.cut_text("Contract  Problem\n").1 else return []
-  rows.lines().map(unpadded)
-}
-
-fn attention_after(options: Str) -> List<Text> { attention_in(run_command(options)) }
 
 const held_row = "acme a credit of 200.00 for entry e1 is held"
 
@@ -1854,15 +1655,6 @@ test "extra minutes are billed while credits are held, and no true-up is offered
 }
 
 // ## Work that waits for a held credit
-
-// Each waiting entry's id and its reason.
-fn waiting_in(output: Str) -> List<Text> {
-  output.lines().filter_map(row => {
-    reason = try row.cut_text("waiting: ").1
-    id = row.words().get(2) else panic("that's the third column")
-    "{id} {reason}"
-  })
-}
 
 test "a corrected name isn't invoiced twice while its credit is held" {
   with_one_day_invoiced(() => {
@@ -2157,67 +1949,9 @@ test "nothing waits for a claim that only seemed to stay open" {
 
 // ## Against a model
 
-type Id = e1 | e2 | e3
-type Client = acme | bolt
-type Role = developer | lead | trainee | designer  // A trainee is free, and a designer has no rate.
-type Few = Int where 0 <= it <= 20
-
-table Day  | text: Str {
-  january  | "2027-01-10"
-  february | "2027-02-10"
-  march    | "2027-03-10"
-}
-
-type Step =
-  | record(Id, Client, Day, Role, minutes: Few)
-  | resize(Id, minutes: Few)
-  | rename(Id)
-  | review(Id, Status)
-  | mark_billable(Id, Bool)
-  | set_terms(Client, prepaid: Few, cap: Few?, lead_rate: Few)
-
 // Each month is some edits, and then a run through one of the days.
 type Month { steps: List<Step>, through: Day } where steps.size <= 6
 type Months = List<Month> where it.size <= 6
-
-fn apply(step: Step) {
-  match step {
-    :record(id, client, date, role, minutes) => Peers.put_entry(Entry {
-      ..entry(id.name, minutes, date.text, role.name),
-      contract: client.name,
-    })
-    :resize(id, minutes) => Peers.put_entry(Entry { ..recorded(id), minutes })
-    :rename(id) => {
-      var renamed = recorded(id)
-      renamed.work.person += "e"
-      Peers.put_entry(renamed)
-    }
-    :review(id, status) => Peers.put_entry(Entry { ..recorded(id), status })
-    :mark_billable(id, billable) =>
-      Peers.put_entry(Entry { ..recorded(id), work: Work { ..recorded(id).work, billable } })
-    :set_terms(client, prepaid_minutes, cap, lead_rate) => {
-      var contract = Contract {
-        ..acme(),
-        id: client.name,
-        prepaid_minutes,
-        cap_cents: cap.map(n => n * 1_11),
-      }
-
-      contract.rates.push(Rate { role: "trainee", from: day("2027-01-01"), hourly_cents: 0 })
-      contract.rates.push(Rate {
-        role: "lead",
-        from: day("2027-02-01"),
-        hourly_cents: lead_rate * 7_01,
-      })
-
-      Peers.put_contract(contract)
-    }
-  }
-}
-
-fn recorded(id: Id) -> Entry {
-  Peers.entries.get(id.name) else panic("every story begins with all three")
-}
 
 fn expect_invoices_to_match(expected: Model) {
   for client in Client.all {
@@ -2260,13 +1994,6 @@ test "the invoices agree with a model that goes a minute at a time" (months: Mon
       expect_invoices_to_match(expected)
     }
   })
-}
-
-// The rows for invoices and write-offs, without the padding that other rows can change.
-fn invoice_rows(output: Str) -> List<Text> {
-  output.lines()
-    .filter(row => row.starts_with("INV-") or row.contains("written off: "))
-    .map(unpadded)
 }
 
 fn expect_reprint_of(lost: Str) {
