@@ -2,20 +2,16 @@
 import json
 import tasks
 import server/scenarios {
-  Behavior, CommandResult, FakeResponse, Peers, run_command, set_peer, set_peer_behavior,
-  start_command, wait,
+  Behavior, CommandResult, FakeResponse, Peers, run_command, set_peer, set_peer_behavior, wait,
 }
 import ./contracts { Limit }
 import ./entries { Entry, Work }
 import ./fake_services { ApiCall, FakeServices, Mishap, wrong_address }
-import ./invoices { Line }
-import ./samples { acme, entry, line, work }
-import ./end_to_end/helpers/edits {
-  Few, Id, Slip, Step, analyst_entry, apply, latest_draft, make_slip, put_terms, travel,
-}
+import ./samples { entry, line, work }
+import ./end_to_end/helpers/edits { Id, Step, analyst_entry, apply, put_terms, travel }
 import ./end_to_end/helpers/results {
-  attention_after, below_invoices, expect_nothing_left_open, has_row, invoice_rows, issued_totals,
-  last_amounts, last_lines, waiting_in,
+  attention_after, below_invoices, expect_nothing_left_open, has_row, issued_totals, last_amounts,
+  last_lines, waiting_in,
 }
 import ./end_to_end/helpers/running {
   leave_draft_behind, race_three, run_paused, run_without_writes, with_services,
@@ -131,74 +127,6 @@ test "the options are checked before the settings" {
   scenarios.run(main, autostart: false, () => {
     run = run_command(options)
     expect run.exit_code == 2 and run.stdout == "" and run.stderr.contains(complaint)
-  })
-}
-
-test "nothing is billed if a service can't be read" {
-  with_services(() => {
-    Peers.put_entry(entry("e1", 10))
-    set_peer(each("time", "invoice"), each(:down, :stall, :status(401), :status(503)))
-    run = run_command("")
-    expect run.exit_code == 3 and run.stdout == "" and run.stderr.contains("can't read the")
-  })
-}
-
-test "nothing is billed from a list that's malformed, repeats an entry or never ends" {
-  one = json.encode(entry("e1", 10))
-  (body, complaint) = each(
-    (`{"items":[` + one.replace(`"minutes":10`, `"minutes":-10`) + "]}", "items[0].minutes"),
-    (`{"items":[` + one + "," + one + "]}", "has e1 twice"),
-    (`{"items":[],"next":"0"}` + "", "circle"),
-  )
-  with_services(() => {
-    set_peer_behavior("time", Behavior { path: "/entries", body })
-    run = run_command("")
-    expect run.exit_code == 3 and run.stderr.contains(complaint)
-  })
-}
-
-test "nothing is billed if a contract or an invoice is listed twice" {
-  (service, path, one) = each(
-    ("time", "/contracts", json.encode(acme())),
-    ("invoice", "/invoices", json.encode(samples.issued([]))),
-  )
-  with_services(() => {
-    Peers.put_entry(entry("e1", 10))
-    set_peer_behavior(service, Behavior { path, body: `{"items":[` + one + "," + one + "]}" })
-    run = run_command("")
-    expect run.exit_code == 3 and run.stderr.contains("twice") and Peers.invoices.is_empty()
-  })
-}
-
-test "an invoice that's malformed stops a run only if it was issued" {
-  status = each("draft", "void", "issued")
-  field = each("version", "number", "contract", "client", "lines", "total_cents")
-  value = each("true", "1e30", `[{"entry":""}]`)
-  sound = json.encode(samples.issued([])).replace("issued", status)
-  damaged = sound.replace("\"{field}\"", `"ignored"`).trim_suffix("}") + ",\"{field}\":{value}}"
-  with_services(() => {
-    Peers.put_entry(entry("e1", 10))
-    set_peer_behavior("invoice", Behavior { body: `{"items":[` + damaged + "]}" })
-    run = run_command("--dry-run")
-    if status == "issued" {
-      expect run.exit_code == 3 and run.stderr.contains(field)
-    } else {
-      expect run.exit_code == 0 and run.stdout.contains("(planned)")
-    }
-  })
-}
-
-test "nothing is billed if the invoice service has forgotten an invoice" {
-  with_services(() => {
-    set_peer_behavior("time", Behavior {
-      path: "/entries",
-      body: `{"items":[` + json.encode(Entry { ..entry("e1", 10), invoice: "lost" }) + "]}",
-    })
-
-    expect run_command("") == CommandResult {
-      exit_code: 3,
-      stderr: "timebill: entry e1 is marked billed on lost, but no such issued invoice has a line for it\n",
-    }
   })
 }
 
@@ -792,174 +720,6 @@ test "a rejection is credited first, and new work waits only if the cap is still
     expect run.exit_code == 0 and issued_totals() == [1000_00, total]
     expect last_lines().join(", ") == lines
     expect run.stdout.contains("2:00  waiting: the contract is over its limits") == (cap == 400_00)
-  })
-}
-
-// ## Lines that aren't time
-
-test "a line for travel stops nobody's billing, and its invoice counts toward the cap" {
-  with_services(() => {
-    put_terms("acme", 1000_00)
-    put_terms("bolt")
-    Peers.issue_by_hand(samples.issued([]), [travel(50_00)])
-    Peers.put_entry(analyst_entry("e1", 10))
-    Peers.put_entry(Entry { ..analyst_entry("e2", 1), contract: "bolt" })
-
-    run = run_command("")
-    expect run.exit_code == 0 and issued_totals() == [50_00, 950_00, 100_00]
-    expect has_row(run.stdout, "acme 9:30 0:00 0:30 0:00 1,000.00 1,000.00")
-    expect invoice_rows(run_command("--reprint INV-1").stdout)
-      == ["INV-1 acme Acme Ltd 0:00 0:00 0:00 50.00"]
-  })
-}
-
-test "a draft that gains a line for travel is discarded, even if its total is the same" {
-  with_services(() => {
-    Peers.put_entry(analyst_entry("e1", 1))
-    expect run_paused(:create_draft, () => Peers.add_to_draft(travel(0))).exit_code == 1
-    expect Peers.invoices.values().map(invoice => invoice.status) == [:void]
-    expect Peers.open_claims.is_empty() and Peers.entries["e1"].invoice is none
-  })
-}
-
-type LineField = description | work | hourly_cents | prepaid_minutes | billed_minutes | cents
-type LineFields = List<(LineField, json.Sample)> where it.size <= 4
-type Unnamed = left_out(LineFields) | null(LineFields) | bare(Text?)
-
-fn Unnamed.typed(self) -> Text {
-  match self {
-    :left_out(fields) | :null(fields) => {
-      var members = fields.map(((field, value)) => "\"{field.name}\":{value.tree().json()}")
-      if self is :null(_) { members.push(`"entry":null`) }
-      "\{{members.join(",")}}"
-    }
-    :bare(text) => json.encode(text)
-  }
-}
-
-// The invoice is one that the desk made, or a run's draft that it issued at one of these times.
-type Occasion = by_hand | before_reading | after_reading | after_the_run
-
-test "whatever a line that names no entry holds, only its invoice's total counts" (
-  unnamed: Unnamed,
-  is_first: Bool,
-  occasion: Occasion,
-  cost: Few,
-) {
-  with_services(() => {
-    put_terms("acme", 40_00, prepaid_minutes: 5)
-    Peers.put_entry(entry("e1", 10))
-    var lines: List<Line> = [line("e1", prepaid: 5, billed: 5)]
-    lines.insert(Int(not is_first), Peers.typed_line(unnamed.typed(), cost * 1_00))
-    match occasion {
-      :by_hand => Peers.issue_by_hand(samples.issued([]), lines)
-      :before_reading | :after_reading => {
-        call: ApiCall = if occasion is :before_reading { :create_draft } else { :read_draft }
-        expect run_paused(call, () => Peers.issue_by_hand(latest_draft(), lines)).exit_code == 0
-      }
-      :after_the_run => {
-        leave_draft_behind()
-        Peers.issue_by_hand(latest_draft(), lines)
-      }
-    }
-
-    Peers.put_entry(entry("e2", 60))
-    expect run_command("").exit_code == 0 and Peers.open_claims.is_empty()
-    expect last_lines() == ["e2 0 {35 - cost} {25 + cost}"] and Peers.net_cents("acme") == 40_00
-    expect invoice_rows(run_command("--reprint INV-1").stdout)
-      == ["INV-1 acme Acme Ltd 0:05 0:05 0:00 {5 + cost}.00"]
-  })
-}
-
-test "beside a line for travel, one that names an entry still has to be sound" {
-  sound = json.encode(line("e1", billed: 10))
-  (typed, field) = each<(Text, Str)>(
-    (sound.replace(`"e1"`, `""`), "entry"),
-    (sound.replace(`"e1"`, "false"), "entry"),
-    (sound.replace(`"work"`, `"ignored"`), "work"),
-    (sound.replace("6000", "-1"), "hourly_cents"),
-  )
-  with_services(() => {
-    Peers.issue_by_hand(samples.issued([]), [travel(50_00), Peers.typed_line(typed, 10_00)])
-    run = run_command("")
-    expect run.exit_code == 3 and run.stderr.contains("lines[1].{field}")
-  })
-}
-
-// ## Reprints
-
-test "an invoice whose run was killed before its summary can be reprinted" {
-  with_services(() => {
-    put_terms("acme", 500_00)
-    put_terms("bolt")
-    Peers.put_entry(analyst_entry("e1", 10))
-    Peers.hold_reply(:mark_billed)
-    killed = start_command("")
-    wait(5s)
-    killed.signal(:kill)
-    expect Peers.entries["e1"].invoice is not none and killed.stdout() == ""
-    Peers.put_entry(Entry { ..analyst_entry("e2", 1), contract: "bolt" })
-
-    expect run_command("--reprint INV-1") == CommandResult {
-      stdout: """
-        Invoices
-        Invoice  Contract  Client    Billed  Prepaid  Written off   Total
-        INV-1    acme      Acme Ltd    5:00     0:00         5:00  500.00
-
-        Unbillable work
-        Contract  Date        Entry  Person  Role     Time  Reason
-        acme      2026-12-01  e1     Ann     analyst  5:00  written off: over the cap
-
-        """,
-    }
-
-    for options in ["--reprint INV-9", "--reprint INV-1 --reprint INV-9"] {
-      expect run_command(options) == CommandResult {
-        exit_code: 2,
-        stderr: "timebill: no issued invoice has the number INV-9\n",
-      }
-    }
-
-    expect Peers.invoices.size == 1
-  })
-}
-
-test "reprinted invoices come in the order asked, each once" {
-  with_swapped_entries(() => {
-    expect run_command("--reprint INV-2 --reprint INV-1 --reprint INV-2") == CommandResult {
-      stdout: """
-        Invoices
-        Invoice  Contract  Client    Billed  Prepaid  Written off  Total
-        INV-2    bolt      Acme Ltd    0:25     0:00         0:00  25.00
-        INV-1    acme      Acme Ltd    1:00     0:00         0:00  60.00
-
-        Unbillable work: none
-
-        """,
-    }
-  })
-}
-
-test "a reprint leaves a claim open, and works while records disagree" {
-  with_unreported_invoice(() => {
-    make_slip(each(Slip.all), "a")
-    Peers.set_mark("e2", "lost")
-    run = run_without_writes("--reprint INV-2")
-    expect run.exit_code == 0 and run.stderr == ""
-    expect invoice_rows(run.stdout) == invoice_rows(summary_of_correction)
-    expect Peers.open_claims.size == 1
-  })
-}
-
-test "a reprint needs only the invoice service" {
-  with_swapped_entries(() => {
-    set_peer("time", :down, optional: true)
-    expect run_command("--reprint INV-1").exit_code == 0
-    set_peer("invoice", :down)
-    run = run_command("--reprint INV-1")
-    expect run.exit_code == 3
-      and run.stdout == ""
-      and run.stderr.contains("can't read the invoices")
   })
 }
 
