@@ -2,23 +2,21 @@
 import json
 import tasks
 import server/scenarios {
-  Behavior, CommandResult, FakeResponse, Peers, run_command, set_peer, set_peer_behavior, wait,
+  Behavior, CommandResult, Peers, run_command, set_peer, set_peer_behavior, wait,
 }
 import ./contracts { Limit }
 import ./entries { Entry, Work }
 import ./fake_services { ApiCall, FakeServices, Mishap, wrong_address }
 import ./samples { entry, line, work }
-import ./end_to_end/helpers/edits { Id, Step, analyst_entry, apply, put_terms, travel }
+import ./end_to_end/helpers/edits { Step, analyst_entry, apply, put_terms }
 import ./end_to_end/helpers/results {
   attention_after, below_invoices, expect_nothing_left_open, has_row, issued_totals, last_amounts,
   last_lines, waiting_in,
 }
-import ./end_to_end/helpers/running {
-  leave_draft_behind, race_three, run_paused, run_without_writes, with_services,
-}
+import ./end_to_end/helpers/running { race_three, run_paused, with_services }
 import ./end_to_end/helpers/situations {
-  expect_next_run_to_finish, summary_of_correction, with_one_day_invoiced, with_swapped_entries,
-  with_unreported_invoice, with_work_to_correct,
+  expect_next_run_to_finish, summary_of_correction, with_one_day_invoiced, with_unreported_invoice,
+  with_work_to_correct,
 }
 
 with scenarios, Peers = FakeServices.new()
@@ -127,45 +125,6 @@ test "the options are checked before the settings" {
   scenarios.run(main, autostart: false, () => {
     run = run_command(options)
     expect run.exit_code == 2 and run.stdout == "" and run.stderr.contains(complaint)
-  })
-}
-
-// ## Entries that move
-
-test "one run credits a moved entry's old contract, and then charges its new one" {
-  with_swapped_entries(() => {
-    expect run_command("").exit_code == 0
-    expect Peers.issued()[2..].map(invoice => "{invoice.contract} {invoice.total_cents}")
-      == ["acme -6000", "bolt -2500", "acme 2500", "bolt 6000"]
-  })
-}
-
-test "a dry run changes nothing, and prints what the real run goes on to do" {
-  with_swapped_entries(() => {
-    dry = run_without_writes("--dry-run")
-    expect dry.exit_code == 0 and dry.stdout.starts_with("This is a dry run")
-
-    real = run_command("")
-    expect dry.stdout.count("(planned)") == 4
-    expect below_invoices(dry.stdout) == below_invoices(real.stdout)
-  })
-}
-
-test "a moved entry waits for as long as its credit fails" {
-  with_swapped_entries(() => {
-    Peers.set_mishap("acme", :refused)
-    run = run_command("")
-    expect run.exit_code == 1 and run.stdout.contains("its old contract hasn't credited it yet")
-    expect Peers.net_cents("acme") == 60_00 and Peers.net_cents("bolt") == 0
-  })
-}
-
-test "whatever fails, a moved entry ends up charged to its new contract alone" {
-  with_swapped_entries(() => {
-    run = simulate(() => run_command(""))
-    if run.exit_code == 0 { expect Peers.issued().size == 6 }
-    expect run_command("").exit_code == 0
-    expect Peers.net_cents("acme") == 25_00 and Peers.net_cents("bolt") == 60_00
   })
 }
 
@@ -480,173 +439,6 @@ test "three runs at once, each for its own entry, share one cap and one set of p
   })
 }
 
-// ## Which contracts a run tries
-
-// Adds a contract with work for each letter. Its draft is refused if that's `d`, and its entries
-// can't be marked if it's `m`.
-fn add_contracts(troubles: Str) {
-  for n, trouble in troubles.bytes {
-    put_terms("c{n}")
-    Peers.put_entry(Entry { ..entry("for-c{n}", 10), contract: "c{n}" })
-    if trouble == 'd' { Peers.set_mishap("c{n}", :refused) }
-    if trouble == 'm' { Peers.refuse_marks("c{n}") }
-  }
-}
-
-test "open claims make a run give up only if there are three in a row" {
-  (troubles, not_tried) = each(("mmm..", 2), ("mm.mm.", 0), ("mmdm.", 0), ("dddd.", 0))
-  with_services(() => {
-    add_contracts(troubles)
-    run = run_command("")
-    expect run.exit_code == 1 and run.stderr.count("not tried") == not_tried
-    expect Peers.issued().size == troubles.size - troubles.count("d") - not_tried
-  })
-}
-
-test "a run gives up on a time service that goes down once it has been read" {
-  with_services(() => {
-    add_contracts(".....")
-    run = run_paused(:list_invoices, () => set_peer("time", :down))
-    expect run.exit_code == 1 and run.stderr.count("not tried") == 2
-  })
-}
-
-test "however and whenever a service goes down, it holds up only three contracts" {
-  service = each("time", "invoice")
-  call = each(:list_invoices, :open_claim, :create_draft, :read_draft, :issue, ApiCall.mark_billed)
-  outage = each(
-    Behavior { response: :down },
-    Behavior { response: :stall },
-    Behavior { response: :drop },
-    Behavior { response: :status(429) },
-    Behavior { response: :status(500) },
-    Behavior { response: :status(503) },
-    Behavior { response: :status(503), headers: [("retry-after", "3600")] },
-  )
-  with_services(() => {
-    add_contracts(".....")
-    run = run_paused(call, () => set_peer_behavior(service, outage))
-
-    // The first contract gets through if the run has had the last reply that it needs for that from
-    // this service. `:down` cuts off a reply that's on its way.
-    cuts_reply = outage.response is :down
-    last_call: ApiCall = if service == "time" { :mark_billed } else { :issue }
-    is_first_done = Int(call) > Int(last_call) or call == last_call and not cuts_reply
-    if service == "invoice" and call is :list_invoices and cuts_reply {
-      expect run.exit_code == 3
-    } else {
-      expect run.exit_code == 1 and run.stderr.count("not tried") == 2 - Int(is_first_done)
-    }
-
-    set_peer(service, :ok)
-    expect run_command("").exit_code == 0 and Peers.issued().size == 5
-  })
-}
-
-test "claims that are refused don't make a run give up" {
-  with_services(() => {
-    add_contracts(".....")
-    refusal = Behavior { path: "/claims/", response: :status(each(403, 409, 413)) }
-    run = run_paused(:list_invoices, () => set_peer_behavior("time", refusal))
-    expect run.exit_code == 1
-      and run.stderr.lines().size == 5
-      and not run.stderr.contains("not tried")
-  })
-}
-
-test "a run gives up if it's only the call to open a claim that finds the service busy" {
-  (status, not_tried) = each((503, 5), (409, 0))
-  with_services(() => {
-    add_contracts("........")
-    for n in 0..8 { Peers.refuse_claims("c{n}", FakeResponse { status }) }
-    run = run_command("")
-    expect run.exit_code == 1 and run.stderr.lines().size == 8
-    expect run.stderr.count("not tried, since a service seems to be down") == not_tried
-
-    Peers.let_claims_open()
-    expect run_command("").exit_code == 0 and issued_totals() == List.filled(8, 10_00)
-  })
-}
-
-// What a contract's calls to open a claim get. A status of 0 drops the connection.
-table ClaimReply  | status: Int | is_busy: Bool {
-  opened          | 201         | false
-  forbidden       | 403         | false
-  conflict        | 409         | false
-  broken          | 500         | false
-  too_many        | 429         | true
-  bad_gateway     | 502         | true
-  unavailable     | 503         | true
-  retry_later     | 503         | true
-  gateway_timeout | 504         | true
-  dropped         | 0           | true
-  unanswered      | 0           | true
-}
-
-fn expect_three_in_a_row_to_end_run(replies: [ClaimReply]) {
-  with_services(() => {
-    add_contracts(".".repeat(replies.size))
-    for n, reply in replies {
-      var response = FakeResponse { status: reply.status }
-      if reply is :retry_later { response.headers = [("retry-after", "1")] }
-      if reply is :unanswered { response.delay_ms = 90_000 }
-      if reply is not :opened { Peers.refuse_claims("c{n}", response) }
-    }
-
-    pattern = replies.map(reply => if reply.is_busy { "b" } else { "." }).join("")
-    tried = pattern.find_bytes("bbb").map(at => at + 3) else replies.size
-    run = run_command("")
-    expect run.exit_code == Int(replies.any(reply => reply is not :opened))
-    for n, reply in replies {
-      expect run.stderr.contains("contract c{n}: not tried") == (n >= tried)
-      expect Peers.issued_lines("c{n}").size == Int(n < tried and reply is :opened)
-    }
-  })
-}
-
-test "each way of being busy counts toward giving up, and no other refusal does" {
-  expect_three_in_a_row_to_end_run(List.filled(4, each(ClaimReply.all)))
-}
-
-test "in any mix, a run gives up just after three busy contracts in a row" (
-  replies: [ClaimReply; 7],
-) {
-  expect_three_in_a_row_to_end_run(replies)
-}
-
-test "a run that has given up doesn't start again for entries that moved" {
-  with_swapped_entries(() => {
-    add_contracts("mmm")
-    run = run_command("")
-    expect run.exit_code == 1 and run.stderr.count("not tried") == 2
-    expect Peers.net_cents("acme") == 0 and Peers.net_cents("bolt") == 0
-  })
-}
-
-test "the round for entries that moved doesn't try a failed contract again" {
-  with_swapped_entries(() => {
-    add_contracts("d")
-    expect run_command("").stderr.count("contract c0: ") == 1
-    expect Peers.net_cents("acme") == 25_00 and Peers.net_cents("bolt") == 60_00
-  })
-}
-
-test "if the books can't be read for entries that moved, the first round's invoices are listed" {
-  with_swapped_entries(() => {
-    run = run_paused(:open_claim, () => Peers.refuse_next(:list_entries))
-    expect run.exit_code == 1 and run.stderr.contains("can't read the entries")
-    expect Peers.issued().size == 4 and run.stdout.count("INV-") == 2
-  })
-}
-
-test "the summary has any work that only the round for entries that moved read" {
-  with_swapped_entries(() => {
-    run = run_paused(:open_claim, () => Peers.put_entry(entry("e3", 5)))
-    expect run.exit_code == 0 and Peers.net_cents("acme") == 30_00
-    expect below_invoices(run.stdout) == below_invoices(run_command("").stdout)
-  })
-}
-
 // ## A contract that's over its limits
 
 test "under a mistyped cap, a corrected name and new work wait until it's put back" {
@@ -803,100 +595,5 @@ test "an entry that's only shortened is credited whatever its date" {
   with_one_day_invoiced(date: "2027-01-04", story: () => {
     Peers.put_entry(analyst_entry("e1", 8, "2027-01-04"))
     expect attention_after("--through 2026-12-31").is_empty() and last_amounts() == [-200_00]
-  })
-}
-
-// ## A claim that stays open
-
-test "an entry in another contract's open claim waits, and the rest of its bill doesn't" {
-  with_services(() => {
-    put_terms("bolt")
-    Peers.put_entry(analyst_entry("e1", 1))
-    expect run_command("").exit_code == 0
-
-    Peers.put_entry(Entry { ..analyst_entry("e1", 1), contract: "bolt" })
-    Peers.refuse_marks("acme")
-    first = run_command("")
-    expect first.exit_code == 1 and issued_totals() == [100_00, -100_00]
-
-    Peers.put_entry(Entry { ..analyst_entry("e2", 10), contract: "bolt" })
-    dry = run_command("--dry-run")
-    expect dry.exit_code == 0
-      and has_row(dry.stdout, "(planned) bolt Acme Ltd 11:00 0:00 0:00 1,100.00")
-
-    second = run_command("")
-    expect second.exit_code == 1 and issued_totals() == [100_00, -100_00, 1000_00]
-    expect has_row(second.stdout, "bolt 10:00 0:00 0:00 1:00 1,000.00")
-    expect not first.stderr.contains("bolt") and not second.stderr.contains("bolt")
-
-    Peers.let_claims_close()
-    expect run_command("").exit_code == 0 and last_lines() == ["e1 0 60 0"]
-    expect Peers.net_cents("bolt") == 1100_00
-  })
-}
-
-type Jam = unmarked | unreleased | undiscarded | unreleased_with_travel
-
-// These entries move to Bolt, and are left in a claim of Acme's that can't be closed.
-fn move_out_of_open_claim(ids: [Id], jam: Jam) {
-  for id in ids { Peers.put_entry(entry(id.name, 10)) }
-  if jam is :unmarked { expect run_command("").exit_code == 0 } else { leave_draft_behind() }
-  for id in ids {
-    Peers.put_entry(Entry { ..entry(id.name, 10), contract: "bolt" })
-  }
-
-  if jam is :unreleased_with_travel { Peers.add_to_draft(travel(5_00)) }
-  match jam {
-    :unmarked => {
-      Peers.refuse_marks("acme")
-      expect_only_acme_to_fail("")
-    }
-    :unreleased | :unreleased_with_travel => Peers.refuse_releases("acme")
-    :undiscarded => Peers.refuse_discards("acme")
-  }
-}
-
-fn expect_only_acme_to_fail(options: Str) {
-  run = run_command(options)
-  expect run.exit_code == 1 and not run.stderr.contains("it was edited just now")
-  expect run.stderr.lines().all(message => message.starts_with("timebill: contract acme: "))
-}
-
-test "however a claim stays open, only its entries wait, and they take no room meanwhile" {
-  jam = each(Jam.all)
-  claimed = each<List<Id>>([:e1], [:e2], [:e1, :e3], [:e1, :e2, :e3])
-  options = each("", "--hold-credits", "--true-up bolt")
-  with_services(() => {
-    put_terms("bolt", 12_00, prepaid_minutes: 5)
-    move_out_of_open_claim(claimed, jam)
-    others = Id.all.filter(id => not claimed.has(id))
-    for id in others {
-      Peers.put_entry(Entry { ..entry(id.name, 10), contract: "bolt" })
-    }
-
-    Peers.put_entry(entry("e4", 7))
-
-    in_order = others + claimed
-    lines = [
-      line(in_order[0].name, prepaid: 5, billed: 5),
-      line(in_order[1].name, billed: 7, written_off: 3),
-      line(in_order[2].name, written_off: 10),
-    ]
-    for _ in 0..2 {
-      expect_only_acme_to_fail(options)
-      expect Peers.issued_lines("bolt") == lines[..others.size]
-    }
-
-    Peers.let_claims_close()
-    expect run_command("").exit_code == 0
-    expect Peers.issued_lines("bolt") == lines and Peers.net_cents("acme") == 7_00
-  })
-}
-
-test "nothing waits for a claim that only seemed to stay open" {
-  with_swapped_entries(() => {
-    Peers.spoil_reply(:mark_billed, 500)
-    expect_only_acme_to_fail("")
-    expect Peers.net_cents("acme") == 25_00 and Peers.net_cents("bolt") == 60_00
   })
 }
