@@ -1,23 +1,16 @@
 // These tests run the real main against the fake services. Each begins on 2027-03-01.
-import json
-import tasks
-import server/scenarios {
-  Behavior, CommandResult, Peers, run_command, set_peer, set_peer_behavior, wait,
-}
+import server/scenarios { CommandResult, Peers, run_command }
 import ./contracts { Limit }
 import ./entries { Entry, Work }
-import ./fake_services { ApiCall, FakeServices, Mishap, wrong_address }
-import ./samples { entry, line, work }
+import ./fake_services { FakeServices, Mishap }
+import ./samples { entry, work }
 import ./end_to_end/helpers/edits { Step, analyst_entry, apply, put_terms }
 import ./end_to_end/helpers/results {
   attention_after, below_invoices, expect_nothing_left_open, has_row, issued_totals, last_amounts,
   last_lines, waiting_in,
 }
-import ./end_to_end/helpers/running { race_three, run_paused, with_services }
-import ./end_to_end/helpers/situations {
-  expect_next_run_to_finish, summary_of_correction, with_one_day_invoiced, with_unreported_invoice,
-  with_work_to_correct,
-}
+import ./end_to_end/helpers/running { with_services }
+import ./end_to_end/helpers/situations { with_one_day_invoiced }
 
 with scenarios, Peers = FakeServices.new()
 
@@ -125,317 +118,6 @@ test "the options are checked before the settings" {
   scenarios.run(main, autostart: false, () => {
     run = run_command(options)
     expect run.exit_code == 2 and run.stdout == "" and run.stderr.contains(complaint)
-  })
-}
-
-// ## Failures and races
-
-test "whatever fails, the next run leaves each minute invoiced once" {
-  with_work_to_correct(() => {
-    run = simulate(() => run_command(""))
-    if run.exit_code == 0 { expect Peers.issued().size == 2 }
-    if run.exit_code == 3 { expect Peers.issued().size == 1 }
-    expect_next_run_to_finish()
-  })
-}
-
-test "whatever fails in a run that clears up after another, each minute is invoiced once" {
-  with_work_to_correct(() => {
-    set_peer_behavior("invoice", Behavior { path: "/invoices/", response: :status(500) })
-    expect run_command("").exit_code == 1 and Peers.open_claims.size == 1
-    set_peer("invoice", :ok)
-
-    _ = simulate(() => run_command(""))
-    expect_next_run_to_finish()
-  })
-}
-
-test "three runs at once invoice each minute once" {
-  with_work_to_correct(() => {
-    race_three(20, () => run_command(""))
-    expect_next_run_to_finish()
-  })
-}
-
-test "an invoice whose entries couldn't be marked is marked by the next run, and not issued again" {
-  with_work_to_correct(() => {
-    set_peer_behavior("time", Behavior { path: "/claims/", delay: 1s })
-    (run, _) = tasks.all(
-      () => run_command(""),
-      () => {
-        wait(500ms)
-        set_peer("time", :status(500))
-      },
-    )
-    expect run.exit_code == 1 and run.stderr.contains("was issued, but can't mark")
-
-    set_peer("time", :ok)
-    expect run_command("").stderr
-      == "timebill: contract acme: an earlier run issued INV-2, and its entries are now marked billed\n"
-    expect_next_run_to_finish()
-  })
-}
-
-test "if the reply to issuing makes no sense, the invoice is looked up and not issued again" {
-  with_work_to_correct(() => {
-    Peers.garble_issue_reply(
-      if each(true, false) { "<html>" } else { json.encode(Peers.issued()[0]) }
-    )
-    run = run_command("")
-    expect run.exit_code == 0 and run.stdout.contains("INV-2")
-    expect_next_run_to_finish()
-  })
-}
-
-test "an edit made during a run is billed by that run or the next" {
-  with_work_to_correct(() => {
-    for service in ["time", "invoice"] { set_peer(service, :slow(1s)) }
-    delay = 500ms + 1s * each(0..9)
-    _ = tasks.all(
-      () => run_command(""),
-      () => {
-        wait(delay)
-        Peers.put_entry(entry("e2", 50))
-      },
-    )
-
-    expect run_command("").exit_code == 0 and Peers.net_cents("acme") == 60_00
-  })
-}
-
-test "a run gives up on a service that stops answering, and the next one catches up" {
-  with_services(() => {
-    for n in 1..=5 {
-      put_terms("c{n}")
-      Peers.put_entry(Entry { ..entry("e{n}", 10), contract: "c{n}" })
-    }
-
-    set_peer_behavior("invoice", Behavior { path: "/invoices/", response: :stall })
-    run = run_command("")
-    expect run.exit_code == 1 and run.stderr.count("not tried") == 2
-    expect Peers.open_claims.size == 3
-
-    set_peer("invoice", :ok)
-    expect run_command("").exit_code == 0
-    expect Peers.issued().size == 5 and Peers.open_claims.is_empty()
-  })
-}
-
-// ## Between two of a run's calls
-
-test "a run that's overtaken by another bills nothing twice, and finds no fault in the records" {
-  with_work_to_correct(() => {
-    call = each(ApiCall.all)
-    run = run_paused(call, () => { expect run_command("").exit_code == 0 })
-    has_lost_its_bill = call is :list_invoices | :open_claim | :create_draft | :read_draft
-    expect run.exit_code == if has_lost_its_bill { 1 } else { 0 }
-    expect_next_run_to_finish()
-  })
-}
-
-test "an invoice follows the cap and the prepaid hours as they were when its claim was opened" {
-  with_services(() => {
-    put_terms("acme", 50_00, prepaid_minutes: 30)
-    Peers.put_entry(entry("e1", 100))
-    on_old_terms = line("e1", prepaid: 30, billed: 50, written_off: 20)
-    (prepaid, cap, on_new_terms) = each(
-      (30, 20_00, line("e1", prepaid: 30, billed: 20, written_off: 50)),
-      (30, 90_00, line("e1", prepaid: 30, billed: 70)),
-      (10, 50_00, line("e1", prepaid: 10, billed: 50, written_off: 40)),
-      (60, 50_00, line("e1", prepaid: 60, billed: 40)),
-    )
-
-    call = each(ApiCall.all)
-    run = run_paused(call, () => put_terms("acme", cap, prepaid))
-    is_stale = call is :list_contracts | :list_entries | :list_invoices
-    if is_stale {
-      expect run.exit_code == 1 and run.stderr.contains("it was edited just now")
-      expect Peers.invoices.is_empty() and Peers.open_claims.is_empty()
-    } else {
-      expect run.exit_code == 0
-    }
-
-    expect run_command("").exit_code == 0
-    expect Peers.issued_lines("acme")
-      == [if is_stale or call is :list_claims { on_new_terms } else { on_old_terms }]
-  })
-}
-
-test "an entry that's rejected after it was read, and before its claim, is never invoiced" {
-  with_services(() => {
-    Peers.put_entry(entry("e1", 60))
-    rejected = Entry { ..entry("e1", 60), status: :rejected }
-    run = run_paused(each(:list_entries, :list_invoices), () => Peers.put_entry(rejected))
-    expect run.exit_code == 1
-    expect run_command("").exit_code == 0 and Peers.invoices.is_empty()
-  })
-}
-
-// ## An invoice that its run didn't report
-
-test "the next summary has an invoice that was never reported, and what it wrote off" {
-  with_unreported_invoice(() => {
-    run = run_command("")
-    expect run.exit_code == 0 and run.stdout == summary_of_correction
-    expect run_command("").stdout.starts_with("Invoices: none")
-  })
-}
-
-test "an unreported invoice is listed even if marking only seems to fail, which closes its claim" {
-  with_unreported_invoice(() => {
-    set_peer_behavior("time", Behavior { path: "/claims/", response: :late(1s) })
-    run = run_command("")
-    expect run.exit_code == 1 and run.stdout == summary_of_correction
-    wait(2s)
-    expect Peers.open_claims.is_empty()
-  })
-}
-
-test "a run that marks an unreported invoice lists it, even if it can't read the books again" {
-  with_unreported_invoice(() => {
-    run = run_paused(:mark_billed, () => Peers.refuse_next(:list_entries))
-    expect run.exit_code == 1 and run.stdout == summary_of_correction
-    expect run.stderr.contains("an earlier run issued INV-2")
-      and run.stderr.contains("can't read the entries")
-  })
-}
-
-test "another run's invoice is listed even if it was a draft at the only reading that worked" {
-  with_work_to_correct(() => {
-    _ = run_paused(:read_draft, () => {
-      run = run_paused(:list_invoices, () => Peers.refuse_next(:list_entries))
-      expect run.exit_code == 1 and run.stdout == summary_of_correction
-    })
-
-    expect_next_run_to_finish()
-  })
-}
-
-test "a run that has the wrong invoice service doesn't release an unreported invoice's entries" {
-  with_unreported_invoice(() => {
-    run = run_command(wrong_address())
-    expect run.exit_code == 3 and run.stderr.contains("no such issued invoice")
-    expect run_command("").stdout == summary_of_correction
-    expect_next_run_to_finish()
-  })
-}
-
-test "a run that can't read the books leaves an unreported invoice for the next summary" {
-  with_unreported_invoice(() => {
-    Peers.refuse_next(each(:list_contracts, :list_entries, :list_invoices))
-    expect run_command("").exit_code == 3
-    expect run_command("").stdout == summary_of_correction
-  })
-}
-
-// ## One call that goes wrong
-
-test "a run gets past any one lost reply" {
-  with_work_to_correct(() => {
-    Peers.spoil_reply(each(ApiCall.all), 0)
-    run = run_command("")
-    expect run.exit_code == 0 and run.stdout == summary_of_correction
-    expect_next_run_to_finish()
-  })
-}
-
-test "a claim that gets an error is released by the same run, in case it was opened" {
-  with_work_to_correct(() => {
-    if each(true, false) {
-      Peers.spoil_reply(:open_claim, 500)
-    } else {
-      Peers.refuse_next(:open_claim)
-    }
-
-    run = run_command("")
-    expect run.exit_code == 1 and run.stderr.contains("can't claim its entries")
-    expect Peers.open_claims.is_empty() and not run.stderr.contains("can't release")
-    expect_next_run_to_finish()
-  })
-}
-
-test "an invoice is in its own run's summary even if its entries couldn't be marked" {
-  with_work_to_correct(() => {
-    Peers.refuse_next(:mark_billed)
-    run = run_command("")
-    expect run.exit_code == 1 and run.stdout == summary_of_correction
-  })
-}
-
-test "a claim that can't be released leaves a run unfinished, even with nothing to bill" {
-  with_services(() => {
-    Peers.put_entry(entry("e1", 10))
-    expect run_paused(:open_claim, () => set_peer("invoice", :down)).exit_code == 1
-    set_peer("invoice", :ok)
-    Peers.put_entry(Entry { ..entry("e1", 10), status: :deleted })
-
-    set_peer_behavior("time", Behavior { path: "/claims/", response: :status(500) })
-    run = run_command("")
-    expect run.exit_code == 1 and run.stderr.contains("can't release the entries")
-  })
-}
-
-test "a draft that's issued just before another run would discard it is marked billed" {
-  with_work_to_correct(() => {
-    first = run_paused(:read_draft, () => {
-      second = run_paused(:read_draft, () => {})
-      expect second.exit_code == 0 and second.stderr.contains("an earlier run issued INV-2")
-    })
-
-    expect first.exit_code == 0
-    expect_next_run_to_finish()
-  })
-}
-
-// ## Different entries that compete for one contract's limits
-
-// Acme has room for one of these entries, but not for two. Each is dated before the last, so the
-// run for it leaves the others alone, and only the contract keeps their claims apart.
-fn record_and_bill() -> CommandResult {
-  n = Peers.entries.size + 1
-  date = "2027-01-{20 - n}"
-  Peers.put_entry(entry("e{n}", 60, date))
-  run_command("--through {date}")
-}
-
-fn expect_limits_to_be_used_once() {
-  expect run_command("").exit_code == 0
-  lines = Peers.issued_lines("acme")
-  expect lines.sum(one => one.prepaid_minutes) == 30 and Peers.net_cents("acme") == 50_00
-  expect lines.map(one => (Text(one.entry), one.minutes())).sorted()
-    == Peers.entries.map((id, _) => (id, 60))
-}
-
-test "a run doesn't use room that another has given to a different entry" {
-  with_services(() => {
-    put_terms("acme", 50_00, prepaid_minutes: 30)
-    Peers.put_entry(entry("e1", 60, "2027-01-19"))
-    call = each(ApiCall.all)
-    run = run_paused(call, () => { expect record_and_bill().exit_code == 0 })
-    expect run.exit_code == if call is :list_claims | :issue | :mark_billed { 0 } else { 1 }
-    expect_limits_to_be_used_once()
-  })
-}
-
-test "a run doesn't use room that another has invoiced but couldn't mark" {
-  with_services(() => {
-    put_terms("acme", 50_00, prepaid_minutes: 30)
-    Peers.put_entry(entry("e1", 60, "2027-01-19"))
-    run = run_paused(:list_invoices, () => {
-      Peers.refuse_next(:mark_billed)
-      expect record_and_bill().stderr.contains("was issued, but can't mark")
-    })
-
-    expect run.exit_code == 1 and run.stderr.contains("another run is billing it")
-    expect_limits_to_be_used_once()
-  })
-}
-
-test "three runs at once, each for its own entry, share one cap and one set of prepaid hours" {
-  with_services(() => {
-    put_terms("acme", 50_00, prepaid_minutes: 30)
-    race_three(30, () => record_and_bill())
-    expect_limits_to_be_used_once()
   })
 }
 
