@@ -144,14 +144,20 @@ pub fn FakeServices.put_entry(edit self, entry: Entry) {
 }
 
 // Issues an invoice with just these lines, as a person would. It takes the place of any draft.
-pub fn FakeServices.issue_by_hand(edit self, invoice: Invoice, lines: [Line]) {
+// Its total also has `other_cents`, which are on no line.
+pub fn FakeServices.issue_by_hand(
+  edit self,
+  invoice: Invoice,
+  lines: [Line],
+  other_cents: Int = 0,
+) {
   @invoices[invoice.reference] = Invoice {
     ..invoice,
     version: invoice.version + 1,
     status: :issued,
     number: "INV-{@issued().size + 1}",
     lines,
-    total_cents: lines.sum(line => line.cents),
+    total_cents: lines.sum(line => line.cents) + other_cents,
   }
 }
 

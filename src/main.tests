@@ -1,12 +1,14 @@
 // The command line, and a run in which nothing is unusual. end_to_end/ has main's other tests, in a
 // file for each subject.
 import server/scenarios { CommandResult, Peers, run_command }
+import ./contracts { Contract }
 import ./entries { Entry, Work }
 import ./fake_services { FakeServices, Mishap }
 import ./samples { entry, work }
-import ./end_to_end/helpers/edits { put_terms }
-import ./end_to_end/helpers/results { expect_nothing_left_open }
+import ./end_to_end/helpers/edits { apply, put_terms }
+import ./end_to_end/helpers/results { expect_nothing_left_open, issued_totals }
 import ./end_to_end/helpers/running { with_services }
+import ./end_to_end/helpers/situations { with_one_day_invoiced }
 
 with scenarios, Peers = FakeServices.new()
 
@@ -47,6 +49,15 @@ test "an entry is invoiced once, and again only for an edit" {
   })
 }
 
+test "a credit goes to the client that the contract has now" {
+  with_one_day_invoiced(() => {
+    Peers.put_contract(Contract { ..Peers.contracts["acme"], client: "Newco" })
+    apply(:review(:e1, :rejected))
+    expect run_command("").exit_code == 0 and issued_totals() == [1000_00, -1000_00]
+    expect Peers.issued().map(invoice => invoice.client) == ["Acme Ltd", "Newco"]
+  })
+}
+
 test "a draft that fails is discarded and its entries are released, and other contracts go on" {
   with_services(() => {
     put_terms("bolt")
@@ -73,6 +84,9 @@ test "a wrong option or setting exits with 2" {
 // There are no settings here, so a complaint about a URL shows that the options were accepted.
 test "the options are checked before the settings" {
   (options, complaint) = each(
+    ("--hold", "--hold-credits"),
+    ("--dry-run=no", "--dry-run"),
+    ("--through=2028-02-29", "_URL"),
     ("--through 2062-12-01", "_URL"),
     ("--through 2062-02-29", "--through"),
     ("--through 62-12-01", "--through"),
@@ -80,8 +94,10 @@ test "the options are checked before the settings" {
     ("--reprint INV-1 --dry-run", "--dry-run"),
     ("--through 2026-12-31 --reprint INV-1", "--through"),
     ("--reprint", "NUMBER"),
+    ("--reprint INV-1 INV-2", "operands"),
     ("--reprint INV-1 --reprint INV-2", "_URL"),
     ("--true-up", "CONTRACT"),
+    ("--true-up acme bolt", "operands"),
     ("--true-up acme --reprint INV-1", "--reprint can't be used with --true-up"),
     ("--reprint INV-1 --true-up acme", "--reprint can't be used with --true-up"),
     ("--true-up acme --through 2026-02-30", "--through"),

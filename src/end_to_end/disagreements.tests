@@ -8,7 +8,9 @@ import /src/samples { entry, line }
 import ./helpers/edits {
   Id, Slip, analyst_entry, apply, issue_draft_without, latest_draft, make_slip, put_terms,
 }
-import ./helpers/results { below_invoices, invoice_rows, issued_totals, last_lines }
+import ./helpers/results {
+  attention_in, below_invoices, has_row, invoice_rows, issued_totals, last_lines,
+}
 import ./helpers/running { leave_draft_behind, run_paused, with_services }
 import ./helpers/situations { with_swapped_entries }
 
@@ -120,6 +122,22 @@ test "a run reports a charge that was removed from its own draft, and still list
 
     Peers.set_mark("e2", none)
     expect run_command("").exit_code == 0 and issued_totals() == [100_00, 200_00]
+  })
+}
+
+test "a line that the desk shortens on a run's own draft stops nothing, and the rest waits" {
+  with_services(() => {
+    Peers.put_entry(analyst_entry("e1", 10))
+    run = run_paused(:create_draft, () => {
+      draft = latest_draft()
+      Peers.issue_by_hand(draft, [Line { ..draft.lines[0], billed_minutes: 480, cents: 800_00 }])
+    })
+
+    expect invoice_rows(run.stdout) == ["INV-1 acme Acme Ltd 8:00 0:00 0:00 800.00"]
+    expect has_row(run.stdout, "acme 8:00 0:00 0:00 2:00 800.00") and attention_in(run).is_empty()
+
+    expect run_command("").exit_code == 0
+    expect last_lines() == ["e1 0 120 0"] and issued_totals() == [800_00, 200_00]
   })
 }
 
