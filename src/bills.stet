@@ -96,7 +96,7 @@ pub fn Bill.without_credits(self) -> Bill {
     every line in result.lines { is_free_of_limits(line) }
   }
 
-  // Other work isn't held up if the contract has room for it without the credits.
+  // Other work doesn't wait if the contract has room for it without the credits.
   claim if has_room_for_all(@contract, @used, @lines) {
     every line in @lines { is_credited(@lines, line.entry) or result.lines.has(line) }
   }
@@ -215,7 +215,7 @@ fn credits_for(items: [Item], contract: Contract, through: time.Date, is_over: B
         and line_count(lines, id) == credit_count(items[..at], id, contract, through, is_over)
     }
 
-    if item.is_held(is_over) or item.is_postponed(through) { continue }
+    if item.waits_for_limits(is_over) or item.is_postponed(through) { continue }
     if item.home() == contract.id and item.credit() is some(line) { lines.push(line) }
   }
 
@@ -249,7 +249,7 @@ fn charges_for(
     invariant respects_limits(contract, used, lines) and uses_prepaid_first(contract, used, lines)
     invariant writes_off_last(contract, used, lines)
 
-    if item.is_held(is_over) { continue }
+    if item.waits_for_limits(is_over) { continue }
     if item.charge(contract, through, allowance(contract, usage)) is some(line) {
       usage.net_cents += line.cents
       usage.prepaid_minutes += line.prepaid_minutes
@@ -299,7 +299,7 @@ spec fn credit_count(
   items.count(
     item => item.entry.id == id
       and is_owed_credit(item, contract, through)
-      and not item.is_held(is_over)
+      and not item.waits_for_limits(is_over)
   )
 }
 
@@ -311,12 +311,14 @@ spec fn charge_count(
   is_over: Bool,
 ) -> Int {
   items.count(
-    item => item.entry.id == id and is_due(item, contract, through) and not item.is_held(is_over)
+    item => item.entry.id == id
+      and is_due(item, contract, through)
+      and not item.waits_for_limits(is_over)
   )
 }
 
 // The lines have the credit that the entry is owed, the charge that's due, and nothing else for it.
-// They have neither if it's held.
+// They have neither while it waits for its contract's limits.
 pub spec fn settles(
   lines: [Line],
   item: Item,
@@ -325,8 +327,8 @@ pub spec fn settles(
   is_over: Bool,
 ) -> Bool {
   id = item.entry.id
-  is_charged = is_due(item, contract, through) and not item.is_held(is_over)
-  is_credited = is_owed_credit(item, contract, through) and not item.is_held(is_over)
+  is_charged = is_due(item, contract, through) and not item.waits_for_limits(is_over)
+  is_credited = is_owed_credit(item, contract, through) and not item.waits_for_limits(is_over)
   added = if is_charged { item.waiting() } else { 0 }
   removed = if is_credited { item.invoiced().minutes() - item.kept().minutes() } else { 0 }
   minutes_for(lines, id) == added - removed
@@ -346,7 +348,7 @@ spec fn due_for(
   items.sum(
     item => if item.entry.id == id
         and is_due(item, contract, through)
-        and not item.is_held(is_over) {
+        and not item.waits_for_limits(is_over) {
       item.waiting()
     } else {
       0
@@ -364,7 +366,7 @@ spec fn taken_back(
   items.sum(
     item => if item.entry.id == id
         and is_owed_credit(item, contract, through)
-        and not item.is_held(is_over) {
+        and not item.waits_for_limits(is_over) {
       item.invoiced().minutes() - item.kept().minutes()
     } else {
       0
@@ -492,7 +494,7 @@ proof fn only_item(items: [Item], at: Int, contract: Contract, through: time.Dat
   claim taken_back(items, id, contract, through, is_over)
     == taken_back([item], id, contract, through, is_over)
   claim charge_count(items, id, contract, through, is_over)
-    == Int(is_due(item, contract, through) and not item.is_held(is_over))
+    == Int(is_due(item, contract, through) and not item.waits_for_limits(is_over))
   claim credit_count(items, id, contract, through, is_over)
-    == Int(is_owed_credit(item, contract, through) and not item.is_held(is_over))
+    == Int(is_owed_credit(item, contract, through) and not item.waits_for_limits(is_over))
 }

@@ -99,7 +99,7 @@ pub fn Books.bills(self, through: time.Date, claimed: Set<EntryId> = Set()) -> L
   claim every bill in result { not is_stopped(bill.contract.id, @entries, @invoices) }
 
   // On any other contract, every credit that's owed and every charge that's due is on the bill,
-  // unless it's held or its entry is claimed.
+  // unless it waits for the contract's limits or its entry is claimed.
   claim if Ledger.of(@invoices) returns past {
     are_bills_for(
       result,

@@ -32,7 +32,7 @@ pub type ApiCall =
   | issue
   | mark_billed
 
-// How things stood when a claim was opened. Its invoice can't be held to any later edit.
+// How things stood when a claim was opened. Its invoice can't be judged by any later edit.
 data Claimed { contract: Contract, entries: Map<Text, Entry> }
 
 pub shared type FakeServices {
@@ -120,8 +120,8 @@ fn is_call(request: PeerRequest, call: ApiCall) -> Bool {
 }
 
 // The next such call is carried out at once, but its reply takes half a minute.
-pub fn FakeServices.hold_reply(edit self, call: ApiCall) { @slow_call = call }
-pub fn FakeServices.has_held_reply(self) -> Bool { @slow_call is none }
+pub fn FakeServices.delay_reply(edit self, call: ApiCall) { @slow_call = call }
+pub fn FakeServices.has_delayed_reply(self) -> Bool { @slow_call is none }
 
 // The next such call gets an error, and isn't carried out.
 pub fn FakeServices.refuse_next(edit self, call: ApiCall) { @refused_call = call }
@@ -229,7 +229,7 @@ fn FakeServices.time_service(edit self, request: PeerRequest) -> FakeResponse {
     ["GET", "contracts"] => page(@contracts.values(), request)
     ["GET", "entries"] => page(@entries.values(), request)
     ["GET", "claims"] => page(
-      @open_claims.map((reference, held) => OpenClaim { reference, contract: held.contract }),
+      @open_claims.map((reference, open) => OpenClaim { reference, contract: open.contract }),
       request,
     )
     ["PUT", "claims", reference] => @open_claim(reference, body_of<NewClaim>(request))
@@ -253,7 +253,7 @@ fn FakeServices.open_claim(edit self, reference: Str, wanted: NewClaim) -> FakeR
     and wanted.entries.all(entry => @entries.get(entry.id)?.revision == entry.revision)
   is_taken = @open_claims.any(
     (_, other) => other.contract == wanted.contract
-      or other.entries.any(held => wanted.entries.any(entry => entry.id == held.id))
+      or other.entries.any(reserved => wanted.entries.any(entry => entry.id == reserved.id))
   )
   if is_taken or not is_current { return FakeResponse { status: 409 } }
 
@@ -273,8 +273,8 @@ fn FakeServices.mark_billed(edit self, reference: Str) -> FakeResponse {
   closed = @open_claims.swap_remove(reference) else return FakeResponse {}
   edit contract = @contracts.get(closed.contract) else panic("contracts aren't removed")
   contract.revision += 1
-  for held in closed.entries {
-    edit entry = @entries.get(held.id) else panic("entries aren't removed")
+  for reserved in closed.entries {
+    edit entry = @entries.get(reserved.id) else panic("entries aren't removed")
     entry.revision += 1
     entry.invoice = reference
   }
@@ -369,8 +369,8 @@ fn FakeServices.issue(edit self, reference: Str, version: Int) -> FakeResponse {
 }
 
 fn FakeServices.check_issued(self, invoice: Invoice) {
-  expect @open_claims.get(invoice.reference) is some(held)
-    and Set.of(held.entries.map(entry => entry.id))
+  expect @open_claims.get(invoice.reference) is some(open)
+    and Set.of(open.entries.map(entry => entry.id))
       == Set.of(invoice.lines.map(line => Text(line.entry)))
   expect invoice.total_cents == invoice.lines.sum(line => line.cents)
 

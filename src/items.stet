@@ -135,7 +135,7 @@ pub spec fn is_withdrawn(item: Item) -> Bool {
 
 // Whether the entry's lines have to wait, where `is_over` says that its home is over its limits. A
 // limit that low may be mistyped, and what it refunded, charged or wrote off would stay that way.
-pub fn Item.is_held(self, is_over: Bool) -> Bool {
+pub fn Item.waits_for_limits(self, is_over: Bool) -> Bool {
   claim if @credit() is not none {
     result == (is_over and not is_withdrawn(self))
   } else {

@@ -154,7 +154,7 @@ fn positions_of(invoices: [Invoice]) -> (Map<EntryId, Position>, Set<EntryId>) {
 
     invariant every id: Text {
       unbalanced.has(id)
-        or held_minutes(positions.get(id)) + minutes_in(_rest.entry_list(), id)
+        or standing_minutes(positions.get(id)) + minutes_in(_rest.entry_list(), id)
           == invoiced_minutes(invoices, id)
     }
 

@@ -18,12 +18,12 @@ spec fn are_sums_of(
   }
     and every id, position in positions { position.split.minutes() > 0 and not unbalanced.has(id) }
     and every id: Text {
-      unbalanced.has(id) or held_minutes(positions.get(id)) == invoiced_minutes(invoices, id)
+      unbalanced.has(id) or standing_minutes(positions.get(id)) == invoiced_minutes(invoices, id)
     }
 }
 
-spec fn held_minutes(position: Position?) -> Int {
-  if position is some(held) { held.split.minutes() } else { 0 }
+spec fn standing_minutes(position: Position?) -> Int {
+  if position is some(invoiced) { invoiced.split.minutes() } else { 0 }
 }
 
 // An entry's minutes on all of the issued invoices, of every contract, less those credited.
@@ -35,7 +35,7 @@ pub spec fn invoiced_minutes(invoices: [Invoice], id: Str) -> Int {
   })
 }
 
-// Each of the entry's accounts holds some minutes and their price, and no two of them are open.
+// Each of the entry's accounts has some minutes and their price, and no two of them are open.
 pub spec fn is_balanced(invoices: [Invoice], id: Str) -> Bool {
   every account: Account {
     if account.entry == id { is_sound(invoices, account) }
@@ -86,16 +86,18 @@ spec fn line_sum(lines: [Line], contract: Str, account: Account, column: Column)
 }
 
 spec fn standing(position: Position?, account: Account, column: Column) -> Int {
-  held = position else return 0
-  if held.contract != account.contract or held.work != account.work or held.rate != account.rate {
+  invoiced = position else return 0
+  if invoiced.contract != account.contract
+      or invoiced.work != account.work
+      or invoiced.rate != account.rate {
     return 0
   }
 
   match column {
-    :prepaid => held.split.prepaid
-    :billed => held.split.billed
-    :written_off => held.split.written_off
-    :cents => price(held.split.billed, held.rate)
+    :prepaid => invoiced.split.prepaid
+    :billed => invoiced.split.billed
+    :written_off => invoiced.split.written_off
+    :cents => price(invoiced.split.billed, invoiced.rate)
   }
 }
 
@@ -152,13 +154,13 @@ proof fn passes_if_balanced(
 ) {
   require are_balances_of(balances, invoices)
   require balances.has(account) and balances[account] != Balance {}
-  require if earlier is some(held) {
-    first = account_of(account.entry, held)
-    held.split.minutes() > 0
+  require if earlier is some(invoiced) {
+    first = account_of(account.entry, invoiced)
+    invoiced.split.minutes() > 0
       and first != account
-      and standing(held, first, :prepaid) == issued_sum(invoices, first, :prepaid)
-      and standing(held, first, :billed) == issued_sum(invoices, first, :billed)
-      and standing(held, first, :written_off) == issued_sum(invoices, first, :written_off)
+      and standing(invoiced, first, :prepaid) == issued_sum(invoices, first, :prepaid)
+      and standing(invoiced, first, :billed) == issued_sum(invoices, first, :billed)
+      and standing(invoiced, first, :written_off) == issued_sum(invoices, first, :written_off)
   }
 
   claim if is_balanced(invoices, account.entry) {

@@ -15,11 +15,11 @@ pub fn Invoiced.cents(self) -> Int {
 }
 
 pub fn Model.net_cents(self, contract: Str) -> Int {
-  @invoiced.values().sum(held => if held.contract == contract { held.cents() } else { 0 })
+  @invoiced.values().sum(past => if past.contract == contract { past.cents() } else { 0 })
 }
 
 fn Model.prepaid_minutes(self, contract: Str) -> Int {
-  @invoiced.values().sum(held => if held.contract == contract { held.count(:prepaid) } else { 0 })
+  @invoiced.values().sum(past => if past.contract == contract { past.count(:prepaid) } else { 0 })
 }
 
 // Credits come first. Then work is charged from the oldest, and work that moved is charged last.
@@ -28,7 +28,7 @@ fn Model.prepaid_minutes(self, contract: Str) -> Int {
 pub fn Model.run(edit self, contracts: Map<Text, Contract>, entries: [Entry], through: Str) {
   in_order = entries.sorted_by(
     entry => (
-      @invoiced.get(entry.id) is some(held) and entry.contract != held.contract,
+      @invoiced.get(entry.id) is some(past) and entry.contract != past.contract,
       "{entry.work.date}",
       Text(entry.id),
     )
@@ -41,25 +41,25 @@ pub fn Model.run(edit self, contracts: Map<Text, Contract>, entries: [Entry], th
     contracts.values().filter(contract => @is_over(contract)).map(contract => Text(contract.id))
   for entry in in_order {
     if entry.minutes > 0 and "{entry.work.date}" > through { continue }
-    if @invoiced.get(entry.id) is some(held) and not over.has(held.contract) { @credit(entry) }
+    if @invoiced.get(entry.id) is some(past) and not over.has(past.contract) { @credit(entry) }
   }
 
   for entry in in_order {
     contract = contracts.get(entry.contract else continue) else continue
     if over.has(contract.id) and entry.work.billable { continue }
-    if @invoiced.get(entry.id) is some(held) and held.work != entry.work { continue }
+    if @invoiced.get(entry.id) is some(past) and past.work != entry.work { continue }
     if entry.status is :approved and "{entry.work.date}" <= through { @charge(entry, contract) }
   }
 }
 
 fn Model.is_withdrawn(self, entry: Entry) -> Bool {
-  held = @invoiced.get(entry.id) else return false
+  past = @invoiced.get(entry.id) else return false
   entry.status is :rejected | :deleted
-    or entry.contract is some(named) and named != held.contract
-    or held.work.billable and not entry.work.billable
-    or entry.contract == held.contract
-      and entry.work == held.work
-      and entry.minutes < held.minutes.size
+    or entry.contract is some(named) and named != past.contract
+    or past.work.billable and not entry.work.billable
+    or entry.contract == past.contract
+      and entry.work == past.work
+      and entry.minutes < past.minutes.size
 }
 
 fn Model.is_over(self, contract: Contract) -> Bool {
@@ -69,12 +69,12 @@ fn Model.is_over(self, contract: Contract) -> Bool {
 
 fn Model.credit(edit self, entry: Entry) {
   if entry.status is :submitted { return }
-  edit held = @invoiced.get(entry.id) else return
+  edit past = @invoiced.get(entry.id) else return
   is_same =
-    entry.status is :approved and entry.contract == held.contract and entry.work == held.work
-  held.minutes.sort_by(minute => -Int(minute))
-  held.minutes.truncate(if is_same { entry.minutes } else { 0 })
-  if held.minutes.is_empty() { _ = @invoiced.swap_remove(entry.id) }
+    entry.status is :approved and entry.contract == past.contract and entry.work == past.work
+  past.minutes.sort_by(minute => -Int(minute))
+  past.minutes.truncate(if is_same { entry.minutes } else { 0 })
+  if past.minutes.is_empty() { _ = @invoiced.swap_remove(entry.id) }
 }
 
 fn Model.charge(edit self, entry: Entry, contract: Contract) {
@@ -93,14 +93,14 @@ fn Model.charge(edit self, entry: Entry, contract: Contract) {
   }
 
   loop {
-    var held = copy @invoiced.get(entry.id) else panic("it was just added")
-    if held.minutes.size == entry.minutes { return }
+    var past = copy @invoiced.get(entry.id) else panic("it was just added")
+    if past.minutes.size == entry.minutes { return }
 
-    cost = Invoiced { ..held, minutes: held.minutes + [Minute.billed] }.cents() - held.cents()
+    cost = Invoiced { ..past, minutes: past.minutes + [Minute.billed] }.cents() - past.cents()
     passes_cap =
       contract.cap_cents is some(cap) and cost > 0 and @net_cents(contract.id) + cost > cap
-    has_prepaid = held.hourly_cents > 0 and @prepaid_minutes(contract.id) < contract.prepaid_minutes
-    held.minutes.push(
+    has_prepaid = past.hourly_cents > 0 and @prepaid_minutes(contract.id) < contract.prepaid_minutes
+    past.minutes.push(
       if not entry.work.billable {
         :written_off
       } else if has_prepaid {
@@ -111,7 +111,7 @@ fn Model.charge(edit self, entry: Entry, contract: Contract) {
         :billed
       }
     )
-    @invoiced[entry.id] = held
+    @invoiced[entry.id] = past
   }
 }
 
@@ -181,25 +181,25 @@ pub fn Model.true_up(edit self, contract: Contract, entries: [Entry], through: S
 }
 
 fn Model.is_covered(self, entry: Entry, through: Str) -> Bool {
-  held = @invoiced.get(entry.id) else return false
+  past = @invoiced.get(entry.id) else return false
   entry.status is :approved
     and entry.work.billable
     and "{entry.work.date}" <= through
-    and entry.contract == held.contract
-    and entry.work == held.work
-    and entry.minutes == held.minutes.size
+    and entry.contract == past.contract
+    and entry.work == past.work
+    and entry.minutes == past.minutes.size
 }
 
 fn Model.take_current_rate(edit self, id: Str, contract: Contract) {
-  edit held = @invoiced.get(id) else panic("it's covered")
+  edit past = @invoiced.get(id) else panic("it's covered")
   latest = contract.rates
-      .filter(rate => rate.role == held.work.role and rate.from <= held.work.date)
+      .filter(rate => rate.role == past.work.role and rate.from <= past.work.date)
       .sorted_by(rate => rate.from)
       .last()?.hourly_cents
     else return
-  if latest == held.hourly_cents { return }
-  held.hourly_cents = latest
-  for edit minute in held.minutes { minute = :written_off }
+  if latest == past.hourly_cents { return }
+  past.hourly_cents = latest
+  for edit minute in past.minutes { minute = :written_off }
 }
 
 // Changes one minute after another, for as long as the contract stays within its limits.

@@ -11,7 +11,7 @@ import ./entries { EntryId }
 import ./invoices { Invoice }
 import ./time_service { OpenClaim }
 
-// One contract's trouble doesn't hold up the others. But after this many in a row can't reach the
+// One contract's trouble doesn't stop the others. But after this many in a row can't reach the
 // time service or are left with open claims, going on would only wait out the same timeouts for
 // each of the rest.
 const outage_after = 3
@@ -22,7 +22,7 @@ pub type Report {
   pub books: Books,
   pub issued: List<Invoice> = [],
   pub unasked_true_ups: Map<Text, Int> = Map(),  // what each contract's would total, in cents
-  pub left_off: Set<Text> = Set(),  // entries that missed their bill because credits are held
+  pub held_entries: Set<Text> = Set(),           // those whose lines `--hold-credits` kept back
   pub is_finished: Bool = true,
   holds_credits: Bool,
   unfinished: Set<Text> = Set(),
@@ -83,7 +83,7 @@ fn Report.to_issue(edit self, take planned: List<Bill>) -> List<Bill> {
     // A plain run wouldn't have issued a bill that's too large either.
     if usual.total_cents() is not none {
       for id, _ in usual.revisions {
-        if not bill.revisions.has(id) { @left_off.add(id) }
+        if not bill.revisions.has(id) { @held_entries.add(id) }
       }
     }
 

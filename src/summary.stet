@@ -12,14 +12,14 @@ import ./ledger { Ledger }
 import ./splits { Split }
 
 // `books` has to include the invoices in `issued`. `true_ups` has the total of each one that a
-// contract would have got if it had been named. `left_off` has the entries whose lines weren't
+// contract would have got if it had been named. `held_entries` has the entries whose lines weren't
 // issued because the run held credits.
 pub fn summary(
   books: Books,
   through: time.Date,
   issued: [Invoice],
   true_ups: Map<Text, Int>,
-  left_off: Set<Text> = Set(),
+  held_entries: Set<Text> = Set(),
 ) -> Text {
   invoiced = Ledger.of(books.invoices)
   disputed = Disputes.of(books.entries, books.invoices, invoiced)
@@ -29,15 +29,15 @@ pub fn summary(
   items.retain(item => not disputed.entries.has(item.entry.id))
 
   contracts = Map.of(books.contracts, contract => (Text(contract.id), contract))
-  over = contracts_over_limits(items, books.contracts, invoiced, through, left_off)
+  over = contracts_over_limits(items, books.contracts, invoiced, through, held_entries)
   [
     invoices_section(issued),
     time_section(items, contracts, invoiced, disputed),
     unbillable_section(
-      write_off_rows(issued) + waiting_rows(items, contracts, through, over, left_off)
+      write_off_rows(issued) + waiting_rows(items, contracts, through, over, held_entries)
     ),
     attention_section(
-      items, books.contracts, invoiced, through, over, disputed, true_ups, left_off,
+      items, books.contracts, invoiced, through, over, disputed, true_ups, held_entries,
     ),
   ].join("\n")
 }
@@ -52,11 +52,11 @@ fn contracts_over_limits(
   contracts: [Contract],
   invoiced: Ledger,
   through: time.Date,
-  left_off: Set<Text>,
+  held_entries: Set<Text>,
 ) -> Set<Text> {
   // A credit that's held doesn't bring its contract within its limits.
   owed = items
-    .filter(item => item.credit() is not none and not left_off.has(item.entry.id))
+    .filter(item => item.credit() is not none and not held_entries.has(item.entry.id))
     .group_by(item => item.home())
   var over = Set<Text>()
   for contract in contracts {
@@ -181,14 +181,15 @@ fn waiting_rows(
   contracts: Map<Text, Contract>,
   through: time.Date,
   over: Set<Text>,
-  left_off: Set<Text>,
+  held_entries: Set<Text>,
 ) -> List<List<Text>> {
   proved require are_by_id(contracts)
 
   var rows = List<List<Text>>()
   for item in items {
     entry = item.entry
-    if item.waiting() > 0 and why_stuck(item, contracts, through, over, left_off) is some(reason) {
+    if item.waiting() > 0
+        and why_stuck(item, contracts, through, over, held_entries) is some(reason) {
       rows.push(
         work_row(
           entry.contract else "(none)",
@@ -210,19 +211,19 @@ fn why_stuck(
   contracts: Map<Text, Contract>,
   through: time.Date,
   over: Set<Text>,
-  left_off: Set<Text>,
+  held_entries: Set<Text>,
 ) -> Text? {
   proved require are_by_id(contracts)
 
   // Waiting work isn't listed just if a run through its date would bill it, and this run didn't
-  // leave it off for a held credit or postpone its edit.
+  // hold it with a credit or postpone its edit.
   claim if item.waiting() > 0 {
     (result is none)
       == (item.entry.contract is some(named)
         and contracts.get(named) is some(own)
         and is_due(item, own, item.entry.work.date)
-        and not item.is_held(over.has(named))
-        and not left_off.has(item.entry.id)
+        and not item.waits_for_limits(over.has(named))
+        and not held_entries.has(item.entry.id)
         and not item.is_postponed(through))
   }
 
@@ -231,8 +232,8 @@ fn why_stuck(
   match item.outlook(contract) {
     :blocked(:no_rate) => "no clear rate for this role and date"
     :blocked(:on_other_contract) => "its old contract hasn't credited it yet"
-    :due(_) if item.is_held(over.has(id)) => "the contract is over its limits"
-    :due(_) if left_off.has(item.entry.id) => "a credit is held"
+    :due(_) if item.waits_for_limits(over.has(id)) => "the contract is over its limits"
+    :due(_) if held_entries.has(item.entry.id) => "a credit is held"
     :due(_) if item.is_postponed(through) => "edited, and dated after the period"
     :due(_) => none
   }
@@ -256,7 +257,7 @@ fn attention_section(
   over: Set<Text>,
   disputed: Disputes,
   true_ups: Map<Text, Int>,
-  left_off: Set<Text>,
+  held_entries: Set<Text>,
 ) -> Text {
   var rows = List<List<Text>>()
   for contract, ids in disputed.stopped {
@@ -281,9 +282,10 @@ fn attention_section(
     position = item.position else continue
     credit = item.credit() else continue
     id = item.entry.id
-    if left_off.has(id) {
+    if held_entries.has(id) {
       rows.push([position.contract, "a credit of {amount(-credit.cents)} for entry {id} is held"])
-    } else if not item.is_held(over.has(position.contract)) and not item.is_postponed(through) {
+    } else if not item.waits_for_limits(over.has(position.contract))
+        and not item.is_postponed(through) {
       rows.push([position.contract, "entry {id} is still owed a credit"])
     }
   }

@@ -71,11 +71,11 @@ class Services:
     def open_claim(self, reference, wanted):
         if reference in self.claimed:
             return 200
-        held = {entry["id"] for claim in self.open_claims.values() for entry in claim["entries"]}
+        reserved = {entry["id"] for claim in self.open_claims.values() for entry in claim["entries"]}
         if (
             self.contracts[wanted["contract"]]["revision"] != wanted["contract_revision"]
             or any(claim["contract"] == wanted["contract"] for claim in self.open_claims.values())
-            or any(e["id"] in held or self.entries[e["id"]]["revision"] != e["revision"] for e in wanted["entries"])
+            or any(e["id"] in reserved or self.entries[e["id"]]["revision"] != e["revision"] for e in wanted["entries"])
         ):
             return 409
         self.claimed.add(reference)

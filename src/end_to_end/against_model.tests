@@ -19,8 +19,8 @@ fn expect_invoices_to_match(expected: Model) {
     for id in Id.all {
       lines = all_lines.filter(one => one.entry == id.name)
       counts = [Minute.prepaid, :billed, :written_off].map(
-        kind => if expected.invoiced.get(id.name) is some(held) and held.contract == client.name {
-          held.count(kind)
+        kind => if expected.invoiced.get(id.name) is some(past) and past.contract == client.name {
+          past.count(kind)
         } else {
           0
         }

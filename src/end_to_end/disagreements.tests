@@ -184,7 +184,7 @@ test "whichever lines the desk takes off a draft, its run reports what a fresh r
       () => {
         // That draft comes in the second round.
         if purpose is :moving_in {
-          Peers.hold_reply(call)
+          Peers.delay_reply(call)
           wait(30s)
         }
 

@@ -39,7 +39,7 @@ test "a run gives up on a time service that goes down once it has been read" {
   })
 }
 
-test "however and whenever a service goes down, it holds up only three contracts" {
+test "however and whenever a service goes down, a run waits on it for only three contracts" {
   service = each("time", "invoice")
   call = each(:list_invoices, :open_claim, :create_draft, :read_draft, :issue, ApiCall.mark_billed)
   outage = each(

@@ -14,7 +14,7 @@ test "an invoice whose run was killed before its summary can be reprinted" {
     put_terms("acme", 500_00)
     put_terms("bolt")
     Peers.put_entry(analyst_entry("e1", 10))
-    Peers.hold_reply(:mark_billed)
+    Peers.delay_reply(:mark_billed)
     killed = start_command("")
     wait(5s)
     killed.signal(:kill)

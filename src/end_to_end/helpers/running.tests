@@ -32,12 +32,12 @@ pub fn run_without_writes(options: Str) -> CommandResult {
 
 // Does something else while a run is waiting for the reply to this call.
 pub fn run_paused(call: ApiCall, meanwhile: fn(), options: Str = "") -> CommandResult {
-  Peers.hold_reply(call)
+  Peers.delay_reply(call)
   (run, _) = tasks.all(
     () => run_command(options),
     () => {
       wait(5s)
-      expect Peers.has_held_reply()
+      expect Peers.has_delayed_reply()
       meanwhile()
     },
   )
