@@ -13,6 +13,7 @@ import ./bills { Bill, only_adds }
 import ./books { Books, Services, Unreadable }
 import ./disputes { StrayMark }
 import ./invoice_service { InvoiceService }
+import ./reports { Report }
 import ./reprints { NotIssued }
 import ./runs { Unlisted }
 import ./summary { invoices_summary, summary }
@@ -51,7 +52,7 @@ fn connect() -> Services {
   Services { timesheets: TimeService.from_env(), invoicing: InvoiceService.from_env() }
 }
 
-fn run(services: Services, options: Options, through: time.Date) -> runs.Report {
+fn run(services: Services, options: Options, through: time.Date) -> Report {
   claim if options.dry_run { api.write never called }
 
   named = Set.of(options.true_up)

@@ -9,6 +9,7 @@ import ./contracts { ContractId }
 import ./disputes { StrayMark }
 import ./entries { EntryId }
 import ./invoices { Invoice }
+import ./reports { Report }
 import ./time_service { OpenClaim }
 
 // One contract's trouble doesn't stop the others. But after this many in a row can't reach the
@@ -16,18 +17,14 @@ import ./time_service { OpenClaim }
 // each of the rest.
 const outage_after = 3
 
-// `books` includes the invoices in `issued`. `is_finished` is false if something was logged that
-// needs another run, and `unfinished` has the contracts whose billing was left so.
-pub type Report {
-  pub books: Books,
-  pub issued: List<Invoice> = [],
-  pub unasked_true_ups: Map<Text, Int> = Map(),  // what each contract's would total, in cents
-  pub held_entries: Set<Text> = Set(),           // those whose lines `--hold-credits` kept back
-  pub is_finished: Bool = true,
+// What a run keeps track of while it's at work. Only `report` outlasts it.
+type Run {
+  services: read Services,
   holds_credits: Bool,
-  unfinished: Set<Text> = Set(),
-  unclosed: Map<Text, Unclosed> = Map(),  // by reference
-  stuck_in_a_row: Int = 0,
+  report: Report,
+  unfinished: Set<Text> = Set(),               // contracts whose billing didn't go as planned
+  unclosed: Map<Text, Unclosed> = Map(),       // by reference
+  stuck_in_a_row: Int = 0,                     // toward `outage_after`
   logged_disputes: Set<(Text, Text)> = Set(),  // by contract and entry
 }
 
@@ -36,6 +33,13 @@ data Unclosed { contract: Text, entries: Set<EntryId> }
 
 // Contracts that were named for a true-up, but that the time service doesn't list.
 pub data Unlisted { names: List<Text> }
+
+fn Run.start(services: Services, through: time.Date, named: Set<Text>, holds_credits: Bool) -> Run {
+  books = Books.read(services)
+  unlisted = named.difference(Set.of(books.contracts.map(contract => Text(contract.id))))
+  if not unlisted.is_empty() { fail Unlisted { names: unlisted.keys() } }
+  Run { services, holds_credits, report: Report { through, books } }
+}
 
 // What `bill_all` would do if nothing failed.
 pub fn preview(
@@ -46,28 +50,22 @@ pub fn preview(
 ) -> Report {
   claim api.write never called
 
-  var report = Report { books: Books.read(services), holds_credits }
-  check_names(named, report.books)
-  report.rehearse_all(report.books.bills(through))
-  report.log_disputes()
+  var run = Run.start(services, through, named, holds_credits)
+  run.rehearse_all(run.report.books.bills(through))
+  run.log_disputes()
 
-  receivers = report.books.contracts_receiving(report.issued)
-  report.rehearse_all(report.books.bills(through).filter(bill => receivers.has(bill.contract.id)))
-  if not holds_credits { report.rehearse_all(report.plan_true_ups(through, named)) }
-  report
+  receivers = run.report.books.contracts_receiving(run.report.issued)
+  run.rehearse_all(run.report.books.bills(through).filter(bill => receivers.has(bill.contract.id)))
+  if not holds_credits { run.rehearse_all(run.plan_true_ups(named)) }
+  run.report
 }
 
-fn check_names(named: Set<Text>, books: Books) {
-  unlisted = named.difference(Set.of(books.contracts.map(contract => Text(contract.id))))
-  if not unlisted.is_empty() { fail Unlisted { names: unlisted.keys() } }
-}
-
-fn Report.rehearse_all(edit self, take planned: List<Bill>) {
+fn Run.rehearse_all(edit self, take planned: List<Bill>) {
   for bill in @to_issue(planned) { @record(bill.contract.id, billing.rehearse(bill)) }
 }
 
 // The planned bills, or what's left of them if this run holds credits.
-fn Report.to_issue(edit self, take planned: List<Bill>) -> List<Bill> {
+fn Run.to_issue(edit self, take planned: List<Bill>) -> List<Bill> {
   claim if @holds_credits {
     every bill in result { bill.lines.size > 0 and only_adds(bill.lines) }
   } else {
@@ -83,7 +81,7 @@ fn Report.to_issue(edit self, take planned: List<Bill>) -> List<Bill> {
     // A plain run wouldn't have issued a bill that's too large either.
     if usual.total_cents() is not none {
       for id, _ in usual.revisions {
-        if not bill.revisions.has(id) { @held_entries.add(id) }
+        if not bill.revisions.has(id) { @report.held_entries.add(id) }
       }
     }
 
@@ -116,44 +114,39 @@ pub fn bill_all(
     fail Unreadable { reason: "can't read the claims: {e}" }
   }
 
-  var report = Report { books: Books.read(services), holds_credits }
-  check_names(named, report.books)
-  var planned = report.books.bills(through)
+  var run = Run.start(services, through, named, holds_credits)
+  var planned = run.report.books.bills(through)
   if not leftovers.is_empty() {
-    report.settle_leftovers(services, leftovers)
-    planned = report.plan_again(services, through, _ => true)
+    run.settle_leftovers(leftovers)
+    planned = run.plan_again(_ => true)
   }
 
-  report.send_all(services, planned)
-  report.log_disputes()
+  run.send_all(planned)
+  run.log_disputes()
 
   // An entry that moved can be charged to its new contract now that the old one has credited it.
-  receivers = report.books.contracts_receiving(report.issued)
+  receivers = run.report.books.contracts_receiving(run.report.issued)
   if not receivers.is_empty() {
-    planned = report.plan_again(services, through, contract => receivers.has(contract))
-    report.send_all(services, planned)
-    report.log_disputes()
+    planned = run.plan_again(contract => receivers.has(contract))
+    run.send_all(planned)
+    run.log_disputes()
   }
 
-  if not holds_credits { report.true_up(services, through, named) }
-  report
+  if not holds_credits { run.true_up(named) }
+  run.report
 }
 
 // The bills of the contracts that are in this round, or none of them if the books can't be read.
-fn Report.plan_again(
-  edit self,
-  services: Services,
-  through: time.Date,
-  is_in_round: fn(Str) -> Bool,
-) -> List<Bill> {
-  @forget_closed_claims(services)
-  if @read_again(services) {
+fn Run.plan_again(edit self, is_in_round: fn(Str) -> Bool) -> List<Bill> {
+  @forget_closed_claims()
+  if @read_again() {
     var claimed = Set<EntryId>()
     for _, open in @unclosed { claimed.add_all(open.entries) }
-    return @books.bills(through, claimed).filter(bill => is_in_round(bill.contract.id))
+    return @report.books.bills(@report.through, claimed)
+      .filter(bill => is_in_round(bill.contract.id))
   }
 
-  for contract in @books.contracts {
+  for contract in @report.books.contracts {
     if is_in_round(contract.id) { @unfinished.add(contract.id) }
   }
 
@@ -161,37 +154,38 @@ fn Report.plan_again(
 }
 
 // A call to close a claim may only have seemed to fail. If there's no telling, it counts as open.
-fn Report.forget_closed_claims(edit self, services: Services) {
+fn Run.forget_closed_claims(edit self) {
   if @unclosed.is_empty() { return }
-  listed = services.timesheets.open_claims() catch _ { return }
+  listed = @services.timesheets.open_claims() catch _ { return }
   references = Set.of(listed.map(open => open.reference))
   @unclosed.retain((reference, _) => references.has(reference))
 }
 
 // Marking entries changes their revisions, so everything has to be read again before they're next
 // claimed. If that fails, this returns false, and the report keeps the books that it had.
-fn Report.read_again(edit self, services: Services) -> Bool {
-  @books = Books.read(services) catch failure {
+fn Run.read_again(edit self) -> Bool {
+  @report.books = Books.read(@services) catch failure {
     match failure {
       Unreadable(e) => Log.line("timebill: {e.reason}")
       StrayMark(e) => Log.line("timebill: {e}")
     }
 
-    @is_finished = false
+    @report.is_finished = false
     return false
   }
 
   true
 }
 
-fn Report.true_up(edit self, services: Services, through: time.Date, named: Set<Text>) {
-  is_stale =
-    @issued.any(invoice => named.has(invoice.contract) and not @unfinished.has(invoice.contract))
-  is_current = not is_stale or @read_again(services)
-  planned = @plan_true_ups(through, named)
+fn Run.true_up(edit self, named: Set<Text>) {
+  is_stale = @report.issued.any(
+    invoice => named.has(invoice.contract) and not @unfinished.has(invoice.contract)
+  )
+  is_current = not is_stale or @read_again()
+  planned = @plan_true_ups(named)
   has_work = not planned.is_empty()
   if is_current {
-    @send_all(services, planned)
+    @send_all(planned)
   } else {
     for bill in planned {
       @refuse(bill.contract.id, "the records couldn't be read again")
@@ -203,15 +197,15 @@ fn Report.true_up(edit self, services: Services, through: time.Date, named: Set<
 
 // The true-ups of the named contracts, in their order. It logs those that are refused, and keeps
 // the other contracts' totals for the summary.
-fn Report.plan_true_ups(edit self, through: time.Date, named: Set<Text>) -> List<Bill> {
+fn Run.plan_true_ups(edit self, named: Set<Text>) -> List<Bill> {
   // Nothing is trued up unasked, or twice in one run.
   claim every bill in result { named.has(bill.contract.id) }
   claim result.all_distinct(bill => bill.contract.id)
 
-  by_contract = @books.true_ups(through, @unfinished)
+  by_contract = @report.books.true_ups(@report.through, @unfinished)
   for contract, true_up in by_contract {
     if true_up is :due(bill) and not named.has(contract) {
-      @unasked_true_ups[contract] = bill.lines.sum(line => line.cents)
+      @report.unasked_true_ups[contract] = bill.lines.sum(line => line.cents)
     }
   }
 
@@ -232,52 +226,55 @@ fn Report.plan_true_ups(edit self, through: time.Date, named: Set<Text>) -> List
   planned
 }
 
-fn Report.refuse(edit self, contract: Str, why: LogLine) {
-  @give_up(contract, "not trued up: {why}")
+fn Run.refuse(edit self, contract: Str, why: LogLine) {
+  @leave_unfinished(contract, "not trued up: {why}")
 }
 
 // Says which contracts the books stop. Each reason is given once, however often they're read.
 // This comes after a round's bills, since the desk may edit and issue one of their drafts.
-fn Report.log_disputes(edit self) {
-  found = @books.disputes()
+fn Run.log_disputes(edit self) {
+  found = @report.books.disputes()
   for contract, ids in found.stopped {
     for id in ids {
       if not @logged_disputes.add((contract, id)) { continue }
-      @give_up(contract, "not billed: the records of entry {id} disagree: {found.entries[id]}")
+      @leave_unfinished(
+        contract,
+        "not billed: the records of entry {id} disagree: {found.entries[id]}",
+      )
     }
   }
 }
 
-fn Report.send_all(edit self, services: Services, take planned: List<Bill>) {
+fn Run.send_all(edit self, take planned: List<Bill>) {
   claimed = Set.of(@unclosed.map((_, open) => open.contract))
   var stopped = Set<ContractId>()  // since these bills were planned
   for bill in @to_issue(planned) {
     contract = bill.contract.id
     if stopped.has(contract) { continue }
     if @stuck_in_a_row == outage_after {
-      @give_up(contract, "not tried, since a service seems to be down")
+      @leave_unfinished(contract, "not tried, since a service seems to be down")
       continue
     }
 
     if claimed.has(contract) {
-      @give_up(contract, "its next invoice waits until its open claim is closed")
+      @leave_unfinished(contract, "its next invoice waits until its open claim is closed")
       continue
     }
 
-    outcome = @send(services, bill)
+    outcome = @send(bill)
 
     // The desk edited the draft and issued it, so its marks and its lines may disagree.
     if outcome is :billed(invoice) | :unmarked(invoice, _) and invoice.lines != bill.lines {
-      if outcome is :billed(_) { @books.add_marks(bill.entry_ids(), invoice.reference) }
+      if outcome is :billed(_) { @report.books.add_marks(bill.entry_ids(), invoice.reference) }
       @unfinished.add(contract)
-      stopped = Set.of(@books.disputes().stopped.keys())
+      stopped = Set.of(@report.books.disputes().stopped.keys())
     }
   }
 }
 
-fn Report.send(edit self, services: Services, bill: Bill) -> Outcome {
+fn Run.send(edit self, bill: Bill) -> Outcome {
   reference = "{uuid.v4(Random.bytes(16))}"
-  outcome = billing.send(services, bill, reference)
+  outcome = billing.send(@services, bill, reference)
   is_unclosed = outcome is :unmarked(_, _) | :unsettled(_)
   if is_unclosed {
     @unclosed[reference] = Unclosed { contract: bill.contract.id, entries: bill.entry_ids() }
@@ -290,16 +287,16 @@ fn Report.send(edit self, services: Services, bill: Bill) -> Outcome {
 
 // An open claim is from a run that was cut short, or one that's still at work. There's no need to
 // tell which: the other run can't issue an invoice that this one has discarded.
-fn Report.settle_leftovers(edit self, services: Services, leftovers: [OpenClaim]) {
+fn Run.settle_leftovers(edit self, leftovers: [OpenClaim]) {
   for leftover in leftovers {
     contract = leftover.contract
-    outcome = billing.settle(services, leftover.reference, "an earlier run left a claim open")
+    outcome = billing.settle(@services, leftover.reference, "an earlier run left a claim open")
 
     // The desk may never have been told of it. If marking only seemed to fail, the claim is closed,
     // and no later run will come across it.
     if outcome is :billed(invoice) | :unmarked(invoice, _) {
       // The books have it already, unless it was issued after they were read.
-      @books.invoices.retain(listed => listed.reference != invoice.reference)
+      @report.books.invoices.retain(listed => listed.reference != invoice.reference)
       @add_issued(invoice)
     }
 
@@ -310,9 +307,9 @@ fn Report.settle_leftovers(edit self, services: Services, leftovers: [OpenClaim]
       )
       :not_billed(why) => log(contract, "{why}, and its entries are now released")
       :unavailable(why) | :unmarked(_, why) | :unsettled(why) => {
-        entries = entries_claimed(services, leftover.reference, outcome)
+        entries = entries_claimed(@services, leftover.reference, outcome)
         @unclosed[leftover.reference] = Unclosed { contract, entries }
-        @give_up(contract, why)
+        @leave_unfinished(contract, why)
       }
     }
   }
@@ -326,22 +323,23 @@ fn entries_claimed(services: Services, reference: Str, outcome: Outcome) -> Set<
   draft?.entry_ids() else Set()
 }
 
-fn Report.record(edit self, contract: Str, outcome: Outcome) {
+fn Run.record(edit self, contract: Str, outcome: Outcome) {
   if outcome is :billed(invoice) | :unmarked(invoice, _) { @add_issued(invoice) }
   if outcome is :not_billed(why) | :unavailable(why) | :unmarked(_, why) | :unsettled(why) {
-    @give_up(contract, why)
+    @leave_unfinished(contract, why)
   }
 }
 
-fn Report.add_issued(edit self, invoice: Invoice) {
-  @issued.push(invoice)
-  @books.invoices.push(invoice)
+fn Run.add_issued(edit self, invoice: Invoice) {
+  @report.issued.push(invoice)
+  @report.books.invoices.push(invoice)
 }
 
-fn Report.give_up(edit self, contract: Str, why: LogLine) {
+// Notes one contract's trouble. The run goes on with the others.
+fn Run.leave_unfinished(edit self, contract: Str, why: LogLine) {
   log(contract, why)
   @unfinished.add(contract)
-  @is_finished = false
+  @report.is_finished = false
 }
 
 fn log(contract: Str, message: LogLine) { Log.line("timebill: contract {contract}: {message}") }
