@@ -51,16 +51,16 @@ pub fn preview(
   claim api.write never called
 
   var run = Run.start(services, through, named, holds_credits)
-  run.rehearse_all(run.report.books.bills(through))
+  run.rehearse(run.report.books.bills(through))
   run.log_disputes()
 
   receivers = run.report.books.contracts_receiving(run.report.issued)
-  run.rehearse_all(run.report.books.bills(through).filter(bill => receivers.has(bill.contract.id)))
-  if not holds_credits { run.rehearse_all(run.plan_true_ups(named)) }
+  run.rehearse(run.report.books.bills(through).filter(bill => receivers.has(bill.contract.id)))
+  if not holds_credits { run.rehearse(run.plan_true_ups(named)) }
   run.report
 }
 
-fn Run.rehearse_all(edit self, take planned: List<Bill>) {
+fn Run.rehearse(edit self, take planned: List<Bill>) {
   for bill in @to_issue(planned) { @record(bill.contract.id, billing.rehearse(bill)) }
 }
 
@@ -121,15 +121,12 @@ pub fn bill_all(
     planned = run.plan_again(_ => true)
   }
 
-  run.send_all(planned)
-  run.log_disputes()
+  run.send_round(planned)
 
   // An entry that moved can be charged to its new contract now that the old one has credited it.
   receivers = run.report.books.contracts_receiving(run.report.issued)
   if not receivers.is_empty() {
-    planned = run.plan_again(contract => receivers.has(contract))
-    run.send_all(planned)
-    run.log_disputes()
+    run.send_round(run.plan_again(contract => receivers.has(contract)))
   }
 
   if not holds_credits { run.true_up(named) }
@@ -140,10 +137,10 @@ pub fn bill_all(
 fn Run.plan_again(edit self, is_in_round: fn(Str) -> Bool) -> List<Bill> {
   @forget_closed_claims()
   if @read_again() {
-    var claimed = Set<EntryId>()
-    for _, open in @unclosed { claimed.add_all(open.entries) }
-    return @report.books.bills(@report.through, claimed)
-      .filter(bill => is_in_round(bill.contract.id))
+    var claimed_entries = Set<EntryId>()
+    for _, open in @unclosed { claimed_entries.add_all(open.entries) }
+    planned = @report.books.bills(@report.through, claimed_entries)
+    return planned.filter(bill => is_in_round(bill.contract.id))
   }
 
   for contract in @report.books.contracts {
@@ -178,21 +175,23 @@ fn Run.read_again(edit self) -> Bool {
 }
 
 fn Run.true_up(edit self, named: Set<Text>) {
-  is_stale = @report.issued.any(
+  // Invoicing a contract raised the revisions that its true-up has to claim. That doesn't matter if
+  // the contract is unfinished, since it gets none.
+  needs_new_revisions = @report.issued.any(
     invoice => named.has(invoice.contract) and not @unfinished.has(invoice.contract)
   )
-  is_current = not is_stale or @read_again()
-  planned = @plan_true_ups(named)
-  has_work = not planned.is_empty()
-  if is_current {
-    @send_all(planned)
-  } else {
-    for bill in planned {
-      @refuse(bill.contract.id, "the records couldn't be read again")
+  if needs_new_revisions and not @read_again() {
+    for bill in @plan_true_ups(named) {
+      @refuse_true_up(bill.contract.id, "the records couldn't be read again")
     }
+
+    return
   }
 
-  if is_stale or has_work { @log_disputes() }
+  // A round ends by looking for disputes, which is slow on large books. Only a new reading or a new
+  // invoice could show one that isn't logged yet.
+  planned = @plan_true_ups(named)
+  if needs_new_revisions or not planned.is_empty() { @send_round(planned) }
 }
 
 // The true-ups of the named contracts, in their order. It logs those that are refused, and keeps
@@ -218,15 +217,15 @@ fn Run.plan_true_ups(edit self, named: Set<Text>) -> List<Bill> {
     match by_contract.get(contract) {
       some(:due(bill)) => planned.push(bill)
       some(:not_needed) => {}
-      some(:refused(refusal)) => @refuse(contract, refusal.reason)
-      none => @refuse(contract, "the time service no longer lists it")
+      some(:refused(refusal)) => @refuse_true_up(contract, refusal.reason)
+      none => @refuse_true_up(contract, "the time service no longer lists it")
     }
   }
 
   planned
 }
 
-fn Run.refuse(edit self, contract: Str, why: LogLine) {
+fn Run.refuse_true_up(edit self, contract: Str, why: LogLine) {
   @leave_unfinished(contract, "not trued up: {why}")
 }
 
@@ -245,34 +244,35 @@ fn Run.log_disputes(edit self) {
   }
 }
 
-fn Run.send_all(edit self, take planned: List<Bill>) {
-  claimed = Set.of(@unclosed.map((_, open) => open.contract))
-  var stopped = Set<ContractId>()  // since these bills were planned
+// The contracts whose bills can't be sent in this round, although they were planned.
+data Blocked { by_open_claim: Set<Text>, by_dispute: Set<ContractId> = Set() }
+
+type Skip = disputed | outage | open_claim
+
+fn Run.send_round(edit self, take planned: List<Bill>) {
+  var blocked = Blocked { by_open_claim: Set.of(@unclosed.map((_, open) => open.contract)) }
   for bill in @to_issue(planned) {
     contract = bill.contract.id
-    if stopped.has(contract) { continue }
-    if @stuck_in_a_row == outage_after {
-      @leave_unfinished(contract, "not tried, since a service seems to be down")
-      continue
-    }
-
-    if claimed.has(contract) {
-      @leave_unfinished(contract, "its next invoice waits until its open claim is closed")
-      continue
-    }
-
-    outcome = @send(bill)
-
-    // The desk edited the draft and issued it, so its marks and its lines may disagree.
-    if outcome is :billed(invoice) | :unmarked(invoice, _) and invoice.lines != bill.lines {
-      if outcome is :billed(_) { @report.books.add_marks(bill.entry_ids(), invoice.reference) }
-      @unfinished.add(contract)
-      stopped = Set.of(@report.books.disputes().stopped.keys())
+    match @reason_to_skip(contract, blocked) {
+      none => @send(bill, edit blocked)
+      some(:disputed) => {}  // It's logged below.
+      some(:outage) => @leave_unfinished(contract, "not tried, since a service seems to be down")
+      some(:open_claim) =>
+        @leave_unfinished(contract, "its next invoice waits until its open claim is closed")
     }
   }
+
+  @log_disputes()
 }
 
-fn Run.send(edit self, bill: Bill) -> Outcome {
+fn Run.reason_to_skip(self, contract: ContractId, blocked: Blocked) -> Skip? {
+  if blocked.by_dispute.has(contract) { return :disputed }
+  if @stuck_in_a_row == outage_after { return :outage }
+  if blocked.by_open_claim.has(contract) { return :open_claim }
+  none
+}
+
+fn Run.send(edit self, bill: Bill, edit blocked: Blocked) {
   reference = "{uuid.v4(Random.bytes(16))}"
   outcome = billing.send(@services, bill, reference)
   is_unclosed = outcome is :unmarked(_, _) | :unsettled(_)
@@ -282,7 +282,17 @@ fn Run.send(edit self, bill: Bill) -> Outcome {
 
   @stuck_in_a_row = if is_unclosed or outcome is :unavailable(_) { @stuck_in_a_row + 1 } else { 0 }
   @record(bill.contract.id, outcome)
-  outcome
+  if outcome is :billed(invoice) | :unmarked(invoice, _) and invoice.lines != bill.lines {
+    @record_edited_draft(bill, outcome, edit blocked)
+  }
+}
+
+// The desk edited this bill's draft and issued it, so its marks and its lines may disagree. That
+// can stop a contract whose bill is still to be sent.
+fn Run.record_edited_draft(edit self, bill: Bill, outcome: Outcome, edit blocked: Blocked) {
+  if outcome is :billed(invoice) { @report.books.add_marks(bill.entry_ids(), invoice.reference) }
+  @unfinished.add(bill.contract.id)
+  blocked.by_dispute = Set.of(@report.books.disputes().stopped.keys())
 }
 
 // An open claim is from a run that was cut short, or one that's still at work. There's no need to
