@@ -34,63 +34,6 @@ data Unclosed { contract: Text, entries: Set<EntryId> }
 // Contracts that were named for a true-up, but that the time service doesn't list.
 pub data Unlisted { names: List<Text> }
 
-fn Run.start(services: Services, through: time.Date, named: Set<Text>, holds_credits: Bool) -> Run {
-  books = Books.read(services)
-  unlisted = named.difference(Set.of(books.contracts.map(contract => Text(contract.id))))
-  if not unlisted.is_empty() { fail Unlisted { names: unlisted.keys() } }
-  Run { services, holds_credits, report: Report { through, books } }
-}
-
-// What `bill_all` would do if nothing failed.
-pub fn preview(
-  services: Services,
-  through: time.Date,
-  named: Set<Text>,
-  holds_credits: Bool,
-) -> Report {
-  claim api.write never called
-
-  var run = Run.start(services, through, named, holds_credits)
-  run.rehearse(run.report.books.bills(through))
-  run.log_disputes()
-
-  receivers = run.report.books.contracts_receiving(run.report.issued)
-  run.rehearse(run.report.books.bills(through).filter(bill => receivers.has(bill.contract.id)))
-  if not holds_credits { run.rehearse(run.plan_true_ups(named)) }
-  run.report
-}
-
-fn Run.rehearse(edit self, take planned: List<Bill>) {
-  for bill in @to_issue(planned) { @record(bill.contract.id, billing.rehearse(bill)) }
-}
-
-// The planned bills, or what's left of them if this run holds credits.
-fn Run.to_issue(edit self, take planned: List<Bill>) -> List<Bill> {
-  claim if @holds_credits {
-    every bill in result { bill.lines.size > 0 and only_adds(bill.lines) }
-  } else {
-    identical(result, old planned)
-  }
-
-  if not @holds_credits { return planned }
-
-  var remaining = List<Bill>()
-  for usual in planned {
-    bill = usual.without_credits()
-
-    // A plain run wouldn't have issued a bill that's too large either.
-    if usual.total_cents() is not none {
-      for id, _ in usual.revisions {
-        if not bill.revisions.has(id) { @report.held_entries.add(id) }
-      }
-    }
-
-    if not bill.lines.is_empty() { remaining.push(bill) }
-  }
-
-  remaining
-}
-
 // Bills every contract, and then trues up those that are `named`. A run that holds credits neither
 // sends nor offers a true-up.
 pub fn bill_all(
@@ -133,6 +76,74 @@ pub fn bill_all(
   run.report
 }
 
+// What `bill_all` would do if nothing failed.
+pub fn preview(
+  services: Services,
+  through: time.Date,
+  named: Set<Text>,
+  holds_credits: Bool,
+) -> Report {
+  claim api.write never called
+
+  var run = Run.start(services, through, named, holds_credits)
+  run.rehearse(run.report.books.bills(through))
+  run.log_disputes()
+
+  receivers = run.report.books.contracts_receiving(run.report.issued)
+  run.rehearse(run.report.books.bills(through).filter(bill => receivers.has(bill.contract.id)))
+  if not holds_credits { run.rehearse(run.plan_true_ups(named)) }
+  run.report
+}
+
+fn Run.start(services: Services, through: time.Date, named: Set<Text>, holds_credits: Bool) -> Run {
+  books = Books.read(services)
+  unlisted = named.difference(Set.of(books.contracts.map(contract => Text(contract.id))))
+  if not unlisted.is_empty() { fail Unlisted { names: unlisted.keys() } }
+  Run { services, holds_credits, report: Report { through, books } }
+}
+
+// ## Claims that earlier runs left
+
+// An open claim is from a run that was cut short, or one that's still at work. There's no need to
+// tell which: the other run can't issue an invoice that this one has discarded.
+fn Run.settle_leftovers(edit self, leftovers: [OpenClaim]) {
+  for leftover in leftovers {
+    contract = leftover.contract
+    outcome = billing.settle(@services, leftover.reference, "an earlier run left a claim open")
+
+    // The desk may never have been told of it. If marking only seemed to fail, the claim is closed,
+    // and no later run will come across it.
+    if outcome is :billed(invoice) | :unmarked(invoice, _) {
+      // The books have it already, unless it was issued after they were read.
+      @report.books.invoices.retain(listed => listed.reference != invoice.reference)
+      @add_issued(invoice)
+    }
+
+    match outcome {
+      :billed(invoice) => log(
+        contract,
+        "an earlier run issued {invoice.name()}, and its entries are now marked billed",
+      )
+      :not_billed(why) => log(contract, "{why}, and its entries are now released")
+      :unavailable(why) | :unmarked(_, why) | :unsettled(why) => {
+        entries = entries_claimed(@services, leftover.reference, outcome)
+        @unclosed[leftover.reference] = Unclosed { contract, entries }
+        @leave_unfinished(contract, why)
+      }
+    }
+  }
+}
+
+// The time service doesn't list a claim's entries, so they're known only from its invoice or draft.
+// One that's missed can't be billed twice, since the service refuses a second claim on it.
+fn entries_claimed(services: Services, reference: Str, outcome: Outcome) -> Set<EntryId> {
+  if outcome is :unmarked(invoice, _) { return invoice.entry_ids() }
+  draft = services.invoicing.find(reference) catch _ { none }
+  draft?.entry_ids() else Set()
+}
+
+// ## Planning a round of bills
+
 // The bills of the contracts that are in this round, or none of them if the books can't be read.
 fn Run.plan_again(edit self, is_in_round: fn(Str) -> Bool) -> List<Bill> {
   @forget_closed_claims()
@@ -173,6 +184,92 @@ fn Run.read_again(edit self) -> Bool {
 
   true
 }
+
+// The planned bills, or what's left of them if this run holds credits.
+fn Run.to_issue(edit self, take planned: List<Bill>) -> List<Bill> {
+  claim if @holds_credits {
+    every bill in result { bill.lines.size > 0 and only_adds(bill.lines) }
+  } else {
+    identical(result, old planned)
+  }
+
+  if not @holds_credits { return planned }
+
+  var remaining = List<Bill>()
+  for usual in planned {
+    bill = usual.without_credits()
+
+    // A plain run wouldn't have issued a bill that's too large either.
+    if usual.total_cents() is not none {
+      for id, _ in usual.revisions {
+        if not bill.revisions.has(id) { @report.held_entries.add(id) }
+      }
+    }
+
+    if not bill.lines.is_empty() { remaining.push(bill) }
+  }
+
+  remaining
+}
+
+// ## Sending a round of bills
+
+// The contracts whose bills can't be sent in this round, although they were planned.
+data Blocked { by_open_claim: Set<Text>, by_dispute: Set<ContractId> = Set() }
+
+type Skip = disputed | outage | open_claim
+
+fn Run.send_round(edit self, take planned: List<Bill>) {
+  var blocked = Blocked { by_open_claim: Set.of(@unclosed.map((_, open) => open.contract)) }
+  for bill in @to_issue(planned) {
+    contract = bill.contract.id
+    match @reason_to_skip(contract, blocked) {
+      none => @send(bill, edit blocked)
+      some(:disputed) => {}  // It's logged below.
+      some(:outage) => @leave_unfinished(contract, "not tried, since a service seems to be down")
+      some(:open_claim) =>
+        @leave_unfinished(contract, "its next invoice waits until its open claim is closed")
+    }
+  }
+
+  @log_disputes()
+}
+
+fn Run.reason_to_skip(self, contract: ContractId, blocked: Blocked) -> Skip? {
+  if blocked.by_dispute.has(contract) { return :disputed }
+  if @stuck_in_a_row == outage_after { return :outage }
+  if blocked.by_open_claim.has(contract) { return :open_claim }
+  none
+}
+
+fn Run.send(edit self, bill: Bill, edit blocked: Blocked) {
+  reference = "{uuid.v4(Random.bytes(16))}"
+  outcome = billing.send(@services, bill, reference)
+  is_unclosed = outcome is :unmarked(_, _) | :unsettled(_)
+  if is_unclosed {
+    @unclosed[reference] = Unclosed { contract: bill.contract.id, entries: bill.entry_ids() }
+  }
+
+  @stuck_in_a_row = if is_unclosed or outcome is :unavailable(_) { @stuck_in_a_row + 1 } else { 0 }
+  @record(bill.contract.id, outcome)
+  if outcome is :billed(invoice) | :unmarked(invoice, _) and invoice.lines != bill.lines {
+    @record_edited_draft(bill, outcome, edit blocked)
+  }
+}
+
+// The desk edited this bill's draft and issued it, so its marks and its lines may disagree. That
+// can stop a contract whose bill is still to be sent.
+fn Run.record_edited_draft(edit self, bill: Bill, outcome: Outcome, edit blocked: Blocked) {
+  if outcome is :billed(invoice) { @report.books.add_marks(bill.entry_ids(), invoice.reference) }
+  @unfinished.add(bill.contract.id)
+  blocked.by_dispute = Set.of(@report.books.disputes().stopped.keys())
+}
+
+fn Run.rehearse(edit self, take planned: List<Bill>) {
+  for bill in @to_issue(planned) { @record(bill.contract.id, billing.rehearse(bill)) }
+}
+
+// ## True-ups
 
 fn Run.true_up(edit self, named: Set<Text>) {
   // Invoicing a contract raised the revisions that its true-up has to claim. That doesn't matter if
@@ -229,6 +326,20 @@ fn Run.refuse_true_up(edit self, contract: Str, why: LogLine) {
   @leave_unfinished(contract, "not trued up: {why}")
 }
 
+// ## The report and the log
+
+fn Run.record(edit self, contract: Str, outcome: Outcome) {
+  if outcome is :billed(invoice) | :unmarked(invoice, _) { @add_issued(invoice) }
+  if outcome is :not_billed(why) | :unavailable(why) | :unmarked(_, why) | :unsettled(why) {
+    @leave_unfinished(contract, why)
+  }
+}
+
+fn Run.add_issued(edit self, invoice: Invoice) {
+  @report.issued.push(invoice)
+  @report.books.invoices.push(invoice)
+}
+
 // Says which contracts the books stop. Each reason is given once, however often they're read.
 // This comes after a round's bills, since the desk may edit and issue one of their drafts.
 fn Run.log_disputes(edit self) {
@@ -242,107 +353,6 @@ fn Run.log_disputes(edit self) {
       )
     }
   }
-}
-
-// The contracts whose bills can't be sent in this round, although they were planned.
-data Blocked { by_open_claim: Set<Text>, by_dispute: Set<ContractId> = Set() }
-
-type Skip = disputed | outage | open_claim
-
-fn Run.send_round(edit self, take planned: List<Bill>) {
-  var blocked = Blocked { by_open_claim: Set.of(@unclosed.map((_, open) => open.contract)) }
-  for bill in @to_issue(planned) {
-    contract = bill.contract.id
-    match @reason_to_skip(contract, blocked) {
-      none => @send(bill, edit blocked)
-      some(:disputed) => {}  // It's logged below.
-      some(:outage) => @leave_unfinished(contract, "not tried, since a service seems to be down")
-      some(:open_claim) =>
-        @leave_unfinished(contract, "its next invoice waits until its open claim is closed")
-    }
-  }
-
-  @log_disputes()
-}
-
-fn Run.reason_to_skip(self, contract: ContractId, blocked: Blocked) -> Skip? {
-  if blocked.by_dispute.has(contract) { return :disputed }
-  if @stuck_in_a_row == outage_after { return :outage }
-  if blocked.by_open_claim.has(contract) { return :open_claim }
-  none
-}
-
-fn Run.send(edit self, bill: Bill, edit blocked: Blocked) {
-  reference = "{uuid.v4(Random.bytes(16))}"
-  outcome = billing.send(@services, bill, reference)
-  is_unclosed = outcome is :unmarked(_, _) | :unsettled(_)
-  if is_unclosed {
-    @unclosed[reference] = Unclosed { contract: bill.contract.id, entries: bill.entry_ids() }
-  }
-
-  @stuck_in_a_row = if is_unclosed or outcome is :unavailable(_) { @stuck_in_a_row + 1 } else { 0 }
-  @record(bill.contract.id, outcome)
-  if outcome is :billed(invoice) | :unmarked(invoice, _) and invoice.lines != bill.lines {
-    @record_edited_draft(bill, outcome, edit blocked)
-  }
-}
-
-// The desk edited this bill's draft and issued it, so its marks and its lines may disagree. That
-// can stop a contract whose bill is still to be sent.
-fn Run.record_edited_draft(edit self, bill: Bill, outcome: Outcome, edit blocked: Blocked) {
-  if outcome is :billed(invoice) { @report.books.add_marks(bill.entry_ids(), invoice.reference) }
-  @unfinished.add(bill.contract.id)
-  blocked.by_dispute = Set.of(@report.books.disputes().stopped.keys())
-}
-
-// An open claim is from a run that was cut short, or one that's still at work. There's no need to
-// tell which: the other run can't issue an invoice that this one has discarded.
-fn Run.settle_leftovers(edit self, leftovers: [OpenClaim]) {
-  for leftover in leftovers {
-    contract = leftover.contract
-    outcome = billing.settle(@services, leftover.reference, "an earlier run left a claim open")
-
-    // The desk may never have been told of it. If marking only seemed to fail, the claim is closed,
-    // and no later run will come across it.
-    if outcome is :billed(invoice) | :unmarked(invoice, _) {
-      // The books have it already, unless it was issued after they were read.
-      @report.books.invoices.retain(listed => listed.reference != invoice.reference)
-      @add_issued(invoice)
-    }
-
-    match outcome {
-      :billed(invoice) => log(
-        contract,
-        "an earlier run issued {invoice.name()}, and its entries are now marked billed",
-      )
-      :not_billed(why) => log(contract, "{why}, and its entries are now released")
-      :unavailable(why) | :unmarked(_, why) | :unsettled(why) => {
-        entries = entries_claimed(@services, leftover.reference, outcome)
-        @unclosed[leftover.reference] = Unclosed { contract, entries }
-        @leave_unfinished(contract, why)
-      }
-    }
-  }
-}
-
-// The time service doesn't list a claim's entries, so they're known only from its invoice or draft.
-// One that's missed can't be billed twice, since the service refuses a second claim on it.
-fn entries_claimed(services: Services, reference: Str, outcome: Outcome) -> Set<EntryId> {
-  if outcome is :unmarked(invoice, _) { return invoice.entry_ids() }
-  draft = services.invoicing.find(reference) catch _ { none }
-  draft?.entry_ids() else Set()
-}
-
-fn Run.record(edit self, contract: Str, outcome: Outcome) {
-  if outcome is :billed(invoice) | :unmarked(invoice, _) { @add_issued(invoice) }
-  if outcome is :not_billed(why) | :unavailable(why) | :unmarked(_, why) | :unsettled(why) {
-    @leave_unfinished(contract, why)
-  }
-}
-
-fn Run.add_issued(edit self, invoice: Invoice) {
-  @report.issued.push(invoice)
-  @report.books.invoices.push(invoice)
 }
 
 // Notes one contract's trouble. The run goes on with the others.
