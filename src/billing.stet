@@ -5,6 +5,7 @@
 import ./api
 import ./bills { Bill, respects_limits }
 import ./books { Services }
+import ./drafts
 import ./invoice_service { InvoiceService, Issued }
 import ./invoices { Cents, Invoice }
 import ./time_service { TimeService }
@@ -102,7 +103,7 @@ fn draft_and_issue(invoicing: InvoiceService, bill: Bill, reference: Str) -> Iss
   }
 
   draft = found else fail Setback { reason: "the draft is missing" }
-  verified = bill.verify(reference, draft)
+  verified = drafts.verify(bill, reference, draft)
     else fail Setback { reason: "the draft isn't what was sent" }
   invoicing.issue(verified) catch e { fail Setback { reason: "can't issue the draft: {e}" } }
 }

@@ -1,10 +1,10 @@
 // What one contract's next invoice has to say.
-part bills_rules
+part bills_rules, held_credits
 
 import time
 import ./contracts { Contract }
 import ./entries { EntryId, Work }
-import ./invoices { Cents, Invoice, Line, minutes_for }
+import ./invoices { Cents, Line, minutes_for }
 import ./items { Item, is_due, is_line_for, is_owed_credit, is_withdrawn }
 import ./ledger { Usage }
 import ./splits { Allowance }
@@ -82,75 +82,6 @@ pub fn Bill.true_up(contract: Contract, used: Usage, items: [Item], through: tim
   Bill { contract, used, revisions: revisions_for(lines, items), lines }
 }
 
-// The lines that can be issued while this bill's credits are held. The others are left as they are
-// for a later bill, since whatever they charged or wrote off at another price would stay that way.
-pub fn Bill.without_credits(self) -> Bill {
-  claim result.contract == @contract and result.used == @used
-  claim only_adds(result.lines)
-
-  // Each line is one of the usual ones, and none is for an entry whose credit is left off.
-  claim every line in result.lines { @lines.has(line) and not is_credited(@lines, line.entry) }
-
-  // Nothing is charged or given away on the strength of a credit that isn't issued.
-  claim uses_prepaid_first(@contract, @used, result.lines)
-  claim writes_off_last(@contract, @used, result.lines)
-  claim if not @used.is_within(@contract) {
-    every line in result.lines { is_free_of_limits(line) }
-  }
-
-  // Other work doesn't wait if the contract has room for it without the credits.
-  claim if has_room_for_all(@contract, @used, @lines) {
-    every line in @lines { is_credited(@lines, line.entry) or result.lines.has(line) }
-  }
-
-  credited = Set.of(@lines.filter(line => line.is_credit()).map(line => line.entry))
-  var lines = List<Line>(), usage = @used
-  for at, line in @lines {
-    invariant usage.net_cents == @used.net_cents + lines.sum(kept => kept.cents)
-    invariant usage.prepaid_minutes
-      == @used.prepaid_minutes + lines.sum(kept => kept.prepaid_minutes)
-    invariant only_adds(lines) and respects_limits(@contract, @used, lines)
-    invariant uses_prepaid_first(@contract, @used, lines)
-      and writes_off_last(@contract, @used, lines)
-    invariant usage.net_cents <= @used.net_cents + @lines[..at].sum(one => max(one.cents, 0))
-    invariant usage.prepaid_minutes
-      <= @used.prepaid_minutes + @lines[..at].sum(one => max(one.prepaid_minutes, 0))
-    invariant if has_room_for_all(@contract, @used, @lines) {
-      every done in @lines[..at] { is_credited(@lines, done.entry) or lines.has(done) }
-    }
-
-    // Without its credit, an edited entry's new line would invoice the same minutes again.
-    if credited.has(line.entry) or not can_follow(line, @contract, usage) { continue }
-    usage.net_cents += line.cents
-    usage.prepaid_minutes += line.prepaid_minutes
-    lines.push(line)
-  }
-
-  ids = Set.of(lines.map(line => line.entry))
-  var revisions = copy @revisions
-  revisions.retain((id, _) => ids.has(id))
-  Bill { contract: @contract, used: @used, lines, revisions }
-}
-
-// Whether a line that was priced after some credits is still right on top of this usage.
-fn can_follow(line: Line, contract: Contract, usage: Usage) -> Bool {
-  if not line.work.billable and line.cents == 0 and line.prepaid_minutes == 0 { return true }
-  after = Usage {
-    net_cents: usage.net_cents + line.cents,
-    prepaid_minutes: usage.prepaid_minutes + line.prepaid_minutes,
-  }
-
-  if not after.is_within(contract) { return false }
-  has_prepaid_left = after.prepaid_minutes < contract.prepaid_minutes
-  if line.written_off_minutes > 0 {
-    cap = contract.cap_cents else return false
-    return not has_prepaid_left and (cap - after.net_cents) * 60 < line.hourly_cents
-  }
-
-  is_charged = line.cents > 0 or line.billed_minutes > 0 and line.hourly_cents > 0
-  not (is_charged and has_prepaid_left)
-}
-
 // Whether the contract is past a limit even after the credits that don't wait for one.
 pub fn stays_over_limits(
   contract: Contract,
@@ -177,19 +108,6 @@ pub fn Bill.entry_ids(self) -> Set<EntryId> { Set.of(@revisions.keys()) }
 
 // Returns none if it's more than an invoice can hold.
 pub fn Bill.total_cents(self) -> Cents? { Cents.of(@lines.sum(line => line.cents)) }
-
-// A draft that was read back from the invoice service, and says just what its bill does.
-pub check Verified { pub draft: read Invoice }
-
-pub fn Bill.verify(self, reference: Str, draft: Invoice) -> Verified? {
-  is_faithful = draft.status is :draft
-    and draft.reference == reference
-    and draft.contract == @contract.id
-    and draft.client == @contract.client
-    and draft.lines == @lines
-    and draft.total_cents == @total_cents()
-  if is_faithful { Verified { draft } } else { none }
-}
 
 fn credits_for(items: [Item], contract: Contract, through: time.Date, is_over: Bool) -> List<Line> {
   claim every line in result {

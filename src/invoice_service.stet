@@ -3,8 +3,9 @@ import error
 import json { Json, RawJson }
 import web
 import ./api
-import ./bills { Bill, Verified }
+import ./bills { Bill }
 import ./contracts { ContractId }
+import ./drafts { Verified }
 import ./invoices { Cents, Invoice, Line, Status }
 
 pub type InvoiceService { client: web.Client }
