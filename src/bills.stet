@@ -171,8 +171,7 @@ fn charges_for(
 
     if item.waits_for_limits(is_over) { continue }
     if item.charge(contract, through, allowance(contract, usage)) is some(line) {
-      usage.net_cents += line.cents
-      usage.prepaid_minutes += line.prepaid_minutes
+      usage = usage.after(line)
       lines.push(line)
     }
   }

@@ -4,8 +4,17 @@ part of bills
 
 // ## Each entry's lines
 
-// The lines have the credit that the entry is owed, the charge that's due, and nothing else for it.
-// They have neither while it waits for its contract's limits.
+// A charge that's due is on the contract's bill, unless it waits for the contract's limits.
+spec fn gets_charge(item: Item, contract: Contract, through: time.Date, is_over: Bool) -> Bool {
+  is_due(item, contract, through) and not item.waits_for_limits(is_over)
+}
+
+// A credit that's owed is on the contract's bill, unless it waits for the contract's limits.
+spec fn gets_credit(item: Item, contract: Contract, through: time.Date, is_over: Bool) -> Bool {
+  is_owed_credit(item, contract, through) and not item.waits_for_limits(is_over)
+}
+
+// The lines have the credit and the charge that the entry gets, and nothing else for it.
 pub spec fn settles(
   lines: [Line],
   item: Item,
@@ -14,8 +23,8 @@ pub spec fn settles(
   is_over: Bool,
 ) -> Bool {
   id = item.entry.id
-  is_charged = is_due(item, contract, through) and not item.waits_for_limits(is_over)
-  is_credited = is_owed_credit(item, contract, through) and not item.waits_for_limits(is_over)
+  is_charged = gets_charge(item, contract, through, is_over)
+  is_credited = gets_credit(item, contract, through, is_over)
   added = if is_charged { item.waiting() } else { 0 }
   removed = if is_credited { item.invoiced().minutes() - item.kept().minutes() } else { 0 }
   minutes_for(lines, id) == added - removed
@@ -46,11 +55,7 @@ spec fn credit_count(
   through: time.Date,
   is_over: Bool,
 ) -> Int {
-  items.count(
-    item => item.entry.id == id
-      and is_owed_credit(item, contract, through)
-      and not item.waits_for_limits(is_over)
-  )
+  items.count(item => item.entry.id == id and gets_credit(item, contract, through, is_over))
 }
 
 spec fn charge_count(
@@ -60,11 +65,7 @@ spec fn charge_count(
   through: time.Date,
   is_over: Bool,
 ) -> Int {
-  items.count(
-    item => item.entry.id == id
-      and is_due(item, contract, through)
-      and not item.waits_for_limits(is_over)
-  )
+  items.count(item => item.entry.id == id and gets_charge(item, contract, through, is_over))
 }
 
 spec fn due_for(
@@ -74,15 +75,11 @@ spec fn due_for(
   through: time.Date,
   is_over: Bool,
 ) -> Int {
-  items.sum(
-    item => if item.entry.id == id
-        and is_due(item, contract, through)
-        and not item.waits_for_limits(is_over) {
-      item.waiting()
-    } else {
-      0
-    }
-  )
+  items.sum(item => if item.entry.id == id and gets_charge(item, contract, through, is_over) {
+    item.waiting()
+  } else {
+    0
+  })
 }
 
 spec fn taken_back(
@@ -92,15 +89,11 @@ spec fn taken_back(
   through: time.Date,
   is_over: Bool,
 ) -> Int {
-  items.sum(
-    item => if item.entry.id == id
-        and is_owed_credit(item, contract, through)
-        and not item.waits_for_limits(is_over) {
-      item.invoiced().minutes() - item.kept().minutes()
-    } else {
-      0
-    }
-  )
+  items.sum(item => if item.entry.id == id and gets_credit(item, contract, through, is_over) {
+    item.invoiced().minutes() - item.kept().minutes()
+  } else {
+    0
+  })
 }
 
 // If no entry comes twice, a total for one id has just one term.
@@ -114,9 +107,9 @@ proof fn only_item(items: [Item], at: Int, contract: Contract, through: time.Dat
   claim taken_back(items, id, contract, through, is_over)
     == taken_back([item], id, contract, through, is_over)
   claim charge_count(items, id, contract, through, is_over)
-    == Int(is_due(item, contract, through) and not item.waits_for_limits(is_over))
+    == Int(gets_charge(item, contract, through, is_over))
   claim credit_count(items, id, contract, through, is_over)
-    == Int(is_owed_credit(item, contract, through) and not item.waits_for_limits(is_over))
+    == Int(gets_credit(item, contract, through, is_over))
 }
 
 // The entry is as it was invoiced, apart perhaps from its person, role or date.

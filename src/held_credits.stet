@@ -40,8 +40,7 @@ pub fn Bill.without_credits(self) -> Bill {
 
     // Without its credit, an edited entry's new line would invoice the same minutes again.
     if credited.has(line.entry) or not can_follow(line, @contract, usage) { continue }
-    usage.net_cents += line.cents
-    usage.prepaid_minutes += line.prepaid_minutes
+    usage = usage.after(line)
     lines.push(line)
   }
 
@@ -54,11 +53,7 @@ pub fn Bill.without_credits(self) -> Bill {
 // Whether a line that was priced after some credits is still right on top of this usage.
 fn can_follow(line: Line, contract: Contract, usage: Usage) -> Bool {
   if not line.work.billable and line.cents == 0 and line.prepaid_minutes == 0 { return true }
-  after = Usage {
-    net_cents: usage.net_cents + line.cents,
-    prepaid_minutes: usage.prepaid_minutes + line.prepaid_minutes,
-  }
-
+  after = usage.after(line)
   if not after.is_within(contract) { return false }
   has_prepaid_left = after.prepaid_minutes < contract.prepaid_minutes
   if line.written_off_minutes > 0 {

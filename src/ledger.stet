@@ -14,6 +14,13 @@ pub data Position { contract: ContractId, work: Work, rate: HourlyCents, split: 
 // How much of its cap and its prepaid hours a contract has used.
 pub data Usage { net_cents: Int = 0, prepaid_minutes: Int = 0 }
 
+pub fn Usage.after(self, line: Line) -> Usage {
+  Usage {
+    net_cents: @net_cents + line.cents,
+    prepaid_minutes: @prepaid_minutes + line.prepaid_minutes,
+  }
+}
+
 pub fn Usage.is_within(self, contract: Contract) -> Bool {
   if contract.cap_cents is some(cap) and @net_cents > cap { return false }
   @prepaid_minutes <= contract.prepaid_minutes
