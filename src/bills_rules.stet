@@ -5,7 +5,7 @@ part of bills
 // ## Each entry's lines
 
 // A charge that's due is on the contract's bill, unless it waits for the contract's limits.
-spec fn gets_charge(item: Item, contract: Contract, through: time.Date, is_over: Bool) -> Bool {
+pub spec fn gets_charge(item: Item, contract: Contract, through: time.Date, is_over: Bool) -> Bool {
   is_due(item, contract, through) and not item.waits_for_limits(is_over)
 }
 

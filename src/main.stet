@@ -80,7 +80,7 @@ fn bill(options: Options) -> u8 {
     }
   }
 
-  text = summary(report.books, through, report.issued, report.unasked_true_ups, report.held_entries)
+  text = summary(report)
   notice = if options.dry_run { "This is a dry run, so nothing was changed.\n\n" } else { "" }
   print(notice + text, if report.is_finished { 0 } else { unfinished })
 }

@@ -1,8 +1,10 @@
+import ./books { Books }
 import ./entries { Entry }
 import ./samples { acme, day, entry, issued, line }
 
 fn summary_of(entries: [Entry], invoices: [Invoice], contract: Contract = acme()) -> Text {
-  summary(Books([contract], entries, invoices), day("2027-02-28"), invoices, Map())
+  books = Books([contract], entries, invoices)
+  summary(Report { through: day("2027-02-28"), books, issued: invoices })
 }
 
 test hours {
@@ -137,7 +139,8 @@ test "a moved entry's minutes wait under its new contract, and not under its old
 test "taking back a write-off isn't listed as unbillable work" {
   credit = issued([line("e1", written_off: -10)])
   books = Books([acme()], [entry("e1", 20)], [issued([line("e1", written_off: 30)]), credit])
-  expect summary(books, day("2027-02-28"), [credit], Map()).contains("Unbillable work: none")
+  report = Report { through: day("2027-02-28"), books, issued: [credit] }
+  expect summary(report).contains("Unbillable work: none")
 }
 
 test "a name can't send commands to the desk's terminal" {
