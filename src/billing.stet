@@ -98,7 +98,7 @@ fn draft_and_issue(invoicing: InvoiceService, bill: Bill, reference: Str) -> Iss
     fail Setback { reason: "can't create the draft: {e}" }
   }
 
-  found = invoicing.read_back(reference) catch e {
+  found = invoicing.find_refusing_other_lines(reference) catch e {
     fail Setback { reason: "can't read the draft back: {e}" }
   }
 

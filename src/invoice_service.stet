@@ -1,12 +1,14 @@
 // The service that holds the invoices, and sends them to clients. API.md describes it.
+//
+// A person may add *other lines* to an invoice, which name no entry and so aren't time. They're
+// refused on a draft that a run is about to issue, and ignored on any invoice that it looks up.
 import error
 import json { Json, RawJson }
 import web
 import ./api
 import ./bills { Bill }
-import ./contracts { ContractId }
 import ./drafts { Verified }
-import ./invoices { Cents, Invoice, Line, Status }
+import ./invoices { Invoice, InvoiceOf, Line, Status }
 
 pub type InvoiceService { client: web.Client }
 
@@ -25,68 +27,18 @@ pub fn InvoiceService.invoices(self) -> List<Invoice> {
   )
 }
 
-data Heading is Json { reference: Text, status: Status }
-
-fn decode_if_issued(listed: RawJson) -> Invoice? {
-  heading = listed.decode<Heading>() catch e { fail error.other("an invoice is malformed: {e}") }
-  if heading.status is not :issued { return none }
-  decode(listed) catch e { fail error.other("{heading.reference} is malformed: {e}") }
+pub fn InvoiceService.find_ignoring_other_lines(self, reference: Str) -> Invoice? {
+  source = try @find<RawJson>(reference)
+  decode_ignoring_other_lines(source) catch e { fail error.other("{reference} is malformed: {e}") }
 }
 
-// An invoice whose lines haven't been read yet.
-data RawInvoice is Json {
-  reference: Text,
-  version: Int,
-  status: Status,
-  number: Text? = none,
-  contract: ContractId,
-  client: Text,
-  lines: List<RawJson> = [],
-  total_cents: Cents,
+// A draft is read back with this, so that one which gained any line is never verified.
+pub fn InvoiceService.find_refusing_other_lines(self, reference: Str) -> Invoice? {
+  @find<Invoice>(reference)
 }
 
-// A line that names no entry isn't time, so it's left out whatever else it holds.
-fn decode(source: RawJson) -> Invoice {
-  raw = source.decode<RawInvoice>()
-  var lines = List<Line>()
-  for at, raw_line in raw.lines {
-    line = raw_line.decode<Line>() catch e {
-      if not names_entry(raw_line) { continue }
-      fail e.with_logged_path("lines[{at}].{e.logged_path()}")
-    }
-
-    lines.push(line)
-  }
-
-  RawInvoice { reference, version, status, number, contract, client, total_cents, .. } = raw
-  Invoice { reference, version, status, number, contract, client, lines, total_cents }
-}
-
-data Subject is Json { entry: RawJson? = none }
-
-fn names_entry(line: RawJson) -> Bool {
-  line.text().starts_with("\{")
-    and line.decode<Subject>().entry is some(entry)
-    and entry.text() != "null"
-}
-
-pub fn InvoiceService.find(self, reference: Str) -> Invoice? {
-  source = api.get<RawJson>(
-    @client,
-    "/invoices/{reference}",
-  ) catch error.Error { cause: :missing, .. } {
-    return none
-  }
-
-  decode(source) catch e { fail error.other("{reference} is malformed: {e}") }
-}
-
-// Unlike `find`, this fails on a line that isn't time, so a draft that gained one is never
-// verified.
-pub fn InvoiceService.read_back(self, reference: Str) -> Invoice? {
-  api.get<Invoice>(@client, "/invoices/{reference}") catch error.Error { cause: :missing, .. } {
-    none
-  }
+fn InvoiceService.find<T: Json + Owned>(self, reference: Str) -> T? {
+  api.get<T>(@client, "/invoices/{reference}") catch error.Error { cause: :missing, .. } { none }
 }
 
 data NewDraft is Json { reference: Text, contract: Text, client: Text, lines: List<Line> }
@@ -114,7 +66,8 @@ pub type Fate = issued(Issued) | discarded(Discarded)
 data Condition is Json { version: Int }
 
 // The version keeps a draft from being issued if someone has changed it since it was verified. The
-// call isn't repeated if its reply is lost, so ask `fate` after a failure.
+// call isn't repeated if its reply is lost, and it fails if the reply has a line that isn't time.
+// The invoice may have been issued in either case, so ask `fate` after a failure.
 pub fn InvoiceService.issue(self, verified: Verified) -> Issued {
   reference = verified.draft.reference
   body = json.encode(Condition { version: verified.draft.version })
@@ -149,7 +102,7 @@ pub fn InvoiceService.fate(self, reference: Str) -> Fate {
 }
 
 fn InvoiceService.find_issued(self, reference: Str) -> Issued? {
-  as_issued(reference, try @find(reference))
+  as_issued(reference, try @find_ignoring_other_lines(reference))
 }
 
 fn as_issued(reference: Str, take invoice: Invoice) -> Issued? {
@@ -158,4 +111,41 @@ fn as_issued(reference: Str, take invoice: Invoice) -> Issued? {
   } else {
     none
   }
+}
+
+// ## Reading an invoice's JSON
+
+data Heading is Json { reference: Text, status: Status }
+
+fn decode_if_issued(listed: RawJson) -> Invoice? {
+  heading = listed.decode<Heading>() catch e { fail error.other("an invoice is malformed: {e}") }
+  if heading.status is not :issued { return none }
+  decode_ignoring_other_lines(listed) catch e {
+    fail error.other("{heading.reference} is malformed: {e}")
+  }
+}
+
+// Other lines are left out, whatever they contain.
+fn decode_ignoring_other_lines(source: RawJson) -> Invoice {
+  raw = source.decode<InvoiceOf<RawJson>>()
+  var lines = List<Line>()
+  for at, raw_line in raw.lines {
+    line = raw_line.decode<Line>() catch e {
+      if not names_entry(raw_line) { continue }
+      fail e.with_logged_path("lines[{at}].{e.logged_path()}")
+    }
+
+    lines.push(line)
+  }
+
+  InvoiceOf { reference, version, status, number, contract, client, lines: _, total_cents } = raw
+  Invoice { reference, version, status, number, contract, client, lines, total_cents }
+}
+
+data Subject is Json { entry: RawJson? = none }
+
+fn names_entry(line: RawJson) -> Bool {
+  line.text().starts_with("\{")
+    and line.decode<Subject>().entry is some(entry)
+    and entry.text() != "null"
 }

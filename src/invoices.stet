@@ -35,23 +35,26 @@ pub spec fn minutes_for(lines: [Line], id: Str) -> Int {
 
 pub type Status = draft | issued | void
 
-// `lines` has only the lines for time, and may be empty. `total_cents` also covers anything else
-// that a person added.
-pub data Invoice {
+// `L` is `Line`, except while an invoice's JSON is being read.
+pub data InvoiceOf<L> {
   reference: Text,
   version: Int,
   status: Status,
   number: Text? = none,
   contract: ContractId,
   client: Text,
-  lines: List<Line> = [],
+  lines: List<L> = [],
   total_cents: Cents,
 }
 
+// Its `lines` are only those for time, and may be empty. Its `total_cents` also covers anything
+// else that a person added.
+pub type Invoice = InvoiceOf<Line>
+
 // What the desk knows it by.
-pub fn Invoice.name(self) -> Text { @number else @reference }
+pub fn InvoiceOf.name(self) -> Text { @number else @reference }
 
-pub fn Invoice.entry_ids(self) -> Set<EntryId> { Set.of(@lines.map(line => line.entry)) }
+pub fn entry_ids(invoice: Invoice) -> Set<EntryId> { Set.of(invoice.lines.map(line => line.entry)) }
 
-pub Invoice is Json
+pub InvoiceOf<L: Json> is Json
 pub Line is Json

@@ -8,7 +8,7 @@ import ./books { Books, Services, Unreadable }
 import ./contracts { ContractId }
 import ./disputes { StrayMark }
 import ./entries { EntryId }
-import ./invoices { Invoice }
+import ./invoices { Invoice, entry_ids }
 import ./reports { Report }
 import ./time_service { OpenClaim }
 
@@ -137,9 +137,9 @@ fn Run.settle_leftovers(edit self, leftovers: [OpenClaim]) {
 // The time service doesn't list a claim's entries, so they're known only from its invoice or draft.
 // One that's missed can't be billed twice, since the service refuses a second claim on it.
 fn entries_claimed(services: Services, reference: Str, outcome: Outcome) -> Set<EntryId> {
-  if outcome is :unmarked(invoice, _) { return invoice.entry_ids() }
-  draft = services.invoicing.find(reference) catch _ { none }
-  draft?.entry_ids() else Set()
+  if outcome is :unmarked(invoice, _) { return entry_ids(invoice) }
+  draft = services.invoicing.find_ignoring_other_lines(reference) catch _ { none }
+  draft.map(entry_ids) else Set()
 }
 
 // ## Planning a round of bills
