@@ -60,6 +60,12 @@ proof fn group_is_enough(
   }
 
   claim settles_all(lines, contract, entries, invoiced, through)
+
+  // Such an entry has no line. Without this step, the proof needs a long search.
+  prove every entry in entries {
+    group.has(item_for(entry, invoiced))
+      or lines.count(line => line.entry == entry.id) == 0 and minutes_for(lines, entry.id) == 0
+  }
 }
 
 // Only the bill for an entry's home changes its minutes.
