@@ -60,7 +60,7 @@
 - While an entry's records disagree, it isn't counted as waiting, or as owed a credit. The contracts that it stops get no row under Approved time to date, and an entry that moved from one of them waits.
 - Needs attention and standard error name each such contract and entry, and the exit code is 1, in a dry run too. If both the mark and the lines are wrong, standard error names the lines.
 - If the desk edits and issues a draft while its run is at work, that run lists the invoice as it was issued.
-  - If the records then disagree, as they can once a line is removed, the same run reports it, and sends nothing more to the contracts that are stopped.
+  - If the records then disagree, the same run reports it, and sends nothing more to the contracts that are stopped.
   - If they still agree, it exits with 0. That's so if the desk shortens a line, or removes an edited entry's new line and leaves its credit. The minutes count as waiting, and the next run bills them.
 
 ### Failures and open claims

@@ -66,6 +66,10 @@ class Services:
                     invoice.update(status="void", version=invoice["version"] + 1)
                 self.discarded.add(reference)
                 return 200, {}
+            case ["PATCH", "contracts" | "entries" as name, id]:  # for edit.py, and not in API.md
+                record = getattr(self, name)[id]
+                record.update(body, revision=record["revision"] + 1)
+                return 200, {}
         return 404, {}
 
     def open_claim(self, reference, wanted):
@@ -108,7 +112,7 @@ def serve(services, port):
             self.end_headers()
             self.wfile.write(reply)
 
-        do_GET = do_PUT = do_POST = answer
+        do_GET = do_PUT = do_POST = do_PATCH = answer
 
         def log_message(self, *_):
             pass
