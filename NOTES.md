@@ -44,7 +44,7 @@
 - An invoiced entry that the time service stops listing isn't credited, since it may only have been archived. The desk is told.
 
 ### Work that waits
-- Whether a contract is over its limits is judged after the run's credits for withdrawn entries. One that's exactly at a limit isn't over it. The desk is told of the excess, which isn't refunded. Extra minutes wait like any other billable work, or are written off if they aren't billable.
+- Whether a contract is over its limits is judged after the run's credits for withdrawn entries. One that's exactly at a limit isn't over it. The desk is told of the excess, which isn't refunded. On such a contract, an entry's extra minutes wait like any other billable work, or are written off if they aren't billable.
 - Unbillable work lists a write-off when its invoice is issued. It lists waiting work in every run, with the first of these reasons that applies. None of that changes the exit code.
   1. `it has no contract`, or `there's no such contract`.
   2. `its old contract hasn't credited it yet`.
